@@ -1,0 +1,19 @@
+# Notes
+
+## Open questions
+SPEC.md is a brief, so these were decided here.
+
+- **Is a stream dropped before a more important one is turned down?** No. The bottom of a range is taken to be a rate that its caller can live with, so streams are turned down, least important first, and one is only dropped when it can't fit beside the more important ones at their lowest. A caller who wants good sound at any price declares a high minimum for it.
+- **What does a bandwidth limit count?** Both directions together, so a two-way stream costs twice its rate. The limits bound the agreement. The relay doesn't meter the frames against it.
+- **What about a parameter that only one caller names?** The other is taken to have no limit on it. A feature that an old release can't decode needs a format name of its own.
+- **Who accepts?** The first agreement takes effect as the second caller joins. A change needs an `accept` from both, since its proposer hasn't yet seen what the relay made of it.
+- **Who may call?** Anyone who can reach the port may open a call, and only someone who has its random code may join it. There are no accounts, and no encryption.
+
+## Rules that must always hold
+1. I'm never given a stream, a direction, a format, a rate or a parameter that I didn't say I can handle.
+2. The agreed streams together never need more bandwidth than either of us has.
+3. When bandwidth is short, the streams that matter least to us suffer first.
+4. A frame reaches me unchanged, labeled with the agreement that it was sent under, and with my own number for the format that it's really in.
+5. The agreement only changes once both of us have accepted that very change.
+6. A proposal that's refused, rejected, ignored or crossed by another leaves our call as it was.
+7. Nobody else gets into our call or receives its frames.
