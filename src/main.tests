@@ -3,6 +3,9 @@ import server/scenarios { checkpoint, send_sigterm, write_bytes }
 
 with scenarios
 
+const new_app =
+  "2000 | sound both, 111 opus 16-64, 0 pcmu 64 | picture both, 96 av1 200-900, 97 h264 300-1500"
+
 fn with_relay(scenario: fn()) {
   scenarios.run(main, settings: ["--listen", "127.0.0.1:8090"], scenario)
 }
@@ -14,7 +17,7 @@ fn receive(caller: Str) -> Text { send(caller, "") }
 
 // Opens a call, and returns its code.
 fn open(caller: Str) -> Text {
-  reply = send(caller, "open\n")
+  reply = send(caller, "open {new_app}\n")
   reply.trim().strip_prefix("waiting ") else panic("the call wasn't opened: {reply}")
 }
 
@@ -23,6 +26,13 @@ test "each call gets a long code of its own" {
     code = open("ann")
     expect code.size == 32
     expect open("bob") != code
+  })
+}
+
+test "a caller is told what's wrong with an offer, and may try again" {
+  with_relay(() => {
+    expect send("ann", "open 100 | sound both\n") == "refused open no_formats\n"
+    _ = open("ann")
   })
 }
 

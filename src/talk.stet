@@ -4,6 +4,7 @@ import net
 import shared_state
 import server/listener
 import ./exchange { Calls }
+import ./offer
 
 const max_line_size = 16 << 10
 
@@ -18,17 +19,28 @@ unique type Caller { code: Text } cleanup hang_up(code)
 fn hang_up(code: Str) { shared_state.change(Calls, (calls, _) => calls.leave(code)) }
 
 pub fn handle_connection(edit connection: listener.Connection) {
-  connection.mark_idle()
-  if connection.read_line(max_line_size) != "open" { return connection.send("ended bad_command\n") }
-
-  code = codec.hex(Random.bytes(16))
-  shared_state.change(Calls, (calls, _) => calls.open(code))
-  caller = Caller { code }
+  caller = dial_in(edit connection) else return connection.send("ended bad_command\n")
   connection.send("waiting {caller.code}\n")
 
   connection.mark_idle()
   _ = connection.read_line(max_line_size)
   connection.send("ended bad_command\n")
+}
+
+// Reads commands until one puts the caller in a call. Returns none after a line that isn't one.
+fn dial_in(edit connection: listener.Connection) -> Caller? {
+  loop {
+    connection.mark_idle()
+    line = connection.read_line(max_line_size).utf8_lossy()
+    offered = offer.parse(try line.strip_prefix("open ")) catch mistake {
+      connection.send("refused open {mistake.name}\n")
+      continue
+    }
+
+    code = codec.hex(Random.bytes(16))
+    shared_state.change(Calls, (calls, _) => calls.open(code, offered))
+    return Caller { code }
+  }
 }
 
 // The listener calls this whenever a connection ends, unless handle_connection returned normally.

@@ -12,7 +12,7 @@ fn main() {
   if Exec.stream(relay, :output)?.next() is none { panic("the relay didn't start") }
 
   caller = net.connect("127.0.0.1", port)
-  caller.add("open\n".bytes)
+  caller.add("open 100 | sound both, 0 pcmu 64\n".bytes)
   if not (caller.next() else []).starts_with("waiting ") { panic("the call wasn't opened") }
 
   if exec.stop(relay, :term, 10s) is not :exited(0) { panic("the relay didn't stop cleanly") }
