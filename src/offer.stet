@@ -28,6 +28,15 @@ pub data Offer {
   formats: Map<u8, Format>,  // by the caller's own number for each
 }
 
+// Returns the numbers of one stream's formats, best first.
+pub fn Offer.numbers_for(self, stream: Text) -> List<u8> {
+  claim every number in result {
+    @formats.get(number) is some(format) and format.stream == stream
+  }
+
+  @formats.keys().filter(number => @formats.get(number)?.stream == stream)
+}
+
 pub type Mistake =
   | bad_limit
   | bad_stream

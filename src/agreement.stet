@@ -1,0 +1,189 @@
+// The streams that two callers can both handle, and how they're picked.
+import ./budget { Need, Ways }
+import ./offer { Amount, Direction, Format, Offer, Range }
+
+// The host opened the call, and the guest joined it.
+pub type Side = host | guest
+
+pub fn Side.other(self) -> Side {
+  if self is :host { :guest } else { :host }
+}
+
+// One value for each caller.
+pub data Both<T> { host: T, guest: T }
+
+pub fn Both.of(self, side: Side) -> edit T {
+  if side is :host { @host } else { @guest }
+}
+
+pub data Stream {
+  name: Text,
+  format: Text,
+  numbers: Both<u8>,  // what each caller calls the format
+  sends: Both<Bool>,
+  rates: Range,  // all that both callers allow
+  kbps: Amount,  // the agreed rate, for one direction
+  parameters: Map<Text, Range>,
+} where rates.low <= kbps <= rates.high
+
+pub type Agreement {
+  pub readonly id: Int,
+  pub readonly offers: Both<Offer>,
+  pub readonly streams: List<Stream>,  // most important first
+}
+  claim @streams.size > 0
+  claim every stream in @streams { both_handle(@offers, stream) }
+  claim @streams.sum(stream => bandwidth(stream)) <= @offers.host.limit_kbps
+  claim @streams.sum(stream => bandwidth(stream)) <= @offers.guest.limit_kbps
+
+spec fn bandwidth(stream: Stream) -> Int {
+  (if stream.sends.host { stream.kbps } else { 0 })
+    + (if stream.sends.guest { stream.kbps } else { 0 })
+}
+
+pub spec fn both_handle(offers: Both<Offer>, stream: Stream) -> Bool {
+  (stream.sends.host or stream.sends.guest)
+    and handles(offers.host, :host, stream)
+    and handles(offers.guest, :guest, stream)
+}
+
+// Whether all of the stream lies within what the caller on this side declared.
+spec fn handles(offer: Offer, side: Side, stream: Stream) -> Bool {
+  direction = offer.streams.get(stream.name) else return false
+  format = offer.formats.get(stream.numbers.of(side)) else return false
+  format.stream == stream.name
+    and format.name == stream.format
+    and not (stream.sends.of(side) and direction is :receive)
+    and not (stream.sends.of(side.other()) and direction is :send)
+    and is_inside(stream.rates, format.kbps)
+    and narrows(stream.parameters, format.parameters)
+}
+
+spec fn is_inside(inner: Range, outer: Range) -> Bool {
+  outer.low <= inner.low and inner.high <= outer.high
+}
+
+spec fn narrows(agreed: Map<Text, Range>, declared: Map<Text, Range>) -> Bool {
+  every name, range in declared { agreed.get(name) is some(inner) and is_inside(inner, range) }
+}
+
+pub type Unworkable = nothing_in_common | too_little_bandwidth
+
+pub fn negotiate(id: Int, take offers: Both<Offer>) -> Agreement fails Unworkable {
+  claim if succeeds { result.id == id and identical(result.offers, old offers) }
+
+  menus = shared_streams(offers)
+  if menus.is_empty() { fail :nothing_in_common }
+
+  limit = min(offers.host.limit_kbps, offers.guest.limit_kbps)
+  grants = budget.share(menus.map(menu => menu.need()), limit)
+  var streams = List<Stream>()
+  for i, menu in menus {
+    invariant every stream in streams { both_handle(offers, stream) }
+    invariant streams.sum(stream => bandwidth(stream))
+      == grants[..i].sum(grant => budget.spent(grant))
+
+    if grants[i] is some(grant) {
+      streams.push(Stream { ..menu.choices[grant.choice], kbps: grant.kbps })
+    }
+  }
+
+  if streams.is_empty() { fail :too_little_bandwidth }
+  Agreement { id, offers, streams }
+}
+
+// The ways to carry one stream, best first.
+data Menu { sends: Both<Bool>, choices: List<Stream> } where choices.size > 0
+
+fn Menu.need(self) -> Need {
+  ways: Ways = if @sends.host and @sends.guest { 2 } else { 1 }
+  Need { ways, rates: @choices.map(choice => choice.rates) }
+}
+
+spec fn is_sound(menu: Menu, offers: Both<Offer>) -> Bool {
+  every choice in menu.choices { choice.sends == menu.sends and both_handle(offers, choice) }
+}
+
+// Streams and formats are both ranked by the sum of their places in the two callers' lists. They're
+// gathered in the host's order and the sort is stable, so the host's order settles a tie.
+data Ranked<T> { places: Int, item: T }
+
+// Returns a menu for each stream that the callers could have, most important first.
+fn shared_streams(offers: Both<Offer>) -> List<Menu> {
+  claim every menu in result { is_sound(menu, offers) }
+
+  var ranked = List<Ranked<Menu>>()
+  for host_place, name in offers.host.streams.keys() {
+    invariant every each in ranked { is_sound(each.item, offers) }
+
+    guest_place = offers.guest.streams.keys().find(name) else continue
+    menu = menu_for(offers, name) else continue
+    ranked.push(Ranked { places: host_place + guest_place, item: menu })
+  }
+
+  ranked.sorted_by(each => each.places).map(each => each.item)
+}
+
+fn menu_for(offers: Both<Offer>, name: Text) -> Menu? {
+  claim if result is some(menu) { is_sound(menu, offers) }
+
+  host = try offers.host.streams.get(name)
+  guest = try offers.guest.streams.get(name)
+  sends = Both { host: can_flow(host, guest), guest: can_flow(guest, host) }
+  if not sends.host and not sends.guest { return none }
+
+  guest_numbers = offers.guest.numbers_for(name)
+  var ranked = List<Ranked<Stream>>()
+  for host_place, host_number in offers.host.numbers_for(name) {
+    invariant every each in ranked { each.item.sends == sends and both_handle(offers, each.item) }
+
+    for guest_place, guest_number in guest_numbers {
+      invariant every each in ranked { each.item.sends == sends and both_handle(offers, each.item) }
+
+      numbers = Both { host: host_number, guest: guest_number }
+      stream = pair_formats(offers, numbers, sends) else continue
+      ranked.push(Ranked { places: host_place + guest_place, item: stream })
+    }
+  }
+
+  if ranked.is_empty() { return none }
+  Menu { sends, choices: ranked.sorted_by(each => each.places).map(each => each.item) }
+}
+
+fn can_flow(from: Direction, to: Direction) -> Bool { from is not :receive and to is not :send }
+
+// Returns the stream that the callers' two formats make at its highest rate, if they're compatible.
+fn pair_formats(offers: Both<Offer>, numbers: Both<u8>, sends: Both<Bool>) -> Stream? {
+  host = try offers.host.formats.get(numbers.host)
+  guest = try offers.guest.formats.get(numbers.guest)
+  if host.name != guest.name { return none }
+  rates = try overlap(host.kbps, guest.kbps)
+  parameters = try shared_parameters(host.parameters, guest.parameters)
+  Stream {
+    name: host.stream,
+    format: host.name,
+    numbers,
+    sends,
+    rates,
+    kbps: rates.high,
+    parameters,
+  }
+}
+
+// A caller who doesn't name a parameter puts no limit on it.
+fn shared_parameters(host: Map<Text, Range>, guest: Map<Text, Range>) -> Map<Text, Range>? {
+  claim if result is some(shared) { narrows(shared, host) and narrows(shared, guest) }
+
+  var shared = copy host
+  for name, range in guest {
+    shared[name] = try overlap(shared.get(name) else range, range)
+  }
+
+  shared
+}
+
+fn overlap(a: Range, b: Range) -> Range? {
+  low = max(a.low, b.low)
+  high = min(a.high, b.high)
+  if low <= high { Range { low, high } } else { none }
+}
