@@ -1,20 +1,99 @@
-// All the calls on this relay, which the connections share.
-import shared_state { SharedState, Table, Visitor }
+// All the calls on this relay, which the connections share. A change runs on a draft, so one that
+// fails leaves everything as it was.
+import shared_state { SharedState, Table, Tx, Visitor }
+import tasks
+import ./agreement { Agreement, Both, Side }
 import ./offer { Offer }
+import ./outbox { Outbox, Output }
+import ./wire { Command, Ending }
+
+const output_added = tasks.Notify.new()
 
 pub shared port Calls = SharedState<Exchange>
 
-type Room = waiting(Offer)
+// One caller's place in a call.
+pub data Seat { code: Text, side: Side }
 
-pub type Exchange { rooms: Table<Text, Room> = Table() }
+fn Seat.opposite(self) -> Seat { Seat { code: @code, side: @side.other() } }
 
-fn Exchange.visit_tables(edit self, edit visitor: Visitor) { @rooms.visit(edit visitor) }
+// Wakes the seat's task when there's something to send.
+pub fn Seat.bell(self) -> tasks.Notify { output_added.derive_from_text("{@code} {@side.name}") }
+
+type Room = waiting(Offer) | talking(Agreement)
+
+// A room goes as soon as either caller hangs up. An outbox lasts as long as its connection, so that
+// what was sent before that still arrives.
+pub type Exchange { rooms: Table<Text, Room> = Table(), outboxes: Table<Seat, Outbox> = Table() }
+
+fn Exchange.visit_tables(edit self, edit visitor: Visitor) {
+  @rooms.visit(edit visitor)
+  @outboxes.visit_with_rows(edit visitor, Outbox.visit_tables)
+}
 
 pub fn new() -> SharedState<Exchange> { shared_state.new(Exchange {}, Exchange.visit_tables) }
 
-pub fn Exchange.open(edit self, code: Str, take offer: Offer) {
+pub fn Exchange.open(edit self, edit tx: Tx, code: Str, take offered: Offer) -> Seat {
   if @rooms.has(code) { panic("a random code came up twice") }
-  @rooms.put(code, :waiting(offer))
+  @rooms.put(code, :waiting(offered))
+
+  seat = Seat { code, side: :host }
+  @outboxes.put(seat, Outbox())
+  @tell(edit tx, seat, wire.waiting(code))
+  seat
 }
 
-pub fn Exchange.leave(edit self, code: Str) { @rooms.remove(code) }
+// Nobody is waiting under that code, or someone else has joined them.
+pub data NoSuchCall {}
+
+pub fn Exchange.join(edit self, edit tx: Tx, code: Str, take offered: Offer) -> Seat {
+  some(:waiting(host)) = @rooms.get(code) else fail NoSuchCall {}
+  terms = agreement.negotiate(1, Both { host, guest: offered })
+
+  seat = Seat { code, side: :guest }
+  @outboxes.put(seat, Outbox())
+  @tell_both(edit tx, code, reader => wire.agreed(terms, reader))
+  @rooms.put(code, :talking(terms))
+  seat
+}
+
+pub fn Exchange.handle(edit self, edit tx: Tx, seat: Seat, command: Command) {
+  if not @rooms.has(seat.code) { return }  // The call has ended, as the caller is about to hear.
+  match command {
+    :ping => @tell(edit tx, seat, "pong\n")
+    :bye => @hang_up(edit tx, seat, :bye)
+  }
+}
+
+// Ends the call for both callers, unless it has ended already.
+pub fn Exchange.hang_up(edit self, edit tx: Tx, seat: Seat, why: Ending) {
+  room = @rooms.get(seat.code) else return
+  if room is :talking(_) { @dismiss(edit tx, seat.opposite(), :peer_left) }
+  @dismiss(edit tx, seat, why)
+  @rooms.remove(seat.code)
+}
+
+// Forgets a caller whose connection has ended.
+pub fn Exchange.leave(edit self, edit tx: Tx, seat: Seat) {
+  @hang_up(edit tx, seat, :bye)
+  @outboxes.remove(seat)
+}
+
+pub fn Exchange.has_output(self, seat: Seat) -> Bool { @outboxes.at(seat).has_output() }
+
+pub fn Exchange.take_output(edit self, seat: Seat) -> Output {
+  @outboxes.at_to_edit(seat).take_output()
+}
+
+fn Exchange.dismiss(edit self, edit tx: Tx, seat: Seat, why: Ending) {
+  @tell(edit tx, seat, wire.ended(why))
+  @outboxes.at_to_edit(seat).close()
+}
+
+fn Exchange.tell_both(edit self, edit tx: Tx, code: Str, line_for: fn(Side) -> Text) {
+  for side in Side.all { @tell(edit tx, Seat { code, side }, line_for(side)) }
+}
+
+fn Exchange.tell(edit self, edit tx: Tx, seat: Seat, take line: Text) {
+  @outboxes.at_to_edit(seat).add(line.into_bytes())
+  tx.wake_all(seat.bell())
+}

@@ -1,10 +1,14 @@
 // These tests run the real main on a simulated network and clock.
-import server/scenarios { checkpoint, send_sigterm, write_bytes }
+import tasks
+import server/scenarios { checkpoint, close, send_sigterm, wait, write_bytes }
 
 with scenarios
 
-const new_app =
-  "2000 | sound both, 111 opus 16-64, 0 pcmu 64 | picture both, 96 av1 200-900, 97 h264 300-1500"
+// Two releases of an app. The number 96 means a different format in each.
+const new_app = "2000 | sound both, 111 opus 16-64, 0 pcmu 64"
+  + " | picture both, 96 av1 200-900, 97 h264 300-1500 height=360-1080"
+
+const old_app = "1000 | sound both, 8 opus 16-32 | picture both, 96 h264 100-800 height=240-720"
 
 fn with_relay(scenario: fn()) {
   scenarios.run(main, settings: ["--listen", "127.0.0.1:8090"], scenario)
@@ -15,10 +19,30 @@ fn send(caller: Str, text: Str) -> Text { write_bytes(caller, text, 200ms).bytes
 
 fn receive(caller: Str) -> Text { send(caller, "") }
 
+// Like `send`, but expects the relay to close the connection.
+fn last_words(caller: Str, text: Str = "") -> Text {
+  reply = write_bytes(caller, text, 1s)
+  expect reply.is_closed()
+  reply.bytes().utf8_lossy()
+}
+
 // Opens a call, and returns its code.
 fn open(caller: Str) -> Text {
   reply = send(caller, "open {new_app}\n")
   reply.trim().strip_prefix("waiting ") else panic("the call wasn't opened: {reply}")
+}
+
+fn connect(host: Str, guest: Str) {
+  expect send(guest, "join {open(host)} {old_app}\n").starts_with("agreed 1 ")
+  expect receive(host).starts_with("agreed 1 ")
+}
+
+// Runs the scenario with ann on the new app, in a call with bob on the old one.
+fn with_call(scenario: fn()) {
+  with_relay(() => {
+    connect("ann", "bob")
+    scenario()
+  })
 }
 
 test "each call gets a long code of its own" {
@@ -36,20 +60,91 @@ test "a caller is told what's wrong with an offer, and may try again" {
   })
 }
 
-test "a line that isn't a command ends the connection" {
+test "both callers hear the agreement, each with their own numbers" {
   with_relay(() => {
-    reply = write_bytes("ann", "hello\nopen\n", 1s)
-    expect reply.bytes() == "ended bad_command\n"
-    expect reply.is_closed()
+    expect send("bob", "join {open("ann")} {old_app}\n")
+      == "agreed 1 | sound both, 8 opus 32 | picture both, 96 h264 468 height=360-720\n"
+    expect receive("ann")
+      == "agreed 1 | sound both, 111 opus 32 | picture both, 97 h264 468 height=360-720\n"
   })
 }
 
-test "a shutdown tells a waiting caller, and doesn't wait for them" {
+test "each caller sees a one-way stream from their own side" {
   with_relay(() => {
-    _ = open("ann")
+    expect send("bob", "join {open("ann")} 99 | sound receive, 3 pcmu 64\n")
+      == "agreed 1 | sound receive, 3 pcmu 64\n"
+    expect receive("ann") == "agreed 1 | sound send, 0 pcmu 64\n"
+  })
+}
+
+test "a join that's refused leaves the host waiting" {
+  with_relay(() => {
+    code = open("ann")
+    expect send("bob", "join {code} 99 | sound both, 3 gsm 13\n")
+      == "refused join nothing_in_common\n"
+    expect send("bob", "join {code} 99 | sound both, 3 pcmu 64\n")
+      == "refused join too_little_bandwidth\n"
+    expect send("bob", "join {code[1..]} {old_app}\n") == "refused join no_such_call\n"
+    expect receive("ann") == ""
+    expect send("bob", "join {code} {old_app}\n").starts_with("agreed 1 ")
+  })
+}
+
+test "of the callers who join at once, only one gets in" {
+  with_relay(() => {
+    join = "join {open("ann")} {old_app}\n"
+    replies = simulate(only: [], () => tasks.map_index(3, i => send("guest-{i}", join)))
+    expect replies.count(reply => reply.starts_with("agreed 1 ")) == 1
+    expect replies.count(reply => reply == "refused join no_such_call\n") == 2
+    expect receive("ann").count("\n") == 1
+  })
+}
+
+test "a code is no use once its host has gone" {
+  with_relay(() => {
+    code = open("ann")
+    expect last_words("ann", "bye\n") == "ended bye\n"
+    expect send("bob", "join {code} {old_app}\n") == "refused join no_such_call\n"
+  })
+}
+
+test "hanging up ends the call for both" {
+  with_call(() => {
+    expect last_words("bob", "ping\nbye\nping\n") == "pong\nended bye\n"
+    expect last_words("ann") == "ended peer_left\n"
+  })
+}
+
+test "so does a dropped connection" {
+  with_call(() => {
+    close("ann")
+    expect last_words("bob") == "ended peer_left\n"
+  })
+}
+
+test "a caller who's silent for a minute is cut off" {
+  with_call(() => {
+    wait(55s)
+    expect send("ann", "ping\n") == "pong\n"
+    wait(5s)
+    expect last_words("bob") == "ended idle\n"
+    expect last_words("ann") == "ended peer_left\n"
+  })
+}
+
+test "a line that isn't a command ends the connection" {
+  with_call(() => {
+    expect last_words("eve", "hello\nopen {new_app}\n") == "ended bad_command\n"
+    expect last_words("ann", "hello\nping\n") == "ended bad_command\n"
+  })
+}
+
+test "a shutdown tells every caller, and doesn't wait for them" {
+  with_call(() => {
+    _ = open("cat")
     since = checkpoint()
     send_sigterm()
     expect since.exit_codes() == [0]
-    expect receive("ann") == "ended shutdown\n"
+    for caller in ["ann", "bob", "cat"] { expect last_words(caller) == "ended shutdown\n" }
   })
 }

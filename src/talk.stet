@@ -1,12 +1,15 @@
-// Handles one caller's connection.
+// Handles one caller's connection: first the dialing, and then the call.
 import codec
 import net
 import shared_state
 import server/listener
-import ./exchange { Calls }
-import ./offer
+import ./agreement { Unworkable }
+import ./exchange { Calls, NoSuchCall, Seat }
+import ./offer { Mistake }
+import ./wire { Dial, Ending }
 
-const max_line_size = 16 << 10
+// How much of a caller's input is read ahead while the relay is waiting to write to them.
+const max_read_ahead = 128 << 10
 
 pub const options: listener.Options = listener.Options {
   shutdown_timeout: 4s,
@@ -14,44 +17,99 @@ pub const options: listener.Options = listener.Options {
 }
 
 // However a connection ends, even in a panic, its Caller is dropped, and that hangs up.
-unique type Caller { code: Text } cleanup hang_up(code)
+unique type Caller { seat: Seat } cleanup leave(seat)
 
-fn hang_up(code: Str) { shared_state.change(Calls, (calls, _) => calls.leave(code)) }
-
-pub fn handle_connection(edit connection: listener.Connection) {
-  caller = dial_in(edit connection) else return connection.send("ended bad_command\n")
-  connection.send("waiting {caller.code}\n")
-
-  connection.mark_idle()
-  _ = connection.read_line(max_line_size)
-  connection.send("ended bad_command\n")
+fn leave(seat: Seat) {
+  shared_state.change(Calls, (calls, tx) => calls.leave(edit tx, seat))
 }
 
-// Reads commands until one puts the caller in a call. Returns none after a line that isn't one.
-fn dial_in(edit connection: listener.Connection) -> Caller? {
+pub fn handle_connection(edit connection: listener.Connection) {
   loop {
     connection.mark_idle()
-    line = connection.read_line(max_line_size).utf8_lossy()
-    offered = offer.parse(try line.strip_prefix("open ")) catch mistake {
-      connection.send("refused open {mistake.name}\n")
+    line = connection.read_line(wire.max_line_size).utf8_lossy()
+    dial = wire.parse_dial(line) else return connection.send(wire.ended(:bad_command))
+    caller = dial_in(dial) catch e {
+      reason = match e {
+        Mistake(mistake) => mistake.name
+        Unworkable(why) => why.name
+        NoSuchCall(_) => "no_such_call"
+      }
+
+      connection.send(wire.refused(if dial is :open(_) { "open" } else { "join" }, reason))
       continue
     }
 
-    code = codec.hex(Random.bytes(16))
-    shared_state.change(Calls, (calls, _) => calls.open(code, offered))
-    return Caller { code }
+    return converse(edit connection, caller)
   }
+}
+
+fn dial_in(dial: Dial) -> Caller {
+  seat = match dial {
+    :open(text) => {
+      offered = offer.parse(text)
+      code = codec.hex(Random.bytes(16))
+      shared_state.change(Calls, (calls, tx) => calls.open(edit tx, code, offered))
+    }
+    :join(code, text) => {
+      offered = offer.parse(text)
+      shared_state.change(Calls, (calls, tx) => calls.join(edit tx, code, offered))
+    }
+  }
+
+  Caller { seat }
+}
+
+fn converse(edit connection: listener.Connection, caller: Caller) fails listener.EndReason {
+  seat = caller.seat
+  var last_heard = Clock.monotonic()
+  loop {
+    if listener.is_draining() { fail :draining }
+    output = shared_state.change(Calls, (calls, _) => calls.take_output(seat))
+    connection.send_while_reading(output.bytes, max_read_ahead)
+    if output.is_last { return }
+
+    connection.mark_idle()
+    _ = connection.wait_for_more_input_or(
+      seat.bell(),
+      last_heard + options.idle_timeout - Clock.monotonic(),
+      () => shared_state.read(Calls, calls => calls.has_output(seat)),
+    )
+
+    // Look at the input however the wait ended, or a caller who's sent a lot would never be heard.
+    if run_commands(edit connection, seat) { last_heard = Clock.monotonic() }
+    if Clock.monotonic() >= last_heard + options.idle_timeout { hang_up(seat, :idle) }
+  }
+}
+
+// Runs each command that has arrived whole, and returns whether there was one.
+fn run_commands(edit connection: listener.Connection, seat: Seat) -> Bool {
+  var has_run = false
+  loop {
+    next = wire.next_command(connection.buffered()) catch why {
+      hang_up(seat, why)
+      return has_run
+    }
+
+    (command, size) = next else return has_run
+    shared_state.change(Calls, (calls, tx) => calls.handle(edit tx, seat, command))
+    connection.skip(size)
+    has_run = true
+  }
+}
+
+fn hang_up(seat: Seat, why: Ending) {
+  shared_state.change(Calls, (calls, tx) => calls.hang_up(edit tx, seat, why))
 }
 
 // The listener calls this whenever a connection ends, unless handle_connection returned normally.
 pub fn send_goodbye(socket: net.Conn, reason: listener.EndReason) {
-  word = match reason {
-    :full => "full"
-    :idle => "idle"
-    :too_long => "too_long"
-    :draining => "shutdown"
+  why: Ending = match reason {
+    :full => :full
+    :idle => :idle
+    :too_long => :too_long
+    :draining => :shutdown
     :stopped(_) | :closed | :aborted => return
   }
 
-  _ = Net.write(socket, "ended {word}\n")
+  _ = Net.write(socket, wire.ended(why))
 }

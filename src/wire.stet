@@ -1,0 +1,68 @@
+// The bytes that callers and the relay send each other. README.md describes them.
+import ./agreement { Agreement, Side, Stream }
+import ./offer { Direction }
+
+pub const max_line_size = 16 << 10
+
+// What a caller may send before they're in a call.
+pub type Dial = open(offer: Str) | join(code: Str, offer: Str)
+
+pub fn parse_dial(line: Str) -> Dial? {
+  match line.cut(' ') {
+    ("open", some(offered)) => :open(offered)
+    ("join", some(rest)) => {
+      (code, offered) = rest.cut(' ')
+      :join(code, try offered)
+    }
+    else => none
+  }
+}
+
+// What a caller may send once they're in a call.
+pub type Command = ping | bye
+
+// Why a connection is being closed.
+pub type Ending = bye | peer_left | bad_command | too_long | idle | full | shutdown
+
+// Returns the first command in `input` and its size, or none if it hasn't all arrived.
+pub fn next_command(input: [u8]) -> (Command, Size)? fails Ending {
+  line_size = input.find_or_end('\n')
+  if line_size > max_line_size { fail :too_long }
+  if line_size == input.size { return none }
+
+  line = input[..line_size].utf8() else fail :bad_command
+  command: Command = match line.words().list() {
+    ["ping"] => :ping
+    ["bye"] => :bye
+    else => fail :bad_command
+  }
+
+  (command, line_size + 1)
+}
+
+pub fn waiting(code: Str) -> Text { "waiting {code}\n" }
+
+pub fn refused(command: Str, reason: Str) -> Text { "refused {command} {reason}\n" }
+
+pub fn ended(why: Ending) -> Text { "ended {why.name}\n" }
+
+pub fn agreed(terms: Agreement, reader: Side) -> Text {
+  "agreed {terms.id}{streams_for(terms, reader)}\n"
+}
+
+// Each caller sees the streams with their own directions and numbers.
+fn streams_for(terms: Agreement, reader: Side) -> Text {
+  var text = ""
+  for stream in terms.streams {
+    text.add(" | {stream.name} {direction_for(stream, reader).name},")
+    text.add(" {stream.numbers.of(reader)} {stream.format} {stream.kbps}")
+    for name, range in stream.parameters { text.add(" {name}={range}") }
+  }
+
+  text
+}
+
+fn direction_for(stream: Stream, reader: Side) -> Direction {
+  if not stream.sends.of(reader) { return :receive }
+  if stream.sends.of(reader.other()) { :both } else { :send }
+}
