@@ -67,6 +67,36 @@ spec fn narrows(agreed: Map<Text, Range>, declared: Map<Text, Range>) -> Bool {
   every name, range in declared { agreed.get(name) is some(inner) and is_inside(inner, range) }
 }
 
+// Returns the other caller's number for a format that `sender` may send as `number`.
+pub fn Agreement.renumber(self, sender: Side, number: u8) -> u8? {
+  claim (result is not none) == any stream in @streams { is_sent_as(stream, sender, number) }
+  claim if result is some(theirs) {
+    any stream in @streams {
+      is_sent_as(stream, sender, number) and stream.numbers.of(sender.other()) == theirs
+    }
+  }
+
+  // A frame is never taken for another format, going only by what the callers declared.
+  claim if result is some(theirs) { means_the_same(@offers, sender, number, theirs) }
+
+  stream =
+    try @streams.first_where(each => each.sends.of(sender) and each.numbers.of(sender) == number)
+  stream.numbers.of(sender.other())
+}
+
+spec fn is_sent_as(stream: Stream, sender: Side, number: u8) -> Bool {
+  stream.sends.of(sender) and stream.numbers.of(sender) == number
+}
+
+// Whether the two callers' numbers stand for the same format, in a stream that the receiver takes.
+pub spec fn means_the_same(offers: Both<Offer>, sender: Side, sent: u8, received: u8) -> Bool {
+  ours = offers.of(sender).formats.get(sent) else return false
+  theirs = offers.of(sender.other()).formats.get(received) else return false
+  ours.name == theirs.name
+    and ours.stream == theirs.stream
+    and offers.of(sender.other()).streams.get(theirs.stream) is some(:receive | :both)
+}
+
 pub type Unworkable = nothing_in_common | too_little_bandwidth
 
 pub fn negotiate(id: Int, take offers: Both<Offer>) -> Agreement fails Unworkable {

@@ -2,7 +2,8 @@
 // fails leaves everything as it was.
 import shared_state { SharedState, Table, Tx, Visitor }
 import tasks
-import ./agreement { Agreement, Both, Side }
+import ./agreement { Both, Side }
+import ./call { Call, Label }
 import ./offer { Offer }
 import ./outbox { Outbox, Output }
 import ./wire { Command, Ending }
@@ -19,7 +20,7 @@ fn Seat.opposite(self) -> Seat { Seat { code: @code, side: @side.other() } }
 // Wakes the seat's task when there's something to send.
 pub fn Seat.bell(self) -> tasks.Notify { output_added.derive_from_text("{@code} {@side.name}") }
 
-type Room = waiting(Offer) | talking(Agreement)
+type Room = waiting(Offer) | talking(Call)
 
 // A room goes as soon as either caller hangs up. An outbox lasts as long as its connection, so that
 // what was sent before that still arrives.
@@ -47,21 +48,32 @@ pub data NoSuchCall {}
 
 pub fn Exchange.join(edit self, edit tx: Tx, code: Str, take offered: Offer) -> Seat {
   some(:waiting(host)) = @rooms.get(code) else fail NoSuchCall {}
-  terms = agreement.negotiate(1, Both { host, guest: offered })
+  started = Call(Both { host, guest: offered })
 
   seat = Seat { code, side: :guest }
   @outboxes.put(seat, Outbox())
-  @tell_both(edit tx, code, reader => wire.agreed(terms, reader))
-  @rooms.put(code, :talking(terms))
+  @tell_both(edit tx, code, reader => wire.agreed(started.current, reader))
+  @rooms.put(code, :talking(started))
   seat
 }
 
 pub fn Exchange.handle(edit self, edit tx: Tx, seat: Seat, command: Command) {
   if not @rooms.has(seat.code) { return }  // The call has ended, as the caller is about to hear.
   match command {
+    :frame(label, payload) => @carry(edit tx, seat, label, payload)
     :ping => @tell(edit tx, seat, "pong\n")
     :bye => @hang_up(edit tx, seat, :bye)
   }
+}
+
+fn Exchange.carry(edit self, edit tx: Tx, sender: Seat, sent: Label, payload: [u8]) {
+  :talking(ongoing) = @rooms.at(sender.code)
+    else return @tell(edit tx, sender, wire.dropped(sent, "no_such_agreement"))
+  label = ongoing.relabel(sender.side, sent) catch why {
+    return @tell(edit tx, sender, wire.dropped(sent, why.name))
+  }
+
+  @send(edit tx, sender.opposite(), wire.frame(label, payload))
 }
 
 // Ends the call for both callers, unless it has ended already.
@@ -94,6 +106,10 @@ fn Exchange.tell_both(edit self, edit tx: Tx, code: Str, line_for: fn(Side) -> T
 }
 
 fn Exchange.tell(edit self, edit tx: Tx, seat: Seat, take line: Text) {
-  @outboxes.at_to_edit(seat).add(line.into_bytes())
+  @send(edit tx, seat, line.into_bytes())
+}
+
+fn Exchange.send(edit self, edit tx: Tx, seat: Seat, take message: List<u8>) {
+  @outboxes.at_to_edit(seat).add(message)
   tx.wake_all(seat.bell())
 }

@@ -108,6 +108,61 @@ test "a code is no use once its host has gone" {
   })
 }
 
+test "frames cross in order, with the receiver's numbers" {
+  with_call(() => {
+    expect send("ann", "frame 1 111 2\nhi\nframe 1 97 5\n\nbye\n\n") == ""
+    expect receive("bob") == "frame 1 8 2\nhi\nframe 1 96 5\n\nbye\n\n"
+    expect send("bob", "frame 1 96 0\n\n") == ""
+    expect receive("ann") == "frame 1 97 0\n\n"
+  })
+}
+
+test "a frame that wasn't agreed is dropped, and its sender is told" {
+  with_call(() => {
+    expect send("ann", "frame 1 96 1\nx\n") == "dropped 1 96 not_agreed\n"
+    expect send("ann", "frame 2 97 1\nx\n") == "dropped 2 97 no_such_agreement\n"
+    expect receive("bob") == ""
+
+    code = open("cat")
+    expect send("cat", "frame 1 0 1\nx\n") == "dropped 1 0 no_such_agreement\n"
+    _ = send("dan", "join {code} 99 | sound receive, 3 pcmu 64\n")
+    expect send("dan", "frame 1 3 1\nx\n") == "dropped 1 3 not_agreed\n"
+  })
+}
+
+test "a caller who's partway through sending a frame still receives" {
+  with_call(() => {
+    _ = send("ann", "frame 1 111 4\nab")
+    expect send("bob", "frame 1 8 1\nx\n") == ""
+    expect send("ann", "cd\n") == "frame 1 111 1\nx\n"
+    expect receive("bob") == "frame 1 8 4\nabcd\n"
+  })
+}
+
+test "frames that are sent at once each stay in their own call" {
+  with_call(() => {
+    connect("cat", "dan")
+    callers = [("ann", 111), ("bob", 8), ("cat", 111), ("dan", 8)]
+    heard = simulate(only: [], () => tasks.map(callers, ((name, number)) => {
+      send(name, "frame 1 {number} 3\n{name}\n") + receive(name)
+    }))
+
+    expect heard == [
+      "frame 1 111 3\nbob\n",
+      "frame 1 8 3\nann\n",
+      "frame 1 111 3\ndan\n",
+      "frame 1 8 3\ncat\n",
+    ]
+  })
+}
+
+test "frames that were sent before hanging up still arrive" {
+  with_call(() => {
+    expect last_words("ann", "frame 1 111 1\na\nbye\nframe 1 111 1\nb\n") == "ended bye\n"
+    expect last_words("bob") == "frame 1 8 1\na\nended peer_left\n"
+  })
+}
+
 test "hanging up ends the call for both" {
   with_call(() => {
     expect last_words("bob", "ping\nbye\nping\n") == "pong\nended bye\n"

@@ -1,8 +1,10 @@
 // The bytes that callers and the relay send each other. README.md describes them.
 import ./agreement { Agreement, Side, Stream }
+import ./call { Label }
 import ./offer { Direction }
 
 pub const max_line_size = 16 << 10
+const max_frame_size = 64 << 10
 
 // What a caller may send before they're in a call.
 pub type Dial = open(offer: Str) | join(code: Str, offer: Str)
@@ -19,7 +21,7 @@ pub fn parse_dial(line: Str) -> Dial? {
 }
 
 // What a caller may send once they're in a call.
-pub type Command = ping | bye
+pub type Command = frame(label: Label, payload: List<u8>) | ping | bye
 
 // Why a connection is being closed.
 pub type Ending = bye | peer_left | bad_command | too_long | idle | full | shutdown
@@ -32,12 +34,39 @@ pub fn next_command(input: [u8]) -> (Command, Size)? fails Ending {
 
   line = input[..line_size].utf8() else fail :bad_command
   command: Command = match line.words().list() {
+    ["frame", id, number, size] => {
+      label = parse_label(id, number) else fail :bad_command
+      payload = try payload_in(input[line_size + 1..], size)
+      return (:frame(label, payload), line_size + 1 + payload.size + 1)
+    }
     ["ping"] => :ping
     ["bye"] => :bye
     else => fail :bad_command
   }
 
   (command, line_size + 1)
+}
+
+fn parse_label(id: Str, number: Str) -> Label? {
+  Label { agreement: try parse_count(id), number: try offer.parse_number(number) }
+}
+
+fn parse_count(word: Str) -> Size? { Size.of(try word.parse_digits(10)) }
+
+// The newline after a payload catches a wrong size, before media can be taken for commands.
+fn payload_in(rest: [u8], size_word: Str) -> [u8]? fails Ending {
+  size = parse_count(size_word) else fail :bad_command
+  if size > max_frame_size { fail :too_long }
+  if (try rest.get(size)) != '\n' { fail :bad_command }
+  rest[..size]
+}
+
+pub fn frame(label: Label, payload: [u8]) -> List<u8> {
+  concat(["frame {label.agreement} {label.number} {payload.size}\n", payload, "\n"])
+}
+
+pub fn dropped(label: Label, reason: Str) -> Text {
+  "dropped {label.agreement} {label.number} {reason}\n"
 }
 
 pub fn waiting(code: Str) -> Text { "waiting {code}\n" }

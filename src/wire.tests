@@ -8,3 +8,21 @@ expect next_command("ping twice\n") fails :bad_command
 expect next_command([255, '\n']) fails :bad_command
 expect next_command("ping".pad_end(max_line_size) + "\n") == (:ping, max_line_size + 1)
 expect next_command("ping".pad_end(max_line_size + 1)) fails :too_long
+
+expect next_command("frame 1 256 0\n\n") fails :bad_command
+expect next_command("frame 1 2 -1\n\n") fails :bad_command
+expect next_command("frame 1 2 1\nab\n") fails :bad_command
+expect next_command("frame 1 2 65536\n") is none
+expect next_command("frame 1 2 65537\n") fails :too_long
+
+test "a frame reads back as it was written, and only once it's whole" (
+  id: u32,
+  number: u8,
+  payload: List<u8>,
+  rest: List<u8>,
+) {
+  label = Label { agreement: id, number }
+  bytes = frame(label, payload)
+  expect next_command(bytes + rest) == (:frame(label, payload), bytes.size)
+  for size in 0..bytes.size { expect next_command(bytes[..size]) is none }
+}
