@@ -1,14 +1,105 @@
-// One call between two callers: the agreement that's in force, and how frames are labeled under it.
+// One call between two callers: the agreement that's in force, how it's changed, and how frames are
+// labeled meanwhile.
 import ./agreement { Agreement, Both, Side, Unworkable }
 import ./offer { Offer }
 
-// The agreement is Frozen because each change to a call copies it.
-pub type Call { pub readonly current: Frozen<Agreement> }
+pub data Proposal { terms: Frozen<Agreement>, has_accepted: Both<Bool> }
+
+// The agreements are Frozen because each change to a call copies it.
+pub type Call {
+  pub readonly current: Frozen<Agreement>,
+  // Kept for frames that were on their way when it was replaced. No older one is needed: each
+  // caller had heard of this one before they accepted `current`, and their frames arrive in order.
+  previous: Frozen<Agreement>? = none,
+  pub readonly proposal: Proposal? = none,
+  last_id: Int,
+}
+  // An id never stands for two agreements, so a late frame or answer can't be taken for a new one.
+  claim @current.id <= @last_id
+  claim if @previous is some(previous) { previous.id < @current.id }
+  claim if @proposal is some(open) { @current.id < open.terms.id and open.terms.id == @last_id }
+  claim every method { @last_id >= old @last_id }
 
 pub fn Call.new(take offers: Both<Offer>) -> Call fails Unworkable {
-  claim if succeeds { identical(result.current.offers, old offers) }
+  claim if succeeds {
+    identical(result.current.offers, old offers) and result.proposal is none
+  }
 
-  Call { current: Frozen.of(agreement.negotiate(1, offers)) }
+  Call { current: Frozen.of(agreement.negotiate(1, offers)), last_id: 1 }
+}
+
+spec fn carries_the_same(before: Call, after: Call) -> Bool {
+  identical(after.current, before.current) and identical(after.previous, before.previous)
+}
+
+pub type Refusal = no_peer | collision | no_such_proposal
+
+// Works out what the call would be with a new offer from one side, and returns that.
+pub fn Call.propose(edit self, side: Side, take offered: Offer) -> Frozen<Agreement> {
+  claim carries_the_same(old self, self)
+  claim if fails { identical(self, old self) }
+  claim if old @proposal is not none { fails Refusal.collision }
+  claim if succeeds {
+    @proposal is some(open)
+      and identical(open.terms, result)
+      and not open.has_accepted.host
+      and not open.has_accepted.guest
+      and result.id > old @last_id
+      and identical(result.offers.of(side), old offered)
+      and identical(result.offers.of(side.other()), @current.offers.of(side.other()))
+  }
+
+  if @proposal is not none { fail Refusal.collision }
+  var offers = @current.offers
+  offers.of(side) = offered
+  terms = Frozen.of(agreement.negotiate(@last_id + 1, offers))
+
+  @last_id = terms.id
+  @proposal = Proposal { terms, has_accepted: Both { host: false, guest: false } }
+  terms
+}
+
+spec fn is_open(call: Call, id: Int) -> Bool { call.proposal is some(open) and open.terms.id == id }
+
+// Returns true if that put the proposal in force.
+pub fn Call.accept(edit self, side: Side, id: Int) -> Bool fails Refusal {
+  claim succeeds == is_open(old self, id)
+  claim if fails { identical(self, old self) }
+  claim if succeeds and old @proposal is some(open) {
+    if open.has_accepted.of(side.other()) {
+      result
+        and identical(@current, open.terms)
+        and @previous is some(previous)
+        and identical(previous, old @current)
+        and @proposal is none
+    } else {
+      not result
+        and carries_the_same(old self, self)
+        and @proposal is some(still_open)
+        and identical(still_open.terms, open.terms)
+        and still_open.has_accepted.of(side)
+        and not still_open.has_accepted.of(side.other())
+    }
+  }
+
+  edit open = @proposal else fail :no_such_proposal
+  if open.terms.id != id { fail :no_such_proposal }
+  open.has_accepted.of(side) = true
+  if not open.has_accepted.of(side.other()) { return false }
+
+  @previous = replace(edit @current, open.terms)
+  @proposal = none
+  true
+}
+
+// Either side may reject a proposal until it's in force, even after making or accepting it.
+pub fn Call.reject(edit self, id: Int) fails Refusal {
+  claim carries_the_same(old self, self)
+  claim succeeds == is_open(old self, id)
+  claim if fails { identical(self, old self) } else { @proposal is none }
+
+  if @proposal?.terms.id != id { fail :no_such_proposal }
+  @proposal = none
 }
 
 // What a frame says that it is: a format number, and the agreement that gives it its meaning.
@@ -19,8 +110,21 @@ pub type Undeliverable = no_such_agreement | not_agreed
 // Returns the label that the other caller gets on a frame that `sender` labeled `sent`.
 pub fn Call.relabel(self, sender: Side, sent: Label) -> Label fails Undeliverable {
   claim if succeeds { result.agreement == sent.agreement }
+  claim if sent.agreement == @current.id {
+    @current.renumber(sender, sent.number) == if succeeds { some(result.number) } else { none }
+  } else if @previous is some(previous) and sent.agreement == previous.id {
+    previous.renumber(sender, sent.number) == if succeeds { some(result.number) } else { none }
+  } else {
+    fails
+  }
 
-  if sent.agreement != @current.id { fail :no_such_agreement }
-  number = @current.renumber(sender, sent.number) else fail :not_agreed
-  Label { agreement: @current.id, number }
+  terms = @agreement_with(sent.agreement) else fail :no_such_agreement
+  number = terms.renumber(sender, sent.number) else fail :not_agreed
+  Label { agreement: terms.id, number }
+}
+
+fn Call.agreement_with(self, id: Int) -> Frozen<Agreement>? {
+  if @current.id == id { return @current }
+  previous = try @previous
+  if previous.id == id { previous } else { none }
 }

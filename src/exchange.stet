@@ -2,9 +2,9 @@
 // fails leaves everything as it was.
 import shared_state { SharedState, Table, Tx, Visitor }
 import tasks
-import ./agreement { Both, Side }
-import ./call { Call, Label }
-import ./offer { Offer }
+import ./agreement { Both, Side, Unworkable }
+import ./call { Call, Label, Refusal }
+import ./offer { Mistake, Offer }
 import ./outbox { Outbox, Output }
 import ./wire { Command, Ending }
 
@@ -61,6 +61,21 @@ pub fn Exchange.handle(edit self, edit tx: Tx, seat: Seat, command: Command) {
   if not @rooms.has(seat.code) { return }  // The call has ended, as the caller is about to hear.
   match command {
     :frame(label, payload) => @carry(edit tx, seat, label, payload)
+    :propose(text) => @propose(edit tx, seat, text) catch e {
+      reason = match e {
+        Mistake(mistake) => mistake.name
+        Unworkable(why) => why.name
+        Refusal(why) => why.name
+      }
+
+      @tell(edit tx, seat, wire.refused("propose", reason))
+    }
+    :accept(id) => @accept(edit tx, seat, id) catch why {
+      @tell(edit tx, seat, wire.refused("accept", why.name))
+    }
+    :reject(id) => @reject(edit tx, seat, id) catch why {
+      @tell(edit tx, seat, wire.refused("reject", why.name))
+    }
     :ping => @tell(edit tx, seat, "pong\n")
     :bye => @hang_up(edit tx, seat, :bye)
   }
@@ -74,6 +89,30 @@ fn Exchange.carry(edit self, edit tx: Tx, sender: Seat, sent: Label, payload: [u
   }
 
   @send(edit tx, sender.opposite(), wire.frame(label, payload))
+}
+
+fn Exchange.propose(edit self, edit tx: Tx, seat: Seat, text: Str) {
+  edit ongoing = @call_to_edit(seat) else fail Refusal.no_peer
+  terms = ongoing.propose(seat.side, offer.parse(text))
+  @tell_both(edit tx, seat.code, reader => wire.proposed(terms, seat.side, reader))
+}
+
+// `agreed` goes in the same outboxes as frames do, so nobody gets a frame before its agreement.
+fn Exchange.accept(edit self, edit tx: Tx, seat: Seat, id: Int) fails Refusal {
+  edit ongoing = @call_to_edit(seat) else fail :no_peer
+  if not ongoing.accept(seat.side, id) { return @tell(edit tx, seat, wire.accepted(id)) }
+  terms = ongoing.current
+  @tell_both(edit tx, seat.code, reader => wire.agreed(terms, reader))
+}
+
+fn Exchange.reject(edit self, edit tx: Tx, seat: Seat, id: Int) fails Refusal {
+  edit ongoing = @call_to_edit(seat) else fail :no_peer
+  ongoing.reject(id)
+  @tell_both(edit tx, seat.code, reader => wire.rejected(id, seat.side, reader))
+}
+
+fn Exchange.call_to_edit(edit self, seat: Seat) -> edit Call? {
+  if edit @rooms.at_to_edit(seat.code) is :talking(ongoing) { ongoing } else { none }
 }
 
 // Ends the call for both callers, unless it has ended already.

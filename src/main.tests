@@ -156,6 +156,122 @@ test "frames that are sent at once each stay in their own call" {
   })
 }
 
+// Bob's new offer swaps his two numbers, so a frame that's read by the wrong agreement would turn
+// from sound into picture.
+const swapped = "800 | sound both, 96 opus 16-32 | picture both, 8 h264 100-800 height=360"
+
+// Has bob propose `swapped`, which becomes proposal 2 if it's the first.
+fn propose_swap() {
+  expect send("bob", "propose {swapped}\n").starts_with("proposed ")
+  expect receive("ann").starts_with("proposed ")
+}
+
+fn expect_first_agreement_works() {
+  expect send("bob", "frame 1 8 1\nb\n") == ""
+  expect send("ann", "frame 1 97 1\na\n") == "frame 1 111 1\nb\n"
+  expect receive("bob") == "frame 1 96 1\na\n"
+}
+
+test "the old agreement stays in force until both accept the new one" {
+  with_call(() => {
+    for_ann = " | sound both, 111 opus 32 | picture both, 97 h264 368 height=360\n"
+    for_bob = " | sound both, 96 opus 32 | picture both, 8 h264 368 height=360\n"
+    expect send("bob", "propose {swapped}\n") == "proposed 2 you{for_bob}"
+    expect receive("ann") == "proposed 2 peer{for_ann}"
+
+    expect send("ann", "accept 2\naccept 2\n") == "accepted 2\naccepted 2\n"
+    expect send("bob", "frame 2 8 1\nx\n") == "dropped 2 8 no_such_agreement\n"
+    expect_first_agreement_works()
+
+    expect send("bob", "accept 2\nframe 2 8 1\nx\n") == "agreed 2{for_bob}"
+    expect receive("ann") == "agreed 2{for_ann}frame 2 97 1\nx\n"
+  })
+}
+
+// Has both accept the open proposal.
+fn agree_on(id: Int) {
+  expect send("ann", "accept {id}\n") == "accepted {id}\n"
+  expect send("bob", "accept {id}\n").starts_with("agreed {id} ")
+  expect receive("ann").starts_with("agreed {id} ")
+}
+
+test "a frame that crosses a change keeps the label and the numbers that it was sent under" {
+  with_call(() => {
+    propose_swap()
+    agree_on(2)
+    _ = send("ann", "frame 1 111 3\nold\nframe 2 111 3\nnew\n")
+    expect receive("bob") == "frame 1 8 3\nold\nframe 2 96 3\nnew\n"
+
+    propose_swap()
+    agree_on(3)
+    expect send("ann", "frame 1 111 1\nx\n") == "dropped 1 111 no_such_agreement\n"
+  })
+}
+
+test "a rejected proposal leaves no trace, and a late answer can't touch the next one" {
+  with_call(() => {
+    propose_swap()
+    expect send("bob", "accept 2\n") == "accepted 2\n"
+    expect send("ann", "reject 2\n") == "rejected 2 you\n"
+    expect receive("bob") == "rejected 2 peer\n"
+    expect_first_agreement_works()
+
+    _ = send("ann", "propose 64 | sound both, 1 opus 32\n")
+    expect receive("bob") == "proposed 3 peer | sound both, 8 opus 32\n"
+    expect send("bob", "accept 2\nreject 2\n")
+      == "refused accept no_such_proposal\nrefused reject no_such_proposal\n"
+    expect send("ann", "accept 3\n") == "accepted 3\n"
+  })
+}
+
+test "only its author hears of a proposal that can't work" {
+  with_call(() => {
+    expect send("bob", "propose\n") == "refused propose bad_limit\n"
+    expect send("bob", "propose 99 | sound both, 1 gsm 13\n")
+      == "refused propose nothing_in_common\n"
+    expect send("bob", "propose 31 | sound both, 1 opus 16\n")
+      == "refused propose too_little_bandwidth\n"
+    expect_first_agreement_works()
+
+    _ = open("cat")
+    expect send("cat", "propose {old_app}\n") == "refused propose no_peer\n"
+  })
+}
+
+test "when proposals collide, both callers see the same one stand" {
+  with_call(() => {
+    heard = simulate(
+      only: [],
+      () => tasks.map([("ann", new_app), ("bob", swapped)], ((name, offered)) => {
+        send(name, "propose {offered}\n") + receive(name)
+      }),
+    )
+    [winner, loser] = heard.sorted_by(text => text.count("\n")) else panic("two callers")
+    expect winner.starts_with("proposed 2 you |") and winner.count("\n") == 1
+    expect loser.starts_with("proposed 2 peer |")
+    expect loser.lines()[1..] == ["refused propose collision"]
+
+    expect_first_agreement_works()
+    agree_on(2)
+  })
+}
+
+test "when a last accept crosses a reject, both callers see the same outcome" {
+  with_call(() => {
+    propose_swap()
+    _ = send("bob", "accept 2\n")
+    heard = simulate(
+      only: [],
+      () => tasks.map([("ann", "accept"), ("bob", "reject")], ((name, answer)) => {
+        send(name, "{answer} 2\n") + receive(name)
+      }),
+    )
+    outcome = if heard[0].starts_with("agreed") { "agreed 2 " } else { "rejected 2 " }
+    expect heard.all(text => text.starts_with(outcome))
+    expect heard.count(text => text.ends_with(" no_such_proposal\n")) == 1
+  })
+}
+
 test "frames that were sent before hanging up still arrive" {
   with_call(() => {
     expect last_words("ann", "frame 1 111 1\na\nbye\nframe 1 111 1\nb\n") == "ended bye\n"

@@ -21,7 +21,13 @@ pub fn parse_dial(line: Str) -> Dial? {
 }
 
 // What a caller may send once they're in a call.
-pub type Command = frame(label: Label, payload: List<u8>) | ping | bye
+pub type Command =
+  | frame(label: Label, payload: List<u8>)
+  | propose(offer: Text)
+  | accept(id: Int)
+  | reject(id: Int)
+  | ping
+  | bye
 
 // Why a connection is being closed.
 pub type Ending = bye | peer_left | bad_command | too_long | idle | full | shutdown
@@ -39,6 +45,9 @@ pub fn next_command(input: [u8]) -> (Command, Size)? fails Ending {
       payload = try payload_in(input[line_size + 1..], size)
       return (:frame(label, payload), line_size + 1 + payload.size + 1)
     }
+    ["propose", ..] => :propose(line.trim_start().trim_prefix("propose"))
+    ["accept", id] => :accept(parse_count(id) else fail :bad_command)
+    ["reject", id] => :reject(parse_count(id) else fail :bad_command)
     ["ping"] => :ping
     ["bye"] => :bye
     else => fail :bad_command
@@ -77,6 +86,18 @@ pub fn ended(why: Ending) -> Text { "ended {why.name}\n" }
 
 pub fn agreed(terms: Agreement, reader: Side) -> Text {
   "agreed {terms.id}{streams_for(terms, reader)}\n"
+}
+
+pub fn proposed(terms: Agreement, by: Side, reader: Side) -> Text {
+  "proposed {terms.id} {who(by, reader)}{streams_for(terms, reader)}\n"
+}
+
+pub fn accepted(id: Int) -> Text { "accepted {id}\n" }
+
+pub fn rejected(id: Int, by: Side, reader: Side) -> Text { "rejected {id} {who(by, reader)}\n" }
+
+fn who(side: Side, reader: Side) -> Str {
+  if side == reader { "you" } else { "peer" }
 }
 
 // Each caller sees the streams with their own directions and numbers.
