@@ -3,20 +3,28 @@
 import ./agreement { Agreement, Both, Side, Unworkable }
 import ./offer { Offer }
 
-pub data Proposal { terms: Frozen<Agreement>, has_accepted: Both<Bool> }
+// How long a proposal may stay open, since it blocks any other.
+const time_to_answer = 30s
+
+// How long frames are still carried under an agreement that has been replaced.
+const time_to_switch = 10s
+
+pub data Proposal { terms: Frozen<Agreement>, has_accepted: Both<Bool>, expires: MonotonicTime }
+
+data Replaced { terms: Frozen<Agreement>, expires: MonotonicTime }
 
 // The agreements are Frozen because each change to a call copies it.
 pub type Call {
   pub readonly current: Frozen<Agreement>,
   // Kept for frames that were on their way when it was replaced. No older one is needed: each
   // caller had heard of this one before they accepted `current`, and their frames arrive in order.
-  previous: Frozen<Agreement>? = none,
+  previous: Replaced? = none,
   pub readonly proposal: Proposal? = none,
   last_id: Int,
 }
   // An id never stands for two agreements, so a late frame or answer can't be taken for a new one.
   claim @current.id <= @last_id
-  claim if @previous is some(previous) { previous.id < @current.id }
+  claim if @previous is some(previous) { previous.terms.id < @current.id }
   claim if @proposal is some(open) { @current.id < open.terms.id and open.terms.id == @last_id }
   claim every method { @last_id >= old @last_id }
 
@@ -35,7 +43,12 @@ spec fn carries_the_same(before: Call, after: Call) -> Bool {
 pub type Refusal = no_peer | collision | no_such_proposal
 
 // Works out what the call would be with a new offer from one side, and returns that.
-pub fn Call.propose(edit self, side: Side, take offered: Offer) -> Frozen<Agreement> {
+pub fn Call.propose(
+  edit self,
+  side: Side,
+  take offered: Offer,
+  now: MonotonicTime,
+) -> Frozen<Agreement> {
   claim carries_the_same(old self, self)
   claim if fails { identical(self, old self) }
   claim if old @proposal is not none { fails Refusal.collision }
@@ -55,14 +68,19 @@ pub fn Call.propose(edit self, side: Side, take offered: Offer) -> Frozen<Agreem
   terms = Frozen.of(agreement.negotiate(@last_id + 1, offers))
 
   @last_id = terms.id
-  @proposal = Proposal { terms, has_accepted: Both { host: false, guest: false } }
+  @proposal = Proposal {
+    terms,
+    has_accepted: Both { host: false, guest: false },
+    expires: now + time_to_answer,
+  }
+
   terms
 }
 
 spec fn is_open(call: Call, id: Int) -> Bool { call.proposal is some(open) and open.terms.id == id }
 
 // Returns true if that put the proposal in force.
-pub fn Call.accept(edit self, side: Side, id: Int) -> Bool fails Refusal {
+pub fn Call.accept(edit self, side: Side, id: Int, now: MonotonicTime) -> Bool fails Refusal {
   claim succeeds == is_open(old self, id)
   claim if fails { identical(self, old self) }
   claim if succeeds and old @proposal is some(open) {
@@ -70,7 +88,7 @@ pub fn Call.accept(edit self, side: Side, id: Int) -> Bool fails Refusal {
       result
         and identical(@current, open.terms)
         and @previous is some(previous)
-        and identical(previous, old @current)
+        and identical(previous.terms, old @current)
         and @proposal is none
     } else {
       not result
@@ -87,7 +105,7 @@ pub fn Call.accept(edit self, side: Side, id: Int) -> Bool fails Refusal {
   open.has_accepted.of(side) = true
   if not open.has_accepted.of(side.other()) { return false }
 
-  @previous = replace(edit @current, open.terms)
+  @previous = Replaced { terms: replace(edit @current, open.terms), expires: now + time_to_switch }
   @proposal = none
   true
 }
@@ -102,29 +120,49 @@ pub fn Call.reject(edit self, id: Int) fails Refusal {
   @proposal = none
 }
 
+// Drops a proposal whose time is up, and returns its id.
+pub fn Call.expire_proposal(edit self, now: MonotonicTime) -> Int? {
+  claim carries_the_same(old self, self)
+  claim if old @proposal is some(open) and open.expires <= now {
+    result == open.terms.id and @proposal is none
+  } else {
+    result is none and identical(self, old self)
+  }
+
+  open = try @proposal
+  if now < open.expires { return none }
+  id = open.terms.id
+  @proposal = none
+  id
+}
+
 // What a frame says that it is: a format number, and the agreement that gives it its meaning.
 pub data Label { agreement: Int, number: u8 }
 
 pub type Undeliverable = no_such_agreement | not_agreed
 
 // Returns the label that the other caller gets on a frame that `sender` labeled `sent`.
-pub fn Call.relabel(self, sender: Side, sent: Label) -> Label fails Undeliverable {
+pub fn Call.relabel(self, sender: Side, sent: Label, now: MonotonicTime) -> Label
+    fails Undeliverable {
   claim if succeeds { result.agreement == sent.agreement }
   claim if sent.agreement == @current.id {
     @current.renumber(sender, sent.number) == if succeeds { some(result.number) } else { none }
-  } else if @previous is some(previous) and sent.agreement == previous.id {
-    previous.renumber(sender, sent.number) == if succeeds { some(result.number) } else { none }
+  } else if @previous is some(previous)
+      and sent.agreement == previous.terms.id
+      and now < previous.expires {
+    previous.terms.renumber(sender, sent.number)
+      == if succeeds { some(result.number) } else { none }
   } else {
     fails
   }
 
-  terms = @agreement_with(sent.agreement) else fail :no_such_agreement
+  terms = @agreement_with(sent.agreement, now) else fail :no_such_agreement
   number = terms.renumber(sender, sent.number) else fail :not_agreed
   Label { agreement: terms.id, number }
 }
 
-fn Call.agreement_with(self, id: Int) -> Frozen<Agreement>? {
+fn Call.agreement_with(self, id: Int, now: MonotonicTime) -> Frozen<Agreement>? {
   if @current.id == id { return @current }
   previous = try @previous
-  if previous.id == id { previous } else { none }
+  if previous.terms.id == id and now < previous.expires { previous.terms } else { none }
 }

@@ -84,7 +84,7 @@ pub fn Exchange.handle(edit self, edit tx: Tx, seat: Seat, command: Command) {
 fn Exchange.carry(edit self, edit tx: Tx, sender: Seat, sent: Label, payload: [u8]) {
   :talking(ongoing) = @rooms.at(sender.code)
     else return @tell(edit tx, sender, wire.dropped(sent, "no_such_agreement"))
-  label = ongoing.relabel(sender.side, sent) catch why {
+  label = ongoing.relabel(sender.side, sent, Clock.monotonic()) catch why {
     return @tell(edit tx, sender, wire.dropped(sent, why.name))
   }
 
@@ -93,14 +93,17 @@ fn Exchange.carry(edit self, edit tx: Tx, sender: Seat, sent: Label, payload: [u
 
 fn Exchange.propose(edit self, edit tx: Tx, seat: Seat, text: Str) {
   edit ongoing = @call_to_edit(seat) else fail Refusal.no_peer
-  terms = ongoing.propose(seat.side, offer.parse(text))
+  terms = ongoing.propose(seat.side, offer.parse(text), Clock.monotonic())
   @tell_both(edit tx, seat.code, reader => wire.proposed(terms, seat.side, reader))
 }
 
 // `agreed` goes in the same outboxes as frames do, so nobody gets a frame before its agreement.
 fn Exchange.accept(edit self, edit tx: Tx, seat: Seat, id: Int) fails Refusal {
   edit ongoing = @call_to_edit(seat) else fail :no_peer
-  if not ongoing.accept(seat.side, id) { return @tell(edit tx, seat, wire.accepted(id)) }
+  if not ongoing.accept(seat.side, id, Clock.monotonic()) {
+    return @tell(edit tx, seat, wire.accepted(id))
+  }
+
   terms = ongoing.current
   @tell_both(edit tx, seat.code, reader => wire.agreed(terms, reader))
 }
@@ -111,8 +114,20 @@ fn Exchange.reject(edit self, edit tx: Tx, seat: Seat, id: Int) fails Refusal {
   @tell_both(edit tx, seat.code, reader => wire.rejected(id, seat.side, reader))
 }
 
+// When the open proposal in this seat's call runs out of time.
+pub fn Exchange.proposal_deadline(self, seat: Seat) -> MonotonicTime? {
+  :talking(ongoing) = try @rooms.get(seat.code) else return none
+  ongoing.proposal?.expires
+}
+
+pub fn Exchange.expire_proposal(edit self, edit tx: Tx, seat: Seat) {
+  edit ongoing = @call_to_edit(seat) else return
+  id = ongoing.expire_proposal(Clock.monotonic()) else return
+  @tell_both(edit tx, seat.code, _ => wire.expired(id))
+}
+
 fn Exchange.call_to_edit(edit self, seat: Seat) -> edit Call? {
-  if edit @rooms.at_to_edit(seat.code) is :talking(ongoing) { ongoing } else { none }
+  if edit @rooms.get_to_edit(seat.code) is some(:talking(ongoing)) { ongoing } else { none }
 }
 
 // Ends the call for both callers, unless it has ended already.

@@ -208,6 +208,34 @@ test "a frame that crosses a change keeps the label and the numbers that it was 
   })
 }
 
+test "a replaced agreement carries frames for ten more seconds" {
+  with_call(() => {
+    propose_swap()
+    agree_on(2)
+    wait(9s)
+    expect send("ann", "frame 1 111 1\nx\n") == ""
+    wait(1s)
+    expect send("ann", "frame 1 111 1\ny\n") == "dropped 1 111 no_such_agreement\n"
+    expect receive("bob") == "frame 1 8 1\nx\n"
+  })
+}
+
+test "a proposal that isn't answered expires, and makes way for another" {
+  with_call(() => {
+    propose_swap()
+    _ = send("bob", "accept 2\n")
+    wait(29s)
+    expect receive("ann") == ""
+    wait(1s)
+    expect receive("bob") == "expired 2\n"
+    expect send("ann", "accept 2\n") == "expired 2\nrefused accept no_such_proposal\n"
+    expect_first_agreement_works()
+
+    propose_swap()
+    agree_on(3)
+  })
+}
+
 test "a rejected proposal leaves no trace, and a late answer can't touch the next one" {
   with_call(() => {
     propose_swap()

@@ -68,16 +68,25 @@ fn converse(edit connection: listener.Connection, caller: Caller) fails listener
     connection.send_while_reading(output.bytes, max_read_ahead)
     if output.is_last { return }
 
+    idle_at = last_heard + options.idle_timeout
+    expires = shared_state.read(Calls, calls => calls.proposal_deadline(seat))
     connection.mark_idle()
     _ = connection.wait_for_more_input_or(
       seat.bell(),
-      last_heard + options.idle_timeout - Clock.monotonic(),
+      min(idle_at, expires else idle_at) - Clock.monotonic(),
       () => shared_state.read(Calls, calls => calls.has_output(seat)),
     )
 
     // Look at the input however the wait ended, or a caller who's sent a lot would never be heard.
-    if run_commands(edit connection, seat) { last_heard = Clock.monotonic() }
-    if Clock.monotonic() >= last_heard + options.idle_timeout { hang_up(seat, :idle) }
+    if run_commands(edit connection, seat) {
+      last_heard = Clock.monotonic()
+    } else if Clock.monotonic() >= idle_at {
+      hang_up(seat, :idle)
+    }
+
+    if expires is some(deadline) and Clock.monotonic() >= deadline {
+      shared_state.change(Calls, (calls, tx) => calls.expire_proposal(edit tx, seat))
+    }
   }
 }
 

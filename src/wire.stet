@@ -96,6 +96,8 @@ pub fn accepted(id: Int) -> Text { "accepted {id}\n" }
 
 pub fn rejected(id: Int, by: Side, reader: Side) -> Text { "rejected {id} {who(by, reader)}\n" }
 
+pub fn expired(id: Int) -> Text { "expired {id}\n" }
+
 fn who(side: Side, reader: Side) -> Str {
   if side == reader { "you" } else { "peer" }
 }
