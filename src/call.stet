@@ -40,7 +40,7 @@ spec fn carries_the_same(before: Call, after: Call) -> Bool {
   identical(after.current, before.current) and identical(after.previous, before.previous)
 }
 
-pub type Refusal = no_peer | collision | no_such_proposal
+pub type Refusal = no_peer | congested | collision | no_such_proposal
 
 // Works out what the call would be with a new offer from one side, and returns that.
 pub fn Call.propose(

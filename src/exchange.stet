@@ -88,10 +88,16 @@ fn Exchange.carry(edit self, edit tx: Tx, sender: Seat, sent: Label, payload: [u
     return @tell(edit tx, sender, wire.dropped(sent, why.name))
   }
 
-  @send(edit tx, sender.opposite(), wire.frame(label, payload))
+  receiver = sender.opposite()
+  if not @outboxes.at(receiver).has_room_for_frame() {
+    return @tell(edit tx, sender, wire.dropped(sent, "congested"))
+  }
+
+  @send(edit tx, receiver, wire.frame(label, payload))
 }
 
 fn Exchange.propose(edit self, edit tx: Tx, seat: Seat, text: Str) {
+  if @is_backed_up(seat.opposite()) { fail Refusal.congested }
   edit ongoing = @call_to_edit(seat) else fail Refusal.no_peer
   terms = ongoing.propose(seat.side, offer.parse(text), Clock.monotonic())
   @tell_both(edit tx, seat.code, reader => wire.proposed(terms, seat.side, reader))
@@ -121,7 +127,8 @@ pub fn Exchange.proposal_deadline(self, seat: Seat) -> MonotonicTime? {
 }
 
 pub fn Exchange.expire_proposal(edit self, edit tx: Tx, seat: Seat) {
-  edit ongoing = @call_to_edit(seat) else return
+  if @proposal_deadline(seat) is none { return }  // Editing a room copies it, so look first.
+  edit ongoing = @call_to_edit(seat) else panic("only a call has a proposal")
   id = ongoing.expire_proposal(Clock.monotonic()) else return
   @tell_both(edit tx, seat.code, _ => wire.expired(id))
 }
@@ -145,6 +152,10 @@ pub fn Exchange.leave(edit self, edit tx: Tx, seat: Seat) {
 }
 
 pub fn Exchange.has_output(self, seat: Seat) -> Bool { @outboxes.at(seat).has_output() }
+
+pub fn Exchange.is_backed_up(self, seat: Seat) -> Bool {
+  @outboxes.get(seat) is some(waiting) and waiting.is_full()
+}
 
 pub fn Exchange.take_output(edit self, seat: Seat) -> Output {
   @outboxes.at_to_edit(seat).take_output()

@@ -300,6 +300,78 @@ test "when a last accept crosses a reject, both callers see the same outcome" {
   })
 }
 
+// Returns all that arrives until the relay has gone quiet.
+fn catch_up(caller: Str) -> Text {
+  var text = ""
+  loop {
+    more = receive(caller)
+    if more.is_empty() { return text }
+    text.add(more)
+  }
+}
+
+// Has ann send more than the relay will hold for bob, who isn't reading. Returns the frames that
+// she wasn't told were dropped, as bob should get them.
+fn flood_bob() -> Text {
+  var carried = "", dropped = 0
+  for i in 0..14 {
+    payload = "{i}".pad_end(60_000)
+    reply = send("ann", "frame 1 97 60000\n{payload}\n")
+    if reply.is_empty() {
+      carried.add("frame 1 96 60000\n{payload}\n")
+    } else {
+      expect reply == "dropped 1 97 congested\n"
+      dropped += 1
+    }
+  }
+
+  expect dropped > 0 and carried.size > 512 << 10
+  carried
+}
+
+test "a slow caller misses whole frames, and never a change of agreement" {
+  with_call(() => {
+    carried = flood_bob()
+    expect send("ann", "propose 64 | sound both, 1 opus 32\n").starts_with("proposed 2 you")
+    expect catch_up("bob") == "{carried}proposed 2 peer | sound both, 8 opus 32\n"
+    expect_first_agreement_works()
+  })
+}
+
+test "endless proposals can't push a slow caller out of the call" {
+  with_call(() => {
+    _ = flood_bob()
+    var id = 2, replies = ""
+    while not replies.contains("refused propose congested\n") {
+      expect id < 3000
+      rounds = List.filled_by(100, i => "propose 64 | sound both, 1 opus 32\nreject {id + i}\n")
+      replies = send("ann", rounds.join(""))
+      id += 100
+    }
+
+    expect catch_up("bob").ends_with(" peer\n")
+    expect_first_agreement_works()
+  })
+}
+
+test "a slow caller gets their whole backlog before the call's end" {
+  with_call(() => {
+    carried = flood_bob()
+    close("ann")
+    expect catch_up("bob") == "{carried}ended peer_left\n"
+  })
+}
+
+test "a caller who stops reading for good is cut off" {
+  with_call(() => {
+    _ = flood_bob()
+    wait(30s)
+    expect send("ann", "ping\n") == "pong\n"
+    wait(50s)
+    expect last_words("ann") == "ended peer_left\n"
+  })
+}
+
 test "frames that were sent before hanging up still arrive" {
   with_call(() => {
     expect last_words("ann", "frame 1 111 1\na\nbye\nframe 1 111 1\nb\n") == "ended bye\n"

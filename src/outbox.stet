@@ -2,10 +2,22 @@
 // order and a slow caller holds up nobody else.
 import shared_state { Queue, Visitor }
 
-pub type Outbox { messages: Queue<List<u8>> = Queue(), is_closed: Bool = false }
+// Frames are turned away at the first limit, which leaves room to propose a cheaper agreement.
+const max_backlog_for_frames = 512 << 10
+const max_backlog = 768 << 10
 
-// If `is_last` is set, the connection ends after these bytes.
-pub data Output { bytes: List<u8>, is_last: Bool }
+// Roughly what a message takes in memory besides its bytes.
+const message_overhead = 64
+
+// A backlog goes out in writes of about this size, so that its caller is heard between them.
+const write_size = 64 << 10
+
+pub type Outbox { messages: Queue<List<u8>> = Queue(), backlog: Size = 0, is_closed: Bool = false }
+
+// What the connection should do once it has sent some output.
+pub type NextStep = read_input | keep_writing | close
+
+pub data Output { bytes: List<u8>, next_step: NextStep }
 
 pub fn Outbox.new() -> Outbox { Outbox {} }
 
@@ -13,13 +25,33 @@ pub fn Outbox.visit_tables(edit self, edit visitor: Visitor) { @messages.visit(e
 
 pub fn Outbox.has_output(self) -> Bool { not @messages.is_empty() }
 
-pub fn Outbox.add(edit self, take message: List<u8>) { @messages.push_back(message) }
+pub fn Outbox.has_room_for_frame(self) -> Bool { @backlog < max_backlog_for_frames }
+
+pub fn Outbox.is_full(self) -> Bool { @backlog >= max_backlog }
+
+// This never refuses, because a caller mustn't miss a change of agreement. What bounds the backlog
+// is that a full outbox stops new frames, new proposals and its own caller's commands.
+pub fn Outbox.add(edit self, take message: List<u8>) {
+  @backlog += message.size + message_overhead
+  @messages.push_back(message)
+}
 
 pub fn Outbox.close(edit self) { @is_closed = true }
 
 pub fn Outbox.take_output(edit self) -> Output {
   var bytes = List<u8>()
-  while @messages.pop_front() is some(message) { bytes.extend(message) }
+  while bytes.size < write_size and @messages.pop_front() is some(message) {
+    @backlog -= message.size + message_overhead
+    bytes.extend(message)
+  }
 
-  Output { bytes, is_last: @is_closed }
+  Output { bytes, next_step: @next_step() }
+}
+
+fn Outbox.next_step(self) -> NextStep {
+  if @is_closed {
+    return if @has_output() { :keep_writing } else { :close }
+  }
+
+  if @is_full() { :keep_writing } else { :read_input }
 }

@@ -2,6 +2,7 @@
 import codec
 import net
 import shared_state
+import tasks
 import server/listener
 import ./agreement { Unworkable }
 import ./exchange { Calls, NoSuchCall, Seat }
@@ -14,6 +15,7 @@ const max_read_ahead = 128 << 10
 pub const options: listener.Options = listener.Options {
   shutdown_timeout: 4s,
   files_per_connection: 0,
+  memory_per_connection: 3 << 19,  // a full outbox, the buffers and a call's agreements
 }
 
 // However a connection ends, even in a panic, its Caller is dropped, and that hangs up.
@@ -64,33 +66,43 @@ fn converse(edit connection: listener.Connection, caller: Caller) fails listener
   var last_heard = Clock.monotonic()
   loop {
     if listener.is_draining() { fail :draining }
-    output = shared_state.change(Calls, (calls, _) => calls.take_output(seat))
+    output = shared_state.change(Calls, (calls, tx) => {
+      calls.expire_proposal(edit tx, seat)
+      calls.take_output(seat)
+    })
+
     connection.send_while_reading(output.bytes, max_read_ahead)
-    if output.is_last { return }
-
-    idle_at = last_heard + options.idle_timeout
-    expires = shared_state.read(Calls, calls => calls.proposal_deadline(seat))
     connection.mark_idle()
-    _ = connection.wait_for_more_input_or(
-      seat.bell(),
-      min(idle_at, expires else idle_at) - Clock.monotonic(),
-      () => shared_state.read(Calls, calls => calls.has_output(seat)),
-    )
+    match output.next_step {
+      :close => return
+      :keep_writing => continue
+      :read_input => {}
+    }
 
-    // Look at the input however the wait ended, or a caller who's sent a lot would never be heard.
+    // This comes before any wait, since input may have arrived during the write.
+    idle_at = last_heard + options.idle_timeout
     if run_commands(edit connection, seat) {
       last_heard = Clock.monotonic()
     } else if Clock.monotonic() >= idle_at {
       hang_up(seat, :idle)
-    }
-
-    if expires is some(deadline) and Clock.monotonic() >= deadline {
-      shared_state.change(Calls, (calls, tx) => calls.expire_proposal(edit tx, seat))
+    } else {
+      wait_for_work(edit connection, seat, idle_at)
     }
   }
 }
 
-// Runs each command that has arrived whole, and returns whether there was one.
+// Waits for input, for something to send, or for a deadline.
+fn wait_for_work(edit connection: listener.Connection, seat: Seat, idle_at: MonotonicTime) {
+  expires = shared_state.read(Calls, calls => calls.proposal_deadline(seat))
+  _ = connection.wait_for_more_input_or(
+    seat.bell(),
+    min(idle_at, expires else idle_at) - Clock.monotonic(),
+    () => shared_state.read(Calls, calls => calls.has_output(seat)),
+  )
+}
+
+// Runs the commands that have arrived whole, until their replies fill the outbox. Returns whether
+// there was one.
 fn run_commands(edit connection: listener.Connection, seat: Seat) -> Bool {
   var has_run = false
   loop {
@@ -103,6 +115,10 @@ fn run_commands(edit connection: listener.Connection, seat: Seat) -> Bool {
     shared_state.change(Calls, (calls, tx) => calls.handle(edit tx, seat, command))
     connection.skip(size)
     has_run = true
+
+    // A burst of proposals can be a lot of work, and other calls' frames mustn't wait for it all.
+    if not tasks.yield_now() { return true }
+    if shared_state.read(Calls, calls => calls.is_backed_up(seat)) { return true }
   }
 }
 
