@@ -1,7 +1,13 @@
-// Tries the built relay over real sockets. Its path is in PROGRAM, and a free port is in PORT.
+// Tries the built relay over real sockets, with the largest messages and with many calls at once.
+// Its path is in PROGRAM, and a free port is in PORT.
 import exec
 import net
 import settings
+import tasks
+import server/listener { Connection }
+
+const max_line_size = 16 << 10
+const max_frame_size = 64 << 10
 
 fn main() {
   program = Env.get("PROGRAM") else panic("PROGRAM isn't set")
@@ -11,9 +17,114 @@ fn main() {
     else panic("the relay didn't start")
   if Exec.stream(relay, :output)?.next() is none { panic("the relay didn't start") }
 
-  caller = net.connect("127.0.0.1", port)
-  caller.add("open 100 | sound both, 0 pcmu 64\n".bytes)
-  if not (caller.next() else []).starts_with("waiting ") { panic("the call wasn't opened") }
+  renegotiate_largest_offer(port)
+  flood_with_largest_frames(port)
+  _ = tasks.map_index(100, _ => keep_changing(port))
 
   if exec.stop(relay, :term, 10s) is not :exited(0) { panic("the relay didn't stop cleanly") }
+}
+
+// Connects two callers with the same offer, and reads their first agreement.
+fn with_call(
+  port: net.Port,
+  offer: Str,
+  scenario: fn(edit Connection, edit Connection) fails listener.EndReason,
+) {
+  host_socket = net.connect("127.0.0.1", port)
+  guest_socket = net.connect("127.0.0.1", port)
+  var host = listener.wrap_outgoing(host_socket.id(), 30s)
+  var guest = listener.wrap_outgoing(guest_socket.id(), 30s)
+  say(edit host, "open {offer}")
+  say(edit guest, "join {hear(edit host, "waiting ")} {offer}")
+  _ = hear(edit host, "agreed 1 ")
+  _ = hear(edit guest, "agreed 1 ")
+  scenario(edit host, edit guest)
+}
+
+fn say(edit caller: Connection, text: Str) {
+  caller.send("{text}\n")
+  caller.flush()
+}
+
+// Reads a line that has to begin with `start`, and returns the rest of it.
+fn hear(edit caller: Connection, start: Str) -> Text {
+  line = caller.read_line(max_frame_size + 1).utf8_lossy()
+  line.strip_prefix(start) else panic("expected '{start}', but got '{line.first_bytes(99)}'")
+}
+
+fn frame(id: Int, number: Int, payload: Str) -> Text {
+  "frame {id} {number} {payload.size}\n{payload}"
+}
+
+fn hear_frame(edit caller: Connection, id: Int, number: Int, payload: Str) {
+  for line in frame(id, number, payload).lines() {
+    if hear(edit caller, line) != "" { panic("a frame was changed") }
+  }
+}
+
+// Every format is compatible with every other, which is the most work for the relay.
+fn renegotiate_largest_offer(port: net.Port) {
+  var offer = "1000000000"
+  for stream in 0..8 {
+    offer.add("|s{stream} both")
+    for rank in 0..16 {
+      offer.add(",{stream * 16 + rank} x 1-1000000000")
+      for parameter in 0..8 { offer.add(" p{parameter}=1-1000000") }
+    }
+  }
+
+  with_call(port, offer, (host, guest) => {
+    for id in 2..50 {
+      say(edit guest, "propose {offer}".pad_end(max_line_size) + "\nreject {id}")
+      if hear(edit host, "proposed {id} peer").count("|") != 8 { panic("a stream was dropped") }
+      _ = hear(edit host, "rejected {id} peer")
+      _ = hear(edit guest, "proposed {id} you")
+      _ = hear(edit guest, "rejected {id} you")
+    }
+  })
+}
+
+// The guest doesn't read until the host has sent 64 MB. Each frame has to arrive whole and in
+// order, or else be reported as dropped.
+fn flood_with_largest_frames(port: net.Port) {
+  with_call(port, "99 | picture both, 7 av1 9", (host, guest) => {
+    var carried = List<Int>()
+    for i in 0..1000 {
+      say(edit host, frame(1, 7, "{i}".pad_end(max_frame_size)) + "\nping")
+      match hear(edit host, "") {
+        "pong" => carried.push(i)
+        "dropped 1 7 congested" => _ = hear(edit host, "pong")
+        else => panic("an unexpected reply to a frame")
+      }
+    }
+
+    if not (8 <= carried.size < 1000) { panic("{carried.size} frames were held") }
+    for i in carried { hear_frame(edit guest, 1, 7, "{i}".pad_end(max_frame_size)) }
+    say(edit host, "bye")
+    _ = hear(edit guest, "ended peer_left")
+  })
+}
+
+// The guest's numbers swap in each agreement, and the host keeps 1 for sound and 2 for picture.
+fn offer_for(id: Int) -> Text {
+  "999 | sound both, {2 - id % 2} opus 32 | picture both, {1 + id % 2} av1 300"
+}
+
+// The host's sound under the old agreement reaches the relay after each change.
+fn keep_changing(port: net.Port) {
+  with_call(port, offer_for(1), (host, guest) => {
+    for id in 2..50 {
+      say(edit guest, "propose {offer_for(id)}\naccept {id}")
+      _ = hear(edit guest, "proposed {id} you")
+      _ = hear(edit guest, "accepted {id}")
+      _ = hear(edit host, "proposed {id} peer")
+      say(edit host, "accept {id}\n{frame(id - 1, 1, "late sound")}")
+      _ = hear(edit host, "agreed {id} ")
+      say(edit host, frame(id, 2, "picture"))
+
+      _ = hear(edit guest, "agreed {id} ")
+      hear_frame(edit guest, id - 1, 2 - (id - 1) % 2, "late sound")
+      hear_frame(edit guest, id, 1 + id % 2, "picture")
+    }
+  })
 }
