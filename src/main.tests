@@ -262,7 +262,8 @@ test "only its author hears of a proposal that can't work" {
     expect_first_agreement_works()
 
     _ = open("cat")
-    expect send("cat", "propose {old_app}\n") == "refused propose no_peer\n"
+    expect send("cat", "propose {old_app}\naccept 1\nreject 1\n")
+      == "refused propose no_peer\nrefused accept no_peer\nrefused reject no_peer\n"
   })
 }
 
@@ -354,6 +355,14 @@ test "endless proposals can't push a slow caller out of the call" {
   })
 }
 
+test "a burst whose replies overfill the outbox is answered in full" {
+  with_call(() => {
+    _ = flood_bob()
+    replies = send("bob", "ping\n".repeat(12_000)) + catch_up("bob")
+    expect replies.count("pong\n") == 12_000
+  })
+}
+
 test "a slow caller gets their whole backlog before the call's end" {
   with_call(() => {
     carried = flood_bob()
@@ -407,6 +416,15 @@ test "a line that isn't a command ends the connection" {
   with_call(() => {
     expect last_words("eve", "hello\nopen {new_app}\n") == "ended bad_command\n"
     expect last_words("ann", "hello\nping\n") == "ended bad_command\n"
+  })
+}
+
+test "a caller who hasn't dialed is held to the same limits" {
+  with_relay(() => {
+    expect last_words("ann", "open ".pad_end(17 << 10)) == "ended too_long\n"
+    expect send("bob", "open ?\n") == "refused open bad_limit\n"
+    wait(60s)
+    expect last_words("bob") == "ended idle\n"
   })
 }
 
