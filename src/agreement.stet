@@ -6,6 +6,8 @@ import ./offer { Amount, Direction, Format, Offer, Range }
 pub type Side = host | guest
 
 pub fn Side.other(self) -> Side {
+  claim result != self
+
   if self is :host { :guest } else { :host }
 }
 

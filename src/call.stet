@@ -145,6 +145,8 @@ pub type Undeliverable = no_such_agreement | not_agreed
 pub fn Call.relabel(self, sender: Side, sent: Label, now: MonotonicTime) -> Label
     fails Undeliverable {
   claim if succeeds { result.agreement == sent.agreement }
+
+  // A frame is carried just if the agreement that it names is still honored, and allows it.
   claim if sent.agreement == @current.id {
     @current.renumber(sender, sent.number) == if succeeds { some(result.number) } else { none }
   } else if @previous is some(previous)
