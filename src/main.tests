@@ -355,7 +355,7 @@ test "endless proposals can't push a slow caller out of the call" {
   })
 }
 
-test "a burst whose replies overfill the outbox is answered in full" {
+test "a slow caller's burst of commands is answered in full" {
   with_call(() => {
     _ = flood_bob()
     replies = send("bob", "ping\n".repeat(12_000)) + catch_up("bob")

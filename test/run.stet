@@ -19,6 +19,7 @@ fn main() {
 
   renegotiate_largest_offer(port)
   flood_with_largest_frames(port)
+  fill_outbox_with_replies(port)
   _ = tasks.map_index(100, _ => keep_changing(port))
 
   if exec.stop(relay, :term, 10s) is not :exited(0) { panic("the relay didn't stop cleanly") }
@@ -102,6 +103,14 @@ fn flood_with_largest_frames(port: net.Port) {
     for i in carried { hear_frame(edit guest, 1, 7, "{i}".pad_end(max_frame_size)) }
     say(edit host, "bye")
     _ = hear(edit guest, "ended peer_left")
+  })
+}
+
+// The relay has to pause partway through these commands, and then take up the rest.
+fn fill_outbox_with_replies(port: net.Port) {
+  with_call(port, "99 | picture both, 7 av1 9", (host, _) => {
+    host.send_while_reading("ping\n".repeat(200_000), 2 << 20)
+    for _ in 0..200_000 { _ = hear(edit host, "pong") }
   })
 }
 
