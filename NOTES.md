@@ -17,3 +17,13 @@ SPEC.md is a brief, so these were decided here.
 5. The agreement only changes once both of us have accepted that very change.
 6. A proposal that's refused, rejected, ignored or crossed by another leaves our call as it was.
 7. Nobody else gets into our call or receives its frames.
+
+## Other rules
+- A frame is dropped while the relay holds 512 KiB for its receiver, and a proposal is refused at 768 KiB. Each message counts for 64 bytes more than its size. Nothing but frames is ever dropped from a running call.
+- While a write to a caller is blocked, their own commands and frames wait for it. A caller who reads nothing for a minute is then cut off, with no `ended`.
+- A replaced agreement stops carrying frames at once if its successor is replaced too, even within the 10 seconds.
+- Either caller may reject an open proposal, even after making or accepting it. Accepting twice counts once.
+- A proposal that's rejected or expires uses up its id, so the ids of agreements can have gaps.
+- An agreement has at least one stream, so a call can't be put on hold by proposing none.
+- A refused `join` leaves the code usable, and the host isn't told. A code works for one guest, and a caller who loses their connection can't rejoin.
+- A caller whose peer hangs up still gets all that was carried before that. A shutdown ends every call at once, and discards what's still held.

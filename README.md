@@ -1,5 +1,85 @@
 # Call relay
-A relay that agrees on the streams that two callers can both handle, and carries their frames over TCP.
+A TCP relay for two callers whose apps support different formats. It picks the streams that both can handle within their bandwidth, carries their frames while translating each side's format numbers, and lets them change the agreement mid-call.
 
     stet build
     tmp/main --listen 127.0.0.1:9000
+
+Calls are kept in memory, and nothing is encrypted.
+
+## A call
+Connect twice, as with `nc 127.0.0.1 9000`. Below, `ann>` is what Ann sends and `ann<` is what she gets. Use the code that the relay gives you.
+
+    ann> open 2000 | sound both, 111 opus 16-64 | picture both, 96 av1 200-900, 97 h264 300-1500 height=360-1080
+    ann< waiting CODE
+    bob> join CODE 1000 | sound both, 8 opus 16-32 | picture both, 96 h264 100-800 height=240-720
+    bob< agreed 1 | sound both, 8 opus 32 | picture both, 96 h264 468 height=360-720
+    ann< agreed 1 | sound both, 111 opus 32 | picture both, 97 h264 468 height=360-720
+    ann> frame 1 111 5
+    ann> hello
+    bob< frame 1 8 5
+    bob< hello
+
+Bob's network gets worse, so he proposes a lower limit, with new numbers. The picture no longer fits.
+
+    bob> propose 100 | sound both, 9 opus 16-32 | picture both, 8 h264 100-800
+    bob< proposed 2 you | sound both, 9 opus 32
+    ann< proposed 2 peer | sound both, 111 opus 32
+    bob> accept 2
+    bob< accepted 2
+    ann> accept 2
+    ann< agreed 2 | sound both, 111 opus 32
+    bob< agreed 2 | sound both, 9 opus 32
+    ann> frame 2 111 2
+    ann> hi
+    bob< frame 2 9 2
+    bob< hi
+    ann> bye
+    ann< ended bye
+    bob< ended peer_left
+
+## Offers
+    LIMIT | STREAM DIRECTION, NUMBER FORMAT KBPS PARAMETER=RANGE …, NUMBER FORMAT KBPS … | STREAM …
+
+- LIMIT is in kbit/s, for both directions together. KBPS is a range, for one direction, and starts at 1 or more.
+- List the most important stream first, and each stream's best format first. DIRECTION is `send`, `receive` or `both`.
+- NUMBER is your own number for the format, from 0 to 255, and may appear once in an offer. A format may be listed again under another number, with other ranges.
+- A range is `16-64` or just `64`, up to 1,000,000,000. A name has 1 to 32 of `a-z 0-9 _ - .`, and means nothing to the relay.
+- An offer has up to 8 streams, each with up to 16 formats, each with up to 8 parameters.
+
+Streams and formats are matched by name, and all their ranges have to overlap. Both are ranked by the sum of their places in the two lists, and the order of the caller who opened the call settles a tie. Going down the ranking, a stream is kept if its cheapest form still fits the lower limit. Then each kept stream in turn gets its best format and highest rate that leave room for the cheapest forms of those below it.
+
+An agreement lists its streams in the same way, with your own directions and numbers, one rate, and the range of each parameter that you both allow.
+
+## Messages
+A message is a line of up to 16 KiB. A `frame` line is followed by SIZE bytes, up to 64 KiB, and a newline.
+
+| You send | You get | Your peer gets |
+|-|-|-|
+| `open OFFER` | `waiting CODE` | |
+| `join CODE OFFER` | `agreed 1 STREAMS` | the same |
+| `frame ID NUMBER SIZE` | nothing, or `dropped ID NUMBER WHY` | `frame ID THEIR_NUMBER SIZE`, unless it was dropped |
+| `propose OFFER` | `proposed ID you STREAMS` | `proposed ID peer STREAMS` |
+| `accept ID` | `accepted ID`, or `agreed ID STREAMS` once both have | `agreed ID STREAMS` once both have |
+| `reject ID` | `rejected ID you` | `rejected ID peer` |
+| `ping` | `pong` | |
+| `bye` | `ended bye` | `ended peer_left` |
+
+Begin with `open` or `join`, and use the rest once one has succeeded. Send something at least once a minute.
+
+**Changes.** A proposal replaces your own offer, and is negotiated against the one that your peer has in force. Only one can be open at a time, and after 30 seconds both callers get `expired ID`. Switch to a new agreement as soon as you read its `agreed`, and keep the one before for reading: frames that were sent under it are carried for 10 more seconds, with its id and its numbers.
+
+**When something goes wrong.**
+- `refused COMMAND WHY` changes nothing. WHY is `nothing_in_common`, `too_little_bandwidth`, `no_such_call`, `no_peer`, `collision`, `no_such_proposal`, `congested` or a mistake in the offer, such as `repeated_number`.
+- A frame is `dropped` for `no_such_agreement`, `not_agreed`, or `congested` if your peer is too far behind in reading.
+- `ended WHY` closes the connection. WHY is `bye`, `peer_left`, `bad_command`, `too_long`, `idle`, `full` or `shutdown`.
+
+## What's proved
+- Every agreed or proposed stream lies within both callers' offers: its direction, format, rate and parameters. The streams' total fits both limits.
+- Given the ranked streams, one is dropped only if it can't fit beside the more important ones at their lowest, and each gets the best that fits with the less important ones at their lowest. Finding and ranking the shared streams and formats is only tested, against a model that tries every set.
+- The label that's worked out for a frame names the agreement that its sender named. Its number stands for the same stream and format in the receiver's offer as the sender's did in theirs. An id is never used twice in a call.
+- Accepting changes the agreement just when both sides have accepted the same proposal. Proposing, rejecting, expiring and colliding leave the agreement and the frames' labels as they were.
+
+Everything around those decisions is only tested: reading offers and commands, writing messages, passing each command to the right call and side, that a workable proposal isn't refused, that payloads arrive unchanged and in order, keeping strangers out, the time limits and slow callers. The tests run the real server on a simulated network, with callers who act at once, and test/run.stet runs the built one with the largest messages and a hundred calls.
+
+## The code
+In src/, offer.stet reads offers, agreement.stet negotiates, budget.stet shares out bandwidth, and call.stet has the rules for changes and labels. exchange.stet holds all the calls, with an outbox.stet for each caller. wire.stet has the messages, and talk.stet runs a connection.
