@@ -75,7 +75,7 @@ Begin with `open` or `join`, and use the rest once one has succeeded. Send somet
 
 ## What's proved
 - Every agreed or proposed stream lies within both callers' offers: its direction, format, rate and parameters. The streams' total fits both limits.
-- Given the ranked streams, one is dropped only if it can't fit beside the more important ones at their lowest, and each gets the best that fits with the less important ones at their lowest. Finding and ranking the shared streams and formats is only tested, against a model that tries every set.
+- In sharing a limit among ranked streams, one is dropped only if it can't fit beside the more important ones at their lowest, and each gets the best that fits with the less important ones at their lowest. Finding and ranking the shared streams and formats, and building the agreement from their shares, is only tested, against a model that tries every set.
 - The label that's worked out for a frame names the agreement that its sender named. Its number stands for the same stream and format in the receiver's offer as the sender's did in theirs. An id is never used twice in a call.
 - Accepting changes the agreement just when both sides have accepted the same proposal. Proposing, rejecting, expiring and colliding leave the agreement and the frames' labels as they were.
 
