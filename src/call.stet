@@ -30,7 +30,10 @@ pub type Call {
 
 pub fn Call.new(take offers: Both<Offer>) -> Call fails Unworkable {
   claim if succeeds {
-    identical(result.current.offers, old offers) and result.proposal is none
+    result.current.id == 1
+      and identical(result.current.offers, old offers)
+      and result.previous is none
+      and result.proposal is none
   }
 
   Call { current: Frozen.of(agreement.negotiate(1, offers)), last_id: 1 }
@@ -57,6 +60,7 @@ pub fn Call.propose(
       and identical(open.terms, result)
       and not open.has_accepted.host
       and not open.has_accepted.guest
+      and open.expires == now + 30s
       and result.id > old @last_id
       and identical(result.offers.of(side), old offered)
       and identical(result.offers.of(side.other()), @current.offers.of(side.other()))
@@ -89,14 +93,28 @@ pub fn Call.accept(edit self, side: Side, id: Int, now: MonotonicTime) -> Bool f
         and identical(@current, open.terms)
         and @previous is some(previous)
         and identical(previous.terms, old @current)
+        and previous.expires == now + 10s
         and @proposal is none
     } else {
       not result
         and carries_the_same(old self, self)
         and @proposal is some(still_open)
         and identical(still_open.terms, open.terms)
+        and still_open.expires == open.expires
         and still_open.has_accepted.of(side)
         and not still_open.has_accepted.of(side.other())
+    }
+  }
+
+  // A frame that was on its way during the change is still carried, with the same label.
+  claim every sender: Side {
+    every number: u8 {
+      every arrival: MonotonicTime {
+        sent = Label { agreement: old @current.id, number }
+        if arrival < now + 10s and (old self).relabel(sender, sent, now) returns label {
+          @relabel(sender, sent, arrival) == label
+        }
+      }
     }
   }
 
