@@ -81,11 +81,9 @@ pub fn Call.propose(
   terms
 }
 
-spec fn is_open(call: Call, id: Int) -> Bool { call.proposal is some(open) and open.terms.id == id }
-
 // Returns true if that put the proposal in force.
 pub fn Call.accept(edit self, side: Side, id: Int, now: MonotonicTime) -> Bool fails Refusal {
-  claim succeeds == is_open(old self, id)
+  claim succeeds == (old @proposal is some(open) and open.terms.id == id and now < open.expires)
   claim if fails { identical(self, old self) }
   claim if succeeds and old @proposal is some(open) {
     if open.has_accepted.of(side.other()) {
@@ -119,7 +117,7 @@ pub fn Call.accept(edit self, side: Side, id: Int, now: MonotonicTime) -> Bool f
   }
 
   edit open = @proposal else fail :no_such_proposal
-  if open.terms.id != id { fail :no_such_proposal }
+  if open.terms.id != id or now >= open.expires { fail :no_such_proposal }
   open.has_accepted.of(side) = true
   if not open.has_accepted.of(side.other()) { return false }
 
@@ -131,7 +129,7 @@ pub fn Call.accept(edit self, side: Side, id: Int, now: MonotonicTime) -> Bool f
 // Either side may reject a proposal until it's in force, even after making or accepting it.
 pub fn Call.reject(edit self, id: Int) fails Refusal {
   claim carries_the_same(old self, self)
-  claim succeeds == is_open(old self, id)
+  claim succeeds == (old @proposal is some(open) and open.terms.id == id)
   claim if fails { identical(self, old self) } else { @proposal is none }
 
   if @proposal?.terms.id != id { fail :no_such_proposal }

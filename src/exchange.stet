@@ -59,6 +59,9 @@ pub fn Exchange.join(edit self, edit tx: Tx, code: Str, take offered: Offer) -> 
 
 pub fn Exchange.handle(edit self, edit tx: Tx, seat: Seat, command: Command) {
   if not @rooms.has(seat.code) { return }  // The call has ended, as the caller is about to hear.
+
+  // A proposal is still there after its deadline if the writes to both callers were blocked then.
+  if command is not :frame(_, _) { @expire_proposal(edit tx, seat) }
   match command {
     :frame(label, payload) => @carry(edit tx, seat, label, payload)
     :propose(text) => @propose(edit tx, seat, text) catch e {

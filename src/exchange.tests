@@ -115,3 +115,24 @@ test "a call follows its model, and leaves nothing behind" (steps: List<(Side, S
   for side in Side.all { calls.leave(edit tx, seats.of(side)) }
   expect calls.rooms.is_empty() and calls.outboxes.is_empty()
 }
+
+// Nothing expires a proposal while the writes to both callers are blocked, and a caller's commands
+// are run as soon as their write is over.
+test "a proposal whose time is up can't be answered, or block another" {
+  var calls = Exchange {}, tx = Tx.for_test()
+  offered = "99 | sound both, 1 opus 5"
+  host = calls.open(edit tx, "c", offer.parse(offered))
+  guest = calls.join(edit tx, "c", offer.parse(offered))
+  calls.handle(edit tx, guest, :propose(offered))
+  calls.handle(edit tx, guest, :accept(2))
+  _ = calls.take_output(host)
+  _ = tasks.sleep(30s)
+
+  (command, reply) = each(
+    (Command.accept(2), "refused accept no_such_proposal"),
+    (Command.reject(2), "refused reject no_such_proposal"),
+    (Command.propose(offered), "proposed 3 you | sound both, 1 opus 5"),
+  )
+  calls.handle(edit tx, host, command)
+  expect calls.take_output(host).bytes.utf8_lossy() == "expired 2\n{reply}\n"
+}
