@@ -35,6 +35,7 @@ pub type Agreement {
 }
   claim @streams.size > 0
   claim every stream in @streams { both_handle(@offers, stream) }
+  claim every stream in @streams { is_widest(@offers, stream) }
   claim @streams.sum(stream => bandwidth(stream)) <= @offers.host.limit_kbps
   claim @streams.sum(stream => bandwidth(stream)) <= @offers.guest.limit_kbps
 
@@ -67,6 +68,35 @@ spec fn is_inside(inner: Range, outer: Range) -> Bool {
 
 spec fn narrows(agreed: Map<Text, Range>, declared: Map<Text, Range>) -> Bool {
   every name, range in declared { agreed.get(name) is some(inner) and is_inside(inner, range) }
+}
+
+// Whether the stream has every direction, rate and parameter value that both callers allow.
+spec fn is_widest(offers: Both<Offer>, stream: Stream) -> Bool {
+  host = offers.host.formats.get(stream.numbers.host) else return false
+  guest = offers.guest.formats.get(stream.numbers.guest) else return false
+  flows_fully(offers, stream)
+    and is_common(stream.rates, host.kbps, guest.kbps)
+    and has_common_parameters(stream.parameters, host.parameters, guest.parameters)
+}
+
+spec fn flows_fully(offers: Both<Offer>, stream: Stream) -> Bool {
+  (stream.sends.host and stream.sends.guest)
+    == (offers.host.streams.get(stream.name) is some(:both)
+      and offers.guest.streams.get(stream.name) is some(:both))
+}
+
+spec fn has_common_parameters(
+  agreed: Map<Text, Range>,
+  host: Map<Text, Range>,
+  guest: Map<Text, Range>,
+) -> Bool {
+  every name: Text { is_common(agreed.get(name), host.get(name), guest.get(name)) }
+}
+
+spec fn is_common(agreed: Range?, host: Range?, guest: Range?) -> Bool {
+  a = host else return agreed == guest
+  b = guest else return agreed == host
+  agreed is some(range) and range.low == max(a.low, b.low) and range.high == min(a.high, b.high)
 }
 
 // Returns the other caller's number for a format that `sender` may send as `number`.
@@ -111,7 +141,7 @@ pub fn negotiate(id: Int, take offers: Both<Offer>) -> Agreement fails Unworkabl
   grants = budget.share(menus.map(menu => menu.need()), limit)
   var streams = List<Stream>()
   for i, menu in menus {
-    invariant every stream in streams { both_handle(offers, stream) }
+    invariant every stream in streams { both_handle(offers, stream) and is_widest(offers, stream) }
     invariant streams.sum(stream => bandwidth(stream))
       == grants[..i].sum(grant => budget.spent(grant))
 
@@ -133,7 +163,11 @@ fn Menu.need(self) -> Need {
 }
 
 spec fn is_sound(menu: Menu, offers: Both<Offer>) -> Bool {
-  every choice in menu.choices { choice.sends == menu.sends and both_handle(offers, choice) }
+  every choice in menu.choices { is_choice(offers, choice, menu.sends) }
+}
+
+spec fn is_choice(offers: Both<Offer>, stream: Stream, sends: Both<Bool>) -> Bool {
+  stream.sends == sends and both_handle(offers, stream) and is_widest(offers, stream)
 }
 
 // Streams and formats are both ranked by the sum of their places in the two callers' lists. They're
@@ -167,10 +201,10 @@ fn menu_for(offers: Both<Offer>, name: Text) -> Menu? {
   guest_numbers = offers.guest.numbers_for(name)
   var ranked = List<Ranked<Stream>>()
   for host_place, host_number in offers.host.numbers_for(name) {
-    invariant every each in ranked { each.item.sends == sends and both_handle(offers, each.item) }
+    invariant every each in ranked { is_choice(offers, each.item, sends) }
 
     for guest_place, guest_number in guest_numbers {
-      invariant every each in ranked { each.item.sends == sends and both_handle(offers, each.item) }
+      invariant every each in ranked { is_choice(offers, each.item, sends) }
 
       numbers = Both { host: host_number, guest: guest_number }
       stream = pair_formats(offers, numbers, sends) else continue
@@ -205,6 +239,7 @@ fn pair_formats(offers: Both<Offer>, numbers: Both<u8>, sends: Both<Bool>) -> St
 // A caller who doesn't name a parameter puts no limit on it.
 fn shared_parameters(host: Map<Text, Range>, guest: Map<Text, Range>) -> Map<Text, Range>? {
   claim if result is some(shared) { narrows(shared, host) and narrows(shared, guest) }
+  claim if result is some(shared) { has_common_parameters(shared, host, guest) }
 
   var shared = copy host
   for name, range in guest {
