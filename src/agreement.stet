@@ -2,6 +2,8 @@
 import ./budget { Need, Ways }
 import ./offer { Amount, Direction, Format, Offer, Range }
 
+part proofs/agreement
+
 // The host opened the call, and the guest joined it.
 pub type Side = host | guest
 
@@ -36,6 +38,7 @@ pub type Agreement {
   claim @streams.size > 0
   claim every stream in @streams { both_handle(@offers, stream) }
   claim every stream in @streams { is_widest(@offers, stream) }
+  claim is_ranked(@offers, @streams)
   claim @streams.sum(stream => bandwidth(stream)) <= @offers.host.limit_kbps
   claim @streams.sum(stream => bandwidth(stream)) <= @offers.guest.limit_kbps
 
@@ -99,6 +102,35 @@ spec fn is_common(agreed: Range?, host: Range?, guest: Range?) -> Bool {
   agreed is some(range) and range.low == max(a.low, b.low) and range.high == min(a.high, b.high)
 }
 
+// Where the host and the guest listed a stream.
+spec fn stream_places(offers: Both<Offer>, name: Text) -> (Int, Int) {
+  (offers.host.stream_place(name), offers.guest.stream_place(name))
+}
+
+spec fn format_places(offers: Both<Offer>, stream: Stream) -> (Int, Int) {
+  (
+    offers.host.format_place(stream.name, stream.numbers.host),
+    offers.guest.format_place(stream.name, stream.numbers.guest),
+  )
+}
+
+// The lower sum of places ranks higher, and the host's place settles a tie.
+spec fn ranks_higher(a: (Int, Int), b: (Int, Int)) -> Bool { (a.0 + a.1, a.0) < (b.0 + b.1, b.0) }
+
+spec fn matters_more(offers: Both<Offer>, a: Text, b: Text) -> Bool {
+  ranks_higher(stream_places(offers, a), stream_places(offers, b))
+}
+
+spec fn has_better_format(offers: Both<Offer>, a: Stream, b: Stream) -> Bool {
+  ranks_higher(format_places(offers, a), format_places(offers, b))
+}
+
+spec fn is_ranked(offers: Both<Offer>, streams: [Stream]) -> Bool {
+  every j in 0..streams.size {
+    every i in 0..j { matters_more(offers, streams[i].name, streams[j].name) }
+  }
+}
+
 // Returns the other caller's number for a format that `sender` may send as `number`.
 pub fn Agreement.renumber(self, sender: Side, number: u8) -> u8? {
   claim (result is not none) == any stream in @streams { is_sent_as(stream, sender, number) }
@@ -142,6 +174,11 @@ pub fn negotiate(id: Int, take offers: Both<Offer>) -> Agreement fails Unworkabl
   var streams = List<Stream>()
   for i, menu in menus {
     invariant every stream in streams { both_handle(offers, stream) and is_widest(offers, stream) }
+    invariant is_ranked(offers, streams)
+    invariant every stream in streams {
+      every later in i..menus.size { matters_more(offers, stream.name, menus[later].name()) }
+    }
+
     invariant streams.sum(stream => bandwidth(stream))
       == grants[..i].sum(grant => budget.spent(grant))
 
@@ -157,17 +194,25 @@ pub fn negotiate(id: Int, take offers: Both<Offer>) -> Agreement fails Unworkabl
 // The ways to carry one stream, best first.
 data Menu { sends: Both<Bool>, choices: List<Stream> } where choices.size > 0
 
+spec fn Menu.name(self) -> Text { @choices[0].name }
+
 fn Menu.need(self) -> Need {
   ways: Ways = if @sends.host and @sends.guest { 2 } else { 1 }
   Need { ways, rates: @choices.map(choice => choice.rates) }
 }
 
 spec fn is_sound(menu: Menu, offers: Both<Offer>) -> Bool {
-  every choice in menu.choices { is_choice(offers, choice, menu.sends) }
+  (every choice in menu.choices { is_choice(offers, choice, menu.name(), menu.sends) })
+    and every j in 0..menu.choices.size {
+      every i in 0..j { has_better_format(offers, menu.choices[i], menu.choices[j]) }
+    }
 }
 
-spec fn is_choice(offers: Both<Offer>, stream: Stream, sends: Both<Bool>) -> Bool {
-  stream.sends == sends and both_handle(offers, stream) and is_widest(offers, stream)
+spec fn is_choice(offers: Both<Offer>, stream: Stream, name: Text, sends: Both<Bool>) -> Bool {
+  stream.name == name
+    and stream.sends == sends
+    and both_handle(offers, stream)
+    and is_widest(offers, stream)
 }
 
 // Streams and formats are both ranked by the sum of their places in the two callers' lists. They're
@@ -177,10 +222,14 @@ data Ranked<T> { places: Int, item: T }
 // Returns a menu for each stream that the callers could have, most important first.
 fn shared_streams(offers: Both<Offer>) -> List<Menu> {
   claim every menu in result { is_sound(menu, offers) }
+  claim every j in 0..result.size {
+    every i in 0..j { matters_more(offers, result[i].name(), result[j].name()) }
+  }
 
   var ranked = List<Ranked<Menu>>()
   for host_place, name in offers.host.streams.keys() {
     invariant every each in ranked { is_sound(each.item, offers) }
+    invariant are_menus_gathered(offers, ranked, host_place)
 
     guest_place = offers.guest.streams.keys().find(name) else continue
     menu = menu_for(offers, name) else continue
@@ -191,7 +240,7 @@ fn shared_streams(offers: Both<Offer>) -> List<Menu> {
 }
 
 fn menu_for(offers: Both<Offer>, name: Text) -> Menu? {
-  claim if result is some(menu) { is_sound(menu, offers) }
+  claim if result is some(menu) { menu.name() == name and is_sound(menu, offers) }
 
   host = try offers.host.streams.get(name)
   guest = try offers.guest.streams.get(name)
@@ -201,10 +250,12 @@ fn menu_for(offers: Both<Offer>, name: Text) -> Menu? {
   guest_numbers = offers.guest.numbers_for(name)
   var ranked = List<Ranked<Stream>>()
   for host_place, host_number in offers.host.numbers_for(name) {
-    invariant every each in ranked { is_choice(offers, each.item, sends) }
+    invariant every each in ranked { is_choice(offers, each.item, name, sends) }
+    invariant are_choices_gathered(offers, ranked, host_place, 0)
 
     for guest_place, guest_number in guest_numbers {
-      invariant every each in ranked { is_choice(offers, each.item, sends) }
+      invariant every each in ranked { is_choice(offers, each.item, name, sends) }
+      invariant are_choices_gathered(offers, ranked, host_place, guest_place)
 
       numbers = Both { host: host_number, guest: guest_number }
       stream = pair_formats(offers, numbers, sends) else continue

@@ -28,11 +28,21 @@ pub data Offer {
   formats: Map<u8, Format>,  // by the caller's own number for each
 }
 
+// How far down its caller listed a stream, counting from 0.
+pub spec fn Offer.stream_place(self, stream: Text) -> Int { @streams.keys().find(stream) else 0 }
+
+// The same for a format, among those of its stream.
+pub spec fn Offer.format_place(self, stream: Text, number: u8) -> Int {
+  @formats.keys().filter(each => @formats.get(each)?.stream == stream).find(number) else 0
+}
+
 // Returns the numbers of one stream's formats, best first.
 pub fn Offer.numbers_for(self, stream: Text) -> List<u8> {
   claim every number in result {
     @formats.get(number) is some(format) and format.stream == stream
   }
+
+  claim every place, number in result { @format_place(stream, number) == place }
 
   @formats.keys().filter(number => @formats.get(number)?.stream == stream)
 }
