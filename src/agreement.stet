@@ -131,6 +131,21 @@ spec fn is_ranked(offers: Both<Offer>, streams: [Stream]) -> Bool {
   }
 }
 
+// A stream that the callers could have, bandwidth allowing.
+spec fn is_possible(offers: Both<Offer>, stream: Stream) -> Bool {
+  both_handle(offers, stream) and flows_fully(offers, stream)
+}
+
+spec fn fits(offers: Both<Offer>, kbps: Int) -> Bool {
+  kbps <= offers.host.limit_kbps and kbps <= offers.guest.limit_kbps
+}
+
+pub spec fn can_agree(offers: Both<Offer>) -> Bool {
+  any stream: Stream {
+    is_possible(offers, stream) and fits(offers, bandwidth(stream))
+  }
+}
+
 // Returns the other caller's number for a format that `sender` may send as `number`.
 pub fn Agreement.renumber(self, sender: Side, number: u8) -> u8? {
   claim (result is not none) == any stream in @streams { is_sent_as(stream, sender, number) }
@@ -165,9 +180,12 @@ pub type Unworkable = nothing_in_common | too_little_bandwidth
 
 pub fn negotiate(id: Int, take offers: Both<Offer>) -> Agreement fails Unworkable {
   claim if succeeds { result.id == id and identical(result.offers, old offers) }
+  claim succeeds == can_agree(old offers)
+  claim (fails :nothing_in_common) == every stream: Stream { not is_possible(old offers, stream) }
 
   menus = shared_streams(offers)
   if menus.is_empty() { fail :nothing_in_common }
+  prove is_possible(offers, menus[0].choices[0])
 
   limit = min(offers.host.limit_kbps, offers.guest.limit_kbps)
   grants = budget.share(menus.map(menu => menu.need()), limit)
@@ -175,6 +193,10 @@ pub fn negotiate(id: Int, take offers: Both<Offer>) -> Agreement fails Unworkabl
   for i, menu in menus {
     invariant every stream in streams { both_handle(offers, stream) and is_widest(offers, stream) }
     invariant is_ranked(offers, streams)
+    invariant if streams.is_empty() {
+      every j in 0..i { grants[j] is none }
+    }
+
     invariant every stream in streams {
       every later in i..menus.size { matters_more(offers, stream.name, menus[later].name()) }
     }
@@ -187,7 +209,17 @@ pub fn negotiate(id: Int, take offers: Both<Offer>) -> Agreement fails Unworkabl
     }
   }
 
+  prove every stream: Stream {
+    if is_possible(offers, stream) and streams.is_empty() { bandwidth(stream) > limit }
+  } by {
+    if menus.find_where(menu => menu.name() == stream.name) is some(i) {
+      floor_is_least(offers, menus[i], stream)
+      prove grants[i] is none
+    }
+  }
+
   if streams.is_empty() { fail :too_little_bandwidth }
+  prove is_possible(offers, streams[0]) and fits(offers, bandwidth(streams[0]))
   Agreement { id, offers, streams }
 }
 
@@ -205,6 +237,11 @@ spec fn is_sound(menu: Menu, offers: Both<Offer>) -> Bool {
   (every choice in menu.choices { is_choice(offers, choice, menu.name(), menu.sends) })
     and every j in 0..menu.choices.size {
       every i in 0..j { has_better_format(offers, menu.choices[i], menu.choices[j]) }
+    }
+    and every stream: Stream {
+      if is_possible(offers, stream) and stream.name == menu.name() {
+        any choice in menu.choices { choice.numbers == stream.numbers }
+      }
     }
 }
 
@@ -226,10 +263,17 @@ fn shared_streams(offers: Both<Offer>) -> List<Menu> {
     every i in 0..j { matters_more(offers, result[i].name(), result[j].name()) }
   }
 
+  claim every stream: Stream {
+    if is_possible(offers, stream) {
+      any menu in result { menu.name() == stream.name }
+    }
+  }
+
   var ranked = List<Ranked<Menu>>()
   for host_place, name in offers.host.streams.keys() {
     invariant every each in ranked { is_sound(each.item, offers) }
     invariant are_menus_gathered(offers, ranked, host_place)
+    invariant has_all_menus(offers, ranked, host_place)
 
     guest_place = offers.guest.streams.keys().find(name) else continue
     menu = menu_for(offers, name) else continue
@@ -241,6 +285,9 @@ fn shared_streams(offers: Both<Offer>) -> List<Menu> {
 
 fn menu_for(offers: Both<Offer>, name: Text) -> Menu? {
   claim if result is some(menu) { menu.name() == name and is_sound(menu, offers) }
+  claim every stream: Stream {
+    if is_possible(offers, stream) and stream.name == name { result is not none }
+  }
 
   host = try offers.host.streams.get(name)
   guest = try offers.guest.streams.get(name)
@@ -252,10 +299,12 @@ fn menu_for(offers: Both<Offer>, name: Text) -> Menu? {
   for host_place, host_number in offers.host.numbers_for(name) {
     invariant every each in ranked { is_choice(offers, each.item, name, sends) }
     invariant are_choices_gathered(offers, ranked, host_place, 0)
+    invariant has_all_choices(offers, ranked, name, host_place, 0)
 
     for guest_place, guest_number in guest_numbers {
       invariant every each in ranked { is_choice(offers, each.item, name, sends) }
       invariant are_choices_gathered(offers, ranked, host_place, guest_place)
+      invariant has_all_choices(offers, ranked, name, host_place, guest_place)
 
       numbers = Both { host: host_number, guest: guest_number }
       stream = pair_formats(offers, numbers, sends) else continue
@@ -271,6 +320,10 @@ fn can_flow(from: Direction, to: Direction) -> Bool { from is not :receive and t
 
 // Returns the stream that the callers' two formats make at its highest rate, if they're compatible.
 fn pair_formats(offers: Both<Offer>, numbers: Both<u8>, sends: Both<Bool>) -> Stream? {
+  claim every stream: Stream {
+    if both_handle(offers, stream) and stream.numbers == numbers { result is not none }
+  }
+
   host = try offers.host.formats.get(numbers.host)
   guest = try offers.guest.formats.get(numbers.guest)
   if host.name != guest.name { return none }
@@ -291,6 +344,9 @@ fn pair_formats(offers: Both<Offer>, numbers: Both<u8>, sends: Both<Bool>) -> St
 fn shared_parameters(host: Map<Text, Range>, guest: Map<Text, Range>) -> Map<Text, Range>? {
   claim if result is some(shared) { narrows(shared, host) and narrows(shared, guest) }
   claim if result is some(shared) { has_common_parameters(shared, host, guest) }
+  claim every other: Map<Text, Range> {
+    if narrows(other, host) and narrows(other, guest) { result is not none }
+  }
 
   var shared = copy host
   for name, range in guest {

@@ -34,6 +34,10 @@ pub fn share(needs: [Need], limit: Amount) -> List<Grant?> {
     (result[i] is none) == (reserve(needs, limit)[..i].sum() + needs[i].floor() > limit)
   }
 
+  claim if result.all(grant => grant is none) {
+    every need in needs { need.floor() > limit }
+  }
+
   // A stream gets the best that fits, with the less important ones at their lowest.
   claim every i in 0..needs.size {
     is_best(
@@ -81,7 +85,7 @@ fn reserve(needs: [Need], limit: Amount) -> List<Size> {
 }
 
 // The least bandwidth that the stream can run on.
-fn Need.floor(self) -> Size {
+pub fn Need.floor(self) -> Size {
   claim every range in @rates { result <= range.low * @ways }
   claim any range in @rates { result == range.low * @ways }
 

@@ -29,6 +29,7 @@ pub type Call {
   claim every method { @last_id >= old @last_id }
 
 pub fn Call.new(take offers: Both<Offer>) -> Call fails Unworkable {
+  claim succeeds == agreement.can_agree(old offers)
   claim if succeeds {
     result.current.id == 1
       and identical(result.current.offers, old offers)
@@ -43,6 +44,10 @@ spec fn carries_the_same(before: Call, after: Call) -> Bool {
   identical(after.current, before.current) and identical(after.previous, before.previous)
 }
 
+spec fn with_offer(offers: Both<Offer>, side: Side, offered: Offer) -> Both<Offer> {
+  if side is :host { Both { ..offers, host: offered } } else { Both { ..offers, guest: offered } }
+}
+
 pub type Refusal = no_peer | congested | collision | no_such_proposal
 
 // Works out what the call would be with a new offer from one side, and returns that.
@@ -54,7 +59,12 @@ pub fn Call.propose(
 ) -> Frozen<Agreement> {
   claim carries_the_same(old self, self)
   claim if fails { identical(self, old self) }
-  claim if old @proposal is not none { fails Refusal.collision }
+  claim if old @proposal is not none {
+    fails Refusal.collision
+  } else {
+    succeeds == agreement.can_agree(with_offer(@current.offers, side, old offered))
+  }
+
   claim if succeeds {
     @proposal is some(open)
       and identical(open.terms, result)

@@ -42,6 +42,10 @@ pub fn Offer.numbers_for(self, stream: Text) -> List<u8> {
     @formats.get(number) is some(format) and format.stream == stream
   }
 
+  claim every number, format in @formats {
+    if format.stream == stream { result.has(number) }
+  }
+
   claim every place, number in result { @format_place(stream, number) == place }
 
   @formats.keys().filter(number => @formats.get(number)?.stream == stream)

@@ -25,3 +25,32 @@ spec fn are_choices_gathered(
       and every i in 0..j { format_places(offers, ranked[i].item) < places }
   }
 }
+
+spec fn has_all_menus(offers: Both<Offer>, ranked: [Ranked<Menu>], host_place: Int) -> Bool {
+  every stream: Stream {
+    if is_possible(offers, stream) and stream_places(offers, stream.name).0 < host_place {
+      any each in ranked { each.item.name() == stream.name }
+    }
+  }
+}
+
+spec fn has_all_choices(
+  offers: Both<Offer>,
+  ranked: [Ranked<Stream>],
+  name: Text,
+  host_place: Int,
+  guest_place: Int,
+) -> Bool {
+  every stream: Stream {
+    if is_possible(offers, stream)
+        and stream.name == name
+        and format_places(offers, stream) < (host_place, guest_place) {
+      any each in ranked { each.item.numbers == stream.numbers }
+    }
+  }
+}
+
+proof fn floor_is_least(offers: Both<Offer>, menu: Menu, stream: Stream) {
+  require is_sound(menu, offers), is_possible(offers, stream), stream.name == menu.name()
+  claim menu.need().floor() <= bandwidth(stream)
+}
