@@ -1,5 +1,5 @@
 // The streams that two callers can both handle, and how they're picked.
-import ./budget { Need, Ways }
+import ./budget { Grant, Need, Ways }
 import ./offer { Amount, Direction, Format, Offer, Range }
 
 part proofs/agreement
@@ -41,11 +41,19 @@ pub type Agreement {
   claim is_ranked(@offers, @streams)
   claim @streams.sum(stream => bandwidth(stream)) <= @offers.host.limit_kbps
   claim @streams.sum(stream => bandwidth(stream)) <= @offers.guest.limit_kbps
+  // No other set of streams that would work is better for a more important stream.
+  claim every rival: List<Stream> {
+    if would_work(@offers, rival) {
+      not keeps_more(@offers, rival, @streams) and not serves_better(@offers, rival, @streams)
+    }
+  }
 
 spec fn bandwidth(stream: Stream) -> Int {
   (if stream.sends.host { stream.kbps } else { 0 })
     + (if stream.sends.guest { stream.kbps } else { 0 })
 }
+
+spec fn total(streams: [Stream]) -> Int { streams.sum(stream => bandwidth(stream)) }
 
 pub spec fn both_handle(offers: Both<Offer>, stream: Stream) -> Bool {
   (stream.sends.host or stream.sends.guest)
@@ -146,6 +154,36 @@ pub spec fn can_agree(offers: Both<Offer>) -> Bool {
   }
 }
 
+spec fn would_work(offers: Both<Offer>, streams: [Stream]) -> Bool {
+  is_ranked(offers, streams)
+    and fits(offers, total(streams))
+    and every stream in streams { is_possible(offers, stream) }
+}
+
+// Whether the most important stream that only one of two ranked sets has is in `rival`.
+spec fn keeps_more(offers: Both<Offer>, rival: [Stream], agreed: [Stream]) -> Bool {
+  any at in 0..min(rival.size, agreed.size + 1) {
+    (at == agreed.size or matters_more(offers, rival[at].name, agreed[at].name))
+      and every i in 0..at { rival[i].name == agreed[i].name }
+  }
+}
+
+// Whether two ranked sets have the same streams, and where they first differ, `rival` has a better
+// format or else a higher rate.
+spec fn serves_better(offers: Both<Offer>, rival: [Stream], agreed: [Stream]) -> Bool {
+  rival.size == agreed.size
+    and (every i in 0..agreed.size { rival[i].name == agreed[i].name })
+    and any at in 0..agreed.size {
+      is_better(offers, rival[at], agreed[at]) and every i in 0..at {
+        rival[i].numbers == agreed[i].numbers and rival[i].kbps == agreed[i].kbps
+      }
+    }
+}
+
+spec fn is_better(offers: Both<Offer>, a: Stream, b: Stream) -> Bool {
+  if a.numbers == b.numbers { a.kbps > b.kbps } else { has_better_format(offers, a, b) }
+}
+
 // Returns the other caller's number for a format that `sender` may send as `number`.
 pub fn Agreement.renumber(self, sender: Side, number: u8) -> u8? {
   claim (result is not none) == any stream in @streams { is_sent_as(stream, sender, number) }
@@ -193,6 +231,7 @@ pub fn negotiate(id: Int, take offers: Both<Offer>) -> Agreement fails Unworkabl
   for i, menu in menus {
     invariant every stream in streams { both_handle(offers, stream) and is_widest(offers, stream) }
     invariant is_ranked(offers, streams)
+    invariant is_built(streams, menus, grants, i)
     invariant if streams.is_empty() {
       every j in 0..i { grants[j] is none }
     }
@@ -220,6 +259,8 @@ pub fn negotiate(id: Int, take offers: Both<Offer>) -> Agreement fails Unworkabl
 
   if streams.is_empty() { fail :too_little_bandwidth }
   prove is_possible(offers, streams[0]) and fits(offers, bandwidth(streams[0]))
+  spec reserved = budget.reserve(menus.map(menu => menu.need()), limit)
+  proof is_unbeaten(Outcome { offers, menus, reserved, grants, streams })
   Agreement { id, offers, streams }
 }
 

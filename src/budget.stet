@@ -64,7 +64,7 @@ pub fn share(needs: [Need], limit: Amount) -> List<Grant?> {
 }
 
 // Sets aside each stream's floor in turn, or 0 for a stream whose floor no longer fits.
-fn reserve(needs: [Need], limit: Amount) -> List<Size> {
+pub fn reserve(needs: [Need], limit: Amount) -> List<Size> {
   claim result.size == needs.size
   claim result.sum() <= limit
   claim every i in 0..needs.size {
@@ -94,7 +94,7 @@ pub fn Need.floor(self) -> Size {
 }
 
 // The best grant has the first format that fits in `room`, at the highest rate that fits.
-spec fn is_best(grant: Grant?, need: Need, room: Int) -> Bool {
+pub spec fn is_best(grant: Grant?, need: Need, room: Int) -> Bool {
   given = grant else return every range in need.rates { range.low * need.ways > room }
   suits(given, need)
     and given.kbps * need.ways <= room
