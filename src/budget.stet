@@ -54,6 +54,12 @@ pub fn share(needs: [Need], limit: Amount) -> List<Grant?> {
     invariant spare == limit - grants.sum(grant => spent(grant)) - reserved[i..].sum()
     invariant 0 <= spare <= limit - reserved.sum()
 
+    // Each stream so far was granted from what the others left it.
+    invariant every j in 0..i {
+      room = limit - grants[..j].sum(grant => spent(grant)) - reserved[j + 1..].sum()
+      is_best(grants[j], needs[j], room)
+    }
+
     spare += reserved[i]
     grant = need.best_within(spare)
     if grant is some(given) { spare -= given.kbps * given.ways }
