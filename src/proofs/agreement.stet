@@ -231,6 +231,7 @@ proof fn has_no_extra_at(outcome: Outcome, rival: [Stream], at: Int) {
   }
 
   if kept(grants, i + 1) <= at {
+    // Its menu lies between those of two neighboring streams.
     prove grants[i] is none and kept(grants, i) == at
     spends_the_reserve(outcome, rival, 0, i)
     floor_is_least(offers, menus[i], rival[at])
@@ -258,6 +259,7 @@ proof fn is_no_better_at(outcome: Outcome, rival: [Stream], at: Int) {
     spends_the_reserve(outcome, rival, i + 1, menus.size)
   }
 
+  // The rival spends as much above this stream, and at least as much below it.
   prove bandwidth(rival[at]) <= outcome.room(i) by { splits_around(rival, at) }
   best_grant_is_unbeaten(offers, menus[i], grant, outcome.room(i), streams[at], rival[at])
 }
