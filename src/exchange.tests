@@ -1,119 +1,220 @@
-// Plays random commands against a model of one call, and compares all that each caller is sent.
-// Every offer has sound and picture, numbered 1 and 2 or else swapped.
-type SmallId = Int where 0 <= it <= 2
+// Plays random steps by five callers on the exchange and on a model, and compares all that each
+// caller is sent. They dial, talk, fall behind in reading and hang up, while time passes.
+import ./model { Model, code_of }
+import ./samples { Sample, Simple }
 
-// A step names an id by how far it is behind the latest one.
-type Step =
-  | propose(is_swapped: Bool)
-  | propose_nonsense
-  | accept(behind: SmallId)
-  | reject(behind: SmallId)
-  | send_sound(behind: SmallId)
+const caller_count = 5
 
-fn sound_number(is_swapped: Bool) -> u8 {
-  if is_swapped { 2 } else { 1 }
+type Caller = Int where 0 <= it < caller_count
+
+// A step names a call or an id by how far it is behind the latest, so -1 doesn't exist yet.
+type Behind = Int where -1 <= it <= 2
+
+// Each limit, and just short of it.
+table Pause     | time: Duration {
+  blink         | 1ms
+  nearly_switch | 9999ms
+  switch        | 10s
+  nearly_answer | 29999ms
+  answer        | 30s
 }
 
-fn streams(is_swapped: Bool) -> Text {
-  sound = sound_number(is_swapped)
-  " | sound both, {sound} opus 5 | picture both, {3 - sound} av1 7"
+table Backlog      | size: Int {
+  nearly_no_frames | (512 << 10) - 1
+  no_frames        | 512 << 10
+  nearly_full      | (768 << 10) - 1
+  full             | 768 << 10
 }
 
-type Model {
-  swaps: List<Both<Bool>> = [Both { host: false, guest: false }],  // for ids 1, 2 and so on
-  agreed: List<Int> = [1],
-  accepted_by: Set<Side>? = none,  // none unless the latest id is an open proposal
-  heard: Both<Text> = Both { host: "", guest: "" },
+type Dialing = open(Simple) | join(Behind, Simple) | join_with_anything(Behind, Sample)
+
+type Talking =
+  | change(Simple)  // Random steps seldom finish a change, so here both callers accept at once.
+  | propose(Simple)
+  | propose_anything(Sample)
+  | accept_latest
+  | accept(Behind)
+  | reject(Behind)
+  | ping
+  | wait(Pause)
+  | fall_behind(Backlog)
+  | catch_up
+  | hang_up(says_bye: Bool)
+
+// The caller dials if they aren't in a call, and talks if they are.
+data Step { caller: Caller, dialing: Dialing, talking: Talking }
+
+type Trial { model: Model = Model(), seats: Map<Int, Seat> = Map() }
+
+fn Trial.open(edit self, caller: Int, sample: Sample) {
+  (code, offered) = (code_of(@model.call_count()), offer.parse(sample.written()))
+  @seats[caller] = shared_state.change(Calls, (calls, tx) => calls.open(edit tx, code, offered))
+  @model.open(caller, sample)
 }
 
-fn Model.hear(edit self, side: Side, line: Str) { @heard.of(side).add("{line}\n") }
+fn Trial.join(edit self, caller: Int, behind: Behind, sample: Sample) {
+  (wanted, offered) = (@model.call_count() - 1 - behind, offer.parse(sample.written()))
+  refusal = @model.join(caller, wanted, sample)
+  seat = shared_state.change(
+    Calls,
+    (calls, tx) => calls.join(edit tx, code_of(wanted), offered),
+  ) catch e {
+    expect refusal == match e {
+      Unworkable(why) => why.name
+      NoSuchCall(_) => "no_such_call"
+    }
 
-fn Model.streams_in(self, id: Int, side: Side) -> Text { streams(@swaps[id - 1].of(side)) }
+    return
+  }
 
-// Returns the command that makes this step.
-fn Model.play(edit self, side: Side, step: Step) -> Command {
-  latest = @swaps.size
-  match step {
-    :propose(_) | :propose_nonsense if @accepted_by is not none => {
-      @hear(side, "refused propose collision")
-      :propose("99{streams(false)}")
+  expect refusal is none
+  @seats[caller] = seat
+}
+
+// Sends a command to the exchange, and has `in_model` do the same unless the call has ended.
+fn Trial.say(edit self, caller: Int, line: Str, in_model: fn(edit Model)) {
+  (command, _) = wire.next_command("{line}\n") else panic("only part of a command")
+  seat = @seats[caller]
+  shared_state.change(Calls, (calls, tx) => calls.handle(edit tx, seat, command))
+  if @model.has_ended(caller) { return }
+  if not line.starts_with("frame") { @model.notice_deadline(caller) }
+  in_model(edit @model)
+}
+
+fn Trial.propose(edit self, caller: Int, sample: Sample) {
+  @say(caller, "propose {sample.written()}", expected => expected.propose(caller, sample))
+}
+
+fn Trial.id(self, caller: Int, behind: Int) -> Int { max(@model.last_id(caller) - behind, 0) }
+
+fn Trial.accept(edit self, caller: Int, behind: Behind) {
+  id = @id(caller, behind)
+  @say(caller, "accept {id}", expected => expected.accept(caller, id))
+}
+
+// Sends a frame with each of a Simple offer's numbers, under each recent id.
+fn Trial.send_frames(edit self, caller: Int) {
+  for behind in 0..4 {
+    for place in 0..2 {
+      (id, number) = (@id(caller, behind), Simple {}.sample().number(place, 0))
+      payload = "from {caller}\nbye"
+      @say(
+        caller,
+        "frame {id} {number} {payload.size}\n{payload}",
+        expected => expected.send_frame(caller, id, number, payload),
+      )
     }
-    :propose_nonsense => {
-      @hear(side, "refused propose nothing_in_common")
-      :propose("99 | smell both, 1 opus 5")
+  }
+}
+
+// One long message stands for all that the caller hasn't read.
+fn Trial.fall_behind(edit self, caller: Int, backlog: Backlog) {
+  filler = "-".repeat(max(backlog.size - @model.backlog(caller) - 64 - 1, 0))
+  seat = @seats[caller]
+  shared_state.change(Calls, (calls, tx) => calls.tell(edit tx, seat, "{filler}\n"))
+  @model.tell(caller, filler)
+}
+
+// Takes all of a caller's output, as their connection would.
+fn Trial.catch_up(edit self, caller: Int) {
+  seat = @seats[caller]
+  var heard = List<u8>(), is_closed = false
+  shared_state.change(Calls, (calls, tx) => calls.expire_proposal(edit tx, seat))
+  while not is_closed and shared_state.read(Calls, calls => calls.has_output(seat)) {
+    output = shared_state.change(Calls, (calls, _) => calls.take_output(seat))
+    heard.extend(output.bytes)
+    is_closed = output.next_step is :close
+  }
+
+  @model.notice_deadline(caller)
+  expect heard.utf8_lossy() == @model.read(caller)
+  expect is_closed == @model.has_ended(caller)
+  if is_closed { @disconnect(caller) }
+}
+
+fn Trial.disconnect(edit self, caller: Int) {
+  seat = @seats.swap_remove(caller) else panic("not in a call")
+  shared_state.change(Calls, (calls, tx) => calls.leave(edit tx, seat))
+  @model.disconnect(caller)
+}
+
+// The caller, and their peer if there is one.
+fn Trial.party_of(self, caller: Int) -> List<Int> {
+  @seats.keys().filter(other => @seats[other].code == @seats.get(caller)?.code)
+}
+
+fn Trial.dial(edit self, caller: Int, dialing: Dialing) {
+  match dialing {
+    :open(simple) => @open(caller, simple.sample())
+    :join(behind, simple) => @join(caller, behind, simple.sample())
+    :join_with_anything(behind, sample) => @join(caller, behind, sample)
+  }
+}
+
+fn Trial.talk(edit self, caller: Int, talking: Talking) {
+  match talking {
+    :change(simple) => {
+      @propose(caller, simple.sample())
+      for member in @party_of(caller) { @accept(member, 0) }
     }
-    :propose(is_swapped) => {
-      var swaps = @swaps[@agreed[@agreed.size - 1] - 1]
-      swaps.of(side) = is_swapped
-      @swaps.push(swaps)
-      @accepted_by = Set()
-      @hear(side, "proposed {latest + 1} you{@streams_in(latest + 1, side)}")
-      @hear(side.other(), "proposed {latest + 1} peer{@streams_in(latest + 1, side.other())}")
-      :propose("99{streams(is_swapped)}")
-    }
-    :accept(behind) => {
-      @accept(side, latest - behind)
-      :accept(latest - behind)
-    }
+    :propose(simple) => @propose(caller, simple.sample())
+    :propose_anything(sample) => @propose(caller, sample)
+    :accept_latest => @accept(caller, 0)
+    :accept(behind) => @accept(caller, behind)
     :reject(behind) => {
-      if behind == 0 and @accepted_by.take() is not none {
-        @hear(side, "rejected {latest} you")
-        @hear(side.other(), "rejected {latest} peer")
+      id = @id(caller, behind)
+      @say(caller, "reject {id}", expected => expected.reject(caller, id))
+    }
+    :ping => @say(caller, "ping", expected => expected.tell(caller, "pong"))
+    :wait(pause) => {
+      _ = tasks.sleep(pause.time)
+      @model.wait(pause.time)
+    }
+    :fall_behind(backlog) => @fall_behind(caller, backlog)
+    :catch_up => @catch_up(caller)
+    :hang_up(true) => @say(caller, "bye", expected => expected.hang_up(caller))
+    :hang_up(false) => @disconnect(caller)
+  }
+}
+
+// The steps come in fours to make long runs, in which a call lives through several changes.
+test "the calls follow their model, and leave nothing behind" (rounds: List<[Step; 4]>)
+    with Calls = new() {
+  var trial = Trial {}
+  for host in [0, 2] {
+    trial.dial(host, :open(Simple {}))
+    trial.dial(host + 1, :join(0, Simple { is_swapped: true }))
+  }
+
+  for steps in rounds {
+    for Step { caller, dialing, talking } in steps {
+      if trial.seats.has(caller) {
+        trial.talk(caller, talking)
       } else {
-        @hear(side, "refused reject no_such_proposal")
+        trial.dial(caller, dialing)
       }
 
-      :reject(latest - behind)
-    }
-    :send_sound(behind) => @send_sound(side, max(latest - behind, 1))
-  }
-}
-
-fn Model.accept(edit self, side: Side, id: Int) {
-  if id != @swaps.size { return @hear(side, "refused accept no_such_proposal") }
-  edit sides = @accepted_by else return @hear(side, "refused accept no_such_proposal")
-  sides.add(side)
-  if sides.size < 2 { return @hear(side, "accepted {id}") }
-
-  @accepted_by = none
-  @agreed.push(id)
-  for reader in Side.all { @hear(reader, "agreed {id}{@streams_in(id, reader)}") }
-}
-
-fn Model.send_sound(edit self, side: Side, id: Int) -> Command {
-  number = sound_number(@swaps[id - 1].of(side))
-  if @agreed.last_items(2).has(id) {
-    @hear(side.other(), "frame {id} {sound_number(@swaps[id - 1].of(side.other()))} 2\nla")
-  } else {
-    @hear(side, "dropped {id} {number} no_such_agreement")
-  }
-
-  :frame(Label { agreement: id, number }, copy "la".bytes)
-}
-
-// Random steps seldom finish a change, so a true flag has both callers accept after a step.
-test "a call follows its model, and leaves nothing behind" (steps: List<(Side, Step, Bool)>) {
-  var calls = Exchange {}, tx = Tx.for_test(), model = Model {}
-  offered = offer.parse("99{streams(false)}")
-  seats = Both { host: calls.open(edit tx, "c", offered), guest: calls.join(edit tx, "c", offered) }
-  for side in Side.all { _ = calls.take_output(seats.of(side)) }
-
-  for (side, step, settles) in steps {
-    calls.handle(edit tx, seats.of(side), model.play(side, step))
-    for each_side in Side.all {
-      if settles {
-        calls.handle(edit tx, seats.of(each_side), model.play(each_side, :accept(0)))
-      }
-    }
-
-    for reader in Side.all {
-      expected = replace(edit model.heard.of(reader), "")
-      expect calls.take_output(seats.of(reader)).bytes.utf8_lossy() == expected
+      for member in trial.party_of(caller) { trial.send_frames(member) }
     }
   }
 
-  for side in Side.all { calls.leave(edit tx, seats.of(side)) }
-  expect calls.rooms.is_empty() and calls.outboxes.is_empty()
+  for caller in trial.seats.keys() {
+    trial.catch_up(caller)
+    if trial.seats.has(caller) { trial.disconnect(caller) }
+  }
+
+  expect shared_state.read(Calls, calls => calls.rooms.is_empty() and calls.outboxes.is_empty())
+}
+
+test "frames and proposals stop exactly at their limits on a backlog" with Calls = new() {
+  var trial = Trial {}
+  trial.dial(0, :open(Simple {}))
+  trial.dial(1, :join(0, Simple {}))
+  slow = each(0, 1)
+  trial.fall_behind(slow, each(Backlog.all))
+  trial.send_frames(1 - slow)
+  trial.talk(1 - slow, :change(Simple { is_swapped: true }))
+  for caller in 0..2 { trial.catch_up(caller) }
 }
 
 // Nothing expires a proposal while the writes to both callers are blocked, and a caller's commands

@@ -174,3 +174,22 @@ pub fn told(picks: [Pick], reader: Side) -> Text {
     )
     .join("")
 }
+
+// Two-way sound and a picture, in one format each. Any two of these can agree. Swapping the streams
+// swaps their numbers too, and a narrow limit has room for only one of them.
+pub data Simple { picture: Direction = :both, is_swapped: Bool = false, is_narrow: Bool = false }
+
+pub fn Simple.sample(self) -> Sample {
+  size = Span { a: 2, b: if @is_swapped { 4 } else { 1 } }
+  format = SampleFormat { codec: :x, kbps: Span { a: 1, b: 4 }, parameters: [size, none, none] }
+  sound = SampleStream { direction: :both, format_count: 1, formats: [format; 4] }
+  kinds: [Kind; 4] = if @is_swapped {
+    [:picture, :sound, :sound, :sound]
+  } else {
+    [:sound, :picture, :sound, :sound]
+  }
+
+  var streams = [sound; 4]
+  streams[if @is_swapped { 0 } else { 1 }].direction = @picture
+  Sample { limit: if @is_narrow { 2 } else { 11 }, kinds, streams, first_number: 0 }
+}

@@ -1,0 +1,164 @@
+// A plain model of the relay, written from README.md and NOTES.md. It works out all that each
+// caller should be sent. A caller is known by a number, and a call by the order in which it was
+// opened.
+import ./agreement { Both, Side }
+import ./samples { Pick, Refused, Sample }
+
+data Terms { id: Int, offers: Both<Sample>, picks: List<Pick> }
+data Pending { terms: Terms, since: Duration, accepted_by: Set<Side> = Set() }
+
+data ModelCall {
+  callers: Both<Int>,  // both are the host until a guest joins
+  first_offer: Sample,
+  agreed: List<(Terms, Duration)> = [],  // each agreement so far, and when it took effect
+  pending: Pending? = none,
+  last_id: Int = 1,
+  has_ended: Bool = false,
+}
+
+data Line { call: Int, side: Side, unread: List<Text> = [] }
+
+pub type Model { calls: List<ModelCall> = [], lines: Map<Int, Line> = Map(), now: Duration = 0s }
+
+pub fn Model.new() -> Model { Model {} }
+
+pub fn code_of(call: Int) -> Text { "code{call}" }
+
+pub fn Model.call_count(self) -> Int { @calls.size }
+
+pub fn Model.last_id(self, caller: Int) -> Int { @call_of(caller).last_id }
+
+pub fn Model.has_ended(self, caller: Int) -> Bool { @call_of(caller).has_ended }
+
+pub fn Model.backlog(self, caller: Int) -> Int {
+  @lines[caller].unread.sum(message => message.size + 64)
+}
+
+fn Model.call_of(self, caller: Int) -> edit ModelCall { @calls[@lines[caller].call] }
+
+fn Model.peer_of(self, caller: Int) -> Int? {
+  peer = @call_of(caller).callers.of(@lines[caller].side.other())
+  if peer == caller { none } else { peer }
+}
+
+pub fn Model.tell(edit self, caller: Int, line: Str) { @lines[caller].unread.push("{line}\n") }
+
+pub fn Model.read(edit self, caller: Int) -> Text {
+  replace(edit @lines[caller].unread, []).join("")
+}
+
+pub fn Model.wait(edit self, time: Duration) { @now += time }
+
+pub fn Model.open(edit self, caller: Int, offered: Sample) {
+  @lines[caller] = Line { call: @calls.size, side: :host }
+  @tell(caller, "waiting {code_of(@calls.size)}")
+  @calls.push(ModelCall { callers: Both { host: caller, guest: caller }, first_offer: offered })
+}
+
+// Returns the reason, if it's refused.
+pub fn Model.join(edit self, caller: Int, call: Int, offered: Sample) -> Text? {
+  edit joined = @calls.get(call) else return "no_such_call"
+  if joined.has_ended or not joined.agreed.is_empty() { return "no_such_call" }
+  offers = Both { host: joined.first_offer, guest: offered }
+  picks = samples.agree_slowly(offers.host, offers.guest) catch Refused { reason } { return reason }
+
+  joined.callers.guest = caller
+  @lines[caller] = Line { call, side: :guest }
+  @put_in_force(caller, Terms { id: 1, offers, picks })
+  none
+}
+
+fn Model.put_in_force(edit self, caller: Int, terms: Terms) {
+  @call_of(caller).agreed.push((terms, @now))
+  for side in Side.all {
+    @tell(@call_of(caller).callers.of(side), "agreed {terms.id}{samples.told(terms.picks, side)}")
+  }
+}
+
+pub fn Model.notice_deadline(edit self, caller: Int) {
+  pending = @call_of(caller).pending else return
+  if @now - pending.since < 30s { return }
+  @call_of(caller).pending = none
+  for side in Side.all {
+    @tell(@call_of(caller).callers.of(side), "expired {pending.terms.id}")
+  }
+}
+
+pub fn Model.propose(edit self, caller: Int, offered: Sample) {
+  peer = @peer_of(caller) else return @tell(caller, "refused propose no_peer")
+  if @backlog(peer) >= 768 << 10 { return @tell(caller, "refused propose congested") }
+  if @call_of(caller).pending is not none { return @tell(caller, "refused propose collision") }
+
+  side = @lines[caller].side
+  (current, _) = @call_of(caller).agreed.last() else panic("a peer joined with no agreement")
+  var offers = current.offers
+  offers.of(side) = offered
+  picks = samples.agree_slowly(offers.host, offers.guest) catch Refused { reason } {
+    return @tell(caller, "refused propose {reason}")
+  }
+
+  id = @last_id(caller) + 1
+  @call_of(caller).last_id = id
+  @call_of(caller).pending = Pending { terms: Terms { id, offers, picks }, since: @now }
+  @tell(caller, "proposed {id} you{samples.told(picks, side)}")
+  @tell(peer, "proposed {id} peer{samples.told(picks, side.other())}")
+}
+
+pub fn Model.accept(edit self, caller: Int, id: Int) {
+  if @peer_of(caller) is none { return @tell(caller, "refused accept no_peer") }
+  var pending =
+    @call_of(caller).pending else return @tell(caller, "refused accept no_such_proposal")
+  if pending.terms.id != id { return @tell(caller, "refused accept no_such_proposal") }
+
+  pending.accepted_by.add(@lines[caller].side)
+  if pending.accepted_by.size == 2 {
+    @call_of(caller).pending = none
+    @put_in_force(caller, pending.terms)
+  } else {
+    @call_of(caller).pending = pending
+    @tell(caller, "accepted {id}")
+  }
+}
+
+pub fn Model.reject(edit self, caller: Int, id: Int) {
+  peer = @peer_of(caller) else return @tell(caller, "refused reject no_peer")
+  if @call_of(caller).pending?.terms.id != id {
+    return @tell(caller, "refused reject no_such_proposal")
+  }
+
+  @call_of(caller).pending = none
+  @tell(caller, "rejected {id} you")
+  @tell(peer, "rejected {id} peer")
+}
+
+// The agreements that frames may be sent under.
+fn ModelCall.honored(self, now: Duration) -> List<Terms> {
+  (_, since) = @agreed.last() else return []
+  @agreed.last_items(if now - since < 10s { 2 } else { 1 }).map(((terms, _)) => terms)
+}
+
+pub fn Model.send_frame(edit self, caller: Int, id: Int, number: u8, payload: Str) {
+  side = @lines[caller].side
+  honored = @call_of(caller).honored(@now)
+  terms = honored.first_where(each => each.id == id)
+    else return @tell(caller, "dropped {id} {number} no_such_agreement")
+  pick = terms.picks.first_where(
+    each => each.numbers.of(side) == number and each.directions.of(side) is not :receive
+  ) else return @tell(caller, "dropped {id} {number} not_agreed")
+
+  peer = @peer_of(caller) else panic("an agreement with no peer")
+  if @backlog(peer) >= 512 << 10 { return @tell(caller, "dropped {id} {number} congested") }
+  @tell(peer, "frame {id} {pick.numbers.of(side.other())} {payload.size}\n{payload}")
+}
+
+pub fn Model.hang_up(edit self, caller: Int) {
+  @call_of(caller).has_ended = true
+  @call_of(caller).pending = none
+  @tell(caller, "ended bye")
+  if @peer_of(caller) is some(peer) { @tell(peer, "ended peer_left") }
+}
+
+pub fn Model.disconnect(edit self, caller: Int) {
+  if not @has_ended(caller) { @hang_up(caller) }
+  @lines.swap_remove(caller)
+}
