@@ -33,7 +33,20 @@ fn Exchange.visit_tables(edit self, edit visitor: Visitor) {
 
 pub fn new() -> SharedState<Exchange> { shared_state.new(Exchange {}, Exchange.visit_tables) }
 
+// Whether every other call is as it was, along with all that its callers have yet to be sent.
+spec fn changes_only(code: Str, before: Exchange, after: Exchange) -> Bool {
+  (every other: Text {
+    other == code or identical(after.rooms.get(other), before.rooms.get(other))
+  })
+    and every seat: Seat {
+      seat.code == code or identical(after.outboxes.get(seat), before.outboxes.get(seat))
+    }
+}
+
 pub fn Exchange.open(edit self, edit tx: Tx, code: Str, take offered: Offer) -> Seat {
+  claim not (old @rooms).has(code) and result.code == code and result.side is :host
+  claim changes_only(code, old self, self)
+
   if @rooms.has(code) { panic("a random code came up twice") }
   @rooms.put(code, :waiting(offered))
 
@@ -47,6 +60,15 @@ pub fn Exchange.open(edit self, edit tx: Tx, code: Str, take offered: Offer) -> 
 pub data NoSuchCall {}
 
 pub fn Exchange.join(edit self, edit tx: Tx, code: Str, take offered: Offer) -> Seat {
+  // The only way in is by the code of a host who's alone, and that works once.
+  claim (fails NoSuchCall) == ((old @rooms).get(code) is not some(:waiting(_)))
+  claim if fails { identical(self, old self) }
+  claim if succeeds {
+    result.code == code and result.side is :guest and @rooms.get(code) is some(:talking(_))
+  }
+
+  claim changes_only(code, old self, self)
+
   some(:waiting(host)) = @rooms.get(code) else fail NoSuchCall {}
   started = Call(Both { host, guest: offered })
 
@@ -58,6 +80,8 @@ pub fn Exchange.join(edit self, edit tx: Tx, code: Str, take offered: Offer) -> 
 }
 
 pub fn Exchange.handle(edit self, edit tx: Tx, seat: Seat, command: Command) {
+  claim changes_only(seat.code, old self, self)
+
   if not @rooms.has(seat.code) { return }  // The call has ended, as the caller is about to hear.
 
   // A proposal is still there after its deadline if the writes to both callers were blocked then.
@@ -85,6 +109,8 @@ pub fn Exchange.handle(edit self, edit tx: Tx, seat: Seat, command: Command) {
 }
 
 fn Exchange.carry(edit self, edit tx: Tx, sender: Seat, sent: Label, payload: [u8]) {
+  claim changes_only(sender.code, old self, self)
+
   :talking(ongoing) = @rooms.at(sender.code)
     else return @tell(edit tx, sender, wire.dropped(sent, "no_such_agreement"))
   label = ongoing.relabel(sender.side, sent, Clock.monotonic()) catch why {
@@ -100,6 +126,8 @@ fn Exchange.carry(edit self, edit tx: Tx, sender: Seat, sent: Label, payload: [u
 }
 
 fn Exchange.propose(edit self, edit tx: Tx, seat: Seat, text: Str) {
+  claim changes_only(seat.code, old self, self)
+
   if @is_backed_up(seat.opposite()) { fail Refusal.congested }
   edit ongoing = @call_to_edit(seat) else fail Refusal.no_peer
   terms = ongoing.propose(seat.side, offer.parse(text), Clock.monotonic())
@@ -108,6 +136,8 @@ fn Exchange.propose(edit self, edit tx: Tx, seat: Seat, text: Str) {
 
 // `agreed` goes in the same outboxes as frames do, so nobody gets a frame before its agreement.
 fn Exchange.accept(edit self, edit tx: Tx, seat: Seat, id: Int) fails Refusal {
+  claim changes_only(seat.code, old self, self)
+
   edit ongoing = @call_to_edit(seat) else fail :no_peer
   if not ongoing.accept(seat.side, id, Clock.monotonic()) {
     return @tell(edit tx, seat, wire.accepted(id))
@@ -118,6 +148,8 @@ fn Exchange.accept(edit self, edit tx: Tx, seat: Seat, id: Int) fails Refusal {
 }
 
 fn Exchange.reject(edit self, edit tx: Tx, seat: Seat, id: Int) fails Refusal {
+  claim changes_only(seat.code, old self, self)
+
   edit ongoing = @call_to_edit(seat) else fail :no_peer
   ongoing.reject(id)
   @tell_both(edit tx, seat.code, reader => wire.rejected(id, seat.side, reader))
@@ -130,6 +162,8 @@ pub fn Exchange.proposal_deadline(self, seat: Seat) -> MonotonicTime? {
 }
 
 pub fn Exchange.expire_proposal(edit self, edit tx: Tx, seat: Seat) {
+  claim changes_only(seat.code, old self, self)
+
   if @proposal_deadline(seat) is none { return }  // Editing a room copies it, so look first.
   edit ongoing = @call_to_edit(seat) else panic("only a call has a proposal")
   id = ongoing.expire_proposal(Clock.monotonic()) else return
@@ -142,6 +176,8 @@ fn Exchange.call_to_edit(edit self, seat: Seat) -> edit Call? {
 
 // Ends the call for both callers, unless it has ended already.
 pub fn Exchange.hang_up(edit self, edit tx: Tx, seat: Seat, why: Ending) {
+  claim changes_only(seat.code, old self, self) and not @rooms.has(seat.code)
+
   room = @rooms.get(seat.code) else return
   if room is :talking(_) { @dismiss(edit tx, seat.opposite(), :peer_left) }
   @dismiss(edit tx, seat, why)
@@ -150,6 +186,8 @@ pub fn Exchange.hang_up(edit self, edit tx: Tx, seat: Seat, why: Ending) {
 
 // Forgets a caller whose connection has ended.
 pub fn Exchange.leave(edit self, edit tx: Tx, seat: Seat) {
+  claim changes_only(seat.code, old self, self) and not @rooms.has(seat.code)
+
   @hang_up(edit tx, seat, :bye)
   @outboxes.remove(seat)
 }
@@ -161,6 +199,8 @@ pub fn Exchange.is_backed_up(self, seat: Seat) -> Bool {
 }
 
 pub fn Exchange.take_output(edit self, seat: Seat) -> Output {
+  claim changes_only(seat.code, old self, self)
+
   @outboxes.at_to_edit(seat).take_output()
 }
 
