@@ -40,8 +40,13 @@ pub fn Call.new(take offers: Both<Offer>) -> Call fails Unworkable {
   Call { current: Frozen.of(agreement.negotiate(1, offers)), last_id: 1 }
 }
 
-spec fn carries_the_same(before: Call, after: Call) -> Bool {
+pub spec fn carries_the_same(before: Call, after: Call) -> Bool {
   identical(after.current, before.current) and identical(after.previous, before.previous)
+}
+
+// The open proposal's terms, if this side has accepted them.
+pub spec fn Call.accepted_by(self, side: Side) -> Frozen<Agreement>? {
+  if @proposal is some(open) and open.has_accepted.of(side) { open.terms } else { none }
 }
 
 spec fn with_offer(offers: Both<Offer>, side: Side, offered: Offer) -> Both<Offer> {

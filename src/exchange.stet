@@ -79,8 +79,29 @@ pub fn Exchange.join(edit self, edit tx: Tx, code: Str, take offered: Offer) -> 
   seat
 }
 
+// A caller accepts only by saying so, and never for their peer. The agreement changes only when
+// they accept what their peer already has.
+spec fn respects_consent(before: Call, after: Call, side: Side, command: Command) -> Bool {
+  if not call.carries_the_same(before, after) {
+    return command == :accept(after.current.id)
+      and identical(before.accepted_by(side.other()), some(after.current))
+      and after.proposal is none
+  }
+
+  every accepter: Side {
+    if after.accepted_by(accepter) is some(terms) {
+      identical(before.accepted_by(accepter), some(terms))
+        or (accepter == side and command == :accept(terms.id))
+    }
+  }
+}
+
 pub fn Exchange.handle(edit self, edit tx: Tx, seat: Seat, command: Command) {
   claim changes_only(seat.code, old self, self)
+  claim if (old @rooms).get(seat.code) is some(:talking(before)) and command is not :bye {
+    @rooms.get(seat.code) is some(:talking(after))
+      and respects_consent(before, after, seat.side, command)
+  }
 
   if not @rooms.has(seat.code) { return }  // The call has ended, as the caller is about to hear.
 
@@ -110,6 +131,17 @@ pub fn Exchange.handle(edit self, edit tx: Tx, seat: Seat, command: Command) {
 
 fn Exchange.carry(edit self, edit tx: Tx, sender: Seat, sent: Label, payload: [u8]) {
   claim changes_only(sender.code, old self, self)
+
+  // Besides its sender, only their peer is sent anything, and that's the same payload, relabeled.
+  claim before Exchange.send(_, _, to, message) {
+    to == sender
+      or (to.code == sender.code
+        and (old @rooms).get(sender.code) is some(:talking(ongoing))
+        and any Clock.monotonic() returned now {
+          ongoing.relabel(sender.side, sent, now) returns label
+            and message == wire.frame(label, payload)
+        })
+  }
 
   :talking(ongoing) = @rooms.at(sender.code)
     else return @tell(edit tx, sender, wire.dropped(sent, "no_such_agreement"))
@@ -163,6 +195,11 @@ pub fn Exchange.proposal_deadline(self, seat: Seat) -> MonotonicTime? {
 
 pub fn Exchange.expire_proposal(edit self, edit tx: Tx, seat: Seat) {
   claim changes_only(seat.code, old self, self)
+  claim if (old @rooms).get(seat.code) is some(:talking(before)) {
+    @rooms.get(seat.code) is some(:talking(after))
+      and call.carries_the_same(before, after)
+      and (after.proposal is none or identical(after, before))
+  }
 
   if @proposal_deadline(seat) is none { return }  // Editing a room copies it, so look first.
   edit ongoing = @call_to_edit(seat) else panic("only a call has a proposal")
