@@ -17,11 +17,15 @@ data Options is cli.Cli {
 // The exit code is 2 for a bad option, and 1 for any other failure.
 fn main() {
   Options { listen: address } = cli.read<Options>("relay")
+  serve(address, talk.options)
+}
+
+fn serve(address: net.Address, options: listener.Options) {
   with Calls = exchange.new() {
     has_listened = listener.serve(
       address.host,
       address.port,
-      talk.options,
+      options,
       port => Console.line("listening on {address.line_with_port(port)}"),
       connection => talk.handle_connection(edit connection),
       talk.send_goodbye,

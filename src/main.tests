@@ -108,6 +108,28 @@ test "a code is no use once its host has gone" {
   })
 }
 
+test "a stranger can't tell what calls there are, and a call's secrets aren't logged" {
+  with_relay(() => {
+    since = checkpoint()
+    (waiting, taken, ended) = (open("cat"), open("ann"), open("dan"))
+    _ = send("bob", "join {taken} {old_app}\n") + receive("ann") + last_words("dan", "bye\n")
+    expect send("ann", "frame 1 111 7\nwhisper\n") == ""
+
+    // Her offers would work, have nothing in common, and need too much bandwidth.
+    for code in ["", "0".repeat(32), waiting[..31], "{waiting}0", taken, ended] {
+      for offered in [old_app, "99 | sound both, 3 gsm 13", "1 | sound both, 3 pcmu 64"] {
+        expect send("eve", "join {code} {offered}\n") == "refused join no_such_call\n"
+      }
+    }
+
+    expect receive("bob") == "frame 1 8 7\nwhisper\n"
+    for caller in ["ann", "cat", "eve"] { expect receive(caller) == "" }
+    for secret in [waiting, taken, ended, "whisper"] {
+      expect since.places_reached(secret).is_empty()
+    }
+  })
+}
+
 test "frames cross in order, with the receiver's numbers" {
   with_call(() => {
     expect send("ann", "frame 1 111 2\nhi\nframe 1 97 5\n\nbye\n\n") == ""
@@ -425,6 +447,26 @@ test "a caller who hasn't dialed is held to the same limits" {
     expect send("bob", "open ?\n") == "refused open bad_limit\n"
     wait(60s)
     expect last_words("bob") == "ended idle\n"
+  })
+}
+
+// The real relay has as many slots as fit in the machine.
+fn main_with_two_slots() -> u8 {
+  options = cli.read<Options>("relay") catch e { panic("{e}") }
+  serve(options.listen, listener.Options { ..talk.options, max_connections: 2 })
+  0
+}
+
+test "a full relay turns newcomers away, and keeps its call, however quiet" {
+  scenarios.run(main_with_two_slots, settings: ["--listen", "127.0.0.1:8090"], () => {
+    connect("ann", "bob")
+    wait(each(0s, 50s))
+    expect last_words("cat", "open {new_app}\n") == "ended full\n"
+    expect_first_agreement_works()
+
+    close("ann")
+    expect last_words("bob") == "ended peer_left\n"
+    connect("dan", "eve")
   })
 }
 
