@@ -46,6 +46,11 @@ pub fn handle_connection(edit connection: listener.Connection) {
 }
 
 fn dial_in(dial: Dial) -> Caller {
+  // A code is all that keeps strangers out, so it mustn't be guessable.
+  claim before exchange.Exchange.open(_, _, code, _) {
+    any Random.bytes(size) returned secret { size >= 16 and code == codec.hex(secret) }
+  }
+
   seat = match dial {
     :open(text) => {
       offered = offer.parse(text)
