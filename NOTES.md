@@ -5,6 +5,7 @@ SPEC.md is a brief, so these were decided here.
 
 - **Is a stream dropped before a more important one is turned down?** No. The bottom of a range is taken to be a rate that its caller can live with, so streams are turned down, least important first, and one is only dropped when it can't fit beside the more important ones at their lowest. A caller who wants good sound at any price declares a high minimum for it.
 - **What does a bandwidth limit count?** Both directions together, so a two-way stream costs twice its rate. The limits bound the agreement. The relay doesn't meter the frames against it.
+- **May a two-way stream become one-way when bandwidth is short?** No. If both callers offer it as `both`, it's kept in both directions or dropped. Either may then propose it in one direction.
 - **What about a parameter that only one caller names?** The other is taken to have no limit on it. A feature that an old release can't decode needs a format name of its own.
 - **Who accepts?** The first agreement takes effect as the second caller joins. A change needs an `accept` from both, since its proposer hasn't yet seen what the relay made of it.
 - **Who may call?** Anyone who can reach the port may open a call, and only someone who has its random code may join it. There are no accounts, and no encryption.
@@ -23,6 +24,7 @@ SPEC.md is a brief, so these were decided here.
 - While a write to a caller is blocked, their own commands and frames wait for it. A caller who reads nothing for a minute is then cut off, with no `ended`.
 - A replaced agreement stops carrying frames at once if its successor is replaced too, even within the 10 seconds.
 - Either caller may reject an open proposal, even after making or accepting it. Accepting twice counts once.
+- An `accept` or a `reject` is in time only if the relay gets to it within the proposal's 30 seconds, so one that waits for a blocked write can be too late.
 - A proposal that's rejected or expires uses up its id, so the ids of agreements can have gaps.
 - An agreement has at least one stream, so a call can't be put on hold by proposing none.
 - A refused `join` leaves the code usable, and the host isn't told. A code works for one guest, and a caller who loses their connection can't rejoin.

@@ -74,12 +74,34 @@ Begin with `open` or `join`, and use the rest once one has succeeded. Send somet
 - `ended WHY` closes the connection. WHY is `bye`, `peer_left`, `bad_command`, `too_long`, `idle`, `full` or `shutdown`.
 
 ## What's proved
-- Every agreed or proposed stream lies within both callers' offers: its direction, format, rate and parameters. The streams' total fits both limits.
-- In sharing a limit among ranked streams, one is dropped only if it can't fit beside the more important ones at their lowest, and each gets the best that fits with the less important ones at their lowest. Finding and ranking the shared streams and formats, and building the agreement from their shares, is only tested, against a model that tries every set.
-- The label that's worked out for a frame names the agreement that its sender named. Its number stands for the same stream and format in the receiver's offer as the sender's did in theirs. An id is never used twice in a call.
-- Accepting changes the agreement just when both sides have accepted the same proposal. Proposing, rejecting, expiring and colliding leave the agreement and the frames' labels as they were.
+The proofs begin with offers and commands that have been read, and end before messages are written.
 
-Everything around those decisions is only tested: reading offers and commands, writing messages, passing each command to the right call and side, that a workable proposal isn't refused, that payloads arrive unchanged and in order, keeping strangers out, the time limits and slow callers. The tests run the real server on a simulated network, with callers who act at once, and test/run.stet runs the built one with the largest messages and a hundred calls.
+**Agreements**, whether in force or proposed:
+- Every stream lies within both callers' offers: its direction, format, rate and parameters. The streams' total fits both limits.
+- A stream has every direction that both callers allow, and all the values of each parameter that both allow in its format.
+- The streams are ranked as described above, and no other set that would work is better. None keeps a stream that was dropped along with all the agreed ones above it. None with the same streams gives one a better format or rate without changing a more important one.
+- Negotiation fails only if no stream that both can handle fits both limits, and says `nothing_in_common` just when they can't both handle any. A stream that both offer as `both` is never tried in one direction alone.
+
+**Frames:**
+- The label that's worked out for a frame names the agreement that its sender named. Its number stands for the same stream and format in the receiver's offer as the sender's did in theirs. An id is never used twice in a call.
+- A replaced agreement gives the same labels for 10 more seconds, or until the next change, and then gives none.
+- Besides a reply to its sender, all that a frame can put in an outbox is a message to their peer, written from that label and the same payload.
+
+**Changes:**
+- A caller's command changes the agreement only if it accepts the very proposal that their peer has accepted. Nobody can accept for their peer. The second accept always takes effect if it's in time.
+- A proposal can be accepted for 30 seconds and no longer, and accepting doesn't move that deadline.
+- Proposing, rejecting, expiring and colliding leave the agreement and the frames' labels as they were.
+
+**Strangers:**
+- A code is made from 16 random bytes. A join succeeds only with the code of a host who's still waiting, and one that's refused changes nothing.
+- Opening, joining, sending commands and leaving never change another call, or what its callers have yet to be sent.
+
+That two calls never have the same code at once is checked at run time, on every `open`.
+
+## What's only tested
+- **Reading offers and writing agreements.** Each caller's whole `agreed` and `proposed` lines are compared with a model that tries every set of streams, on drawn offers of up to three streams, four formats to a stream and three parameters.
+- **Who is told what.** That covers giving each offer to the right side, the replies, that frames are delivered whole and in order, the limits on a backlog, and that no reply reveals another call. Five callers are compared with a model as they dial, talk, fall behind and hang up, while time passes.
+- **Connections.** That covers reading commands, keeping each connection to its own call and side, waking at a deadline, slow and silent callers, a full relay and shutdown. These tests run the real server on a simulated network, with callers who act at once, and test/run.stet runs the built one with the largest messages and a hundred calls.
 
 ## The code
-In src/, offer.stet reads offers, agreement.stet negotiates, budget.stet shares out bandwidth, and call.stet has the rules for changes and labels. exchange.stet holds all the calls, with an outbox.stet for each caller. wire.stet has the messages, and talk.stet runs a connection.
+In src/, offer.stet reads offers, agreement.stet negotiates, budget.stet shares out bandwidth, and call.stet has the rules for changes and labels. exchange.stet holds all the calls, with an outbox.stet for each caller. wire.stet has the messages, and talk.stet runs a connection. proofs/agreement.stet has the lemmas about negotiation, and samples.tests and model.tests have the two models.
