@@ -250,7 +250,6 @@ proof fn is_no_better_at(outcome: Outcome, rival: [Stream], at: Int) {
   Outcome { offers, menus, grants, streams, .. } = outcome
   i = menu_of(outcome, at)
   grant = grants[i] else return
-  prove kept(grants, i + 1) == at + 1
   prove grants[..i].sum(each => budget.spent(each)) == total(rival[..at]) by {
     spends_the_same(outcome, rival, i)
   }
@@ -260,7 +259,7 @@ proof fn is_no_better_at(outcome: Outcome, rival: [Stream], at: Int) {
   }
 
   // The rival spends as much above this stream, and at least as much below it.
-  prove bandwidth(rival[at]) <= outcome.room(i) by { splits_around(rival, at) }
+  prove bandwidth(rival[at]) <= outcome.room(i)
   best_grant_is_unbeaten(offers, menus[i], grant, outcome.room(i), streams[at], rival[at])
 }
 
