@@ -85,10 +85,10 @@ The proofs begin with offers and commands that have been read, and end before me
 **Frames:**
 - The label that's worked out for a frame names the agreement that its sender named. Its number stands for the same stream and format in the receiver's offer as the sender's did in theirs. An id is never used twice in a call.
 - A replaced agreement gives the same labels for 10 more seconds, or until the next change, and then gives none.
-- Besides a reply to its sender, all that a frame can put in an outbox is a message to their peer, written from that label and the same payload.
+- Carrying a frame sends exactly one message. Unless that's a reply to its sender, it goes to their peer, and is written from that label and the same payload.
 
 **Changes:**
-- A caller's command changes the agreement only if it accepts the very proposal that their peer has accepted. Nobody can accept for their peer. The second accept always takes effect if it's in time.
+- A caller's command changes the agreement only if it accepts the very proposal that their peer has accepted. Nobody can accept for their peer.
 - A proposal can be accepted for 30 seconds and no longer, and accepting doesn't move that deadline.
 - Proposing, rejecting, expiring and colliding leave the agreement and the frames' labels as they were.
 
@@ -100,7 +100,7 @@ That two calls never have the same code at once is checked at run time, on every
 
 ## What's only tested
 - **Reading offers and writing agreements.** Each caller's whole `agreed` and `proposed` lines are compared with a model that tries every set of streams, on drawn offers of up to three streams, four formats to a stream and three parameters.
-- **Who is told what.** That covers giving each offer to the right side, the replies, that frames are delivered whole and in order, the limits on a backlog, and that no reply reveals another call. Five callers are compared with a model as they dial, talk, fall behind and hang up, while time passes.
+- **Who is told what.** That covers giving a call each offer for the right side, each command and the right time, and also the replies, that frames are delivered whole and in order, the limits on a backlog, and that no reply reveals another call. Five callers are compared with a model as they dial, talk, fall behind and hang up, while time passes.
 - **Connections.** That covers reading commands, keeping each connection to its own call and side, waking at a deadline, slow and silent callers, a full relay and shutdown. These tests run the real server on a simulated network, with callers who act at once, and test/run.stet runs the built one with the largest messages and a hundred calls.
 
 ## The code

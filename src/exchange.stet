@@ -131,6 +131,8 @@ pub fn Exchange.handle(edit self, edit tx: Tx, seat: Seat, command: Command) {
 
 fn Exchange.carry(edit self, edit tx: Tx, sender: Seat, sent: Label, payload: [u8]) {
   claim changes_only(sender.code, old self, self)
+  claim Exchange.send.calls.size == 1
+  claim never uses Outbox.add except [Exchange.send]
 
   // Besides its sender, only their peer is sent anything, and that's the same payload, relabeled.
   claim before Exchange.send(_, _, to, message) {
