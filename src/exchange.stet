@@ -253,6 +253,8 @@ fn Exchange.tell_both(edit self, edit tx: Tx, code: Str, line_for: fn(Side) -> T
 }
 
 fn Exchange.tell(edit self, edit tx: Tx, seat: Seat, take line: Text) {
+  claim Exchange.send.calls.size == 1
+
   @send(edit tx, seat, line.into_bytes())
 }
 
