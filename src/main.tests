@@ -1,6 +1,7 @@
 // These tests run the real main on a simulated network and clock.
 import tasks
 import server/scenarios { checkpoint, close, send_sigterm, wait, write_bytes }
+import ./phone { Phone }
 
 with scenarios
 
@@ -390,6 +391,33 @@ test "a slow caller gets their whole backlog before the call's end" {
     carried = flood_bob()
     close("ann")
     expect catch_up("bob") == "{carried}ended peer_left\n"
+  })
+}
+
+// Like `with_call`, but bob is on a Phone.
+fn with_slow_bob(scenario: fn(edit Phone)) {
+  with_relay(() => {
+    var bob = Phone()
+    bob.say("join {open("ann")} {old_app}\n")
+    expect receive("ann").starts_with("agreed 1 ")
+    expect bob.read(1000).starts_with("agreed 1 ")
+    scenario(edit bob)
+  })
+}
+
+test "a slow caller who goes on talking still gets the end of the call" {
+  with_slow_bob(bob => {
+    payload = "x".repeat(60_000)
+    expect last_words("ann", "frame 1 97 60000\n{payload}\nbye\n") == "ended bye\n"
+    var heard = ""
+    while bob.state is :connected {
+      wait(3s)
+      bob.say("ping\n")
+      heard.add(bob.read(16_000))
+    }
+
+    expect heard == "frame 1 96 60000\n{payload}\nended peer_left\n"
+    expect bob.state == :closed
   })
 }
 

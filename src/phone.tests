@@ -1,0 +1,28 @@
+// A caller on a socket of their own, who reads only when a test says so. A scene's named
+// connections read all that has arrived whenever they send, so they can't play a slow caller.
+import net
+
+pub type Phone { socket: net.Conn, pub readonly state: State = :connected }
+
+pub type State = connected | closed | reset
+
+pub fn Phone.new() -> Phone {
+  Phone { socket: net.connect("127.0.0.1", 8090) catch e { panic("{e}") } }
+}
+
+pub fn Phone.say(self, text: Str) { _ = Net.write(@socket, text) }
+
+// Returns up to `max_bytes` of what has arrived, without waiting.
+pub fn Phone.read(edit self, max_bytes: Int) -> Text {
+  var bytes = List<u8>()
+  while @state is :connected and bytes.size < max_bytes {
+    match Net.read_some(@socket, edit bytes, max_bytes - bytes.size) {
+      :ok(0) => break
+      :ok(_) => {}
+      :closed => @state = :closed
+      :broken => @state = :reset
+    }
+  }
+
+  bytes.utf8_lossy()
+}
