@@ -334,11 +334,14 @@ fn catch_up(caller: Str) -> Text {
   }
 }
 
-// Has ann send more than the relay will hold for bob, who isn't reading. Returns the frames that
-// she wasn't told were dropped, as bob should get them.
-fn flood_bob() -> Text {
+// 14 frames are more than the relay will hold for a caller.
+type FrameCount = Int where 0 <= it <= 14
+
+// Has ann send large frames to bob, who isn't reading. Returns those that she wasn't told were
+// dropped, as bob should get them.
+fn flood_bob(count: FrameCount = 14) -> Text {
   var carried = "", dropped = 0
-  for i in 0..14 {
+  for i in 0..count {
     payload = "{i}".pad_end(60_000)
     reply = send("ann", "frame 1 97 60000\n{payload}\n")
     if reply.is_empty() {
@@ -349,7 +352,7 @@ fn flood_bob() -> Text {
     }
   }
 
-  expect dropped > 0 and carried.size > 512 << 10
+  if count == 14 { expect dropped > 0 and carried.size > 512 << 10 }
   carried
 }
 
@@ -418,6 +421,50 @@ test "a slow caller who goes on talking still gets the end of the call" {
 
     expect heard == "frame 1 96 60000\n{payload}\nended peer_left\n"
     expect bob.state == :closed
+  })
+}
+
+type BytesPerSecond = Int where 4000 <= it <= 64_000
+type PingSeconds = Int where 1 <= it <= 50
+type CallEnd = ann_says_bye | ann_vanishes | bob_says_bye | bob_talks_nonsense
+
+test "however a call ends, a caller at any pace gets all that was carried, and a clean close" (
+  backlog: FrameCount,
+  pace: BytesPerSecond,
+  ping_seconds: PingSeconds,
+  end: CallEnd,
+) {
+  with_slow_bob(bob => {
+    carried = flood_bob(backlog)
+    why = match end {
+      :ann_says_bye => {
+        _ = send("ann", "bye\n")
+        "peer_left"
+      }
+      :ann_vanishes => {
+        close("ann")
+        "peer_left"
+      }
+      :bob_says_bye => {
+        bob.say("bye\n")
+        "bye"
+      }
+      :bob_talks_nonsense => {
+        bob.say("hello\n")
+        "bad_command"
+      }
+    }
+
+    var heard = ""
+    for second in 1..200 {
+      wait(1s)
+      if second % ping_seconds == 0 { bob.say("ping\n") }
+      heard.add(bob.read(pace))
+      if bob.state is not :connected { break }
+    }
+
+    expect bob.state == :closed
+    expect heard == "{carried}ended {why}\n"
   })
 }
 
