@@ -28,4 +28,4 @@ SPEC.md is a brief, so these were decided here.
 - A proposal that's rejected or expires uses up its id, so the ids of agreements can have gaps.
 - An agreement has at least one stream, so a call can't be put on hold by proposing none.
 - A refused `join` leaves the code usable, and the host isn't told. A code works for one guest, and a caller who loses their connection can't rejoin.
-- A caller whose peer hangs up still gets all that was carried before that. A shutdown ends every call at once, and discards what's still held.
+- A caller whose peer hangs up still gets all that was carried before that. After writing `ended`, the relay gives them up to four minutes to read it, as long as they go on sending something once a minute. A shutdown ends every call at once, and discards what's still held.

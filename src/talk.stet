@@ -12,7 +12,14 @@ import ./wire { Dial, Ending }
 // How much of a caller's input is read ahead while the relay is waiting to write to them.
 const max_read_ahead = 128 << 10
 
+// A caller has to send something at least this often.
+const max_silence = 60s
+
 pub const options: listener.Options = listener.Options {
+  idle_timeout: max_silence,
+  // A slow caller goes on sending until they read `ended`. If their socket were closed by then, it
+  // would be reset, and they'd lose what was still on its way.
+  close_wait: max_silence,
   shutdown_timeout: 4s,
   files_per_connection: 0,
   memory_per_connection: 3 << 19,  // a full outbox, the buffers and a call's agreements
@@ -85,7 +92,7 @@ fn converse(edit connection: listener.Connection, caller: Caller) fails listener
     }
 
     // This comes before any wait, since input may have arrived during the write.
-    idle_at = last_heard + options.idle_timeout
+    idle_at = last_heard + max_silence
     if run_commands(edit connection, seat) {
       last_heard = Clock.monotonic()
     } else if Clock.monotonic() >= idle_at {
