@@ -468,6 +468,17 @@ test "however a call ends, a caller at any pace gets all that was carried, and a
   })
 }
 
+test "a caller who's behind in reading is still heard, and can still answer in time" {
+  with_slow_bob(bob => {
+    _ = send("ann", "propose 64 | sound both, 1 opus 32\naccept 2\n")
+    expect bob.read(1000).starts_with("proposed 2 peer ")
+    _ = flood_bob()
+
+    bob.say("frame 1 8 2\nhi\naccept 2\n")
+    expect receive("ann") == "frame 1 111 2\nhi\nagreed 2 | sound both, 1 opus 32\n"
+  })
+}
+
 test "a caller who stops reading for good is cut off" {
   with_call(() => {
     _ = flood_bob()
