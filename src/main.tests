@@ -479,6 +479,43 @@ test "a caller who's behind in reading is still heard, and can still answer in t
   })
 }
 
+type ProposalId = Int where 2 <= it <= 3
+type Remark = frame(ProposalId?) | propose | accept(ProposalId) | reject(ProposalId) | ping
+type Remarks = List<(Bool, Remark)> where it.size <= 20  // true if it's the host's
+
+fn Remark.text(self) -> Text {
+  match self {
+    :frame(id) => "frame {id else 1} 8 2\nhi\n"
+    :propose => "propose {old_app}\n"
+    :accept(id) => "accept {id}\n"
+    :reject(id) => "reject {id}\n"
+    :ping => "ping\n"
+  }
+}
+
+// Ann's call with bob, who doesn't read, is compared with cat's call with dan, who does.
+test "a caller's backlog makes no difference to what their peer hears, or when" (
+  backlog: FrameCount,
+  remarks: Remarks,
+) {
+  with_slow_bob(bob => {
+    connect("cat", "dan")
+    _ = flood_bob(backlog)
+    for (is_hosts, remark) in remarks {
+      if is_hosts and remark is not :frame(_) {
+        expect send("ann", remark.text()) == send("cat", remark.text())
+      } else {
+        bob.say(remark.text())
+        _ = send("dan", remark.text())
+        expect receive("ann") == receive("cat")
+      }
+    }
+
+    bob.say("bye\n")
+    expect last_words("ann") == "ended peer_left\n"
+  })
+}
+
 test "a caller who stops reading for good is cut off" {
   with_call(() => {
     _ = flood_bob()
