@@ -21,11 +21,12 @@ SPEC.md is a brief, so these were decided here.
 
 ## Other rules
 - A frame is dropped while the relay holds 512 KiB for its receiver, and a proposal is refused at 768 KiB. Each message counts for 64 bytes more than its size. Nothing but frames is ever dropped from a running call.
-- While a write to a caller is blocked, their own commands and frames wait for it. A caller who reads nothing for a minute is then cut off, with no `ended`.
+- A caller who's behind in reading is still heard. Only while the relay holds 768 KiB for them do their commands and frames wait. A caller who reads nothing for a minute is cut off, with no `ended`.
+- Closing the sending side of a connection counts as `bye`.
 - A replaced agreement stops carrying frames at once if its successor is replaced too, even within the 10 seconds.
 - Either caller may reject an open proposal, even after making or accepting it. Accepting twice counts once.
-- An `accept` or a `reject` is in time only if the relay gets to it within the proposal's 30 seconds, so one that waits for a blocked write can be too late.
+- An `accept` or a `reject` is in time only if the relay gets to it within the proposal's 30 seconds.
 - A proposal that's rejected or expires uses up its id, so the ids of agreements can have gaps.
 - An agreement has at least one stream, so a call can't be put on hold by proposing none.
 - A refused `join` leaves the code usable, and the host isn't told. A code works for one guest, and a caller who loses their connection can't rejoin.
-- A caller whose peer hangs up still gets all that was carried before that. After writing `ended`, the relay gives them up to four minutes to read it, as long as they go on sending something once a minute. A shutdown ends every call at once, and discards what's still held.
+- A caller whose peer hangs up still gets all that was carried before that. After writing `ended`, the relay gives them up to four minutes to read it, as long as they go on sending something once a minute. A shutdown ends every call at once, and discards what's still held. It takes up to 6 seconds if a caller is stalled.

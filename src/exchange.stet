@@ -9,6 +9,7 @@ import ./outbox { Outbox, Output }
 import ./wire { Command, Ending }
 
 const output_added = tasks.Notify.new()
+const output_taken = tasks.Notify.new()
 
 pub shared port Calls = SharedState<Exchange>
 
@@ -17,8 +18,13 @@ pub data Seat { code: Text, side: Side }
 
 fn Seat.opposite(self) -> Seat { Seat { code: @code, side: @side.other() } }
 
-// Wakes the seat's task when there's something to send.
-pub fn Seat.bell(self) -> tasks.Notify { output_added.derive_from_text("{@code} {@side.name}") }
+fn Seat.key(self) -> Text { "{@code} {@side.name}" }
+
+// Rings when there's something to send.
+pub fn Seat.writer_bell(self) -> tasks.Notify { output_added.derive_from_text(@key()) }
+
+// Rings when a full outbox has been drawn on, or a closed one emptied.
+pub fn Seat.reader_bell(self) -> tasks.Notify { output_taken.derive_from_text(@key()) }
 
 type Room = waiting(Offer) | talking(Call)
 
@@ -237,10 +243,15 @@ pub fn Exchange.is_backed_up(self, seat: Seat) -> Bool {
   @outboxes.get(seat) is some(waiting) and waiting.is_full()
 }
 
-pub fn Exchange.take_output(edit self, seat: Seat) -> Output {
+pub fn Exchange.is_finished(self, seat: Seat) -> Bool { @outboxes.at(seat).is_finished() }
+
+pub fn Exchange.take_output(edit self, edit tx: Tx, seat: Seat) -> Output {
   claim changes_only(seat.code, old self, self)
 
-  @outboxes.at_to_edit(seat).take_output()
+  was_backed_up = @is_backed_up(seat)
+  output = @outboxes.at_to_edit(seat).take_output()
+  if was_backed_up or output.is_last { tx.wake_all(seat.reader_bell()) }
+  output
 }
 
 fn Exchange.dismiss(edit self, edit tx: Tx, seat: Seat, why: Ending) {
@@ -260,5 +271,5 @@ fn Exchange.tell(edit self, edit tx: Tx, seat: Seat, take line: Text) {
 
 fn Exchange.send(edit self, edit tx: Tx, seat: Seat, take message: List<u8>) {
   @outboxes.at_to_edit(seat).add(message)
-  tx.wake_all(seat.bell())
+  tx.wake_all(seat.writer_bell())
 }

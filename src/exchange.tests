@@ -121,9 +121,9 @@ fn Trial.catch_up(edit self, caller: Int) {
   var heard = List<u8>(), is_closed = false
   shared_state.change(Calls, (calls, tx) => calls.expire_proposal(edit tx, seat))
   while not is_closed and shared_state.read(Calls, calls => calls.has_output(seat)) {
-    output = shared_state.change(Calls, (calls, _) => calls.take_output(seat))
+    output = shared_state.change(Calls, (calls, tx) => calls.take_output(edit tx, seat))
     heard.extend(output.bytes)
-    is_closed = output.next_step is :close
+    is_closed = output.is_last
   }
 
   @model.notice_deadline(caller)
@@ -217,8 +217,8 @@ test "frames and proposals stop exactly at their limits on a backlog" with Calls
   for caller in 0..2 { trial.catch_up(caller) }
 }
 
-// Nothing expires a proposal while the writes to both callers are blocked, and a caller's commands
-// are run as soon as their write is over.
+// Nothing expires a proposal while the writes to both callers are blocked, but their commands are
+// still run.
 test "a proposal whose time is up can't be answered, or block another" {
   var calls = Exchange {}, tx = Tx.for_test()
   offered = "99 | sound both, 1 opus 5"
@@ -226,7 +226,7 @@ test "a proposal whose time is up can't be answered, or block another" {
   guest = calls.join(edit tx, "c", offer.parse(offered))
   calls.handle(edit tx, guest, :propose(offered))
   calls.handle(edit tx, guest, :accept(2))
-  _ = calls.take_output(host)
+  _ = calls.take_output(edit tx, host)
   _ = tasks.sleep(30s)
 
   (command, reply) = each(
@@ -235,5 +235,5 @@ test "a proposal whose time is up can't be answered, or block another" {
     (Command.propose(offered), "proposed 3 you | sound both, 1 opus 5"),
   )
   calls.handle(edit tx, host, command)
-  expect calls.take_output(host).bytes.utf8_lossy() == "expired 2\n{reply}\n"
+  expect calls.take_output(edit tx, host).bytes.utf8_lossy() == "expired 2\n{reply}\n"
 }

@@ -61,6 +61,13 @@ test "a caller is told what's wrong with an offer, and may try again" {
   })
 }
 
+test "replies to dials that are sent together stay in order" {
+  with_relay(() => {
+    expect send("ann", "open ?\nopen {new_app}\nping\n").lines().map(line => line.first_bytes(7))
+      == ["refused", "waiting", "pong"]
+  })
+}
+
 test "both callers hear the agreement, each with their own numbers" {
   with_relay(() => {
     expect send("bob", "join {open("ann")} {old_app}\n")
@@ -526,6 +533,41 @@ test "a caller who stops reading for good is cut off" {
   })
 }
 
+test "so is one who goes on talking, but never reads" {
+  with_slow_bob(bob => {
+    _ = flood_bob()
+    wait(40s)
+    bob.say("ping\n")
+    expect send("ann", "ping\n") == "pong\n"
+    wait(25s)
+    expect last_words("ann") == "ended peer_left\n"
+  })
+}
+
+test "a caller whose own replies fill their outbox isn't heard until they read" {
+  with_slow_bob(bob => {
+    _ = flood_bob()
+    bob.say("ping\n".repeat(5000) + "frame 1 8 2\nhi\n")
+    expect receive("ann") == ""
+    for _ in 0..4 {
+      _ = bob.read(64_000)
+      wait(1s)
+    }
+
+    expect receive("ann") == "frame 1 111 2\nhi\n"
+  })
+}
+
+test "a caller who closes only their sending side has hung up, and still gets their backlog" {
+  with_slow_bob(bob => {
+    carried = flood_bob()
+    bob.say("ping\n")
+    bob.stop_sending()
+    expect last_words("ann") == "ended peer_left\n"
+    expect bob.read_to_end(64_000) == "{carried}pong\nended bye\n" and bob.state == :closed
+  })
+}
+
 test "frames that were sent before hanging up still arrive" {
   with_call(() => {
     expect last_words("ann", "frame 1 111 1\na\nbye\nframe 1 111 1\nb\n") == "ended bye\n"
@@ -600,5 +642,14 @@ test "a shutdown tells every caller, and doesn't wait for them" {
     send_sigterm()
     expect since.exit_codes() == [0]
     for caller in ["ann", "bob", "cat"] { expect last_words(caller) == "ended shutdown\n" }
+  })
+}
+
+test "a shutdown doesn't cut a slow caller's frame in two" {
+  with_slow_bob(bob => {
+    carried = flood_bob()
+    (heard, _) = tasks.all(() => bob.read_to_end(64_000), send_sigterm)
+    frames = heard.strip_suffix("ended shutdown\n") else panic("bob wasn't told")
+    expect carried.starts_with("{frames}frame ") and bob.state == :closed
   })
 }

@@ -1,5 +1,5 @@
-// What a caller has yet to be sent. Only their own task writes to their socket, so messages stay in
-// order and a slow caller holds up nobody else.
+// What a caller has yet to be sent. Only one task writes to their socket, so messages stay in order
+// and a slow caller holds up nobody else.
 import shared_state { Queue, Visitor }
 
 // Frames are turned away at the first limit, which leaves room to propose a cheaper agreement.
@@ -9,15 +9,12 @@ const max_backlog = 768 << 10
 // Roughly what a message takes in memory besides its bytes.
 const message_overhead = 64
 
-// A backlog goes out in writes of about this size, so that its caller is heard between them.
+// A backlog goes out in writes of about this size, so that it makes room for frames as it goes.
 const write_size = 64 << 10
 
 pub type Outbox { messages: Queue<List<u8>> = Queue(), backlog: Size = 0, is_closed: Bool = false }
 
-// What the connection should do once it has sent some output.
-pub type NextStep = read_input | keep_writing | close
-
-pub data Output { bytes: List<u8>, next_step: NextStep }
+pub data Output { bytes: List<u8>, is_last: Bool }
 
 pub fn Outbox.new() -> Outbox { Outbox {} }
 
@@ -38,6 +35,8 @@ pub fn Outbox.add(edit self, take message: List<u8>) {
 
 pub fn Outbox.close(edit self) { @is_closed = true }
 
+pub fn Outbox.is_finished(self) -> Bool { @is_closed and not @has_output() }
+
 pub fn Outbox.take_output(edit self) -> Output {
   var bytes = List<u8>()
   while bytes.size < write_size and @messages.pop_front() is some(message) {
@@ -45,13 +44,5 @@ pub fn Outbox.take_output(edit self) -> Output {
     bytes.extend(message)
   }
 
-  Output { bytes, next_step: @next_step() }
-}
-
-fn Outbox.next_step(self) -> NextStep {
-  if @is_closed {
-    return if @has_output() { :keep_writing } else { :close }
-  }
-
-  if @is_full() { :keep_writing } else { :read_input }
+  Output { bytes, is_last: @is_finished() }
 }

@@ -9,7 +9,6 @@ test "a backlog turns away frames first, and then its own caller's commands" {
   for _ in 0..5 { outbox.add(List.filled(64 << 10, u8(0))) }
   expect outbox.is_full()
 
-  first = outbox.take_output()
-  expect first.bytes.size == 64 << 10 and first.next_step == :keep_writing
-  expect outbox.take_output().next_step == :read_input
+  expect outbox.take_output().bytes.size == 64 << 10 and outbox.is_full()
+  expect not outbox.take_output().is_last and not outbox.is_full()
 }

@@ -1,6 +1,7 @@
 // A caller on a socket of their own, who reads only when a test says so. A scene's named
 // connections read all that has arrived whenever they send, so they can't play a slow caller.
 import net
+import tasks
 
 pub type Phone { socket: net.Conn, pub readonly state: State = :connected }
 
@@ -11,6 +12,8 @@ pub fn Phone.new() -> Phone {
 }
 
 pub fn Phone.say(self, text: Str) { _ = Net.write(@socket, text) }
+
+pub fn Phone.stop_sending(self) { Net.shutdown(@socket) }
 
 // Returns up to `max_bytes` of what has arrived, without waiting.
 pub fn Phone.read(edit self, max_bytes: Int) -> Text {
@@ -25,4 +28,12 @@ pub fn Phone.read(edit self, max_bytes: Int) -> Text {
   }
 
   bytes.utf8_lossy()
+}
+
+// Reads at this many bytes a second until the connection ends.
+pub fn Phone.read_to_end(edit self, pace: Int) -> Text {
+  var text = ""
+  while @state is :connected and tasks.sleep(1s) is :woke { text.add(@read(pace)) }
+
+  text
 }

@@ -9,9 +9,6 @@ import ./exchange { Calls, NoSuchCall, Seat }
 import ./offer { Mistake }
 import ./wire { Dial, Ending }
 
-// How much of a caller's input is read ahead while the relay is waiting to write to them.
-const max_read_ahead = 128 << 10
-
 // A caller has to send something at least this often.
 const max_silence = 60s
 
@@ -20,7 +17,7 @@ pub const options: listener.Options = listener.Options {
   // A slow caller goes on sending until they read `ended`. If their socket were closed by then, it
   // would be reset, and they'd lose what was still on its way.
   close_wait: max_silence,
-  shutdown_timeout: 4s,
+  shutdown_timeout: 6s,  // A blocked write gets 5 s.
   files_per_connection: 0,
   memory_per_connection: 3 << 19,  // a full outbox, the buffers and a call's agreements
 }
@@ -73,66 +70,89 @@ fn dial_in(dial: Dial) -> Caller {
   Caller { seat }
 }
 
+// Reading and writing each have a task, so that a caller who's slow to receive is still heard.
 fn converse(edit connection: listener.Connection, caller: Caller) fails listener.EndReason {
-  seat = caller.seat
-  var last_heard = Clock.monotonic()
+  connection.flush()  // A refused dial's reply may have been held back.
+  (socket, seat) = (connection.socket, caller.seat)
+  _ = tasks.all(() => read_commands(edit connection, seat), () => write_output(socket, seat))
+}
+
+fn write_output(socket: net.ConnId, seat: Seat) fails listener.EndReason {
   loop {
+    wait_for_output(seat)
     if listener.is_draining() { fail :draining }
+    if tasks.is_canceled() { fail :aborted }
     output = shared_state.change(Calls, (calls, tx) => {
       calls.expire_proposal(edit tx, seat)
-      calls.take_output(seat)
+      calls.take_output(edit tx, seat)
     })
 
-    connection.send_while_reading(output.bytes, max_read_ahead)
-    connection.mark_idle()
-    match output.next_step {
-      :close => return
-      :keep_writing => continue
-      :read_input => {}
-    }
-
-    // This comes before any wait, since input may have arrived during the write.
-    idle_at = last_heard + max_silence
-    if run_commands(edit connection, seat) {
-      last_heard = Clock.monotonic()
-    } else if Clock.monotonic() >= idle_at {
-      hang_up(seat, :idle)
-    } else {
-      wait_for_work(edit connection, seat, idle_at)
-    }
+    if write(socket, output.bytes) is not :sent { fail :aborted }
+    if output.is_last { return }
   }
 }
 
-// Waits for input, for something to send, or for a deadline.
-fn wait_for_work(edit connection: listener.Connection, seat: Seat, idle_at: MonotonicTime) {
+// A shutdown cancels this task. A write that was cut short by that couldn't be followed by `ended`,
+// so it gets a few more seconds.
+fn write(socket: net.ConnId, bytes: [u8]) -> Net.write {
+  as_cleanup(() => tasks.idle_write_timeout(options.write_timeout, () => Net.write(socket, bytes)))
+}
+
+// Waits for something to send, or for a proposal's deadline.
+fn wait_for_output(seat: Seat) {
   expires = shared_state.read(Calls, calls => calls.proposal_deadline(seat))
-  _ = connection.wait_for_more_input_or(
-    seat.bell(),
-    min(idle_at, expires else idle_at) - Clock.monotonic(),
+  _ = seat.writer_bell().wait_until(
+    expires.map(at => at - Clock.monotonic()) else forever,
     () => shared_state.read(Calls, calls => calls.has_output(seat)),
   )
 }
 
-// Runs the commands that have arrived whole, until their replies fill the outbox. Returns whether
-// there was one.
-fn run_commands(edit connection: listener.Connection, seat: Seat) -> Bool {
-  var has_run = false
-  loop {
-    next = wire.next_command(connection.buffered()) catch why {
-      hang_up(seat, why)
-      return has_run
+// This goes on while an ended call's backlog is written, or a caller who's blocked in sending would
+// never get to read it. It stops by hanging up, so that the writer can finish.
+fn read_commands(edit connection: listener.Connection, seat: Seat) fails listener.EndReason {
+  var idle_at = Clock.monotonic() + max_silence
+  while not is_finished(seat) {
+    if listener.is_draining() { return hang_up(seat, :shutdown) }
+    was_heard = run_commands(edit connection, seat) catch why { return hang_up(seat, why) }
+    if was_heard { idle_at = Clock.monotonic() + max_silence }
+    if Clock.monotonic() >= idle_at { return hang_up(seat, :idle) }
+    _ = connection.wait_for_more_input_or(
+      seat.reader_bell(),
+      idle_at - Clock.monotonic(),
+      () => is_finished(seat),
+    ) catch why {
+      if why is :draining { return hang_up(seat, :shutdown) }
+      if why is :closed { return hang_up(seat, :bye) }
+      fail why
     }
+  }
+}
 
-    (command, size) = next else return has_run
+// Runs the commands that have arrived whole, and returns whether there was one.
+fn run_commands(edit connection: listener.Connection, seat: Seat) -> Bool fails Ending {
+  var has_run = false
+  while wire.next_command(connection.buffered()) is some((command, size)) {
     shared_state.change(Calls, (calls, tx) => calls.handle(edit tx, seat, command))
     connection.skip(size)
     has_run = true
 
     // A burst of proposals can be a lot of work, and other calls' frames mustn't wait for it all.
-    if not tasks.yield_now() { return true }
-    if shared_state.read(Calls, calls => calls.is_backed_up(seat)) { return true }
+    if not tasks.yield_now() or not wait_for_room(seat) { break }
   }
+
+  // The writers get a turn, or a burst would fill the outbox of a peer who could have kept up.
+  if has_run { _ = tasks.sleep(0s) }
+  connection.mark_idle()
+  has_run
 }
+
+// A caller whose outbox is full can't add replies to it. Returns false if the task is canceled.
+fn wait_for_room(seat: Seat) -> Bool {
+  seat.reader_bell()
+    .wait_until(forever, () => not shared_state.read(Calls, calls => calls.is_backed_up(seat)))
+}
+
+fn is_finished(seat: Seat) -> Bool { shared_state.read(Calls, calls => calls.is_finished(seat)) }
 
 fn hang_up(seat: Seat, why: Ending) {
   shared_state.change(Calls, (calls, tx) => calls.hang_up(edit tx, seat, why))

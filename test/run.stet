@@ -19,6 +19,7 @@ fn main() {
 
   renegotiate_largest_offer(port)
   flood_with_largest_frames(port)
+  carry_burst(port)
   fill_outbox_with_replies(port)
   _ = tasks.map_index(100, _ => keep_changing(port))
 
@@ -103,6 +104,16 @@ fn flood_with_largest_frames(port: net.Port) {
     for i in carried { hear_frame(edit guest, 1, 7, "{i}".pad_end(max_frame_size)) }
     say(edit host, "bye")
     _ = hear(edit guest, "ended peer_left")
+  })
+}
+
+// These are one more than an outbox holds, so the relay has to begin writing while it reads them.
+fn carry_burst(port: net.Port) {
+  with_call(port, "99 | picture both, 7 av1 9", (host, guest) => {
+    payload = "x".repeat(60_000)
+    say(edit host, "{frame(1, 7, payload)}\n".repeat(10) + "ping")
+    _ = hear(edit host, "pong")
+    for _ in 0..10 { hear_frame(edit guest, 1, 7, payload) }
   })
 }
 
