@@ -523,6 +523,40 @@ test "a caller's backlog makes no difference to what their peer hears, or when" 
   })
 }
 
+// Ann's picture keeps bob behind until a change drops it. Each accepts the proposal and switches to
+// it as soon as they read that they can, and ann has to hear all of bob's sound meanwhile.
+fn change_while_behind(backlog: FrameCount, pace: Int, is_bobs_proposal: Bool) {
+  with_slow_bob(bob => {
+    _ = flood_bob(backlog)
+    picture = "frame 1 97 60000\n{"x".repeat(60_000)}\n"
+    var anns_next = "", heard = "", has_ann_switched = false
+    if is_bobs_proposal {
+      bob.say("propose 64 | sound both, 8 opus 32\n")
+    } else {
+      anns_next = "propose 64 | sound both, 111 opus 32\n"
+    }
+
+    for _ in 0..200 {
+      bob.say("frame 1 8 2\nhi\n")
+      reply = send("ann", anns_next + if has_ann_switched { "ping\n" } else { picture })
+      expect reply.contains("frame 1 111 2\nhi\n") and not reply.contains("expired")
+      anns_next = if reply.contains("proposed 2 ") { "accept 2\n" } else { "" }
+      if reply.contains("agreed 2 ") { has_ann_switched = true }
+
+      wait(1s)
+      heard = heard.last_bytes(10) + bob.read(pace)
+      if heard.contains("proposed 2 ") { bob.say("accept 2\n") }
+      if heard.contains("agreed 2 ") { return }
+    }
+
+    panic("the change never took effect")
+  })
+}
+
+test "a caller whose network slows to 100 kbit/s can lower their limit, and is heard throughout" {
+  change_while_behind(14, 12_500, true)
+}
+
 test "a caller who stops reading for good is cut off" {
   with_call(() => {
     _ = flood_bob()
