@@ -557,6 +557,18 @@ test "a caller whose network slows to 100 kbit/s can lower their limit, and is h
   change_while_behind(14, 12_500, true)
 }
 
+// The network holds 64 KB that the relay has sent, and a slower caller than this would take over
+// the 10 seconds for switching to read that.
+type SwitchingPace = Int where 10_000 <= it <= 64_000
+
+test "callers who answer as soon as they can always get their change, and lose no sound" (
+  backlog: FrameCount,
+  pace: SwitchingPace,
+  is_bobs_proposal: Bool,
+) {
+  change_while_behind(backlog, pace, is_bobs_proposal)
+}
+
 test "a caller who stops reading for good is cut off" {
   with_call(() => {
     _ = flood_bob()
