@@ -23,9 +23,10 @@ SPEC.md is a brief, so these were decided here.
 - A frame is dropped while the relay holds 512 KiB for its receiver, and a proposal is refused at 768 KiB. Each message counts for 64 bytes more than its size. Nothing but frames is ever dropped from a running call.
 - A caller who's behind in reading is still heard. Only while the relay holds 768 KiB for them do their commands and frames wait. A caller who reads nothing for a minute is cut off, with no `ended`.
 - Closing the sending side of a connection counts as `bye`.
+- A caller counts as having been sent a `proposed` or an `agreed` once the relay has written it to their socket. So a proposal stays open for as long as it waits behind either caller's backlog.
 - A replaced agreement stops carrying frames at once if its successor is replaced too, even within the 10 seconds.
 - Either caller may reject an open proposal, even after making or accepting it. Accepting twice counts once.
-- An `accept` or a `reject` is in time only if the relay gets to it within the proposal's 30 seconds.
+- An `accept` or a `reject` is in time only if the relay gets to it before the proposal's deadline.
 - A proposal that's rejected or expires uses up its id, so the ids of agreements can have gaps.
 - An agreement has at least one stream, so a call can't be put on hold by proposing none.
 - A refused `join` leaves the code usable, and the host isn't told. A code works for one guest, and a caller who loses their connection can't rejoin.

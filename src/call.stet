@@ -3,15 +3,40 @@
 import ./agreement { Agreement, Both, Side, Unworkable }
 import ./offer { Offer }
 
-// How long a proposal may stay open, since it blocks any other.
+// How long a proposal may stay open once both callers have been told of it, since it blocks others.
 const time_to_answer = 30s
 
-// How long frames are still carried under an agreement that has been replaced.
+// How long a caller may go on using an agreement once they've been told that it's replaced.
 const time_to_switch = 10s
 
-pub data Proposal { terms: Frozen<Agreement>, has_accepted: Both<Bool>, expires: MonotonicTime }
+// A line that gives its reader a deadline.
+pub type News = proposed(id: Int) | agreed(id: Int)
 
-data Replaced { terms: Frozen<Agreement>, expires: MonotonicTime }
+// When each caller was sent some news. It's none while that waits behind their backlog, which can
+// take longer than either deadline.
+type Told = Both<MonotonicTime?>
+
+const untold: Told = Both { host: none, guest: none }
+
+pub data Proposal { terms: Frozen<Agreement>, has_accepted: Both<Bool>, told: Told }
+
+pub fn Proposal.deadline(self) -> MonotonicTime? {
+  max(try @told.host, try @told.guest) + time_to_answer
+}
+
+fn Proposal.has_expired(self, now: MonotonicTime) -> Bool {
+  @deadline() is some(deadline) and now >= deadline
+}
+
+data Replaced { terms: Frozen<Agreement>, told: Told }
+
+spec fn has_known_for(told: MonotonicTime?, time: Duration, now: MonotonicTime) -> Bool {
+  told is some(since) and now >= since + time
+}
+
+spec fn is_overdue(open: Proposal, now: MonotonicTime) -> Bool {
+  has_known_for(open.told.host, 30s, now) and has_known_for(open.told.guest, 30s, now)
+}
 
 // The agreements are Frozen because each change to a call copies it.
 pub type Call {
@@ -56,12 +81,7 @@ spec fn with_offer(offers: Both<Offer>, side: Side, offered: Offer) -> Both<Offe
 pub type Refusal = no_peer | congested | collision | no_such_proposal
 
 // Works out what the call would be with a new offer from one side, and returns that.
-pub fn Call.propose(
-  edit self,
-  side: Side,
-  take offered: Offer,
-  now: MonotonicTime,
-) -> Frozen<Agreement> {
+pub fn Call.propose(edit self, side: Side, take offered: Offer) -> Frozen<Agreement> {
   claim carries_the_same(old self, self)
   claim if fails { identical(self, old self) }
   claim if old @proposal is not none {
@@ -75,7 +95,8 @@ pub fn Call.propose(
       and identical(open.terms, result)
       and not open.has_accepted.host
       and not open.has_accepted.guest
-      and open.expires == now + 30s
+      and open.told.host is none
+      and open.told.guest is none
       and result.id > old @last_id
       and identical(result.offers.of(side), old offered)
       and identical(result.offers.of(side.other()), @current.offers.of(side.other()))
@@ -87,18 +108,15 @@ pub fn Call.propose(
   terms = Frozen.of(agreement.negotiate(@last_id + 1, offers))
 
   @last_id = terms.id
-  @proposal = Proposal {
-    terms,
-    has_accepted: Both { host: false, guest: false },
-    expires: now + time_to_answer,
-  }
+  @proposal = Proposal { terms, has_accepted: Both { host: false, guest: false }, told: untold }
 
   terms
 }
 
 // Returns true if that put the proposal in force.
 pub fn Call.accept(edit self, side: Side, id: Int, now: MonotonicTime) -> Bool fails Refusal {
-  claim succeeds == (old @proposal is some(open) and open.terms.id == id and now < open.expires)
+  claim succeeds
+    == (old @proposal is some(open) and open.terms.id == id and not is_overdue(open, now))
   claim if fails { identical(self, old self) }
   claim if succeeds and old @proposal is some(open) {
     if open.has_accepted.of(side.other()) {
@@ -106,14 +124,15 @@ pub fn Call.accept(edit self, side: Side, id: Int, now: MonotonicTime) -> Bool f
         and identical(@current, open.terms)
         and @previous is some(previous)
         and identical(previous.terms, old @current)
-        and previous.expires == now + 10s
+        and previous.told.host is none
+        and previous.told.guest is none
         and @proposal is none
     } else {
       not result
         and carries_the_same(old self, self)
         and @proposal is some(still_open)
         and identical(still_open.terms, open.terms)
-        and still_open.expires == open.expires
+        and still_open.told == open.told
         and still_open.has_accepted.of(side)
         and not still_open.has_accepted.of(side.other())
     }
@@ -124,7 +143,7 @@ pub fn Call.accept(edit self, side: Side, id: Int, now: MonotonicTime) -> Bool f
     every number: u8 {
       every arrival: MonotonicTime {
         sent = Label { agreement: old @current.id, number }
-        if arrival < now + 10s and (old self).relabel(sender, sent, now) returns label {
+        if (old self).relabel(sender, sent, now) returns label {
           @relabel(sender, sent, arrival) == label
         }
       }
@@ -132,11 +151,11 @@ pub fn Call.accept(edit self, side: Side, id: Int, now: MonotonicTime) -> Bool f
   }
 
   edit open = @proposal else fail :no_such_proposal
-  if open.terms.id != id or now >= open.expires { fail :no_such_proposal }
+  if open.terms.id != id or open.has_expired(now) { fail :no_such_proposal }
   open.has_accepted.of(side) = true
   if not open.has_accepted.of(side.other()) { return false }
 
-  @previous = Replaced { terms: replace(edit @current, open.terms), expires: now + time_to_switch }
+  @previous = Replaced { terms: replace(edit @current, open.terms), told: untold }
   @proposal = none
   true
 }
@@ -154,17 +173,53 @@ pub fn Call.reject(edit self, id: Int) fails Refusal {
 // Drops a proposal whose time is up, and returns its id.
 pub fn Call.expire_proposal(edit self, now: MonotonicTime) -> Int? {
   claim carries_the_same(old self, self)
-  claim if old @proposal is some(open) and open.expires <= now {
+  claim if old @proposal is some(open) and is_overdue(open, now) {
     result == open.terms.id and @proposal is none
   } else {
     result is none and identical(self, old self)
   }
 
   open = try @proposal
-  if now < open.expires { return none }
+  if not open.has_expired(now) { return none }
   id = open.terms.id
   @proposal = none
   id
+}
+
+// Whether `side` was told at `now` if `is_due`, and nothing else is different.
+spec fn records(before: Told, after: Told, side: Side, is_due: Bool, now: MonotonicTime) -> Bool {
+  after.of(side.other()) == before.of(side.other())
+    and after.of(side)
+      == if is_due and before.of(side) is none { some(now) } else { before.of(side) }
+}
+
+// Starts a caller's time to act on news that they've been sent, unless it's out of date.
+pub fn Call.note_told(edit self, side: Side, news: News, now: MonotonicTime) {
+  claim identical(@current, old @current)
+  claim if old @proposal is some(before) {
+    @proposal is some(after)
+      and identical(after.terms, before.terms)
+      and after.has_accepted == before.has_accepted
+      and records(before.told, after.told, side, news == :proposed(before.terms.id), now)
+  } else {
+    @proposal is none
+  }
+
+  claim if old @previous is some(before) {
+    @previous is some(after)
+      and identical(after.terms, before.terms)
+      and records(before.told, after.told, side, news == :agreed(@current.id), now)
+  } else {
+    @previous is none
+  }
+
+  if edit @proposal is some(open) and news == :proposed(open.terms.id) {
+    open.told.of(side) = open.told.of(side) else now
+  }
+
+  if news == :agreed(@current.id) and edit @previous is some(previous) {
+    previous.told.of(side) = previous.told.of(side) else now
+  }
 }
 
 // What a frame says that it is: a format number, and the agreement that gives it its meaning.
@@ -182,20 +237,21 @@ pub fn Call.relabel(self, sender: Side, sent: Label, now: MonotonicTime) -> Labe
     @current.renumber(sender, sent.number) == if succeeds { some(result.number) } else { none }
   } else if @previous is some(previous)
       and sent.agreement == previous.terms.id
-      and now < previous.expires {
+      and not has_known_for(previous.told.of(sender), 10s, now) {
     previous.terms.renumber(sender, sent.number)
       == if succeeds { some(result.number) } else { none }
   } else {
     fails
   }
 
-  terms = @agreement_with(sent.agreement, now) else fail :no_such_agreement
+  terms = @agreement_for(sender, sent.agreement, now) else fail :no_such_agreement
   number = terms.renumber(sender, sent.number) else fail :not_agreed
   Label { agreement: terms.id, number }
 }
 
-fn Call.agreement_with(self, id: Int, now: MonotonicTime) -> Frozen<Agreement>? {
+fn Call.agreement_for(self, sender: Side, id: Int, now: MonotonicTime) -> Frozen<Agreement>? {
   if @current.id == id { return @current }
   previous = try @previous
-  if previous.terms.id == id and now < previous.expires { previous.terms } else { none }
+  if previous.told.of(sender) is some(since) and now >= since + time_to_switch { return none }
+  if previous.terms.id == id { previous.terms } else { none }
 }

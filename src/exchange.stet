@@ -3,7 +3,7 @@
 import shared_state { SharedState, Table, Tx, Visitor }
 import tasks
 import ./agreement { Both, Side, Unworkable }
-import ./call { Call, Label, Refusal }
+import ./call { Call, Label, News, Refusal }
 import ./offer { Mistake, Offer }
 import ./outbox { Outbox, Output }
 import ./wire { Command, Ending }
@@ -20,7 +20,7 @@ fn Seat.opposite(self) -> Seat { Seat { code: @code, side: @side.other() } }
 
 fn Seat.key(self) -> Text { "{@code} {@side.name}" }
 
-// Rings when there's something to send.
+// Rings when there's something to send, or a new deadline.
 pub fn Seat.writer_bell(self) -> tasks.Notify { output_added.derive_from_text(@key()) }
 
 // Rings when a full outbox has been drawn on, or a closed one emptied.
@@ -141,7 +141,7 @@ fn Exchange.carry(edit self, edit tx: Tx, sender: Seat, sent: Label, payload: [u
   claim never uses Outbox.add except [Exchange.send]
 
   // Besides its sender, only their peer is sent anything, and that's the same payload, relabeled.
-  claim before Exchange.send(_, _, to, message) {
+  claim before Exchange.send(_, _, to, message, _) {
     to == sender
       or (to.code == sender.code
         and (old @rooms).get(sender.code) is some(:talking(ongoing))
@@ -170,8 +170,13 @@ fn Exchange.propose(edit self, edit tx: Tx, seat: Seat, text: Str) {
 
   if @is_backed_up(seat.opposite()) { fail Refusal.congested }
   edit ongoing = @call_to_edit(seat) else fail Refusal.no_peer
-  terms = ongoing.propose(seat.side, offer.parse(text), Clock.monotonic())
-  @tell_both(edit tx, seat.code, reader => wire.proposed(terms, seat.side, reader))
+  terms = ongoing.propose(seat.side, offer.parse(text))
+  @tell_both(
+    edit tx,
+    seat.code,
+    reader => wire.proposed(terms, seat.side, reader),
+    :proposed(terms.id),
+  )
 }
 
 // `agreed` goes in the same outboxes as frames do, so nobody gets a frame before its agreement.
@@ -184,7 +189,7 @@ fn Exchange.accept(edit self, edit tx: Tx, seat: Seat, id: Int) fails Refusal {
   }
 
   terms = ongoing.current
-  @tell_both(edit tx, seat.code, reader => wire.agreed(terms, reader))
+  @tell_both(edit tx, seat.code, reader => wire.agreed(terms, reader), :agreed(terms.id))
 }
 
 fn Exchange.reject(edit self, edit tx: Tx, seat: Seat, id: Int) fails Refusal {
@@ -198,7 +203,7 @@ fn Exchange.reject(edit self, edit tx: Tx, seat: Seat, id: Int) fails Refusal {
 // When the open proposal in this seat's call runs out of time.
 pub fn Exchange.proposal_deadline(self, seat: Seat) -> MonotonicTime? {
   :talking(ongoing) = try @rooms.get(seat.code) else return none
-  ongoing.proposal?.expires
+  ongoing.proposal?.deadline()
 }
 
 pub fn Exchange.expire_proposal(edit self, edit tx: Tx, seat: Seat) {
@@ -254,22 +259,42 @@ pub fn Exchange.take_output(edit self, edit tx: Tx, seat: Seat) -> Output {
   output
 }
 
+// Call this once a line with news in it has been written to the seat's caller.
+pub fn Exchange.note_told(edit self, edit tx: Tx, seat: Seat, news: News) {
+  claim changes_only(seat.code, old self, self)
+  claim if (old @rooms).get(seat.code) is some(:talking(before)) {
+    @rooms.get(seat.code) is some(:talking(after))
+      and identical(after.current, before.current)
+      and every side: Side { identical(after.accepted_by(side), before.accepted_by(side)) }
+  }
+
+  edit ongoing = @call_to_edit(seat) else return
+  ongoing.note_told(seat.side, news, Clock.monotonic())
+  tx.wake_all(seat.opposite().writer_bell())
+}
+
 fn Exchange.dismiss(edit self, edit tx: Tx, seat: Seat, why: Ending) {
   @tell(edit tx, seat, wire.ended(why))
   @outboxes.at_to_edit(seat).close()
 }
 
-fn Exchange.tell_both(edit self, edit tx: Tx, code: Str, line_for: fn(Side) -> Text) {
-  for side in Side.all { @tell(edit tx, Seat { code, side }, line_for(side)) }
+fn Exchange.tell_both(
+  edit self,
+  edit tx: Tx,
+  code: Str,
+  line_for: fn(Side) -> Text,
+  news: News? = none,
+) {
+  for side in Side.all { @tell(edit tx, Seat { code, side }, line_for(side), news) }
 }
 
-fn Exchange.tell(edit self, edit tx: Tx, seat: Seat, take line: Text) {
+fn Exchange.tell(edit self, edit tx: Tx, seat: Seat, take line: Text, news: News? = none) {
   claim Exchange.send.calls.size == 1
 
-  @send(edit tx, seat, line.into_bytes())
+  @send(edit tx, seat, line.into_bytes(), news)
 }
 
-fn Exchange.send(edit self, edit tx: Tx, seat: Seat, take message: List<u8>) {
-  @outboxes.at_to_edit(seat).add(message)
+fn Exchange.send(edit self, edit tx: Tx, seat: Seat, take message: List<u8>, news: News? = none) {
+  @outboxes.at_to_edit(seat).add(message, news)
   tx.wake_all(seat.writer_bell())
 }

@@ -37,6 +37,7 @@ type Talking =
   | reject(Behind)
   | ping
   | wait(Pause)
+  | read_and_wait(Pause)  // Both callers read first, which starts their deadlines.
   | fall_behind(Backlog)
   | catch_up
   | hang_up(says_bye: Bool)
@@ -124,6 +125,9 @@ fn Trial.catch_up(edit self, caller: Int) {
     output = shared_state.change(Calls, (calls, tx) => calls.take_output(edit tx, seat))
     heard.extend(output.bytes)
     is_closed = output.is_last
+    for news in output.news {
+      shared_state.change(Calls, (calls, tx) => calls.note_told(edit tx, seat, news))
+    }
   }
 
   @model.notice_deadline(caller)
@@ -169,6 +173,10 @@ fn Trial.talk(edit self, caller: Int, talking: Talking) {
     :wait(pause) => {
       _ = tasks.sleep(pause.time)
       @model.wait(pause.time)
+    }
+    :read_and_wait(pause) => {
+      for member in @party_of(caller) { @catch_up(member) }
+      @talk(caller, :wait(pause))
     }
     :fall_behind(backlog) => @fall_behind(caller, backlog)
     :catch_up => @catch_up(caller)
@@ -227,6 +235,7 @@ test "a proposal whose time is up can't be answered, or block another" {
   calls.handle(edit tx, guest, :propose(offered))
   calls.handle(edit tx, guest, :accept(2))
   _ = calls.take_output(edit tx, host)
+  for seat in [host, guest] { calls.note_told(edit tx, seat, :proposed(2)) }
   _ = tasks.sleep(30s)
 
   (command, reply) = each(

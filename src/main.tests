@@ -569,6 +569,23 @@ test "callers who answer as soon as they can always get their change, and lose n
   change_while_behind(backlog, pace, is_bobs_proposal)
 }
 
+test "a proposal's time runs from when the slower caller is sent it, even if they stall again" {
+  with_slow_bob(bob => {
+    _ = flood_bob(2)
+    expect send("ann", "propose 64 | sound both, 1 opus 32\n").starts_with("proposed 2 you ")
+    wait(40s)
+    bob.say("ping\n")
+    expect send("ann", "ping\n") == "pong\n"
+
+    _ = bob.read(64_000)
+    bob.say("ping\n".repeat(4000))  // The replies block the write to him.
+    wait(29s)
+    expect receive("ann") == ""
+    wait(1s)
+    expect receive("ann") == "expired 2\n"
+  })
+}
+
 test "a caller who stops reading for good is cut off" {
   with_call(() => {
     _ = flood_bob()

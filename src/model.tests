@@ -4,13 +4,20 @@
 import ./agreement { Both, Side }
 import ./samples { Pick, Refused, Sample }
 
-data Terms { id: Int, offers: Both<Sample>, picks: List<Pick> }
-data Pending { terms: Terms, since: Duration, accepted_by: Set<Side> = Set() }
+// `read_at` is when each caller read the line that proposed the terms, or that put them in force.
+data Terms {
+  id: Int,
+  offers: Both<Sample>,
+  picks: List<Pick>,
+  read_at: Map<Side, Duration> = Map(),
+}
+
+data Pending { terms: Terms, accepted_by: Set<Side> = Set() }
 
 data ModelCall {
   callers: Both<Int>,  // both are the host until a guest joins
   first_offer: Sample,
-  agreed: List<(Terms, Duration)> = [],  // each agreement so far, and when it took effect
+  agreed: List<Terms> = [],  // each agreement so far
   pending: Pending? = none,
   last_id: Int = 1,
   has_ended: Bool = false,
@@ -44,6 +51,10 @@ fn Model.peer_of(self, caller: Int) -> Int? {
 pub fn Model.tell(edit self, caller: Int, line: Str) { @lines[caller].unread.push("{line}\n") }
 
 pub fn Model.read(edit self, caller: Int) -> Text {
+  (side, now) = (@lines[caller].side, @now)
+  edit ongoing = @call_of(caller)
+  for edit terms in ongoing.agreed { _ = terms.read_at.get_or_insert(side, now) }
+  if edit ongoing.pending is some(pending) { _ = pending.terms.read_at.get_or_insert(side, now) }
   replace(edit @lines[caller].unread, []).join("")
 }
 
@@ -69,7 +80,7 @@ pub fn Model.join(edit self, caller: Int, call: Int, offered: Sample) -> Text? {
 }
 
 fn Model.put_in_force(edit self, caller: Int, terms: Terms) {
-  @call_of(caller).agreed.push((terms, @now))
+  @call_of(caller).agreed.push(Terms { ..terms, read_at: Map() })
   for side in Side.all {
     @tell(@call_of(caller).callers.of(side), "agreed {terms.id}{samples.told(terms.picks, side)}")
   }
@@ -77,7 +88,7 @@ fn Model.put_in_force(edit self, caller: Int, terms: Terms) {
 
 pub fn Model.notice_deadline(edit self, caller: Int) {
   pending = @call_of(caller).pending else return
-  if @now - pending.since < 30s { return }
+  if pending.terms.read_at.count((_, since) => @now - since >= 30s) < 2 { return }
   @call_of(caller).pending = none
   for side in Side.all {
     @tell(@call_of(caller).callers.of(side), "expired {pending.terms.id}")
@@ -90,7 +101,7 @@ pub fn Model.propose(edit self, caller: Int, offered: Sample) {
   if @call_of(caller).pending is not none { return @tell(caller, "refused propose collision") }
 
   side = @lines[caller].side
-  (current, _) = @call_of(caller).agreed.last() else panic("a peer joined with no agreement")
+  current = @call_of(caller).agreed.last() else panic("a peer joined with no agreement")
   var offers = current.offers
   offers.of(side) = offered
   picks = samples.agree_slowly(offers.host, offers.guest) catch Refused { reason } {
@@ -99,7 +110,7 @@ pub fn Model.propose(edit self, caller: Int, offered: Sample) {
 
   id = @last_id(caller) + 1
   @call_of(caller).last_id = id
-  @call_of(caller).pending = Pending { terms: Terms { id, offers, picks }, since: @now }
+  @call_of(caller).pending = Pending { terms: Terms { id, offers, picks } }
   @tell(caller, "proposed {id} you{samples.told(picks, side)}")
   @tell(peer, "proposed {id} peer{samples.told(picks, side.other())}")
 }
@@ -131,15 +142,16 @@ pub fn Model.reject(edit self, caller: Int, id: Int) {
   @tell(peer, "rejected {id} peer")
 }
 
-// The agreements that frames may be sent under.
-fn ModelCall.honored(self, now: Duration) -> List<Terms> {
-  (_, since) = @agreed.last() else return []
-  @agreed.last_items(if now - since < 10s { 2 } else { 1 }).map(((terms, _)) => terms)
+// The agreements that this side's frames may be sent under.
+fn ModelCall.honored(self, side: Side, now: Duration) -> List<Terms> {
+  latest = @agreed.last() else return []
+  has_had_time = latest.read_at.get(side) is some(since) and now - since >= 10s
+  @agreed.last_items(if has_had_time { 1 } else { 2 })
 }
 
 pub fn Model.send_frame(edit self, caller: Int, id: Int, number: u8, payload: Str) {
   side = @lines[caller].side
-  honored = @call_of(caller).honored(@now)
+  honored = @call_of(caller).honored(side, @now)
   terms = honored.first_where(each => each.id == id)
     else return @tell(caller, "dropped {id} {number} no_such_agreement")
   pick = terms.picks.first_where(

@@ -1,6 +1,7 @@
 // What a caller has yet to be sent. Only one task writes to their socket, so messages stay in order
 // and a slow caller holds up nobody else.
 import shared_state { Queue, Visitor }
+import ./call { News }
 
 // Frames are turned away at the first limit, which leaves room to propose a cheaper agreement.
 const max_backlog_for_frames = 512 << 10
@@ -12,9 +13,11 @@ const message_overhead = 64
 // A backlog goes out in writes of about this size, so that it makes room for frames as it goes.
 const write_size = 64 << 10
 
-pub type Outbox { messages: Queue<List<u8>> = Queue(), backlog: Size = 0, is_closed: Bool = false }
+data Message { bytes: List<u8>, news: News? }
 
-pub data Output { bytes: List<u8>, is_last: Bool }
+pub type Outbox { messages: Queue<Message> = Queue(), backlog: Size = 0, is_closed: Bool = false }
+
+pub data Output { bytes: List<u8>, news: List<News>, is_last: Bool }
 
 pub fn Outbox.new() -> Outbox { Outbox {} }
 
@@ -28,9 +31,9 @@ pub fn Outbox.is_full(self) -> Bool { @backlog >= max_backlog }
 
 // This never refuses, because a caller mustn't miss a change of agreement. What bounds the backlog
 // is that a full outbox stops new frames, new proposals and its own caller's commands.
-pub fn Outbox.add(edit self, take message: List<u8>) {
-  @backlog += message.size + message_overhead
-  @messages.push_back(message)
+pub fn Outbox.add(edit self, take bytes: List<u8>, news: News? = none) {
+  @backlog += bytes.size + message_overhead
+  @messages.push_back(Message { bytes, news })
 }
 
 pub fn Outbox.close(edit self) { @is_closed = true }
@@ -38,11 +41,12 @@ pub fn Outbox.close(edit self) { @is_closed = true }
 pub fn Outbox.is_finished(self) -> Bool { @is_closed and not @has_output() }
 
 pub fn Outbox.take_output(edit self) -> Output {
-  var bytes = List<u8>()
+  var bytes = List<u8>(), news = List<News>()
   while bytes.size < write_size and @messages.pop_front() is some(message) {
-    @backlog -= message.size + message_overhead
-    bytes.extend(message)
+    @backlog -= message.bytes.size + message_overhead
+    bytes.extend(message.bytes)
+    if message.news is some(item) { news.push(item) }
   }
 
-  Output { bytes, is_last: @is_finished() }
+  Output { bytes, news, is_last: @is_finished() }
 }

@@ -89,6 +89,9 @@ fn write_output(socket: net.ConnId, seat: Seat) fails listener.EndReason {
 
     if write(socket, output.bytes) is not :sent { fail :aborted }
     if output.is_last { return }
+    for news in output.news {
+      shared_state.change(Calls, (calls, tx) => calls.note_told(edit tx, seat, news))
+    }
   }
 }
 
@@ -98,12 +101,15 @@ fn write(socket: net.ConnId, bytes: [u8]) -> Net.write {
   as_cleanup(() => tasks.idle_write_timeout(options.write_timeout, () => Net.write(socket, bytes)))
 }
 
-// Waits for something to send, or for a proposal's deadline.
+// Waits for something to send, or for a proposal's deadline to come or to change.
 fn wait_for_output(seat: Seat) {
   expires = shared_state.read(Calls, calls => calls.proposal_deadline(seat))
   _ = seat.writer_bell().wait_until(
     expires.map(at => at - Clock.monotonic()) else forever,
-    () => shared_state.read(Calls, calls => calls.has_output(seat)),
+    () => shared_state.read(
+      Calls,
+      calls => calls.has_output(seat) or calls.proposal_deadline(seat) != expires,
+    ),
   )
 }
 
