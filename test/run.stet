@@ -111,9 +111,11 @@ fn flood_with_largest_frames(port: net.Port) {
 fn carry_burst(port: net.Port) {
   with_call(port, "99 | picture both, 7 av1 9", (host, guest) => {
     payload = "x".repeat(60_000)
-    say(edit host, "{frame(1, 7, payload)}\n".repeat(10) + "ping")
-    _ = hear(edit host, "pong")
-    for _ in 0..10 { hear_frame(edit guest, 1, 7, payload) }
+    for _ in 0..20 {
+      say(edit host, "{frame(1, 7, payload)}\n".repeat(10) + "ping")
+      _ = hear(edit host, "pong")
+      for _ in 0..10 { hear_frame(edit guest, 1, 7, payload) }
+    }
   })
 }
 
