@@ -3,15 +3,17 @@
 ## Open questions
 SPEC.md is a brief, so these were decided here.
 
+- **Should a slow caller's stale frames be thrown away?** They aren't. Every frame that the relay takes is delivered in order, so a caller who falls from 500 to 100 kbit/s is soon over a minute behind, and a change takes two minutes to reach them. Discarding frames after a second or two would be quicker, but a frame could then be lost long after it was sent.
+- **Are 10 seconds enough to switch agreements?** They're counted from the relay's write, and the network can hold more than that. A caller who's behind and reads at 100 kbit/s has about 12 seconds of their own frames dropped. A longer time would leave their peer receiving the old formats for longer.
 - **Is a stream dropped before a more important one is turned down?** No. The bottom of a range is taken to be a rate that its caller can live with, so streams are turned down, least important first, and one is only dropped when it can't fit beside the more important ones at their lowest. A caller who wants good sound at any price declares a high minimum for it.
 - **What does a bandwidth limit count?** Both directions together, so a two-way stream costs twice its rate. The limits bound the agreement. The relay doesn't meter the frames against it.
-- **May a two-way stream become one-way when bandwidth is short?** No. If both callers offer it as `both`, it's kept in both directions or dropped. Either may then propose it in one direction.
-- **What about a parameter that only one caller names?** The other is taken to have no limit on it. A feature that an old release can't decode needs a format name of its own.
-- **Who accepts?** The first agreement takes effect as the second caller joins. A change needs an `accept` from both, since its proposer hasn't yet seen what the relay made of it.
+- **May a two-way stream become one-way when bandwidth is short?** No. If both callers offer it as `both`, it's kept in both directions or dropped. Either may then propose it in one direction, but a `join` with no other stream is refused.
+- **What about a parameter that only one caller names?** The other is taken to have no limit on it, so a caller who doesn't mention `height` can be given `height=2160`. A feature that an old release can't decode needs a format name of its own.
+- **Who accepts?** The first agreement takes effect as the second caller joins. A change needs an `accept` from both, since its proposer hasn't yet seen what the relay made of it. An `accept` names only an id, so one that's sent without waiting for `proposed` can accept the peer's colliding proposal.
 - **Who may call?** Anyone who can reach the port may open a call, and only someone who has its random code may join it. There are no accounts, and no encryption.
 
 ## Rules that must always hold
-1. I'm never given a stream, a direction, a format, a rate or a parameter that I didn't say I can handle.
+1. I'm never given a stream, a direction, a format or a rate that I didn't say I can handle, or a parameter outside the range that I gave for it.
 2. The agreed streams together never need more bandwidth than either of us has.
 3. When bandwidth is short, the streams that matter least to us suffer first.
 4. A frame reaches me unchanged, labeled with the agreement that it was sent under, and with my own number for the format that it's really in.
@@ -30,4 +32,4 @@ SPEC.md is a brief, so these were decided here.
 - A proposal that's rejected or expires uses up its id, so the ids of agreements can have gaps.
 - An agreement has at least one stream, so a call can't be put on hold by proposing none.
 - A refused `join` leaves the code usable, and the host isn't told. A code works for one guest, and a caller who loses their connection can't rejoin.
-- A caller whose peer hangs up still gets all that was carried before that. After writing `ended`, the relay gives them up to four minutes to read it, as long as they go on sending something once a minute. A shutdown ends every call at once, and discards what's still held. It takes up to 6 seconds if a caller is stalled.
+- A caller whose peer hangs up still gets all that was carried before that. After writing `ended`, the relay gives them up to four minutes to read it, as long as they go on sending once a minute. A shutdown ends every call at once, and discards what's still held. It takes up to 6 seconds if a caller is stalled.

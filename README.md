@@ -46,7 +46,7 @@ Bob's network gets worse, so he proposes a lower limit, with new numbers. The pi
 - A range is `16-64` or just `64`, up to 1,000,000,000. A name has 1 to 32 of `a-z 0-9 _ - .`, and means nothing to the relay.
 - An offer has up to 8 streams, each with up to 16 formats, each with up to 8 parameters.
 
-Streams and formats are matched by name, and all their ranges have to overlap. Both are ranked by the sum of their places in the two lists, and the order of the caller who opened the call settles a tie. Going down the ranking, a stream is kept if its cheapest form still fits the lower limit. Then each kept stream in turn gets its best format and highest rate that leave room for the cheapest forms of those below it.
+Streams and formats are matched by name, and all their ranges have to overlap. A caller who doesn't name a parameter puts no limit on it. Both are ranked by the sum of their places in the two lists, and the order of the caller who opened the call settles a tie. Going down the ranking, a stream is kept if its cheapest form still fits the lower limit. Then each kept stream in turn gets its best format and highest rate that leave room for the cheapest forms of those below it.
 
 An agreement lists its streams in the same way, with your own directions and numbers, one rate, and the range of each parameter that you both allow.
 
@@ -64,9 +64,9 @@ A message is a line of up to 16 KiB. A `frame` line is followed by SIZE bytes, u
 | `ping` | `pong` | |
 | `bye` | `ended bye` | `ended peer_left` |
 
-Begin with `open` or `join`, and use the rest once one has succeeded. Send something at least once a minute.
+Begin with `open` or `join`, and use the rest once one has succeeded. Send a whole message at least once a minute.
 
-**Changes.** A proposal replaces your own offer, and is negotiated against the one that your peer has in force. Only one can be open at a time, and 30 seconds after both callers have been sent it, they get `expired ID`. Switch to a new agreement as soon as you read its `agreed`, and keep the one before for reading. A caller's frames under that one are carried, with its id and its numbers, until 10 seconds after they were sent `agreed`.
+**Changes.** A proposal replaces your own offer, and is negotiated against the one that your peer has in force. Only one can be open at a time, and 30 seconds after both callers have been sent it, they get `expired ID`. Read `proposed` before you accept, since after a collision the id is your peer's proposal. Switch to a new agreement as soon as you read its `agreed`, and keep the one before for reading. A caller's frames under that one are carried, with its id and its numbers, until 10 seconds after they were sent `agreed`.
 
 **When something goes wrong.**
 - `refused COMMAND WHY` changes nothing. WHY is `nothing_in_common`, `too_little_bandwidth`, `no_such_call`, `no_peer`, `collision`, `no_such_proposal`, `congested` or a mistake in the offer, such as `repeated_number`.
@@ -77,7 +77,7 @@ Begin with `open` or `join`, and use the rest once one has succeeded. Send somet
 The proofs begin with offers and commands that have been read, and end before messages are written.
 
 **Agreements**, whether in force or proposed:
-- Every stream lies within both callers' offers: its direction, format, rate and parameters. The streams' total fits both limits.
+- Every stream lies within both callers' offers: its direction, format and rate, and the parameters that each of them named. The streams' total fits both limits.
 - A stream has every direction that both callers allow, and all the values of each parameter that both allow in its format.
 - The streams are ranked as described above, and no other set that would work is better. None keeps a stream that was dropped along with all the agreed ones above it. None with the same streams gives one a better format or rate without changing a more important one.
 - Negotiation fails only if no stream that both can handle fits both limits, and says `nothing_in_common` just when they can't both handle any. A stream that both offer as `both` is never tried in one direction alone.
@@ -104,4 +104,4 @@ That two calls never have the same code at once is checked at run time, on every
 - **Connections.** That covers reading commands, keeping each connection to its own call and side, waking at a deadline, slow and silent callers, a full relay and shutdown. These tests run the real server on a simulated network, with callers who act at once or read at a drawn pace, and test/run.stet runs the built one with the largest messages and a hundred calls.
 
 ## The code
-In src/, offer.stet reads offers, agreement.stet negotiates, budget.stet shares out bandwidth, and call.stet has the rules for changes and labels. exchange.stet holds all the calls, with an outbox.stet for each caller. wire.stet has the messages, and talk.stet runs a connection. proofs/agreement.stet has the lemmas about negotiation, and samples.tests and model.tests have the two models.
+In src/, offer.stet reads offers, agreement.stet negotiates, budget.stet shares out bandwidth, and call.stet has the rules for changes and labels. exchange.stet holds all the calls, with an outbox.stet for each caller. wire.stet has the messages, and talk.stet runs a connection. proofs/agreement.stet has the lemmas about negotiation, samples.tests and model.tests have the two models, and phone.tests plays a slow caller.
