@@ -1,16 +1,8 @@
 # Notes
 
 ## Open questions
-SPEC.md is a brief, so these were decided here.
-
-- **Should a slow caller's stale frames be thrown away?** They aren't. Every frame that the relay takes is delivered in order, so a caller who falls from 500 to 100 kbit/s is soon over a minute behind, and a change takes two minutes to reach them. Discarding frames after a second or two would be quicker, but a frame could then be lost long after it was sent.
 - **Are 10 seconds enough to switch agreements?** They're counted from the relay's write, and the network can hold more than that. A caller who's behind and reads at 100 kbit/s has about 12 seconds of their own frames dropped. A longer time would leave their peer receiving the old formats for longer.
-- **Is a stream dropped before a more important one is turned down?** No. The bottom of a range is taken to be a rate that its caller can live with, so streams are turned down, least important first, and one is only dropped when it can't fit beside the more important ones at their lowest. A caller who wants good sound at any price declares a high minimum for it.
-- **What does a bandwidth limit count?** Both directions together, so a two-way stream costs twice its rate. The limits bound the agreement. The relay doesn't meter the frames against it.
-- **May a two-way stream become one-way when bandwidth is short?** No. If both callers offer it as `both`, it's kept in both directions or dropped. Either may then propose it in one direction, but a `join` with no other stream is refused.
-- **What about a parameter that only one caller names?** The other is taken to have no limit on it, so a caller who doesn't mention `height` can be given `height=2160`. A feature that an old release can't decode needs a format name of its own.
-- **Who accepts?** The first agreement takes effect as the second caller joins. A change needs an `accept` from both, since its proposer hasn't yet seen what the relay made of it. An `accept` names only an id, so one that's sent without waiting for `proposed` can accept the peer's colliding proposal.
-- **Who may call?** Anyone who can reach the port may open a call, and only someone who has its random code may join it. There are no accounts, and no encryption.
+- **How can a caller accept without waiting?** An `accept` names only an id, so one that's sent without waiting for `proposed` can accept the peer's colliding proposal.
 
 ## Rules that must always hold
 1. I'm never given a stream, a direction, a format or a rate that I didn't say I can handle, or a parameter outside the range that I gave for it.
@@ -22,6 +14,13 @@ SPEC.md is a brief, so these were decided here.
 7. Nobody else gets into our call or receives its frames.
 
 ## Other rules
+- Streams go down to their minimum, least important first, before any is dropped. A caller who wants good sound at any price declares a high minimum for it.
+- A stream that both callers offer as `both` is never made one-way, since the relay shouldn't pick who's silenced. It's kept in both directions or dropped, even if that means a `join` is refused.
+- A parameter that a caller doesn't name is unlimited for them, so one who doesn't mention `height` can be given `height=2160`. A feature that an old release can't decode needs a format name of its own.
+- A limit counts both directions, so a two-way stream costs twice its rate. It bounds the agreement, and frames aren't metered against it.
+- Every frame that the relay takes is delivered, in order, however stale. So news of a change waits behind all of a slow caller's frames.
+- The first agreement takes effect as the second caller joins. A change needs an `accept` from both, including its proposer.
+- There are no accounts and no encryption. Anyone who can reach the port may open a call, and anyone who has its code may join it.
 - A frame is dropped while the relay holds 512 KiB for its receiver, and a proposal is refused at 768 KiB. Each message counts for 64 bytes more than its size. Nothing but frames is ever dropped from a running call.
 - A caller who's behind in reading is still heard. Only while the relay holds 768 KiB for them do their commands and frames wait. A caller who reads nothing for a minute is cut off, with no `ended`.
 - Closing the sending side of a connection counts as `bye`.
