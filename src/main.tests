@@ -1,7 +1,7 @@
 // These tests run the real main on a simulated network and clock.
 import tasks
 import server/scenarios { checkpoint, close, send_sigterm, wait, write_bytes }
-import ./phone { Phone }
+import ./phone { Network, Phone }
 
 with scenarios
 
@@ -567,6 +567,71 @@ test "callers who answer as soon as they can always get their change, and lose n
   is_bobs_proposal: Bool,
 ) {
   change_while_behind(backlog, pace, is_bobs_proposal)
+}
+
+// Returns all that has arrived once this much time has passed.
+fn hear(edit caller: Phone, time: Duration = 10ms) -> Text {
+  wait(time)
+  caller.read(1 << 20)
+}
+
+// Runs the scenario with ann and bob on Phones, in a call with only sound. He could add a picture.
+fn with_phones(scenario: fn(edit Phone, edit Phone)) {
+  with_relay(() => {
+    var ann = Phone(), bob = Phone()
+    ann.say("open 1000 | sound both, 1 opus 32\n")
+    code = hear(edit ann).trim().trim_prefix("waiting ")
+    bob.say("join {code} 1000 | sound both, 8 opus 32 | picture both, 9 h264 100-800\n")
+    expect hear(edit ann) == "agreed 1 | sound both, 1 opus 32\n"
+    expect hear(edit bob) == "agreed 1 | sound both, 8 opus 32\n"
+    scenario(edit ann, edit bob)
+  })
+}
+
+const propose_lower = "propose 100 | sound both, 7 opus 32\n"
+
+data SlowLine {
+  pace: Int,  // the bytes that bob reads in a second
+  network_size: Int,
+  propose_at: Duration,
+  tick: Duration = 20ms,  // how often each caller sends a frame and reads
+}
+
+// Ann sends 500 kbit/s, and bob sends sound. Each accepts the proposal and switches to it as soon
+// as they read that they can. Both have to get the change, and ann has to get all of bob's sound.
+fn change_over(line: SlowLine) {
+  with_phones((ann, bob) => {
+    var network = Network(line.network_size), anns_id = 1, bobs_id = 1
+    payload = "x".repeat(62_500 * line.tick.ms() / 1000)
+    for count in 0..20m.ms() / line.tick.ms() {
+      if line.tick * count == line.propose_at { bob.say(propose_lower) }
+      sound = count.zero_pad(5)
+      ann.say("frame {anns_id} 1 {payload.size}\n{payload}\n")
+      bob.say("frame {bobs_id} {if bobs_id == 1 { 8 } else { 7 }} 5\n{sound}\n")
+      wait(line.tick)
+
+      for_ann = ann.read(1 << 20)
+      expect not for_ann.contains("expired")
+      expect for_ann.contains("frame {bobs_id} 1 5\n{sound}\n")
+      if anns_id == 2 and bobs_id == 2 { return }
+
+      for_bob = network.deliver(edit bob, line.pace * line.tick.ms() / 1000)
+      if for_ann.contains("proposed 2 ") { ann.say("accept 2\n") }
+      if for_bob.contains("proposed 2 ") { bob.say("accept 2\n") }
+      if for_ann.contains("agreed 2 ") { anns_id = 2 }
+      if for_bob.contains("agreed 2 ") { bobs_id = 2 }
+    }
+
+    panic("the change never took effect")
+  })
+}
+
+test "a caller who reads 60 kbit/s, with 320 KB on its way to them, gets their change" {
+  change_over(SlowLine { pace: 7500, network_size: 320_000, propose_at: 5s })
+}
+
+test "a caller who reads 100 kbit/s, with as much on its way to them, loses no sound at the switch" {
+  change_over(SlowLine { pace: 12_500, network_size: 320_000, propose_at: 10s })
 }
 
 test "a proposal's time runs from when the slower caller is sent it, even if they stall again" {

@@ -37,3 +37,22 @@ pub fn Phone.read_to_end(edit self, pace: Int) -> Text {
 
   text
 }
+
+// What the simulated network holds for a caller before the relay's writes wait.
+const socket_size = 64 << 10
+
+// A network that holds `size` bytes on their way to a Phone, or `socket_size` if that's more.
+pub type Network { size: Int, taken: Text = "", delivered: Size = 0, line_start: Size = 0 }
+
+pub fn Network.new(size: Int) -> Network { Network { size } }
+
+// Passes on up to `max_bytes` more, and returns the lines that they complete.
+pub fn Network.deliver(edit self, edit phone: Phone, max_bytes: Int) -> Text {
+  room = max(@size - socket_size, 0) - (@taken.size - @delivered)
+  @taken.add(phone.read(room + max_bytes))
+
+  from = replace(edit @delivered, min(@delivered + max_bytes, @taken.size))
+  newline = @taken[from..@delivered].find_last('\n') else return ""
+  start = replace(edit @line_start, from + newline + 1)
+  @taken[start..@line_start]
+}
