@@ -536,7 +536,7 @@ fn change_while_behind(backlog: FrameCount, pace: Int, is_bobs_proposal: Bool) {
       anns_next = "propose 64 | sound both, 111 opus 32\n"
     }
 
-    for _ in 0..200 {
+    for _ in 0..400 {
       bob.say("frame 1 8 2\nhi\n")
       reply = send("ann", anns_next + if has_ann_switched { "ping\n" } else { picture })
       expect reply.contains("frame 1 111 2\nhi\n") and not reply.contains("expired")
@@ -557,13 +557,9 @@ test "a caller whose network slows to 100 kbit/s can lower their limit, and is h
   change_while_behind(14, 12_500, true)
 }
 
-// The network holds 64 KB that the relay has sent, and a slower caller than this would take over
-// the 10 seconds for switching to read that.
-type SwitchingPace = Int where 10_000 <= it <= 64_000
-
 test "callers who answer as soon as they can always get their change, and lose no sound" (
   backlog: FrameCount,
-  pace: SwitchingPace,
+  pace: BytesPerSecond,
   is_bobs_proposal: Bool,
 ) {
   change_while_behind(backlog, pace, is_bobs_proposal)
@@ -589,11 +585,13 @@ fn with_phones(scenario: fn(edit Phone, edit Phone)) {
 }
 
 const propose_lower = "propose 100 | sound both, 7 opus 32\n"
+const propose_picture = "propose 1000 | sound both, 1 opus 32 | picture both, 2 h264 100-800\n"
 
 data SlowLine {
   pace: Int,  // the bytes that bob reads in a second
   network_size: Int,
   propose_at: Duration,
+  is_bobs_proposal: Bool = true,
   tick: Duration = 20ms,  // how often each caller sends a frame and reads
 }
 
@@ -604,10 +602,14 @@ fn change_over(line: SlowLine) {
     var network = Network(line.network_size), anns_id = 1, bobs_id = 1
     payload = "x".repeat(62_500 * line.tick.ms() / 1000)
     for count in 0..20m.ms() / line.tick.ms() {
-      if line.tick * count == line.propose_at { bob.say(propose_lower) }
+      if line.tick * count == line.propose_at {
+        if line.is_bobs_proposal { bob.say(propose_lower) } else { ann.say(propose_picture) }
+      }
+
       sound = count.zero_pad(5)
+      bobs_number = if bobs_id == 2 and line.is_bobs_proposal { 7 } else { 8 }
       ann.say("frame {anns_id} 1 {payload.size}\n{payload}\n")
-      bob.say("frame {bobs_id} {if bobs_id == 1 { 8 } else { 7 }} 5\n{sound}\n")
+      bob.say("frame {bobs_id} {bobs_number} 5\n{sound}\n")
       wait(line.tick)
 
       for_ann = ann.read(1 << 20)
@@ -632,6 +634,24 @@ test "a caller who reads 60 kbit/s, with 320 KB on its way to them, gets their c
 
 test "a caller who reads 100 kbit/s, with as much on its way to them, loses no sound at the switch" {
   change_over(SlowLine { pace: 12_500, network_size: 320_000, propose_at: 10s })
+}
+
+type SlowPace = Int where 2000 <= it <= 25_000
+type UnderTwoMinutes = Int where 0 <= it < 120
+
+test "whatever a network holds under two minutes, prompt callers get their change and all sound" (
+  pace: SlowPace,
+  seconds_held: UnderTwoMinutes,
+  seconds_before: UnderTwoMinutes,
+  is_bobs_proposal: Bool,
+) {
+  change_over(SlowLine {
+    pace,
+    network_size: pace * seconds_held,
+    propose_at: 1s * seconds_before,
+    is_bobs_proposal,
+    tick: 1s,
+  })
 }
 
 test "a proposal's time runs from when the slower caller is sent it, even if they stall again" {
