@@ -1,7 +1,6 @@
 # Notes
 
 ## Open questions
-- **Are 10 seconds enough to switch agreements?** They're counted from the relay's write, and the network can hold more than that. A caller who's behind and reads at 100 kbit/s has about 12 seconds of their own frames dropped. A longer time would leave their peer receiving the old formats for longer.
 - **How can a caller accept without waiting?** An `accept` names only an id, so one that's sent without waiting for `proposed` can accept the peer's colliding proposal.
 
 ## Rules that must always hold
@@ -12,6 +11,7 @@
 5. The agreement only changes once both of us have accepted that very change.
 6. A proposal that's refused, rejected, ignored or crossed by another leaves our call as it was.
 7. Nobody else gets into our call or receives its frames.
+8. If what's sent to me arrives in under two minutes, and I answer and switch as soon as I read it, I never miss a proposal or lose a frame to a deadline.
 
 ## Other rules
 - Streams go down to their minimum, least important first, before any is dropped. A caller who wants good sound at any price declares a high minimum for it.
@@ -25,7 +25,7 @@
 - A caller who's behind in reading is still heard. Only while the relay holds 768 KiB for them do their commands and frames wait. A caller who reads nothing for a minute is cut off, with no `ended`.
 - Closing the sending side of a connection counts as `bye`.
 - A caller counts as having been sent a `proposed` or an `agreed` once the relay has written it to their socket. So a proposal stays open for as long as it waits behind either caller's backlog.
-- A replaced agreement stops carrying frames at once if its successor is replaced too, even within the 10 seconds.
+- A replaced agreement stops carrying frames at once if its successor is replaced too, even within the 120 seconds.
 - Either caller may reject an open proposal, even after making or accepting it. Accepting twice counts once.
 - An `accept` or a `reject` is in time only if the relay gets to it before the proposal's deadline.
 - A proposal that's rejected or expires uses up its id, so the ids of agreements can have gaps.

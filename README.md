@@ -66,7 +66,7 @@ A message is a line of up to 16 KiB. A `frame` line is followed by SIZE bytes, u
 
 Begin with `open` or `join`, and use the rest once one has succeeded. Send a whole message at least once a minute.
 
-**Changes.** A proposal replaces your own offer, and is negotiated against the one that your peer has in force. Only one can be open at a time, and 30 seconds after both callers have been sent it, they get `expired ID`. Read `proposed` before you accept, since after a collision the id is your peer's proposal. Switch to a new agreement as soon as you read its `agreed`, and keep the one before for reading. A caller's frames under that one are carried, with its id and its numbers, until 10 seconds after they were sent `agreed`.
+**Changes.** A proposal replaces your own offer, and is negotiated against the one that your peer has in force. Only one can be open at a time, and 120 seconds after both callers have been sent it, they get `expired ID`. Read `proposed` before you accept, since after a collision the id is your peer's proposal. Switch to a new agreement as soon as you read its `agreed`, and keep the one before for reading. A caller's frames under that one are carried, with its id and its numbers, until 120 seconds after they were sent `agreed`. The relay can't know when you've read a line, so if your network holds more than two minutes of data, you can still miss either deadline.
 
 **When something goes wrong.**
 - `refused COMMAND WHY` changes nothing. WHY is `nothing_in_common`, `too_little_bandwidth`, `no_such_call`, `no_peer`, `collision`, `no_such_proposal`, `congested` or a mistake in the offer, such as `repeated_number`.
@@ -84,12 +84,12 @@ The proofs begin with offers and commands that have been read, and end before me
 
 **Frames:**
 - The label that's worked out for a frame names the agreement that its sender named. Its number stands for the same stream and format in the receiver's offer as the sender's did in theirs. An id is never used twice in a call.
-- A replaced agreement gives a caller the same labels until 10 seconds after they're noted as told of the change, or until the next change, and then gives none.
+- A replaced agreement gives a caller the same labels until 120 seconds after they're noted as told of the change, or until the next change, and then gives none.
 - Carrying a frame sends exactly one message. Unless that's a reply to its sender, it goes to their peer, and is written from that label and the same payload.
 
 **Changes:**
 - A caller's command changes the agreement only if it accepts the very proposal that their peer has accepted. Nobody can accept for their peer.
-- A proposal can be accepted until 30 seconds after both callers are noted as told of it, and no longer. Accepting doesn't move that deadline.
+- A proposal can be accepted until 120 seconds after both callers are noted as told of it, and no longer. Accepting doesn't move that deadline.
 - Proposing, rejecting, expiring and colliding leave the agreement and the frames' labels as they were.
 
 **Strangers:**
@@ -101,7 +101,7 @@ That two calls never have the same code at once is checked at run time, on every
 ## What's only tested
 - **Reading offers and writing agreements.** Each caller's whole `agreed` and `proposed` lines are compared with a model that tries every set of streams, on drawn offers of up to three streams, four formats to a stream and three parameters.
 - **Who is told what.** That covers giving a call each offer for the right side, each command and the right time, noting when a caller has been told of a change, and also the replies, that frames are delivered whole and in order, the limits on a backlog, and that no reply reveals another call. Five callers are compared with a model as they dial, talk, fall behind and hang up, while time passes.
-- **Connections.** That covers reading commands, keeping each connection to its own call and side, waking at a deadline, slow and silent callers, a full relay and shutdown. These tests run the real server on a simulated network, with callers who act at once or read at a drawn pace, and test/run.stet runs the built one with the largest messages and a hundred calls.
+- **Connections.** That covers reading commands, keeping each connection to its own call and side, waking at a deadline, slow and silent callers, a full relay and shutdown. These tests run the real server on a simulated network, with callers who act at once, or read at a drawn pace over a network that holds up to two minutes of data, and test/run.stet runs the built one with the largest messages and a hundred calls.
 
 ## The code
-In src/, offer.stet reads offers, agreement.stet negotiates, budget.stet shares out bandwidth, and call.stet has the rules for changes and labels. exchange.stet holds all the calls, with an outbox.stet for each caller. wire.stet has the messages, and talk.stet runs a connection. proofs/agreement.stet has the lemmas about negotiation, samples.tests and model.tests have the two models, and phone.tests plays a slow caller.
+In src/, offer.stet reads offers, agreement.stet negotiates, budget.stet shares out bandwidth, and call.stet has the rules for changes and labels. exchange.stet holds all the calls, with an outbox.stet for each caller. wire.stet has the messages, and talk.stet runs a connection. proofs/agreement.stet has the lemmas about negotiation, samples.tests and model.tests have the two models, and phone.tests plays a slow caller and their network.

@@ -4,10 +4,11 @@ import ./agreement { Agreement, Both, Side, Unworkable }
 import ./offer { Offer }
 
 // How long a proposal may stay open once both callers have been told of it, since it blocks others.
-const time_to_answer = 30s
+// This and `time_to_switch` include the time that a line takes to cross a slow network.
+const time_to_answer = 120s
 
 // How long a caller may go on using an agreement once they've been told that it's replaced.
-const time_to_switch = 10s
+const time_to_switch = 120s
 
 // A line that gives its reader a deadline.
 pub type News = proposed(id: Int) | agreed(id: Int)
@@ -35,7 +36,7 @@ spec fn has_known_for(told: MonotonicTime?, time: Duration, now: MonotonicTime) 
 }
 
 spec fn is_overdue(open: Proposal, now: MonotonicTime) -> Bool {
-  has_known_for(open.told.host, 30s, now) and has_known_for(open.told.guest, 30s, now)
+  has_known_for(open.told.host, 120s, now) and has_known_for(open.told.guest, 120s, now)
 }
 
 // The agreements are Frozen because each change to a call copies it.
@@ -237,7 +238,7 @@ pub fn Call.relabel(self, sender: Side, sent: Label, now: MonotonicTime) -> Labe
     @current.renumber(sender, sent.number) == if succeeds { some(result.number) } else { none }
   } else if @previous is some(previous)
       and sent.agreement == previous.terms.id
-      and not has_known_for(previous.told.of(sender), 10s, now) {
+      and not has_known_for(previous.told.of(sender), 120s, now) {
     previous.terms.renumber(sender, sent.number)
       == if succeeds { some(result.number) } else { none }
   } else {

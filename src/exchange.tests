@@ -11,12 +11,11 @@ type Caller = Int where 0 <= it < caller_count
 type Behind = Int where -1 <= it <= 2
 
 // Each limit, and just short of it.
-table Pause     | time: Duration {
-  blink         | 1ms
-  nearly_switch | 9999ms
-  switch        | 10s
-  nearly_answer | 29999ms
-  answer        | 30s
+table Pause       | time: Duration {
+  blink           | 1ms
+  half_deadline   | 60s  // This lets one deadline fall while another is running.
+  nearly_deadline | 119999ms
+  deadline        | 120s
 }
 
 table Backlog      | size: Int {
@@ -236,7 +235,7 @@ test "a proposal whose time is up can't be answered, or block another" {
   calls.handle(edit tx, guest, :accept(2))
   _ = calls.take_output(edit tx, host)
   for seat in [host, guest] { calls.note_told(edit tx, seat, :proposed(2)) }
-  _ = tasks.sleep(30s)
+  _ = tasks.sleep(120s)
 
   (command, reply) = each(
     (Command.accept(2), "refused accept no_such_proposal"),

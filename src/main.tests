@@ -238,11 +238,22 @@ test "a frame that crosses a change keeps the label and the numbers that it was 
   })
 }
 
-test "a replaced agreement carries frames for ten more seconds" {
+// Lets 119 seconds pass, with pings so that neither caller is cut off.
+fn wait_119_seconds() {
+  end = Clock.monotonic() + 119s
+  for _ in 0..2 {
+    wait(40s)
+    for caller in ["ann", "bob"] { expect send(caller, "ping\n") == "pong\n" }
+  }
+
+  wait(end - Clock.monotonic())
+}
+
+test "a replaced agreement carries frames for two more minutes" {
   with_call(() => {
     propose_swap()
     agree_on(2)
-    wait(9s)
+    wait_119_seconds()
     expect send("ann", "frame 1 111 1\nx\n") == ""
     wait(1s)
     expect send("ann", "frame 1 111 1\ny\n") == "dropped 1 111 no_such_agreement\n"
@@ -254,7 +265,7 @@ test "a proposal that isn't answered expires, and makes way for another" {
   with_call(() => {
     propose_swap()
     _ = send("bob", "accept 2\n")
-    wait(29s)
+    wait_119_seconds()
     expect receive("ann") == ""
     wait(1s)
     expect receive("bob") == "expired 2\n"
@@ -587,6 +598,66 @@ fn with_phones(scenario: fn(edit Phone, edit Phone)) {
 const propose_lower = "propose 100 | sound both, 7 opus 32\n"
 const propose_picture = "propose 1000 | sound both, 1 opus 32 | picture both, 2 h264 100-800\n"
 
+// Lets time pass, in which the callers ping and are sent nothing else.
+fn stay_on(edit ann: Phone, edit bob: Phone, time: Duration) {
+  end = Clock.monotonic() + time
+  while Clock.monotonic() < end {
+    ann.say("ping\n")
+    bob.say("ping\n")
+    wait(min(end - Clock.monotonic(), 50s))
+    expect ann.read(1000) == "pong\n" and bob.read(1000) == "pong\n"
+  }
+}
+
+// Has bob propose a lower limit, which ann accepts. Returns when they were both sent it.
+fn propose_lower_to_ann(edit ann: Phone, edit bob: Phone) -> MonotonicTime {
+  sent_at = Clock.monotonic()
+  bob.say(propose_lower)
+  expect hear(edit bob) == "proposed 2 you | sound both, 7 opus 32\n"
+  ann.say("accept 2\n")
+  expect hear(edit ann) == "proposed 2 peer | sound both, 1 opus 32\naccepted 2\n"
+  sent_at
+}
+
+test "a proposal can be accepted for two minutes" {
+  with_phones((ann, bob) => {
+    sent_at = propose_lower_to_ann(edit ann, edit bob)
+    stay_on(edit ann, edit bob, sent_at + each(119s, 119999ms) - Clock.monotonic())
+    bob.say("accept 2\n")
+    expect hear(edit bob) == "agreed 2 | sound both, 7 opus 32\n"
+  })
+}
+
+test "a proposal expires at two minutes exactly" {
+  with_phones((ann, bob) => {
+    sent_at = propose_lower_to_ann(edit ann, edit bob)
+    stay_on(edit ann, edit bob, sent_at + 119999ms - Clock.monotonic())
+    wait(2ms)
+    expect ann.read(1000) == "expired 2\n" and bob.read(1000) == "expired 2\n"
+    bob.say("frame 1 8 2\nhi\n")
+    expect hear(edit ann) == "frame 1 1 2\nhi\n"
+  })
+}
+
+test "a replaced agreement stops at two minutes exactly" {
+  with_phones((ann, bob) => {
+    _ = propose_lower_to_ann(edit ann, edit bob)
+    sent_at = Clock.monotonic()
+    bob.say("accept 2\n")
+    expect hear(edit ann) == "agreed 2 | sound both, 1 opus 32\n"
+    expect hear(edit bob) == "agreed 2 | sound both, 7 opus 32\n"
+    for time in [119s, 119999ms] {
+      stay_on(edit ann, edit bob, sent_at + time - Clock.monotonic())
+      bob.say("frame 1 8 2\nhi\n")
+      expect hear(edit ann, 1ms) == "frame 1 1 2\nhi\n"
+    }
+
+    bob.say("frame 1 8 2\nno\nframe 2 7 2\nhi\n")
+    expect hear(edit bob) == "dropped 1 8 no_such_agreement\n"
+    expect hear(edit ann) == "frame 2 1 2\nhi\n"
+  })
+}
+
 data SlowLine {
   pace: Int,  // the bytes that bob reads in a second
   network_size: Int,
@@ -663,8 +734,15 @@ test "a proposal's time runs from when the slower caller is sent it, even if the
     expect send("ann", "ping\n") == "pong\n"
 
     _ = bob.read(64_000)
+    sent_at = Clock.monotonic()
+    for _ in 0..2 {
+      wait(45s)
+      bob.say("ping\n")
+      expect send("ann", "ping\n") == "pong\n"
+    }
+
     bob.say("ping\n".repeat(4000))  // The replies block the write to him.
-    wait(29s)
+    wait(sent_at + 119s - Clock.monotonic())
     expect receive("ann") == ""
     wait(1s)
     expect receive("ann") == "expired 2\n"

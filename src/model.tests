@@ -88,7 +88,7 @@ fn Model.put_in_force(edit self, caller: Int, terms: Terms) {
 
 pub fn Model.notice_deadline(edit self, caller: Int) {
   pending = @call_of(caller).pending else return
-  if pending.terms.read_at.count((_, since) => @now - since >= 30s) < 2 { return }
+  if pending.terms.read_at.count((_, since) => @now - since >= 120s) < 2 { return }
   @call_of(caller).pending = none
   for side in Side.all {
     @tell(@call_of(caller).callers.of(side), "expired {pending.terms.id}")
@@ -145,7 +145,7 @@ pub fn Model.reject(edit self, caller: Int, id: Int) {
 // The agreements that this side's frames may be sent under.
 fn ModelCall.honored(self, side: Side, now: Duration) -> List<Terms> {
   latest = @agreed.last() else return []
-  has_had_time = latest.read_at.get(side) is some(since) and now - since >= 10s
+  has_had_time = latest.read_at.get(side) is some(since) and now - since >= 120s
   @agreed.last_items(if has_had_time { 1 } else { 2 })
 }
 
