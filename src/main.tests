@@ -707,6 +707,10 @@ test "a caller who reads 100 kbit/s, with as much on its way to them, loses no s
   change_over(SlowLine { pace: 12_500, network_size: 320_000, propose_at: 10s })
 }
 
+test "a caller who reads 16 kbit/s of large frames isn't cut off partway through a change" {
+  change_over(SlowLine { pace: 2000, network_size: 64 << 10, propose_at: 1s, tick: 1s })
+}
+
 type SlowPace = Int where 2000 <= it <= 25_000
 type UnderTwoMinutes = Int where 0 <= it < 120
 
