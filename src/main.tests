@@ -753,6 +753,34 @@ test "a proposal's time runs from when the slower caller is sent it, even if the
   })
 }
 
+// Bob reads nothing until `end`, and ann has to hear him all the while.
+fn talk_without_reading(bob: Phone, end: MonotonicTime) {
+  while Clock.monotonic() < end {
+    wait(min(end - Clock.monotonic(), 40s))
+    bob.say("frame 1 8 2\nhi\n")
+    expect receive("ann") == "frame 1 111 2\nhi\n"
+    expect send("ann", "ping\n") == "pong\n"
+  }
+}
+
+test "a network that takes nothing for under two minutes costs its caller nothing" (
+  backlog: FrameCount,
+  seconds: UnderTwoMinutes,
+) {
+  with_slow_bob(bob => {
+    end = Clock.monotonic() + 1s * seconds
+    carried = flood_bob(backlog)
+    _ = send("ann", "propose 64 | sound both, 1 opus 32\naccept 2\n")
+    talk_without_reading(bob, end)
+
+    var heard = ""
+    for _ in 0..20 { heard.add(hear(edit bob)) }
+    expect heard == "{carried}proposed 2 peer | sound both, 8 opus 32\n"
+    bob.say("accept 2\n")
+    expect hear(edit bob) == "agreed 2 | sound both, 8 opus 32\n"
+  })
+}
+
 test "a caller who stops reading for good is cut off" {
   with_call(() => {
     _ = flood_bob()
