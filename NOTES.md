@@ -1,6 +1,7 @@
 # Notes
 
 ## Open questions
+- **May a caller who has stopped reading stay for two minutes?** They do, as long as they go on sending. Only the two deadlines were asked to be that long, but rule 8 needs this too. A network reports what it has taken in steps of up to all that it holds, so a shorter wait cuts off callers who are reading steadily.
 - **How can a caller accept without waiting?** An `accept` names only an id, so one that's sent without waiting for `proposed` can accept the peer's colliding proposal.
 
 ## Rules that must always hold
@@ -22,7 +23,7 @@
 - The first agreement takes effect as the second caller joins. A change needs an `accept` from both, including its proposer.
 - There are no accounts and no encryption. Anyone who can reach the port may open a call, and anyone who has its code may join it.
 - A frame is dropped while the relay holds 512 KiB for its receiver, and a proposal is refused at 768 KiB. Each message counts for 64 bytes more than its size. Nothing but frames is ever dropped from a running call.
-- A caller who's behind in reading is still heard. Only while the relay holds 768 KiB for them do their commands and frames wait. A caller who reads nothing for a minute is cut off, with no `ended`.
+- A caller who's behind in reading is still heard. Only while the relay holds 768 KiB for them do their commands and frames wait. A caller whose network takes nothing for two minutes is cut off, with no `ended`.
 - Closing the sending side of a connection counts as `bye`.
 - A caller counts as having been sent a `proposed` or an `agreed` once the relay has written it to their socket. So a proposal stays open for as long as it waits behind either caller's backlog.
 - A replaced agreement stops carrying frames at once if its successor is replaced too, even within the 120 seconds.

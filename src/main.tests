@@ -794,9 +794,7 @@ test "a caller who stops reading for good is cut off" {
 test "so is one who goes on talking, but never reads" {
   with_slow_bob(bob => {
     _ = flood_bob()
-    wait(40s)
-    bob.say("ping\n")
-    expect send("ann", "ping\n") == "pong\n"
+    talk_without_reading(bob, Clock.monotonic() + 100s)
     wait(25s)
     expect last_words("ann") == "ended peer_left\n"
   })

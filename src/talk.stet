@@ -14,6 +14,8 @@ const max_silence = 60s
 
 pub const options: listener.Options = listener.Options {
   idle_timeout: max_silence,
+  // A network may hold two minutes of data, and take no more until its caller has read all of that.
+  write_timeout: 120s,
   // A slow caller goes on sending until they read `ended`. If their socket were closed by then, it
   // would be reset, and they'd lose what was still on its way.
   close_wait: max_silence,
