@@ -658,6 +658,23 @@ test "a replaced agreement stops at two minutes exactly" {
   })
 }
 
+test "accepting my own proposal by name doesn't accept the one that it collided with" {
+  with_phones((ann, bob) => {
+    for_ann = " | sound both, 1 opus 32 | picture both, 2 h264 468\n"
+    for_bob = " | sound both, 8 opus 32 | picture both, 9 h264 468\n"
+    ann.say("{propose_picture}accept 2 you\n")
+    expect hear(edit ann) == "proposed 2 you{for_ann}accepted 2\n"
+    bob.say("{propose_lower}accept 2 you\n")
+    expect hear(edit bob)
+      == "proposed 2 peer{for_bob}refused propose collision\nrefused accept no_such_proposal\n"
+    expect hear(edit ann) == ""
+
+    bob.say("accept 2 peer\n")
+    expect hear(edit ann) == "agreed 2{for_ann}"
+    expect hear(edit bob) == "agreed 2{for_bob}"
+  })
+}
+
 data SlowLine {
   pace: Int,  // the bytes that bob reads in a second
   network_size: Int,
