@@ -25,14 +25,22 @@ table Backlog      | size: Int {
   full             | 768 << 10
 }
 
+// What an `accept` says of whose proposal it means.
+table Naming | word: Str {
+  nobody     | ""
+  mine       | "you"
+  peers      | "peer"
+}
+
 type Dialing = open(Simple) | join(Behind, Simple) | join_with_anything(Behind, Sample)
 
 type Talking =
   | change(Simple)  // Random steps seldom finish a change, so here both callers accept at once.
   | propose(Simple)
   | propose_anything(Sample)
-  | accept_latest
-  | accept(Behind)
+  | propose_and_accept(Simple)
+  | accept_latest(Naming)
+  | accept(Behind, Naming)
   | reject(Behind)
   | ping
   | wait(Pause)
@@ -87,9 +95,13 @@ fn Trial.propose(edit self, caller: Int, sample: Sample) {
 
 fn Trial.id(self, caller: Int, behind: Int) -> Int { max(@model.last_id(caller) - behind, 0) }
 
-fn Trial.accept(edit self, caller: Int, behind: Behind) {
+fn Trial.accept(edit self, caller: Int, behind: Behind, naming: Naming = :nobody) {
   id = @id(caller, behind)
-  @say(caller, "accept {id}", expected => expected.accept(caller, id))
+  @say(
+    caller,
+    "accept {id} {naming.word}".trim_end(),
+    expected => expected.accept(caller, id, naming.word),
+  )
 }
 
 // Sends a frame with each of a Simple offer's numbers, under each recent id.
@@ -162,8 +174,12 @@ fn Trial.talk(edit self, caller: Int, talking: Talking) {
     }
     :propose(simple) => @propose(caller, simple.sample())
     :propose_anything(sample) => @propose(caller, sample)
-    :accept_latest => @accept(caller, 0)
-    :accept(behind) => @accept(caller, behind)
+    :propose_and_accept(simple) => {
+      @propose(caller, simple.sample())
+      @accept(caller, 0, :mine)
+    }
+    :accept_latest(naming) => @accept(caller, 0, naming)
+    :accept(behind, naming) => @accept(caller, behind, naming)
     :reject(behind) => {
       id = @id(caller, behind)
       @say(caller, "reject {id}", expected => expected.reject(caller, id))

@@ -326,6 +326,22 @@ test "when proposals collide, both callers see the same one stand" {
   })
 }
 
+test "callers who propose and accept their own at the same time never agree by accident" {
+  with_call(() => {
+    heard = simulate(
+      only: [],
+      () => tasks.map([("ann", new_app), ("bob", swapped)], ((name, offered)) => {
+        send(name, "propose {offered}\naccept 2 you\n") + receive(name)
+      }),
+    )
+    [winner, loser] = heard.sorted_by(text => text.count("\n")) else panic("two callers")
+    expect winner.starts_with("proposed 2 you |") and winner.lines()[1..] == ["accepted 2"]
+    expect loser.starts_with("proposed 2 peer |")
+    expect loser.lines()[1..] == ["refused propose collision", "refused accept no_such_proposal"]
+    expect_first_agreement_works()
+  })
+}
+
 test "when a last accept crosses a reject, both callers see the same outcome" {
   with_call(() => {
     propose_swap()

@@ -12,7 +12,7 @@ data Terms {
   read_at: Map<Side, Duration> = Map(),
 }
 
-data Pending { terms: Terms, accepted_by: Set<Side> = Set() }
+data Pending { terms: Terms, proposer: Int, accepted_by: Set<Side> = Set() }
 
 data ModelCall {
   callers: Both<Int>,  // both are the host until a guest joins
@@ -110,16 +110,20 @@ pub fn Model.propose(edit self, caller: Int, offered: Sample) {
 
   id = @last_id(caller) + 1
   @call_of(caller).last_id = id
-  @call_of(caller).pending = Pending { terms: Terms { id, offers, picks } }
+  @call_of(caller).pending = Pending { terms: Terms { id, offers, picks }, proposer: caller }
   @tell(caller, "proposed {id} you{samples.told(picks, side)}")
   @tell(peer, "proposed {id} peer{samples.told(picks, side.other())}")
 }
 
-pub fn Model.accept(edit self, caller: Int, id: Int) {
+// `word` is what follows the id, and may be empty.
+pub fn Model.accept(edit self, caller: Int, id: Int, word: Str) {
   if @peer_of(caller) is none { return @tell(caller, "refused accept no_peer") }
   var pending =
     @call_of(caller).pending else return @tell(caller, "refused accept no_such_proposal")
-  if pending.terms.id != id { return @tell(caller, "refused accept no_such_proposal") }
+  shown = if pending.proposer == caller { "you" } else { "peer" }
+  if pending.terms.id != id or (word != "" and word != shown) {
+    return @tell(caller, "refused accept no_such_proposal")
+  }
 
   pending.accepted_by.add(@lines[caller].side)
   if pending.accepted_by.size == 2 {
