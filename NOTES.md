@@ -2,7 +2,6 @@
 
 ## Open questions
 - **May a caller who has stopped reading stay for two minutes?** They do, as long as they go on sending. Only the two deadlines were asked to be that long, but rule 8 needs this too. A network reports what it has taken in steps of up to all that it holds, so a shorter wait cuts off callers who are reading steadily.
-- **How can a caller accept without waiting?** An `accept` names only an id, so one that's sent without waiting for `proposed` can accept the peer's colliding proposal.
 
 ## Rules that must always hold
 1. I'm never given a stream, a direction, a format or a rate that I didn't say I can handle, or a parameter outside the range that I gave for it.
@@ -13,6 +12,7 @@
 6. A proposal that's refused, rejected, ignored or crossed by another leaves our call as it was.
 7. Nobody else gets into our call or receives its frames.
 8. If what's sent to me arrives in under two minutes, and I answer and switch as soon as I read it, I never miss a proposal or lose a frame to a deadline.
+9. When I accept my own proposal by name, I never accept my peer's instead, nor the other way round.
 
 ## Other rules
 - Streams go down to their minimum, least important first, before any is dropped. A caller who wants good sound at any price declares a high minimum for it.

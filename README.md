@@ -59,14 +59,23 @@ A message is a line of up to 16 KiB. A `frame` line is followed by SIZE bytes, u
 | `join CODE OFFER` | `agreed 1 STREAMS` | the same |
 | `frame ID NUMBER SIZE` | nothing, or `dropped ID NUMBER WHY` | `frame ID THEIR_NUMBER SIZE`, unless it was dropped |
 | `propose OFFER` | `proposed ID you STREAMS` | `proposed ID peer STREAMS` |
-| `accept ID` | `accepted ID`, or `agreed ID STREAMS` once both have | `agreed ID STREAMS` once both have |
+| `accept ID`, `accept ID you` or `accept ID peer` | `accepted ID`, or `agreed ID STREAMS` once both have | `agreed ID STREAMS` once both have |
 | `reject ID` | `rejected ID you` | `rejected ID peer` |
 | `ping` | `pong` | |
 | `bye` | `ended bye` | `ended peer_left` |
 
 Begin with `open` or `join`, and use the rest once one has succeeded. Send a whole message at least once a minute.
 
-**Changes.** A proposal replaces your own offer, and is negotiated against the one that your peer has in force. Only one can be open at a time, and 120 seconds after both callers have been sent it, they get `expired ID`. Read `proposed` before you accept, since after a collision the id is your peer's proposal. Switch to a new agreement as soon as you read its `agreed`, and keep the one before for reading. A caller's frames under that one are carried, with its id and its numbers, until 120 seconds after they were sent `agreed`. The relay can't know when you've read a line, so if your network holds more than two minutes of data, you can still miss either deadline.
+**Changes.** A proposal replaces your own offer, and is negotiated against the one that your peer has in force. Only one can be open at a time, and 120 seconds after both callers have been sent it, they get `expired ID`. Read `proposed` before you send a plain `accept ID`, since after a collision the id is your peer's proposal. Switch to a new agreement as soon as you read its `agreed`, and keep the one before for reading. A caller's frames under that one are carried, with its id and its numbers, until 120 seconds after they were sent `agreed`. The relay can't know when you've read a line, so if your network holds more than two minutes of data, you can still miss either deadline.
+
+**Accepting without waiting.** An `accept` may say whose proposal it means, with the word that `proposed` shows you: `you` for your own, and `peer` for your peer's. With the wrong word you get `refused accept no_such_proposal`, and nothing changes. So it's safe to accept your own proposal as you make it, however far behind you are in reading:
+
+    bob> propose 100 | sound both, 9 opus 16-32
+    bob> accept 2 you
+    bob< proposed 2 you | sound both, 9 opus 32
+    bob< accepted 2
+
+A proposal's id is one more than the last in the call. If you guess it wrong, accept again when you read `proposed`. Switch to one change before you accept the next, because a replaced agreement stops carrying frames as soon as its successor is replaced.
 
 **When something goes wrong.**
 - `refused COMMAND WHY` changes nothing. WHY is `nothing_in_common`, `too_little_bandwidth`, `no_such_call`, `no_peer`, `collision`, `no_such_proposal`, `congested` or a mistake in the offer, such as `repeated_number`.
@@ -89,6 +98,7 @@ The proofs begin with offers and commands that have been read, and end before me
 
 **Changes:**
 - A caller's command changes the agreement only if it accepts the very proposal that their peer has accepted. Nobody can accept for their peer.
+- An `accept` that says `you` only ever accepts a proposal that its caller sent, and one that says `peer` only one that their peer sent.
 - A proposal can be accepted until 120 seconds after both callers are noted as told of it, and no longer. Accepting doesn't move that deadline.
 - Proposing, rejecting, expiring and colliding leave the agreement and the frames' labels as they were.
 

@@ -19,7 +19,14 @@ type Told = Both<MonotonicTime?>
 
 const untold: Told = Both { host: none, guest: none }
 
-pub data Proposal { terms: Frozen<Agreement>, has_accepted: Both<Bool>, told: Told }
+// How a caller refers to one of the two sides.
+pub type Who = you | peer
+
+pub fn who(side: Side, caller: Side) -> Who {
+  if side == caller { :you } else { :peer }
+}
+
+pub data Proposal { terms: Frozen<Agreement>, proposer: Side, has_accepted: Both<Bool>, told: Told }
 
 pub fn Proposal.deadline(self) -> MonotonicTime? {
   max(try @told.host, try @told.guest) + time_to_answer
@@ -27,6 +34,15 @@ pub fn Proposal.deadline(self) -> MonotonicTime? {
 
 fn Proposal.has_expired(self, now: MonotonicTime) -> Bool {
   @deadline() is some(deadline) and now >= deadline
+}
+
+// Whether this is the proposal that `caller` means by an id and, if they gave one, a proposer.
+pub spec fn Proposal.is_meant_by(self, caller: Side, id: Int, by: Who?) -> Bool {
+  @terms.id == id and match by {
+    none => true
+    some(:you) => @proposer == caller
+    some(:peer) => @proposer == caller.other()
+  }
 }
 
 data Replaced { terms: Frozen<Agreement>, told: Told }
@@ -42,8 +58,8 @@ spec fn is_overdue(open: Proposal, now: MonotonicTime) -> Bool {
 // The agreements are Frozen because each change to a call copies it.
 pub type Call {
   pub readonly current: Frozen<Agreement>,
-  // Kept for frames that were on their way when it was replaced. No older one is needed: each
-  // caller had heard of this one before they accepted `current`, and their frames arrive in order.
+  // Kept for frames that were on their way when it was replaced. No older one is kept, since a
+  // caller should switch to this one before accepting `current`, and their frames arrive in order.
   previous: Replaced? = none,
   pub readonly proposal: Proposal? = none,
   last_id: Int,
@@ -94,6 +110,7 @@ pub fn Call.propose(edit self, side: Side, take offered: Offer) -> Frozen<Agreem
   claim if succeeds {
     @proposal is some(open)
       and identical(open.terms, result)
+      and open.proposer == side
       and not open.has_accepted.host
       and not open.has_accepted.guest
       and open.told.host is none
@@ -109,15 +126,23 @@ pub fn Call.propose(edit self, side: Side, take offered: Offer) -> Frozen<Agreem
   terms = Frozen.of(agreement.negotiate(@last_id + 1, offers))
 
   @last_id = terms.id
-  @proposal = Proposal { terms, has_accepted: Both { host: false, guest: false }, told: untold }
+  @proposal = Proposal {
+    terms,
+    proposer: side,
+    has_accepted: Both { host: false, guest: false },
+    told: untold,
+  }
 
   terms
 }
 
 // Returns true if that put the proposal in force.
-pub fn Call.accept(edit self, side: Side, id: Int, now: MonotonicTime) -> Bool fails Refusal {
+pub fn Call.accept(edit self, side: Side, id: Int, by: Who?, now: MonotonicTime) -> Bool
+    fails Refusal {
   claim succeeds
-    == (old @proposal is some(open) and open.terms.id == id and not is_overdue(open, now))
+    == (old @proposal is some(open)
+      and open.is_meant_by(side, id, by)
+      and not is_overdue(open, now))
   claim if fails { identical(self, old self) }
   claim if succeeds and old @proposal is some(open) {
     if open.has_accepted.of(side.other()) {
@@ -133,6 +158,7 @@ pub fn Call.accept(edit self, side: Side, id: Int, now: MonotonicTime) -> Bool f
         and carries_the_same(old self, self)
         and @proposal is some(still_open)
         and identical(still_open.terms, open.terms)
+        and still_open.proposer == open.proposer
         and still_open.told == open.told
         and still_open.has_accepted.of(side)
         and not still_open.has_accepted.of(side.other())
@@ -153,6 +179,7 @@ pub fn Call.accept(edit self, side: Side, id: Int, now: MonotonicTime) -> Bool f
 
   edit open = @proposal else fail :no_such_proposal
   if open.terms.id != id or open.has_expired(now) { fail :no_such_proposal }
+  if by is some(named) and named != who(open.proposer, side) { fail :no_such_proposal }
   open.has_accepted.of(side) = true
   if not open.has_accepted.of(side.other()) { return false }
 
@@ -200,6 +227,7 @@ pub fn Call.note_told(edit self, side: Side, news: News, now: MonotonicTime) {
   claim if old @proposal is some(before) {
     @proposal is some(after)
       and identical(after.terms, before.terms)
+      and after.proposer == before.proposer
       and after.has_accepted == before.has_accepted
       and records(before.told, after.told, side, news == :proposed(before.terms.id), now)
   } else {

@@ -3,7 +3,7 @@
 import shared_state { SharedState, Table, Tx, Visitor }
 import tasks
 import ./agreement { Both, Side, Unworkable }
-import ./call { Call, Label, News, Refusal }
+import ./call { Call, Label, News, Refusal, Who }
 import ./offer { Mistake, Offer }
 import ./outbox { Outbox, Output }
 import ./wire { Command, Ending }
@@ -85,11 +85,18 @@ pub fn Exchange.join(edit self, edit tx: Tx, code: Str, take offered: Offer) -> 
   seat
 }
 
+spec fn accepts_proposal(ongoing: Call, side: Side, command: Command, id: Int) -> Bool {
+  command is :accept(named, by)
+    and named == id
+    and ongoing.proposal is some(open)
+    and open.is_meant_by(side, id, by)
+}
+
 // A caller accepts only by saying so, and never for their peer. The agreement changes only when
 // they accept what their peer already has.
 spec fn respects_consent(before: Call, after: Call, side: Side, command: Command) -> Bool {
   if not call.carries_the_same(before, after) {
-    return command == :accept(after.current.id)
+    return accepts_proposal(before, side, command, after.current.id)
       and identical(before.accepted_by(side.other()), some(after.current))
       and after.proposal is none
   }
@@ -97,8 +104,18 @@ spec fn respects_consent(before: Call, after: Call, side: Side, command: Command
   every accepter: Side {
     if after.accepted_by(accepter) is some(terms) {
       identical(before.accepted_by(accepter), some(terms))
-        or (accepter == side and command == :accept(terms.id))
+        or (accepter == side and accepts_proposal(before, side, command, terms.id))
     }
+  }
+}
+
+// A proposal belongs to the caller who sent it, for as long as it's open.
+spec fn credits_proposer(before: Call, after: Call, side: Side, command: Command) -> Bool {
+  open = after.proposal else return true
+  if before.proposal is some(earlier) and earlier.terms.id == open.terms.id {
+    open.proposer == earlier.proposer
+  } else {
+    command is :propose(_) and open.proposer == side
   }
 }
 
@@ -107,6 +124,7 @@ pub fn Exchange.handle(edit self, edit tx: Tx, seat: Seat, command: Command) {
   claim if (old @rooms).get(seat.code) is some(:talking(before)) and command is not :bye {
     @rooms.get(seat.code) is some(:talking(after))
       and respects_consent(before, after, seat.side, command)
+      and credits_proposer(before, after, seat.side, command)
   }
 
   if not @rooms.has(seat.code) { return }  // The call has ended, as the caller is about to hear.
@@ -124,7 +142,7 @@ pub fn Exchange.handle(edit self, edit tx: Tx, seat: Seat, command: Command) {
 
       @tell(edit tx, seat, wire.refused("propose", reason))
     }
-    :accept(id) => @accept(edit tx, seat, id) catch why {
+    :accept(id, by) => @accept(edit tx, seat, id, by) catch why {
       @tell(edit tx, seat, wire.refused("accept", why.name))
     }
     :reject(id) => @reject(edit tx, seat, id) catch why {
@@ -180,11 +198,11 @@ fn Exchange.propose(edit self, edit tx: Tx, seat: Seat, text: Str) {
 }
 
 // `agreed` goes in the same outboxes as frames do, so nobody gets a frame before its agreement.
-fn Exchange.accept(edit self, edit tx: Tx, seat: Seat, id: Int) fails Refusal {
+fn Exchange.accept(edit self, edit tx: Tx, seat: Seat, id: Int, by: Who?) fails Refusal {
   claim changes_only(seat.code, old self, self)
 
   edit ongoing = @call_to_edit(seat) else fail :no_peer
-  if not ongoing.accept(seat.side, id, Clock.monotonic()) {
+  if not ongoing.accept(seat.side, id, by, Clock.monotonic()) {
     return @tell(edit tx, seat, wire.accepted(id))
   }
 
@@ -265,6 +283,7 @@ pub fn Exchange.note_told(edit self, edit tx: Tx, seat: Seat, news: News) {
   claim if (old @rooms).get(seat.code) is some(:talking(before)) {
     @rooms.get(seat.code) is some(:talking(after))
       and identical(after.current, before.current)
+      and after.proposal?.proposer == before.proposal?.proposer
       and every side: Side { identical(after.accepted_by(side), before.accepted_by(side)) }
   }
 

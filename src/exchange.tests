@@ -248,13 +248,13 @@ test "a proposal whose time is up can't be answered, or block another" {
   host = calls.open(edit tx, "c", offer.parse(offered))
   guest = calls.join(edit tx, "c", offer.parse(offered))
   calls.handle(edit tx, guest, :propose(offered))
-  calls.handle(edit tx, guest, :accept(2))
+  calls.handle(edit tx, guest, :accept(2, none))
   _ = calls.take_output(edit tx, host)
   for seat in [host, guest] { calls.note_told(edit tx, seat, :proposed(2)) }
   _ = tasks.sleep(120s)
 
   (command, reply) = each(
-    (Command.accept(2), "refused accept no_such_proposal"),
+    (Command.accept(2, none), "refused accept no_such_proposal"),
     (Command.reject(2), "refused reject no_such_proposal"),
     (Command.propose(offered), "proposed 3 you | sound both, 1 opus 5"),
   )

@@ -305,6 +305,7 @@ test "only its author hears of a proposal that can't work" {
     _ = open("cat")
     expect send("cat", "propose {old_app}\naccept 1\nreject 1\n")
       == "refused propose no_peer\nrefused accept no_peer\nrefused reject no_peer\n"
+    expect send("cat", "accept 2 you\n") == "refused accept no_peer\n"
   })
 }
 
@@ -598,6 +599,11 @@ fn hear(edit caller: Phone, time: Duration = 10ms) -> Text {
   caller.read(1 << 20)
 }
 
+fn hear_backlog(edit caller: Phone) -> Text {
+  more = hear(edit caller)
+  if more.is_empty() { more } else { more + hear_backlog(edit caller) }
+}
+
 // Runs the scenario with ann and bob on Phones, in a call with only sound. He could add a picture.
 fn with_phones(scenario: fn(edit Phone, edit Phone)) {
   with_relay(() => {
@@ -688,6 +694,36 @@ test "accepting my own proposal by name doesn't accept the one that it collided 
     bob.say("accept 2 peer\n")
     expect hear(edit ann) == "agreed 2{for_ann}"
     expect hear(edit bob) == "agreed 2{for_bob}"
+  })
+}
+
+test "a caller who's far behind can propose and accept without reading anything" {
+  with_phones((ann, bob) => {
+    payload = "x".repeat(50_000)
+    ann.say("frame 1 1 50000\n{payload}\n".repeat(8))
+    expect hear(edit ann) == ""
+    bob.say("{propose_lower}accept 2 you\n")
+    expect hear(edit ann) == "proposed 2 peer | sound both, 1 opus 32\n"
+    ann.say("accept 2 peer\n")
+    expect hear(edit ann) == "agreed 2 | sound both, 1 opus 32\n"
+
+    frames = "frame 1 8 50000\n{payload}\n".repeat(8)
+    for_bob = " | sound both, 7 opus 32\n"
+    expect hear_backlog(edit bob) == "{frames}proposed 2 you{for_bob}accepted 2\nagreed 2{for_bob}"
+  })
+}
+
+test "an accept that names the wrong proposal leaves an earlier acceptance standing" {
+  with_phones((ann, bob) => {
+    bob.say("{propose_lower}accept 2\n")
+    expect hear(edit bob) == "proposed 2 you | sound both, 7 opus 32\naccepted 2\n"
+    bob.say("accept 2 peer\naccept 3 you\n")
+    expect hear(edit bob) == "refused accept no_such_proposal\n".repeat(2)
+    expect hear(edit ann) == "proposed 2 peer | sound both, 1 opus 32\n"
+
+    ann.say("accept 2\n")
+    expect hear(edit ann) == "agreed 2 | sound both, 1 opus 32\n"
+    expect hear(edit bob) == "agreed 2 | sound both, 7 opus 32\n"
   })
 }
 
@@ -806,9 +842,7 @@ test "a network that takes nothing for under two minutes costs its caller nothin
     _ = send("ann", "propose 64 | sound both, 1 opus 32\naccept 2\n")
     talk_without_reading(bob, end)
 
-    var heard = ""
-    for _ in 0..20 { heard.add(hear(edit bob)) }
-    expect heard == "{carried}proposed 2 peer | sound both, 8 opus 32\n"
+    expect hear_backlog(edit bob) == "{carried}proposed 2 peer | sound both, 8 opus 32\n"
     bob.say("accept 2\n")
     expect hear(edit bob) == "agreed 2 | sound both, 8 opus 32\n"
   })
@@ -892,6 +926,14 @@ test "a line that isn't a command ends the connection" {
   with_call(() => {
     expect last_words("eve", "hello\nopen {new_app}\n") == "ended bad_command\n"
     expect last_words("ann", "hello\nping\n") == "ended bad_command\n"
+  })
+}
+
+test "only an accept can say whose proposal it means, and only with you or peer" {
+  with_call(() => {
+    propose_swap()
+    line = each("accept 2 mine", "accept 2 You", "accept 2 you you", "reject 2 you")
+    expect last_words("bob", "{line}\n") == "ended bad_command\n"
   })
 }
 

@@ -1,6 +1,6 @@
 // The bytes that callers and the relay send each other. README.md describes them.
 import ./agreement { Agreement, Side, Stream }
-import ./call { Label }
+import ./call { Label, Who }
 import ./offer { Direction }
 
 pub const max_line_size = 16 << 10
@@ -24,7 +24,7 @@ pub fn parse_dial(line: Str) -> Dial? {
 pub type Command =
   | frame(label: Label, payload: List<u8>)
   | propose(offer: Text)
-  | accept(id: Int)
+  | accept(id: Int, by: Who?)  // `by` is whose proposal it has to be.
   | reject(id: Int)
   | ping
   | bye
@@ -46,7 +46,11 @@ pub fn next_command(input: [u8]) -> (Command, Size)? fails Ending {
       return (:frame(label, payload), line_size + 1 + payload.size + 1)
     }
     ["propose", ..] => :propose(line.trim_start().trim_prefix("propose"))
-    ["accept", id] => :accept(parse_count(id) else fail :bad_command)
+    ["accept", id] => :accept(parse_count(id) else fail :bad_command, none)
+    ["accept", id, word] => {
+      by = Who.from_name(word) else fail :bad_command
+      :accept(parse_count(id) else fail :bad_command, by)
+    }
     ["reject", id] => :reject(parse_count(id) else fail :bad_command)
     ["ping"] => :ping
     ["bye"] => :bye
@@ -89,18 +93,16 @@ pub fn agreed(terms: Agreement, reader: Side) -> Text {
 }
 
 pub fn proposed(terms: Agreement, by: Side, reader: Side) -> Text {
-  "proposed {terms.id} {who(by, reader)}{streams_for(terms, reader)}\n"
+  "proposed {terms.id} {call.who(by, reader).name}{streams_for(terms, reader)}\n"
 }
 
 pub fn accepted(id: Int) -> Text { "accepted {id}\n" }
 
-pub fn rejected(id: Int, by: Side, reader: Side) -> Text { "rejected {id} {who(by, reader)}\n" }
+pub fn rejected(id: Int, by: Side, reader: Side) -> Text {
+  "rejected {id} {call.who(by, reader).name}\n"
+}
 
 pub fn expired(id: Int) -> Text { "expired {id}\n" }
-
-fn who(side: Side, reader: Side) -> Str {
-  if side == reader { "you" } else { "peer" }
-}
 
 // Each caller sees the streams with their own directions and numbers.
 fn streams_for(terms: Agreement, reader: Side) -> Text {

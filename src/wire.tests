@@ -5,6 +5,10 @@ expect parse_dial("opened 9") is none
 expect next_command("pin") is none
 expect next_command("ping\r\nbye\n") == (:ping, 6)
 expect next_command("accept two\n") fails :bad_command
+expect next_command("accept two you\n") fails :bad_command
+expect next_command("accept 2\n") == (:accept(2, none), 9)
+expect next_command("accept 2 you\r\n") == (:accept(2, :you), 14)
+expect next_command("accept 2 peer\n") == (:accept(2, :peer), 14)
 expect next_command("reject -1\n") fails :bad_command
 expect next_command("ping twice\n") fails :bad_command
 expect next_command([255, '\n']) fails :bad_command
