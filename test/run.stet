@@ -83,6 +83,17 @@ fn renegotiate_largest_offer(port: net.Port) {
       _ = hear(edit guest, "proposed {id} you")
       _ = hear(edit guest, "rejected {id} you")
     }
+
+    for line in ["propose {offer}", "accept 50 you"] {
+      say(edit guest, line.pad_end(max_line_size))
+    }
+
+    _ = hear(edit guest, "proposed 50 you")
+    _ = hear(edit guest, "accepted 50")
+    _ = hear(edit host, "proposed 50 peer")
+    for word in ["you", "peer"] { say(edit host, "accept 50 {word}".pad_end(max_line_size)) }
+    _ = hear(edit host, "refused accept no_such_proposal")
+    _ = hear(edit host, "agreed 50 ")
   })
 }
 
@@ -136,7 +147,7 @@ fn offer_for(id: Int) -> Text {
 fn keep_changing(port: net.Port) {
   with_call(port, offer_for(1), (host, guest) => {
     for id in 2..50 {
-      say(edit guest, "propose {offer_for(id)}\naccept {id}")
+      say(edit guest, "propose {offer_for(id)}\naccept {id} you")
       _ = hear(edit guest, "proposed {id} you")
       _ = hear(edit guest, "accepted {id}")
       _ = hear(edit host, "proposed {id} peer")
