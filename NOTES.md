@@ -2,6 +2,7 @@
 
 ## Open questions
 - **May a caller who has stopped reading stay for two minutes?** They do, as long as they go on sending. Only the two deadlines were asked to be that long, but rule 8 needs this too. A network reports what it has taken in steps of up to all that it holds, so a shorter wait cuts off callers who are reading steadily.
+- **Do rule 8's two minutes include the way back?** They're taken to. An `accept` or a frame is judged when the relay gets to it, so the time that it spends on its way there, or waiting while its sender's outbox is full, counts against the same 120 seconds.
 
 ## Rules that must always hold
 1. I'm never given a stream, a direction, a format or a rate that I didn't say I can handle, or a parameter outside the range that I gave for it.

@@ -66,7 +66,7 @@ A message is a line of up to 16 KiB. A `frame` line is followed by SIZE bytes, u
 
 Begin with `open` or `join`, and use the rest once one has succeeded. Send a whole message at least once a minute.
 
-**Changes.** A proposal replaces your own offer, and is negotiated against the one that your peer has in force. Only one can be open at a time, and 120 seconds after both callers have been sent it, they get `expired ID`. Read `proposed` before you send a plain `accept ID`, since after a collision the id is your peer's proposal. Switch to a new agreement as soon as you read its `agreed`, and keep the one before for reading. A caller's frames under that one are carried, with its id and its numbers, until 120 seconds after they were sent `agreed`. The relay can't know when you've read a line, so if your network holds more than two minutes of data, you can still miss either deadline.
+**Changes.** A proposal replaces your own offer, and is negotiated against the one that your peer has in force. Only one can be open at a time, and 120 seconds after both callers have been sent it, they get `expired ID`. Read `proposed` before you send a plain `accept ID`, since after a collision the id is your peer's proposal. Switch to a new agreement as soon as you read its `agreed`, and keep the one before for reading. A caller's frames under that one are carried, with its id and its numbers, until 120 seconds after they were sent `agreed`. The relay can't know when you've read a line, so if your network holds more than two minutes of data, you can still miss either deadline. The time that your own messages take to reach it counts too.
 
 **Accepting without waiting.** An `accept` may say whose proposal it means, with the word that `proposed` shows you: `you` for your own, and `peer` for your peer's. With the wrong word you get `refused accept no_such_proposal`, and nothing changes. So it's safe to accept your own proposal as you make it, however far behind you are in reading:
 
