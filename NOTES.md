@@ -1,8 +1,7 @@
 # Notes
 
 ## Open questions
-- **May a caller who has stopped reading stay for two minutes?** They do, as long as they go on sending. Only the two deadlines were asked to be that long, but rule 8 needs this too. A network reports what it has taken in steps of up to all that it holds, so a shorter wait cuts off callers who are reading steadily.
-- **Do rule 8's two minutes include the way back?** They're taken to. An `accept` or a frame is judged when the relay gets to it, so the time that it spends on its way there, or waiting while its sender's outbox is full, counts against the same 120 seconds.
+None.
 
 ## Rules that must always hold
 1. I'm never given a stream, a direction, a format or a rate that I didn't say I can handle, or a parameter outside the range that I gave for it.
@@ -12,25 +11,32 @@
 5. The agreement only changes once both of us have accepted that very change.
 6. A proposal that's refused, rejected, ignored or crossed by another leaves our call as it was.
 7. Nobody else gets into our call or receives its frames.
-8. If what's sent to me arrives in under two minutes, and I answer and switch as soon as I read it, I never miss a proposal or lose a frame to a deadline.
+8. If what's sent to me arrives in under two minutes, and I answer and switch as soon as I read it, I never miss a proposal or lose a frame to either 120-second deadline.
 9. When I accept my own proposal by name, I never accept my peer's instead, nor the other way round.
+10. While our call lasts, each frame that I send reaches my peer once, or I'm told once that it was dropped, never both. A stream's frames never arrive out of order.
+11. If I pace, no frame goes ahead of a more important one that's waiting, or past my full window while the call lasts.
 
 ## Other rules
 - Streams go down to their minimum, least important first, before any is dropped. A caller who wants good sound at any price declares a high minimum for it.
 - A stream that both callers offer as `both` is never made one-way, since the relay shouldn't pick who's silenced. It's kept in both directions or dropped, even if that means a `join` is refused.
 - A parameter that a caller doesn't name is unlimited for them, so one who doesn't mention `height` can be given `height=2160`. A feature that an old release can't decode needs a format name of its own.
 - A limit counts both directions, so a two-way stream costs twice its rate. It bounds the agreement, and frames aren't metered against it.
-- Every frame that the relay takes is delivered, in order, however stale. So news of a change waits behind all of a slow caller's frames.
+- For a caller who doesn't pace, every frame that the relay takes is delivered, in order, however stale. So news of a change waits behind all of their frames.
+- For a caller who paces, frames wait while their window is full, and other lines pass them. The most important stream goes first. A waiting frame is dropped once it has waited its stream's limit, to make room for a more important one, or when its agreement is no longer one of the last two. The rest are sent before `ended`.
+- A frame counts as sent, and stops waiting, as soon as the window has room for it, even if the caller's socket hasn't. From then on it's never dropped or passed.
+- A frame that has waited exactly its limit is late. Frames that are found to be late together are reported oldest first, and a later `pace` doesn't save one that was already late.
+- A `got` with a whole number of any length is a count, so a huge one is refused and doesn't end the call.
 - The first agreement takes effect as the second caller joins. A change needs an `accept` from both, including its proposer.
 - There are no accounts and no encryption. Anyone who can reach the port may open a call, and anyone who has its code may join it.
-- A frame is dropped while the relay holds 512 KiB for its receiver, and a proposal is refused at 768 KiB. Each message counts for 64 bytes more than its size. Nothing but frames is ever dropped from a running call.
+- A frame is dropped while the relay holds 512 KiB for its receiver, and a proposal is refused at 768 KiB. Each message counts for 64 bytes more than its size, and that includes a waiting frame, with its `frame` line. Nothing but frames is ever dropped from a running call.
 - A caller who's behind in reading is still heard. Only while the relay holds 768 KiB for them do their commands and frames wait. A caller whose network takes nothing for two minutes is cut off, with no `ended`.
+- A caller who has stopped reading may stay for those two minutes, as long as they go on sending. A network reports what it has taken in steps of up to all that it holds, so a shorter wait would cut off callers who are reading steadily.
 - Closing the sending side of a connection counts as `bye`.
 - A caller counts as having been sent a `proposed` or an `agreed` once the relay has written it to their socket. So a proposal stays open for as long as it waits behind either caller's backlog.
 - A replaced agreement stops carrying frames at once if its successor is replaced too, even within the 120 seconds.
 - Either caller may reject an open proposal, even after making or accepting it. Accepting twice counts once.
-- An `accept` or a `reject` is in time only if the relay gets to it before the proposal's deadline.
+- An `accept`, a `reject` or a frame is judged when the relay gets to it. So the time that it spends on its way there, or waiting while its sender's outbox is full, counts against the same 120 seconds.
 - A proposal that's rejected or expires uses up its id, so the ids of agreements can have gaps.
 - An agreement has at least one stream, so a call can't be put on hold by proposing none.
 - A refused `join` leaves the code usable, and the host isn't told. A code works for one guest, and a caller who loses their connection can't rejoin.
-- A caller whose peer hangs up still gets all that was carried before that. After writing `ended`, the relay gives them up to four minutes to read it, as long as they go on sending once a minute. A shutdown ends every call at once, and discards what's still held. It takes up to 6 seconds if a caller is stalled.
+- A caller whose peer hangs up still gets all that was carried before that, but for waiting frames that are late. After writing `ended`, the relay gives them up to four minutes to read it, as long as they go on sending once a minute. A shutdown ends every call at once, and discards what's still held. It takes up to 6 seconds if a caller is stalled.
