@@ -284,3 +284,26 @@ fn Call.agreement_for(self, sender: Side, id: Int, now: MonotonicTime) -> Frozen
   if previous.told.of(sender) is some(since) and now >= since + time_to_switch { return none }
   if previous.terms.id == id { previous.terms } else { none }
 }
+
+// The agreement with this id, if it's one of the two that an app keeps for reading frames.
+pub fn Call.kept(self, id: Int) -> Frozen<Agreement>? {
+  if @current.id == id { return @current }
+  previous = try @previous
+  if previous.terms.id == id { previous.terms } else { none }
+}
+
+// The name of a frame's stream, given a label that `relabel` has accepted.
+pub fn Call.stream_of(self, sender: Side, sent: Label) -> Text {
+  terms = @kept(sent.agreement) else panic("a frame was relabeled with no agreement")
+  terms.offers.of(sender).formats[sent.number].stream
+}
+
+// The names of the streams that a frame can be in, most important first.
+pub fn Call.ranking(self) -> List<Text> {
+  var names = @current.streams.map(stream => stream.name)
+  if @previous is some(previous) {
+    for stream in previous.terms.streams { names.push_unique(stream.name) }
+  }
+
+  names
+}

@@ -6,7 +6,10 @@ import ./agreement { Both, Side, Unworkable }
 import ./call { Call, Label, News, Refusal, Who }
 import ./offer { Mistake, Offer }
 import ./outbox { Outbox, Output }
+import ./pacer { Frame, Miscount, Pacer }
 import ./wire { Command, Ending }
+
+part pacing
 
 const output_added = tasks.Notify.new()
 const output_taken = tasks.Notify.new()
@@ -148,6 +151,10 @@ pub fn Exchange.handle(edit self, edit tx: Tx, seat: Seat, command: Command) {
     :reject(id) => @reject(edit tx, seat, id) catch why {
       @tell(edit tx, seat, wire.refused("reject", why.name))
     }
+    :pace(text) => @set_pace(edit tx, seat, text)
+    :got(count) => @note_read(edit tx, seat, count) catch why {
+      @tell(edit tx, seat, wire.refused("got", why.name))
+    }
     :ping => @tell(edit tx, seat, "pong\n")
     :bye => @hang_up(edit tx, seat, :bye)
   }
@@ -155,18 +162,38 @@ pub fn Exchange.handle(edit self, edit tx: Tx, seat: Seat, command: Command) {
 
 fn Exchange.carry(edit self, edit tx: Tx, sender: Seat, sent: Label, payload: [u8]) {
   claim changes_only(sender.code, old self, self)
-  claim Exchange.send.calls.size == 1
   claim never uses Outbox.add except [Exchange.send]
+
+  // A frame leads to one message, unless it's held for a peer who paces.
+  spec is_for_paced_peer = (old self).is_paced(sender.opposite())
+  claim if Exchange.hold never called {
+    Exchange.send.calls.size == 1
+  } else {
+    is_for_paced_peer and Exchange.hold.calls.size == 1
+  }
 
   // Besides its sender, only their peer is sent anything, and that's the same payload, relabeled.
   claim before Exchange.send(_, _, to, message, _) {
     to == sender
+      or (to == sender.opposite() and Exchange.hold called)
       or (to.code == sender.code
+        and not is_for_paced_peer
         and (old @rooms).get(sender.code) is some(:talking(ongoing))
         and any Clock.monotonic() returned now {
           ongoing.relabel(sender.side, sent, now) returns label
             and message == wire.frame(label, payload)
         })
+  }
+
+  // So is what's held for them.
+  claim before Exchange.hold(_, _, to, _, frame) {
+    to == sender.opposite()
+      and frame.payload_size == payload.size
+      and (old @rooms).get(sender.code) is some(:talking(ongoing))
+      and any Clock.monotonic() returned now {
+        ongoing.relabel(sender.side, sent, now) returns label
+          and frame.message == wire.frame(label, payload)
+      }
   }
 
   :talking(ongoing) = @rooms.at(sender.code)
@@ -176,8 +203,14 @@ fn Exchange.carry(edit self, edit tx: Tx, sender: Seat, sent: Label, payload: [u
   }
 
   receiver = sender.opposite()
-  if not @outboxes.at(receiver).has_room_for_frame() {
+  destination = @outboxes.at(receiver)
+  if not destination.has_room_for_frame() {
     return @tell(edit tx, sender, wire.dropped(sent, "congested"))
+  }
+
+  if destination.pacer is not none {
+    frame = Frame { message: wire.frame(label, payload), payload_size: payload.size }
+    return @hold(edit tx, receiver, ongoing.stream_of(sender.side, sent), frame)
   }
 
   @send(edit tx, receiver, wire.frame(label, payload))
@@ -293,6 +326,7 @@ pub fn Exchange.note_told(edit self, edit tx: Tx, seat: Seat, news: News) {
 }
 
 fn Exchange.dismiss(edit self, edit tx: Tx, seat: Seat, why: Ending) {
+  @release_all(edit tx, seat)
   @tell(edit tx, seat, wire.ended(why))
   @outboxes.at_to_edit(seat).close()
 }

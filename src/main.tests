@@ -984,3 +984,118 @@ test "a shutdown doesn't cut a slow caller's frame in two" {
     expect carried.starts_with("{frames}frame ") and bob.state == :closed
   })
 }
+
+const anns_streams =
+  "6000 | sound both, 1 opus 64 | picture both, 2 h264 100-2500" + " | text both, 3 t140 1"
+
+const bobs_streams =
+  "6000 | sound both, 7 opus 64 | picture both, 8 h264 100-2500" + " | text both, 9 t140 1"
+
+// Sends a line, and returns what arrives soon after.
+fn ask(edit caller: Phone, line: Str) -> Text {
+  caller.say("{line}\n")
+  hear(edit caller)
+}
+
+fn open_three_streams(edit ann: Phone) -> Text {
+  ask(edit ann, "open {anns_streams}").trim().trim_prefix("waiting ")
+}
+
+fn join_three_streams(edit ann: Phone, edit bob: Phone, code: Str) {
+  expect ask(edit bob, "join {code} {bobs_streams}").starts_with("agreed 1 ")
+  expect hear(edit ann).starts_with("agreed 1 ")
+}
+
+// Runs the scenario in a call with sound, picture and text, once bob has sent these settings.
+fn with_pace(settings: Str, scenario: fn(edit Phone, edit Phone)) {
+  with_relay(() => {
+    var ann = Phone(), bob = Phone()
+    code = open_three_streams(edit ann)
+    join_three_streams(edit ann, edit bob, code)
+    expect ask(edit bob, "pace {settings}") == "paced\n"
+    expect hear(edit ann) == ""
+    scenario(edit ann, edit bob)
+  })
+}
+
+// Writes out frames such as "s1 p1 t1", of sound, picture and text, which are numbered in that
+// order from `sound_number`.
+fn frames(names: Str, sound_number: Int) -> Text {
+  names.words()
+    .map(name => {
+      number = sound_number + ("spt".find(name[0]) else panic("no such stream"))
+      "frame 1 {number} 2\n{name}\n"
+    })
+    .join("")
+}
+
+fn from_ann(names: Str) -> Text { frames(names, 1) }
+
+fn for_bob(names: Str) -> Text { frames(names, 7) }
+
+test "frames wait for a caller's window, and the most important go first" {
+  with_pace("132", (ann, bob) => {
+    ann.say(from_ann("p1 p2 p3 t1 s1 s2"))
+    expect hear(edit bob) == "frame 1 8 2\np1\nframe 1 8 2\np2\n"
+    expect ask(edit bob, "ping") == "pong\n"
+    expect ask(edit bob, "got 1") == "frame 1 7 2\ns1\n"
+    expect ask(edit bob, "got 3") == for_bob("s2 p3")
+    expect ask(edit bob, "got 2") == ""
+    expect ask(edit bob, "got 6") == "refused got too_many\n"
+    expect ask(edit bob, "got {"9".repeat(30)}") == "refused got too_many\n"
+    expect ask(edit bob, "got 5") == for_bob("t1")
+    expect hear(edit ann) == ""
+  })
+}
+
+test "a frame goes as soon as less than the window is on its way" {
+  with_pace("133", (ann, bob) => {
+    ann.say(from_ann("p1 p2 p3 t1 s1 s2"))
+    expect hear(edit bob) == for_bob("p1 p2 p3")
+  })
+}
+
+test "a host may pace before anyone joins, a bad pace changes nothing, and the end sends all" {
+  with_relay(() => {
+    var ann = Phone(), bob = Phone()
+    code = open_three_streams(edit ann)
+    expect ask(edit ann, "got 0") == "refused got not_paced\n"
+    expect ask(edit ann, "pace 1000000 screen=60000") == "paced\n"
+    join_three_streams(edit ann, edit bob, code)
+
+    expect ask(edit bob, "pace 1") == "paced\n"
+    for bad in [
+      "", " 0", " 1000001", " 9 sound", " 9 sound=0", " 9 sound=60001", " 9 sound=5 sound=5",
+    ] {
+      expect ask(edit bob, "pace{bad}") == "refused pace bad_pace\n"
+    }
+
+    ann.say(from_ann("p1 p2 s1") + "bye\n")
+    expect hear(edit bob) == for_bob("p1 s1 p2") + "ended peer_left\n"
+    expect hear(edit ann) == "ended bye\n"
+  })
+}
+
+test "pace and got aren't commands until a caller has dialed" {
+  with_relay(() => {
+    expect last_words("ann", each("pace 1\n", "got 0\n")) == "ended bad_command\n"
+  })
+}
+
+test "a caller who ends the call themselves still gets their waiting frames" {
+  with_pace("1", (ann, bob) => {
+    ann.say(from_ann("p1 t1 s1"))
+    expect hear(edit bob) == for_bob("p1")
+    (line, why) = each(("bye", "bye"), ("got one", "bad_command"))
+    expect ask(edit bob, line) == for_bob("s1 t1") + "ended {why}\n"
+  })
+}
+
+test "a shutdown discards waiting frames" {
+  with_pace("1", (ann, bob) => {
+    ann.say(from_ann("p1 p2"))
+    expect hear(edit bob) == for_bob("p1")
+    send_sigterm()
+    expect hear(edit bob) == "ended shutdown\n" and hear(edit ann) == "ended shutdown\n"
+  })
+}

@@ -111,7 +111,7 @@ fn parse_parameters(words: [Str]) -> Map<Text, Range> fails Mistake {
 }
 
 // Names are repeated to the other caller, so none may hold a separator or a control character.
-fn is_name(word: Str) -> Bool {
+pub fn is_name(word: Str) -> Bool {
   1 <= word.size <= max_name_size
     and word.bytes.all(byte => byte is 'a'..='z' | '0'..='9' | '_' | '-' | '.')
 }

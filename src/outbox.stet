@@ -2,6 +2,7 @@
 // and a slow caller holds up nobody else.
 import shared_state { Queue, Visitor }
 import ./call { News }
+import ./pacer { Pace, Pacer }
 
 // Frames are turned away at the first limit, which leaves room to propose a cheaper agreement.
 const max_backlog_for_frames = 512 << 10
@@ -15,13 +16,21 @@ const write_size = 64 << 10
 
 data Message { bytes: List<u8>, news: News? }
 
-pub type Outbox { messages: Queue<Message> = Queue(), backlog: Size = 0, is_closed: Bool = false }
+pub type Outbox {
+  messages: Queue<Message> = Queue(),
+  backlog: Size = 0,
+  is_closed: Bool = false,
+  pub pacer: Pacer? = none,  // Once a caller paces, their frames wait here before they're added.
+}
 
 pub data Output { bytes: List<u8>, news: List<News>, is_last: Bool }
 
 pub fn Outbox.new() -> Outbox { Outbox {} }
 
-pub fn Outbox.visit_tables(edit self, edit visitor: Visitor) { @messages.visit(edit visitor) }
+pub fn Outbox.visit_tables(edit self, edit visitor: Visitor) {
+  @messages.visit(edit visitor)
+  if edit @pacer is some(paced) { paced.visit_tables(edit visitor) }
+}
 
 pub fn Outbox.has_output(self) -> Bool { not @messages.is_empty() }
 
@@ -34,6 +43,10 @@ pub fn Outbox.is_full(self) -> Bool { @backlog >= max_backlog }
 pub fn Outbox.add(edit self, take bytes: List<u8>, news: News? = none) {
   @backlog += bytes.size + message_overhead
   @messages.push_back(Message { bytes, news })
+}
+
+pub fn Outbox.set_pace(edit self, take pace: Pace) {
+  if edit @pacer is some(paced) { paced.set_pace(pace) } else { @pacer = Pacer(pace) }
 }
 
 pub fn Outbox.close(edit self) { @is_closed = true }

@@ -26,6 +26,8 @@ pub type Command =
   | propose(offer: Text)
   | accept(id: Int, by: Who?)  // `by` is whose proposal it has to be.
   | reject(id: Int)
+  | pace(settings: Text)
+  | got(count: Size)
   | ping
   | bye
 
@@ -52,6 +54,9 @@ pub fn next_command(input: [u8]) -> (Command, Size)? fails Ending {
       :accept(parse_count(id) else fail :bad_command, by)
     }
     ["reject", id] => :reject(parse_count(id) else fail :bad_command)
+    ["pace", ..] => :pace(line.trim_start().trim_prefix("pace"))
+    // A count that's too large for a Size is still a count, and more than were sent.
+    ["got", count] => :got(count.bytes.parse_size_clamped() else fail :bad_command)
     ["ping"] => :ping
     ["bye"] => :bye
     else => fail :bad_command

@@ -10,6 +10,12 @@ expect next_command("accept 2\n") == (:accept(2, none), 9)
 expect next_command("accept 2 you\r\n") == (:accept(2, :you), 14)
 expect next_command("accept 2 peer\n") == (:accept(2, :peer), 14)
 expect next_command("reject -1\n") fails :bad_command
+expect next_command("got 12\r\n") == (:got(12), 8)
+
+expect next_command(
+  each("got\n", "got -1\n", "got +1\n", "got 1.0\n", "got 1 2\n")
+) fails :bad_command
+
 expect next_command("ping twice\n") fails :bad_command
 expect next_command([255, '\n']) fails :bad_command
 expect next_command("ping".pad_end(max_line_size) + "\n") == (:ping, max_line_size + 1)

@@ -1,0 +1,93 @@
+// The frames that wait for a caller who paces, and those that are on their way to them.
+import shared_state { Queue, Visitor }
+import ./offer
+
+const max_named_streams = 8
+
+// What a frame counts for in the window, besides its payload.
+const frame_overhead = 64
+
+type Window = Int where 1 <= it <= 1_000_000
+type MaxWaitMs = Int where 1 <= it <= 60_000
+
+// A caller's settings. The frames of a stream that isn't in `max_waits` may wait for ever.
+pub data Pace { window: Window, max_waits: Map<Text, Duration> }
+
+// Reads "16000 sound=300 picture=500".
+pub fn parse(text: Str) -> Pace? {
+  words = text.words().list()
+  window = try Window.of(try words.first()?.parse_digits(10))
+  var max_waits = Map<Text, Duration>()
+  for word in words[1..] {
+    (stream, some(ms)) = word.cut('=') else return none
+    if not offer.is_name(stream) or max_waits.has(stream) { return none }
+    if max_waits.size == max_named_streams { return none }
+    max_waits[stream] = Duration.from_ms(try MaxWaitMs.of(try ms.parse_digits(10)))
+  }
+
+  Pace { window, max_waits }
+}
+
+pub data Frame {
+  message: List<u8>,  // as its receiver gets it
+  payload_size: Size,
+}
+
+// One stream's waiting frames, oldest first.
+type Lane { frames: Queue<Frame> = Queue() }
+
+// A `ranking` below lists the streams by name, most important first. It's passed in each time,
+// because a change of agreement reorders them.
+pub type Pacer {
+  pace: Frozen<Pace>,
+  lanes: Map<Text, Lane> = Map(),  // An empty lane is removed.
+  unread: Queue<Size> = Queue(),   // what each frame that's on its way counts for
+  on_its_way: Size = 0,            // their total
+  read_count: Size = 0,
+}
+
+pub fn Pacer.new(take pace: Pace) -> Pacer { Pacer { pace: Frozen.of(pace) } }
+
+pub fn Pacer.visit_tables(edit self, edit visitor: Visitor) {
+  for _, edit lane in @lanes { lane.frames.visit(edit visitor) }
+  @unread.visit(edit visitor)
+}
+
+pub fn Pacer.set_pace(edit self, take pace: Pace) { @pace = Frozen.of(pace) }
+
+pub type Miscount = not_paced | too_many
+
+// Takes the caller's word for how many frames they've read in all.
+pub fn Pacer.note_read(edit self, count: Size) fails Miscount {
+  if count > @read_count + @unread.size() { fail :too_many }
+  while @read_count < count {
+    @on_its_way -= @unread.pop_front() else panic("more frames were read than sent")
+    @read_count += 1
+  }
+}
+
+pub fn Pacer.add(edit self, stream: Str, take frame: Frame) {
+  edit lane = @lanes.get_or_insert_by(stream, () => Lane {})
+  lane.frames.push_back(frame)
+}
+
+// Takes the next frame if the window has room, and counts it as on its way.
+pub fn Pacer.release(edit self, ranking: [Text]) -> Frame? {
+  if @on_its_way >= @pace.window { return none }
+  frame = try @take_next(ranking)
+  @unread.push_back(frame.payload_size + frame_overhead)
+  @on_its_way += frame.payload_size + frame_overhead
+  frame
+}
+
+// Takes the oldest frame of the most important stream, whatever the window.
+pub fn Pacer.take_next(edit self, ranking: [Text]) -> Frame? {
+  @take_oldest(try ranking.first_where(stream => @lanes.has(stream)))
+}
+
+fn Pacer.take_oldest(edit self, stream: Str) -> Frame {
+  edit lane = @lanes[stream]
+  frame = lane.frames.pop_front() else panic("an empty lane was kept")
+  if lane.frames.is_empty() { @lanes.swap_remove(stream) }
+  frame
+}

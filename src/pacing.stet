@@ -1,0 +1,46 @@
+// What the exchange does for a caller who paces. Each `seat` here is that caller's.
+part of exchange
+
+fn Exchange.set_pace(edit self, edit tx: Tx, seat: Seat, text: Str) {
+  pace = pacer.parse(text) else return @tell(edit tx, seat, wire.refused("pace", "bad_pace"))
+  @outboxes.at_to_edit(seat).set_pace(pace)
+  @tell(edit tx, seat, "paced\n")
+  @release(edit tx, seat)
+}
+
+fn Exchange.note_read(edit self, edit tx: Tx, seat: Seat, count: Size) fails Miscount {
+  edit paced = @outboxes.at_to_edit(seat).pacer else fail :not_paced
+  paced.note_read(count)
+  @release(edit tx, seat)
+}
+
+// Puts a frame with those that are waiting, which it leaves at once if the window has room.
+fn Exchange.hold(edit self, edit tx: Tx, seat: Seat, stream: Str, take frame: Frame) {
+  @pacer_to_edit(seat).add(stream, frame)
+  @release(edit tx, seat)
+}
+
+fn Exchange.release(edit self, edit tx: Tx, seat: Seat) {
+  ranking = @ranking(seat)
+  while @pacer_to_edit(seat).release(ranking) is some(frame) { @send(edit tx, seat, frame.message) }
+}
+
+// At the end of a call, the window holds nothing back.
+fn Exchange.release_all(edit self, edit tx: Tx, seat: Seat) {
+  if not @is_paced(seat) { return }
+  ranking = @ranking(seat)
+  while @pacer_to_edit(seat).take_next(ranking) is some(frame) {
+    @send(edit tx, seat, frame.message)
+  }
+}
+
+fn Exchange.ranking(self, seat: Seat) -> List<Text> {
+  if @rooms.at(seat.code) is :talking(ongoing) { ongoing.ranking() } else { [] }
+}
+
+fn Exchange.is_paced(self, seat: Seat) -> Bool { @outboxes.get(seat)?.pacer is not none }
+
+fn Exchange.pacer_to_edit(edit self, seat: Seat) -> edit Pacer {
+  edit paced = @outboxes.at_to_edit(seat).pacer else panic("the caller doesn't pace")
+  paced
+}
