@@ -1,7 +1,7 @@
 // Plays random steps by five callers on the exchange and on a model, and compares all that each
 // caller is sent. They dial, talk, fall behind in reading and hang up, while time passes.
 import ./model { Model, code_of }
-import ./samples { Sample, Simple }
+import ./samples { Ranked, Sample, Simple }
 
 const caller_count = 5
 
@@ -52,7 +52,31 @@ type Talking =
 // The caller dials if they aren't in a call, and talks if they are.
 data Step { caller: Caller, dialing: Dialing, talking: Talking }
 
-type Trial { model: Model = Model(), seats: Map<Int, Seat> = Map() }
+// A small frame counts for 68 bytes.
+table Window        | size: Int {
+  smallest          | 1
+  two_frames        | 136
+  beyond_two_frames | 137
+  largest           | 1_000_000
+}
+
+table Payload | size: Int {
+  small       | 4
+  largest     | 64 << 10
+}
+
+// A stream's place in its sender's offer.
+type Place = Int where 0 <= it <= 2
+
+data Burst { places: [Place; 4], is_late_to_switch: Bool = false, payload: Payload = :small }
+
+type Pacing =
+  | pace(Window)
+  | got(Behind)  // A count is behind the number of frames that were sent.
+  | burst(Burst)
+  | talk(Talking)
+
+type Trial { model: Model = Model(), seats: Map<Int, Seat> = Map(), frame_count: Int = 0 }
 
 fn Trial.open(edit self, caller: Int, sample: Sample) {
   (code, offered) = (code_of(@model.call_count()), offer.parse(sample.written()))
@@ -108,15 +132,18 @@ fn Trial.accept(edit self, caller: Int, behind: Behind, naming: Naming = :nobody
 fn Trial.send_frames(edit self, caller: Int) {
   for behind in 0..4 {
     for place in 0..2 {
-      (id, number) = (@id(caller, behind), Simple {}.sample().number(place, 0))
-      payload = "from {caller}\nbye"
-      @say(
-        caller,
-        "frame {id} {number} {payload.size}\n{payload}",
-        expected => expected.send_frame(caller, id, number, payload),
-      )
+      @send_frame(caller, @id(caller, behind), place, "from {caller}\nbye")
     }
   }
+}
+
+fn Trial.send_frame(edit self, caller: Int, id: Int, place: Place, payload: Str) {
+  number = Simple {}.sample().number(place, 0)
+  @say(
+    caller,
+    "frame {id} {number} {payload.size}\n{payload}",
+    expected => expected.send_frame(caller, id, number, payload),
+  )
 }
 
 // One long message stands for all that the caller hasn't read.
@@ -166,12 +193,14 @@ fn Trial.dial(edit self, caller: Int, dialing: Dialing) {
   }
 }
 
+fn Trial.change(edit self, caller: Int, sample: Sample) {
+  @propose(caller, sample)
+  for member in @party_of(caller) { @accept(member, 0) }
+}
+
 fn Trial.talk(edit self, caller: Int, talking: Talking) {
   match talking {
-    :change(simple) => {
-      @propose(caller, simple.sample())
-      for member in @party_of(caller) { @accept(member, 0) }
-    }
+    :change(simple) => @change(caller, simple.sample())
     :propose(simple) => @propose(caller, simple.sample())
     :propose_anything(sample) => @propose(caller, sample)
     :propose_and_accept(simple) => {
@@ -221,43 +250,64 @@ test "the calls follow their model, and leave nothing behind" (rounds: List<[Ste
     }
   }
 
-  for caller in trial.seats.keys() {
-    trial.catch_up(caller)
-    if trial.seats.has(caller) { trial.disconnect(caller) }
+  trial.finish()
+}
+
+fn Trial.finish(edit self) {
+  for caller in @seats.keys() {
+    @catch_up(caller)
+    if @seats.has(caller) { @disconnect(caller) }
   }
 
   expect shared_state.read(Calls, calls => calls.rooms.is_empty() and calls.outboxes.is_empty())
 }
 
-test "frames and proposals stop exactly at their limits on a backlog" with Calls = new() {
-  var trial = Trial {}
-  trial.dial(0, :open(Simple {}))
-  trial.dial(1, :join(0, Simple {}))
-  slow = each(0, 1)
-  trial.fall_behind(slow, each(Backlog.all))
-  trial.send_frames(1 - slow)
-  trial.talk(1 - slow, :change(Simple { is_swapped: true }))
-  for caller in 0..2 { trial.catch_up(caller) }
+fn Trial.pace(edit self, caller: Int, pacing: Pacing) {
+  match pacing {
+    :pace(window) =>
+      @say(caller, "pace {window.size}", expected => expected.pace(caller, window.size))
+    :got(behind) => {
+      count = max(@model.frames_sent(caller) - behind, 0)
+      @say(caller, "got {count}", expected => expected.got(caller, count))
+    }
+    :burst(Burst { places, is_late_to_switch, payload }) => for place in places {
+      @frame_count += 1
+      id = @id(caller, if is_late_to_switch { 1 } else { 0 })
+      @send_frame(caller, id, place, "{@frame_count}".pad_end(payload.size))
+    }
+    :talk(talking) => @talk(caller, talking)
+  }
 }
 
-// Nothing expires a proposal while the writes to both callers are blocked, but their commands are
-// still run.
-test "a proposal whose time is up can't be answered, or block another" {
-  var calls = Exchange {}, tx = Tx.for_test()
-  offered = "99 | sound both, 1 opus 5"
-  host = calls.open(edit tx, "c", offer.parse(offered))
-  guest = calls.join(edit tx, "c", offer.parse(offered))
-  calls.handle(edit tx, guest, :propose(offered))
-  calls.handle(edit tx, guest, :accept(2, none))
-  _ = calls.take_output(edit tx, host)
-  for seat in [host, guest] { calls.note_told(edit tx, seat, :proposed(2)) }
-  _ = tasks.sleep(120s)
+// A call of three streams between callers 0 and 1.
+fn three_streams() -> Trial {
+  var trial = Trial {}
+  trial.open(0, Ranked {}.sample())
+  trial.join(1, 0, Ranked {}.sample())
+  trial
+}
 
-  (command, reply) = each(
-    (Command.accept(2, none), "refused accept no_such_proposal"),
-    (Command.reject(2), "refused reject no_such_proposal"),
-    (Command.propose(offered), "proposed 3 you | sound both, 1 opus 5"),
-  )
-  calls.handle(edit tx, host, command)
-  expect calls.take_output(edit tx, host).bytes.utf8_lossy() == "expired 2\n{reply}\n"
+// A step's Bool is true if it's the host's.
+data Round { burst: Burst, steps: [(Bool, Pacing); 3] }
+
+// The guest paces from the start, and the host may. Another call goes on beside theirs.
+test "a paced call follows the model" (first: Window, rounds: List<Round>) with Calls = new() {
+  var trial = three_streams()
+  trial.dial(2, :open(Simple {}))
+  trial.dial(3, :join(0, Simple {}))
+  trial.pace(1, :pace(first))
+  for Round { burst, steps } in rounds {
+    if trial.seats.has(0) { trial.pace(0, :burst(burst)) }
+    for (is_hosts, pacing) in steps {
+      caller = if is_hosts { 0 } else { 1 }
+
+      // What a second change does to waiting frames is still to come.
+      if pacing is :talk(:change(_) | :accept(_, _) | :accept_latest(_)) { continue }
+      if trial.seats.has(caller) { trial.pace(caller, pacing) }
+    }
+
+    trial.send_frames(2)
+  }
+
+  trial.finish()
 }

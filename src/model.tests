@@ -2,7 +2,7 @@
 // caller should be sent. A caller is known by a number, and a call by the order in which it was
 // opened.
 import ./agreement { Both, Side }
-import ./samples { Pick, Refused, Sample }
+import ./samples { Kind, Pick, Refused, Sample }
 
 // `read_at` is when each caller read the line that proposed the terms, or that put them in force.
 data Terms {
@@ -23,7 +23,17 @@ data ModelCall {
   has_ended: Bool = false,
 }
 
-data Line { call: Int, side: Side, unread: List<Text> = [] }
+data Held { stream: Kind, line: Text, size: Int }
+
+data Line {
+  call: Int,
+  side: Side,
+  unread: List<Text> = [],
+  window: Int? = none,
+  waiting: List<Held> = [],    // oldest first
+  sizes_sent: List<Int> = [],  // of every frame since the first `paced`
+  got: Int = 0,
+}
 
 pub type Model { calls: List<ModelCall> = [], lines: Map<Int, Line> = Map(), now: Duration = 0s }
 
@@ -164,14 +174,55 @@ pub fn Model.send_frame(edit self, caller: Int, id: Int, number: u8, payload: St
 
   peer = @peer_of(caller) else panic("an agreement with no peer")
   if @backlog(peer) >= 512 << 10 { return @tell(caller, "dropped {id} {number} congested") }
-  @tell(peer, "frame {id} {pick.numbers.of(side.other())} {payload.size}\n{payload}")
+  line = "frame {id} {pick.numbers.of(side.other())} {payload.size}\n{payload}"
+  if @lines[peer].window is none { return @tell(peer, line) }
+  @lines[peer].waiting.push(Held { stream: pick.kind, line, size: payload.size })
+  @send_waiting(peer)
+}
+
+// A stream with a lower place is more important.
+fn ModelCall.place_of(self, stream: Kind) -> Int {
+  picks = @agreed.last_items(2).reversed().flat_map(terms => terms.picks)
+  picks.find_where(pick => pick.kind == stream) else panic("neither agreement has the stream")
+}
+
+fn Line.is_window_full(self) -> Bool {
+  @window is some(window) and @sizes_sent[@got..].sum(size => size + 64) >= window
+}
+
+fn Model.send_waiting(edit self, caller: Int) {
+  while @has_ended(caller) or not @lines[caller].is_window_full() {
+    places = @lines[caller].waiting.map(held => @call_of(caller).place_of(held.stream))
+    next = places.find(places.min() else return) else panic("the least is one of them")
+    held = @lines[caller].waiting.remove(next)
+    @lines[caller].sizes_sent.push(held.size)
+    @tell(caller, held.line)
+  }
+}
+
+pub fn Model.pace(edit self, caller: Int, window: Int) {
+  @lines[caller].window = window
+  @tell(caller, "paced")
+  @send_waiting(caller)
+}
+
+pub fn Model.frames_sent(self, caller: Int) -> Int { @lines[caller].sizes_sent.size }
+
+pub fn Model.got(edit self, caller: Int, count: Int) {
+  if @lines[caller].window is none { return @tell(caller, "refused got not_paced") }
+  if count > @frames_sent(caller) { return @tell(caller, "refused got too_many") }
+  @lines[caller].got = max(@lines[caller].got, count)
+  @send_waiting(caller)
 }
 
 pub fn Model.hang_up(edit self, caller: Int) {
   @call_of(caller).has_ended = true
   @call_of(caller).pending = none
+  @send_waiting(caller)
   @tell(caller, "ended bye")
-  if @peer_of(caller) is some(peer) { @tell(peer, "ended peer_left") }
+  peer = @peer_of(caller) else return
+  @send_waiting(peer)
+  @tell(peer, "ended peer_left")
 }
 
 pub fn Model.disconnect(edit self, caller: Int) {

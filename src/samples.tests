@@ -193,3 +193,11 @@ pub fn Simple.sample(self) -> Sample {
   streams[if @is_swapped { 0 } else { 1 }].direction = @picture
   Sample { limit: if @is_narrow { 2 } else { 11 }, kinds, streams, first_number: 0 }
 }
+
+// Two-way streams in the order of `kinds`, with room for `room` of them.
+pub data Ranked { kinds: [Kind; 4] = [:sound, :picture, :screen, :screen], room: Small = 3 }
+
+pub fn Ranked.sample(self) -> Sample {
+  sound = Simple {}.sample().streams[0]
+  Sample { limit: 2 * @room, kinds: @kinds, streams: [sound; 4], first_number: 0 }
+}
