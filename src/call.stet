@@ -285,16 +285,9 @@ fn Call.agreement_for(self, sender: Side, id: Int, now: MonotonicTime) -> Frozen
   if previous.terms.id == id { previous.terms } else { none }
 }
 
-// The agreement with this id, if it's one of the two that an app keeps for reading frames.
-pub fn Call.kept(self, id: Int) -> Frozen<Agreement>? {
-  if @current.id == id { return @current }
-  previous = try @previous
-  if previous.terms.id == id { previous.terms } else { none }
-}
-
-// The name of a frame's stream, given a label that `relabel` has accepted.
-pub fn Call.stream_of(self, sender: Side, sent: Label) -> Text {
-  terms = @kept(sent.agreement) else panic("a frame was relabeled with no agreement")
+// The name of a frame's stream, given what `relabel` has accepted.
+pub fn Call.stream_of(self, sender: Side, sent: Label, now: MonotonicTime) -> Text {
+  terms = @agreement_for(sender, sent.agreement, now) else panic("the frame has no agreement")
   terms.offers.of(sender).formats[sent.number].stream
 }
 

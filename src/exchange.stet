@@ -198,7 +198,8 @@ fn Exchange.carry(edit self, edit tx: Tx, sender: Seat, sent: Label, payload: [u
 
   :talking(ongoing) = @rooms.at(sender.code)
     else return @tell(edit tx, sender, wire.dropped(sent, "no_such_agreement"))
-  label = ongoing.relabel(sender.side, sent, Clock.monotonic()) catch why {
+  now = Clock.monotonic()
+  label = ongoing.relabel(sender.side, sent, now) catch why {
     return @tell(edit tx, sender, wire.dropped(sent, why.name))
   }
 
@@ -209,8 +210,8 @@ fn Exchange.carry(edit self, edit tx: Tx, sender: Seat, sent: Label, payload: [u
   }
 
   if destination.pacer is not none {
-    frame = Frame { message: wire.frame(label, payload), payload_size: payload.size }
-    return @hold(edit tx, receiver, ongoing.stream_of(sender.side, sent), frame)
+    frame = Frame { sent, message: wire.frame(label, payload), payload_size: payload.size }
+    return @hold(edit tx, receiver, ongoing.stream_of(sender.side, sent, now), frame)
   }
 
   @send(edit tx, receiver, wire.frame(label, payload))
@@ -235,12 +236,14 @@ fn Exchange.accept(edit self, edit tx: Tx, seat: Seat, id: Int, by: Who?) fails 
   claim changes_only(seat.code, old self, self)
 
   edit ongoing = @call_to_edit(seat) else fail :no_peer
+  replaced_id = ongoing.current.id
   if not ongoing.accept(seat.side, id, by, Clock.monotonic()) {
     return @tell(edit tx, seat, wire.accepted(id))
   }
 
   terms = ongoing.current
   @tell_both(edit tx, seat.code, reader => wire.agreed(terms, reader), :agreed(terms.id))
+  for receiver in [seat, seat.opposite()] { @drop_outdated(edit tx, receiver, replaced_id) }
 }
 
 fn Exchange.reject(edit self, edit tx: Tx, seat: Seat, id: Int) fails Refusal {

@@ -74,6 +74,7 @@ type Pacing =
   | pace(Window)
   | got(Behind)  // A count is behind the number of frames that were sent.
   | burst(Burst)
+  | reorder(Ranked)
   | talk(Talking)
 
 type Trial { model: Model = Model(), seats: Map<Int, Seat> = Map(), frame_count: Int = 0 }
@@ -275,6 +276,7 @@ fn Trial.pace(edit self, caller: Int, pacing: Pacing) {
       id = @id(caller, if is_late_to_switch { 1 } else { 0 })
       @send_frame(caller, id, place, "{@frame_count}".pad_end(payload.size))
     }
+    :reorder(ranked) => @change(caller, ranked.sample())
     :talk(talking) => @talk(caller, talking)
   }
 }
@@ -301,8 +303,6 @@ test "a paced call follows the model" (first: Window, rounds: List<Round>) with 
     for (is_hosts, pacing) in steps {
       caller = if is_hosts { 0 } else { 1 }
 
-      // What a second change does to waiting frames is still to come.
-      if pacing is :talk(:change(_) | :accept(_, _) | :accept_latest(_)) { continue }
       if trial.seats.has(caller) { trial.pace(caller, pacing) }
     }
 

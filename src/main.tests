@@ -1099,3 +1099,42 @@ test "a shutdown discards waiting frames" {
     expect hear(edit bob) == "ended shutdown\n" and hear(edit ann) == "ended shutdown\n"
   })
 }
+
+// Bob proposes a call with no picture, and both accept. Returns what ann hears after `agreed`.
+fn lower(edit ann: Phone, edit bob: Phone, id: Int) -> Text {
+  anns = " | sound both, 1 opus 64 | text both, 3 t140 1\n"
+  bobs = " | sound both, 4 opus 64 | text both, 5 t140 1\n"
+  expect ask(edit bob, "propose 200{bobs}accept {id}") == "proposed {id} you{bobs}accepted {id}\n"
+  heard = ask(edit ann, "accept {id}")
+  expect hear(edit bob) == "agreed {id}{bobs}"
+  heard.strip_prefix("proposed {id} peer{anns}agreed {id}{anns}") else panic("ann heard {heard}")
+}
+
+// Leaves p1, s2 and t1 waiting under agreement 1, and s3 under agreement 2.
+fn wait_through_change(edit ann: Phone, edit bob: Phone) {
+  ann.say(from_ann("s1 p1 s2 t1"))
+  expect hear(edit bob) == for_bob("s1")
+  expect lower(edit ann, edit bob, 2) == ""
+  expect ask(edit ann, "frame 2 1 2\ns3") == ""
+}
+
+test "a change passes waiting frames, which keep their labels however long they wait" {
+  with_pace("1", (ann, bob) => {
+    wait_through_change(edit ann, edit bob)
+    stay_on(edit ann, edit bob, each(0s, 3m))
+    expect ask(edit bob, "got 1") == "frame 1 7 2\ns2\n"
+    expect ask(edit bob, "got 2") == "frame 2 4 2\ns3\n"
+    expect ask(edit bob, "got 3") == "frame 1 9 2\nt1\n"
+    expect ask(edit bob, "got 4") == "frame 1 8 2\np1\n"
+  })
+}
+
+test "a second change drops the waiting frames of the agreement before last" {
+  with_pace("1", (ann, bob) => {
+    wait_through_change(edit ann, edit bob)
+    expect lower(edit ann, edit bob, 3)
+      == [2, 1, 3].map(number => "dropped 1 {number} no_such_agreement\n").join("")
+    expect ask(edit bob, "got 1") == "frame 2 4 2\ns3\n"
+    expect ask(edit bob, "got 2") == ""
+  })
+}

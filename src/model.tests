@@ -23,7 +23,8 @@ data ModelCall {
   has_ended: Bool = false,
 }
 
-data Held { stream: Kind, line: Text, size: Int }
+// `id` and `number` are the sender's.
+data Held { id: Int, number: u8, stream: Kind, line: Text, size: Int }
 
 data Line {
   call: Int,
@@ -93,6 +94,23 @@ fn Model.put_in_force(edit self, caller: Int, terms: Terms) {
   @call_of(caller).agreed.push(Terms { ..terms, read_at: Map() })
   for side in Side.all {
     @tell(@call_of(caller).callers.of(side), "agreed {terms.id}{samples.told(terms.picks, side)}")
+  }
+
+  kept = @call_of(caller).agreed.last_items(2).map(each => each.id)
+  for side in Side.all {
+    receiver = @call_of(caller).callers.of(side)
+    @drop_waiting(receiver, "no_such_agreement", held => not kept.has(held.id))
+  }
+}
+
+fn Model.drop_waiting(edit self, receiver: Int, why: Str, is_dropped: fn(Held) -> Bool) {
+  for held in replace(edit @lines[receiver].waiting, []) {
+    if is_dropped(held) {
+      sender = @peer_of(receiver) else panic("a frame with no sender")
+      @tell(sender, "dropped {held.id} {held.number} {why}")
+    } else {
+      @lines[receiver].waiting.push(held)
+    }
   }
 }
 
@@ -176,7 +194,7 @@ pub fn Model.send_frame(edit self, caller: Int, id: Int, number: u8, payload: St
   if @backlog(peer) >= 512 << 10 { return @tell(caller, "dropped {id} {number} congested") }
   line = "frame {id} {pick.numbers.of(side.other())} {payload.size}\n{payload}"
   if @lines[peer].window is none { return @tell(peer, line) }
-  @lines[peer].waiting.push(Held { stream: pick.kind, line, size: payload.size })
+  @lines[peer].waiting.push(Held { id, number, stream: pick.kind, line, size: payload.size })
   @send_waiting(peer)
 }
 

@@ -1,5 +1,6 @@
 // The frames that wait for a caller who paces, and those that are on their way to them.
 import shared_state { Queue, Visitor }
+import ./call { Label }
 import ./offer
 
 const max_named_streams = 8
@@ -29,20 +30,25 @@ pub fn parse(text: Str) -> Pace? {
 }
 
 pub data Frame {
+  sent: Label,        // as its sender gave it
   message: List<u8>,  // as its receiver gets it
   payload_size: Size,
 }
 
+// `serial` counts up, to give the order in which the frames of different streams came.
+data Waiting { frame: Frame, serial: Size }
+
 // One stream's waiting frames, oldest first.
-type Lane { frames: Queue<Frame> = Queue() }
+type Lane { frames: Queue<Waiting> = Queue() }
 
 // A `ranking` below lists the streams by name, most important first. It's passed in each time,
 // because a change of agreement reorders them.
 pub type Pacer {
   pace: Frozen<Pace>,
   lanes: Map<Text, Lane> = Map(),  // An empty lane is removed.
-  unread: Queue<Size> = Queue(),   // what each frame that's on its way counts for
-  on_its_way: Size = 0,            // their total
+  next_serial: Size = 0,
+  unread: Queue<Size> = Queue(),  // what each frame that's on its way counts for
+  on_its_way: Size = 0,           // their total
   read_count: Size = 0,
 }
 
@@ -68,7 +74,8 @@ pub fn Pacer.note_read(edit self, count: Size) fails Miscount {
 
 pub fn Pacer.add(edit self, stream: Str, take frame: Frame) {
   edit lane = @lanes.get_or_insert_by(stream, () => Lane {})
-  lane.frames.push_back(frame)
+  lane.frames.push_back(Waiting { frame, serial: @next_serial })
+  @next_serial += 1
 }
 
 // Takes the next frame if the window has room, and counts it as on its way.
@@ -87,7 +94,23 @@ pub fn Pacer.take_next(edit self, ranking: [Text]) -> Frame? {
 
 fn Pacer.take_oldest(edit self, stream: Str) -> Frame {
   edit lane = @lanes[stream]
-  frame = lane.frames.pop_front() else panic("an empty lane was kept")
+  waiting = lane.frames.pop_front() else panic("an empty lane was kept")
   if lane.frames.is_empty() { @lanes.swap_remove(stream) }
-  frame
+  waiting.frame
+}
+
+// Removes the frames of agreements before `oldest_kept`, and returns their senders' labels, oldest
+// first. They can be anywhere in a lane, since a sender may use two agreements at once.
+pub fn Pacer.remove_outdated(edit self, oldest_kept: Int) -> List<Label> {
+  var removed = List<(Size, Label)>()
+  for _, edit lane in @lanes {
+    lane.frames.retain(waiting => {
+      is_kept = waiting.frame.sent.agreement >= oldest_kept
+      if not is_kept { removed.push((waiting.serial, waiting.frame.sent)) }
+      is_kept
+    })
+  }
+
+  @lanes.retain((_, lane) => not lane.frames.is_empty())
+  removed.sorted_by(((serial, _)) => serial).map(((_, sent)) => sent)
 }

@@ -34,6 +34,18 @@ fn Exchange.release_all(edit self, edit tx: Tx, seat: Seat) {
   }
 }
 
+// An app keeps two agreements, so it couldn't read a frame from before the one that was replaced.
+fn Exchange.drop_outdated(edit self, edit tx: Tx, seat: Seat, replaced_id: Int) {
+  if not @is_paced(seat) { return }
+  outdated = @pacer_to_edit(seat).remove_outdated(replaced_id)
+  @report_dropped(edit tx, seat, outdated, "no_such_agreement")
+}
+
+// Tells the sender of frames that were waiting for `seat`.
+fn Exchange.report_dropped(edit self, edit tx: Tx, seat: Seat, labels: [Label], reason: Str) {
+  for sent in labels { @tell(edit tx, seat.opposite(), wire.dropped(sent, reason)) }
+}
+
 fn Exchange.ranking(self, seat: Seat) -> List<Text> {
   if @rooms.at(seat.code) is :talking(ongoing) { ongoing.ranking() } else { [] }
 }
