@@ -26,7 +26,7 @@ fn Seat.key(self) -> Text { "{@code} {@side.name}" }
 // Rings when there's something to send, or a new deadline.
 pub fn Seat.writer_bell(self) -> tasks.Notify { output_added.derive_from_text(@key()) }
 
-// Rings when a full outbox has been drawn on, or a closed one emptied.
+// Rings when a full outbox may have room again, or a closed one has been emptied.
 pub fn Seat.reader_bell(self) -> tasks.Notify { output_taken.derive_from_text(@key()) }
 
 type Room = waiting(Offer) | talking(Call)
@@ -205,13 +205,13 @@ fn Exchange.carry(edit self, edit tx: Tx, sender: Seat, sent: Label, payload: [u
 
   receiver = sender.opposite()
   destination = @outboxes.at(receiver)
-  if not destination.has_room_for_frame() {
-    return @tell(edit tx, sender, wire.dropped(sent, "congested"))
-  }
-
   if destination.pacer is not none {
     frame = Frame { sent, message: wire.frame(label, payload), payload_size: payload.size }
     return @hold(edit tx, receiver, ongoing.stream_of(sender.side, sent, now), frame)
+  }
+
+  if not destination.has_room_for_frame() {
+    return @tell(edit tx, sender, wire.dropped(sent, "congested"))
   }
 
   @send(edit tx, receiver, wire.frame(label, payload))

@@ -311,3 +311,24 @@ test "a paced call follows the model" (first: Window, rounds: List<Round>) with 
 
   trial.finish()
 }
+
+test "waiting frames count exactly toward the limits on a backlog" with Calls = new() {
+  var trial = three_streams()
+  trial.pace(1, :pace(:smallest))
+  trial.pace(0, :burst(Burst { places: [0, 2, 1, 2] }))
+  trial.fall_behind(1, each(Backlog.all))
+  trial.pace(0, :burst(Burst { places: [each(0..3), 0, 0, 0] }))
+  trial.propose(0, Ranked {}.sample())
+  trial.finish()
+}
+
+// The first sound frame finds room. The second needs all that the picture frame weighs if the first
+// was no larger, and a byte more if it was.
+test "frames are only dropped to make room if that makes enough" with Calls = new() {
+  var trial = three_streams()
+  trial.pace(1, :pace(:smallest))
+  for _ in 0..2 { trial.send_frame(0, 1, 1, "pp") }
+  trial.fall_behind(1, :nearly_no_frames)
+  for payload in [each("s", "ss", "sss"), "next"] { trial.send_frame(0, 1, 0, payload) }
+  trial.finish()
+}

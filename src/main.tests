@@ -1138,3 +1138,21 @@ test "a second change drops the waiting frames of the agreement before last" {
     expect ask(edit bob, "got 2") == ""
   })
 }
+
+test "when the relay is out of room, less important frames give way" {
+  with_pace("1", (ann, bob) => {
+    ann.say(from_ann("p1"))
+    expect hear(edit bob) == for_bob("p1")
+    payloads = List.filled_by(9, i => "{i}".pad_end(65_536))
+    for i, payload in payloads {
+      reply = ask(edit ann, "frame 1 2 65536\n{payload}")
+      expect reply == if i < 8 { "" } else { "dropped 1 2 congested\n" }
+    }
+
+    expect ask(edit ann, "frame 1 3 2\nt1") == "dropped 1 3 congested\n"
+    expect ask(edit ann, "frame 1 1 2\ns1") == "dropped 1 2 congested\n"
+    expect ask(edit bob, "got 1") == for_bob("s1")
+    bob.say("got 2\n")
+    expect hear_backlog(edit bob) == "frame 1 8 65536\n{payloads[1]}\n"
+  })
+}

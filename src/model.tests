@@ -24,7 +24,9 @@ data ModelCall {
 }
 
 // `id` and `number` are the sender's.
-data Held { id: Int, number: u8, stream: Kind, line: Text, size: Int }
+data Held { serial: Int, id: Int, number: u8, stream: Kind, line: Text, size: Int }
+
+fn Held.weight(self) -> Int { "{@line}\n".size + 64 }
 
 data Line {
   call: Int,
@@ -36,7 +38,12 @@ data Line {
   got: Int = 0,
 }
 
-pub type Model { calls: List<ModelCall> = [], lines: Map<Int, Line> = Map(), now: Duration = 0s }
+pub type Model {
+  calls: List<ModelCall> = [],
+  lines: Map<Int, Line> = Map(),
+  now: Duration = 0s,
+  frame_count: Int = 0,
+}
 
 pub fn Model.new() -> Model { Model {} }
 
@@ -50,6 +57,7 @@ pub fn Model.has_ended(self, caller: Int) -> Bool { @call_of(caller).has_ended }
 
 pub fn Model.backlog(self, caller: Int) -> Int {
   @lines[caller].unread.sum(message => message.size + 64)
+    + @lines[caller].waiting.sum(held => held.weight())
 }
 
 fn Model.call_of(self, caller: Int) -> edit ModelCall { @calls[@lines[caller].call] }
@@ -191,10 +199,20 @@ pub fn Model.send_frame(edit self, caller: Int, id: Int, number: u8, payload: St
   ) else return @tell(caller, "dropped {id} {number} not_agreed")
 
   peer = @peer_of(caller) else panic("an agreement with no peer")
+  @make_room(peer, pick.kind)
   if @backlog(peer) >= 512 << 10 { return @tell(caller, "dropped {id} {number} congested") }
   line = "frame {id} {pick.numbers.of(side.other())} {payload.size}\n{payload}"
   if @lines[peer].window is none { return @tell(peer, line) }
-  @lines[peer].waiting.push(Held { id, number, stream: pick.kind, line, size: payload.size })
+  @frame_count += 1
+  @lines[peer].waiting.push(Held {
+    serial: @frame_count,
+    id,
+    number,
+    stream: pick.kind,
+    line,
+    size: payload.size,
+  })
+
   @send_waiting(peer)
 }
 
@@ -202,6 +220,18 @@ pub fn Model.send_frame(edit self, caller: Int, id: Int, number: u8, payload: St
 fn ModelCall.place_of(self, stream: Kind) -> Int {
   picks = @agreed.last_items(2).reversed().flat_map(terms => terms.picks)
   picks.find_where(pick => pick.kind == stream) else panic("neither agreement has the stream")
+}
+
+fn Model.make_room(edit self, receiver: Int, stream: Kind) {
+  ongoing = @call_of(receiver)
+  lesser = @lines[receiver].waiting
+    .filter(held => ongoing.place_of(held.stream) > ongoing.place_of(stream))
+    .sorted_by(held => -ongoing.place_of(held.stream))
+  if @backlog(receiver) - lesser.sum(held => held.weight()) >= 512 << 10 { return }
+  for victim in lesser {
+    if @backlog(receiver) < 512 << 10 { return }
+    @drop_waiting(receiver, "congested", held => held.serial == victim.serial)
+  }
 }
 
 fn Line.is_window_full(self) -> Bool {

@@ -1,7 +1,7 @@
 // What a caller has yet to be sent. Only one task writes to their socket, so messages stay in order
 // and a slow caller holds up nobody else.
 import shared_state { Queue, Visitor }
-import ./call { News }
+import ./call { Label, News }
 import ./pacer { Pace, Pacer }
 
 // Frames are turned away at the first limit, which leaves room to propose a cheaper agreement.
@@ -34,14 +34,26 @@ pub fn Outbox.visit_tables(edit self, edit visitor: Visitor) {
 
 pub fn Outbox.has_output(self) -> Bool { not @messages.is_empty() }
 
-pub fn Outbox.has_room_for_frame(self) -> Bool { @backlog < max_backlog_for_frames }
+// What a message counts for against the limits.
+pub fn weight(bytes: [u8]) -> Size { bytes.size + message_overhead }
 
-pub fn Outbox.is_full(self) -> Bool { @backlog >= max_backlog }
+fn Outbox.held(self) -> Int { @backlog + (@pacer?.held() else 0) }
+
+pub fn Outbox.has_room_for_frame(self) -> Bool { @held() < max_backlog_for_frames }
+
+// Makes room for a frame if removing waiting frames of `lesser_streams` can, and returns their
+// senders' labels.
+pub fn Outbox.make_room(edit self, lesser_streams: [Text]) -> List<Label> {
+  excess = @held() - (max_backlog_for_frames - 1)
+  if edit @pacer is some(paced) { paced.evict(lesser_streams, excess) } else { [] }
+}
+
+pub fn Outbox.is_full(self) -> Bool { @held() >= max_backlog }
 
 // This never refuses, because a caller mustn't miss a change of agreement. What bounds the backlog
 // is that a full outbox stops new frames, new proposals and its own caller's commands.
 pub fn Outbox.add(edit self, take bytes: List<u8>, news: News? = none) {
-  @backlog += bytes.size + message_overhead
+  @backlog += weight(bytes)
   @messages.push_back(Message { bytes, news })
 }
 
@@ -56,7 +68,7 @@ pub fn Outbox.is_finished(self) -> Bool { @is_closed and not @has_output() }
 pub fn Outbox.take_output(edit self) -> Output {
   var bytes = List<u8>(), news = List<News>()
   while bytes.size < write_size and @messages.pop_front() is some(message) {
-    @backlog -= message.bytes.size + message_overhead
+    @backlog -= weight(message.bytes)
     bytes.extend(message.bytes)
     if message.news is some(item) { news.push(item) }
   }

@@ -2,6 +2,7 @@
 import shared_state { Queue, Visitor }
 import ./call { Label }
 import ./offer
+import ./outbox
 
 const max_named_streams = 8
 
@@ -38,8 +39,10 @@ pub data Frame {
 // `serial` counts up, to give the order in which the frames of different streams came.
 data Waiting { frame: Frame, serial: Size }
 
-// One stream's waiting frames, oldest first.
-type Lane { frames: Queue<Waiting> = Queue() }
+fn Frame.weight(self) -> Size { outbox.weight(@message) }
+
+// One stream's waiting frames, oldest first, and their total weight.
+type Lane { frames: Queue<Waiting> = Queue(), held: Size = 0 }
 
 // A `ranking` below lists the streams by name, most important first. It's passed in each time,
 // because a change of agreement reorders them.
@@ -61,6 +64,8 @@ pub fn Pacer.visit_tables(edit self, edit visitor: Visitor) {
 
 pub fn Pacer.set_pace(edit self, take pace: Pace) { @pace = Frozen.of(pace) }
 
+pub fn Pacer.held(self) -> Int { @lanes.map((_, lane) => lane.held).sum() }
+
 pub type Miscount = not_paced | too_many
 
 // Takes the caller's word for how many frames they've read in all.
@@ -74,6 +79,7 @@ pub fn Pacer.note_read(edit self, count: Size) fails Miscount {
 
 pub fn Pacer.add(edit self, stream: Str, take frame: Frame) {
   edit lane = @lanes.get_or_insert_by(stream, () => Lane {})
+  lane.held += frame.weight()
   lane.frames.push_back(Waiting { frame, serial: @next_serial })
   @next_serial += 1
 }
@@ -95,8 +101,25 @@ pub fn Pacer.take_next(edit self, ranking: [Text]) -> Frame? {
 fn Pacer.take_oldest(edit self, stream: Str) -> Frame {
   edit lane = @lanes[stream]
   waiting = lane.frames.pop_front() else panic("an empty lane was kept")
+  lane.held -= waiting.frame.weight()
   if lane.frames.is_empty() { @lanes.swap_remove(stream) }
   waiting.frame
+}
+
+// Removes frames that weigh `excess` or more, beginning with the oldest of the last of `streams`,
+// and returns their senders' labels. If all their frames weigh less, it removes none.
+pub fn Pacer.evict(edit self, streams: [Text], excess: Int) -> List<Label> {
+  if streams.sum(stream => @lanes.get(stream)?.held else 0) < excess { return [] }
+  var removed = List<Label>(), freed = 0
+  for stream in reverse streams {
+    while freed < excess and @lanes.has(stream) {
+      frame = @take_oldest(stream)
+      freed += frame.weight()
+      removed.push(frame.sent)
+    }
+  }
+
+  removed
 }
 
 // Removes the frames of agreements before `oldest_kept`, and returns their senders' labels, oldest
@@ -106,7 +129,11 @@ pub fn Pacer.remove_outdated(edit self, oldest_kept: Int) -> List<Label> {
   for _, edit lane in @lanes {
     lane.frames.retain(waiting => {
       is_kept = waiting.frame.sent.agreement >= oldest_kept
-      if not is_kept { removed.push((waiting.serial, waiting.frame.sent)) }
+      if not is_kept {
+        lane.held -= waiting.frame.weight()
+        removed.push((waiting.serial, waiting.frame.sent))
+      }
+
       is_kept
     })
   }

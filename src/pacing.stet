@@ -16,6 +16,14 @@ fn Exchange.note_read(edit self, edit tx: Tx, seat: Seat, count: Size) fails Mis
 
 // Puts a frame with those that are waiting, which it leaves at once if the window has room.
 fn Exchange.hold(edit self, edit tx: Tx, seat: Seat, stream: Str, take frame: Frame) {
+  ranking = @ranking(seat)
+  place = ranking.find(stream) else panic("a frame's stream isn't in either agreement")
+  evicted = @outboxes.at_to_edit(seat).make_room(ranking[place + 1..])
+  @report_dropped(edit tx, seat, evicted, "congested")
+  if not @outboxes.at(seat).has_room_for_frame() {
+    return @tell(edit tx, seat.opposite(), wire.dropped(frame.sent, "congested"))
+  }
+
   @pacer_to_edit(seat).add(stream, frame)
   @release(edit tx, seat)
 }
@@ -44,6 +52,7 @@ fn Exchange.drop_outdated(edit self, edit tx: Tx, seat: Seat, replaced_id: Int) 
 // Tells the sender of frames that were waiting for `seat`.
 fn Exchange.report_dropped(edit self, edit tx: Tx, seat: Seat, labels: [Label], reason: Str) {
   for sent in labels { @tell(edit tx, seat.opposite(), wire.dropped(sent, reason)) }
+  if not labels.is_empty() { tx.wake_all(seat.reader_bell()) }
 }
 
 fn Exchange.ranking(self, seat: Seat) -> List<Text> {
