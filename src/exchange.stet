@@ -13,6 +13,7 @@ part pacing
 
 const output_added = tasks.Notify.new()
 const output_taken = tasks.Notify.new()
+const frame_held = tasks.Notify.new()
 
 pub shared port Calls = SharedState<Exchange>
 
@@ -28,6 +29,9 @@ pub fn Seat.writer_bell(self) -> tasks.Notify { output_added.derive_from_text(@k
 
 // Rings when a full outbox may have room again, or a closed one has been emptied.
 pub fn Seat.reader_bell(self) -> tasks.Notify { output_taken.derive_from_text(@key()) }
+
+// Rings when a frame that's waiting for this seat may be late sooner.
+pub fn Seat.timer_bell(self) -> tasks.Notify { frame_held.derive_from_text(@key()) }
 
 type Room = waiting(Offer) | talking(Call)
 
@@ -133,7 +137,12 @@ pub fn Exchange.handle(edit self, edit tx: Tx, seat: Seat, command: Command) {
   if not @rooms.has(seat.code) { return }  // The call has ended, as the caller is about to hear.
 
   // A proposal is still there after its deadline if the writes to both callers were blocked then.
-  if command is not :frame(_, _) { @expire_proposal(edit tx, seat) }
+  // So is a late frame if its timer hasn't had a turn yet.
+  if command is not :frame(_, _) {
+    @expire_proposal(edit tx, seat)
+    @drop_late_both_ways(edit tx, seat)
+  }
+
   match command {
     :frame(label, payload) => @carry(edit tx, seat, label, payload)
     :propose(text) => @propose(edit tx, seat, text) catch e {
@@ -206,7 +215,13 @@ fn Exchange.carry(edit self, edit tx: Tx, sender: Seat, sent: Label, payload: [u
   receiver = sender.opposite()
   destination = @outboxes.at(receiver)
   if destination.pacer is not none {
-    frame = Frame { sent, message: wire.frame(label, payload), payload_size: payload.size }
+    frame = Frame {
+      sent,
+      message: wire.frame(label, payload),
+      payload_size: payload.size,
+      arrived: now,
+    }
+
     return @hold(edit tx, receiver, ongoing.stream_of(sender.side, sent, now), frame)
   }
 
@@ -283,7 +298,11 @@ pub fn Exchange.hang_up(edit self, edit tx: Tx, seat: Seat, why: Ending) {
   claim changes_only(seat.code, old self, self) and not @rooms.has(seat.code)
 
   room = @rooms.get(seat.code) else return
-  if room is :talking(_) { @dismiss(edit tx, seat.opposite(), :peer_left) }
+  if room is :talking(_) {
+    @drop_late_both_ways(edit tx, seat)
+    @dismiss(edit tx, seat.opposite(), :peer_left)
+  }
+
   @dismiss(edit tx, seat, why)
   @rooms.remove(seat.code)
 }

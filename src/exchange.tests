@@ -1,7 +1,7 @@
 // Plays random steps by five callers on the exchange and on a model, and compares all that each
 // caller is sent. They dial, talk, fall behind in reading and hang up, while time passes.
 import ./model { Model, code_of }
-import ./samples { Ranked, Sample, Simple }
+import ./samples { Kind, Ranked, Sample, Simple }
 
 const caller_count = 5
 
@@ -70,8 +70,19 @@ type Place = Int where 0 <= it <= 2
 
 data Burst { places: [Place; 4], is_late_to_switch: Bool = false, payload: Payload = :small }
 
+// These are as long as one blink or two, and as half a deadline.
+table MaxWait | time: Duration {
+  shortest    | 1ms
+  short       | 2ms
+  longest     | 60s
+}
+
+data Settings { window: Window, max_waits: Map<Kind, MaxWait> = Map() }
+
 type Pacing =
-  | pace(Window)
+  | pace(Settings)
+  | blink
+  | run_timer
   | got(Behind)  // A count is behind the number of frames that were sent.
   | burst(Burst)
   | reorder(Ranked)
@@ -110,7 +121,11 @@ fn Trial.say(edit self, caller: Int, line: Str, in_model: fn(edit Model)) {
   seat = @seats[caller]
   shared_state.change(Calls, (calls, tx) => calls.handle(edit tx, seat, command))
   if @model.has_ended(caller) { return }
-  if not line.starts_with("frame") { @model.notice_deadline(caller) }
+  if not line.starts_with("frame") {
+    @model.notice_deadline(caller)
+    @model.notice_late_both_ways(caller)
+  }
+
   in_model(edit @model)
 }
 
@@ -265,8 +280,20 @@ fn Trial.finish(edit self) {
 
 fn Trial.pace(edit self, caller: Int, pacing: Pacing) {
   match pacing {
-    :pace(window) =>
-      @say(caller, "pace {window.size}", expected => expected.pace(caller, window.size))
+    :pace(settings) => {
+      max_waits = Map.of_pairs(settings.max_waits.map((kind, limit) => (kind, limit.time)))
+      named = max_waits.map((kind, time) => " {kind.name}={time.ms()}").join("")
+      window = settings.window.size
+      @say(caller, "pace {window}{named}", expected => expected.pace(caller, window, max_waits))
+    }
+    :blink => @talk(caller, :wait(:blink))
+    :run_timer => {
+      seat = @seats[caller]
+      due = shared_state.read(Calls, calls => calls.frame_deadline(seat))
+      expect due.map(at => at - Clock.monotonic()) == @model.time_to_late(caller)
+      shared_state.change(Calls, (calls, tx) => calls.drop_late(edit tx, seat))
+      @model.notice_late(caller)
+    }
     :got(behind) => {
       count = max(@model.frames_sent(caller) - behind, 0)
       @say(caller, "got {count}", expected => expected.got(caller, count))
@@ -293,7 +320,7 @@ fn three_streams() -> Trial {
 data Round { burst: Burst, steps: [(Bool, Pacing); 3] }
 
 // The guest paces from the start, and the host may. Another call goes on beside theirs.
-test "a paced call follows the model" (first: Window, rounds: List<Round>) with Calls = new() {
+test "a paced call follows the model" (first: Settings, rounds: List<Round>) with Calls = new() {
   var trial = three_streams()
   trial.dial(2, :open(Simple {}))
   trial.dial(3, :join(0, Simple {}))
@@ -314,7 +341,7 @@ test "a paced call follows the model" (first: Window, rounds: List<Round>) with 
 
 test "waiting frames count exactly toward the limits on a backlog" with Calls = new() {
   var trial = three_streams()
-  trial.pace(1, :pace(:smallest))
+  trial.pace(1, :pace(Settings { window: :smallest }))
   trial.pace(0, :burst(Burst { places: [0, 2, 1, 2] }))
   trial.fall_behind(1, each(Backlog.all))
   trial.pace(0, :burst(Burst { places: [each(0..3), 0, 0, 0] }))
@@ -326,7 +353,7 @@ test "waiting frames count exactly toward the limits on a backlog" with Calls = 
 // was no larger, and a byte more if it was.
 test "frames are only dropped to make room if that makes enough" with Calls = new() {
   var trial = three_streams()
-  trial.pace(1, :pace(:smallest))
+  trial.pace(1, :pace(Settings { window: :smallest }))
   for _ in 0..2 { trial.send_frame(0, 1, 1, "pp") }
   trial.fall_behind(1, :nearly_no_frames)
   for payload in [each("s", "ss", "sss"), "next"] { trial.send_frame(0, 1, 0, payload) }

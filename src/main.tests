@@ -1156,3 +1156,65 @@ test "when the relay is out of room, less important frames give way" {
     expect hear_backlog(edit bob) == "frame 1 8 65536\n{payloads[1]}\n"
   })
 }
+
+// On the simulated network, it takes a millisecond for the relay to see what a Phone sends, and
+// another for the Phone to see the reply.
+const round_trip = 2ms
+
+test "a frame is dropped as soon as it's late, though nothing else is happening" {
+  with_pace("1 sound=200 picture=500", (ann, bob) => {
+    start = Clock.monotonic()
+    ann.say(from_ann("s1 p1 s2 t1"))
+    expect hear(edit bob) == for_bob("s1")
+    for (time, number) in [(200ms, 1), (500ms, 2)] {
+      expect hear(edit ann, start + time + round_trip - 1ms - Clock.monotonic()) == ""
+      expect hear(edit ann, 1ms) == "dropped 1 {number} late\n"
+    }
+
+    wait(start + 5s - Clock.monotonic())
+    expect ask(edit bob, "got 1") == for_bob("t1")
+    expect hear(edit ann) == ""
+  })
+}
+
+test "a frame can go until the moment that it's late" {
+  with_pace("1 sound=200 picture=500", (ann, bob) => {
+    (time, next) = each((199ms, "s2"), (200ms, "p1"))
+    ann.say(from_ann("s1 p1 s2 t1"))
+    expect hear(edit bob, time) == for_bob("s1")
+    expect ask(edit bob, "got 1") == for_bob(next)
+  })
+}
+
+test "a later pace applies to the frames that are waiting" {
+  with_pace("1", (ann, bob) => {
+    ann.say(from_ann("p1 p2 t1"))
+    expect hear(edit bob, 1s) == for_bob("p1")
+    expect ask(edit bob, "pace 1000 picture=500") == "paced\n" + for_bob("t1")
+    expect hear(edit ann) == "dropped 1 2 late\n"
+    expect ask(edit bob, "got 2") == ""
+  })
+}
+
+test "a later pace can bring a frame's limit forward, or take it away" {
+  with_pace("1 sound=200 picture=5000", (ann, bob) => {
+    start = Clock.monotonic()
+    ann.say(from_ann("t1 s1 p1"))
+    expect hear(edit bob) == for_bob("t1")
+    expect ask(edit bob, "pace 1 picture=100") == "paced\n"
+    expect hear(edit ann, start + 99ms + round_trip - Clock.monotonic()) == ""
+    expect hear(edit ann, 1ms) == "dropped 1 2 late\n"
+    expect hear(edit ann, 10s) == ""
+    expect ask(edit bob, "got 1") == for_bob("s1")
+  })
+}
+
+test "a caller whose full outbox stops their commands is heard again once its frames are late" {
+  with_pace("1 picture=5000", (ann, bob) => {
+    ann.say("frame 1 2 65536\n{"x".repeat(65_536)}\n".repeat(9))
+    expect hear(edit ann) == ""
+    bob.say("ping\n".repeat(5000) + "frame 1 7 2\nhi\n")
+    expect hear(edit ann, 4s) == ""
+    expect hear(edit ann, 1s) == "dropped 1 2 late\n".repeat(8) + "frame 1 1 2\nhi\n"
+  })
+}

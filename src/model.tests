@@ -24,7 +24,7 @@ data ModelCall {
 }
 
 // `id` and `number` are the sender's.
-data Held { serial: Int, id: Int, number: u8, stream: Kind, line: Text, size: Int }
+data Held { serial: Int, id: Int, number: u8, stream: Kind, line: Text, size: Int, since: Duration }
 
 fn Held.weight(self) -> Int { "{@line}\n".size + 64 }
 
@@ -33,6 +33,7 @@ data Line {
   side: Side,
   unread: List<Text> = [],
   window: Int? = none,
+  max_waits: Map<Kind, Duration> = Map(),
   waiting: List<Held> = [],    // oldest first
   sizes_sent: List<Int> = [],  // of every frame since the first `paced`
   got: Int = 0,
@@ -199,6 +200,7 @@ pub fn Model.send_frame(edit self, caller: Int, id: Int, number: u8, payload: St
   ) else return @tell(caller, "dropped {id} {number} not_agreed")
 
   peer = @peer_of(caller) else panic("an agreement with no peer")
+  @notice_late(peer)
   @make_room(peer, pick.kind)
   if @backlog(peer) >= 512 << 10 { return @tell(caller, "dropped {id} {number} congested") }
   line = "frame {id} {pick.numbers.of(side.other())} {payload.size}\n{payload}"
@@ -211,6 +213,7 @@ pub fn Model.send_frame(edit self, caller: Int, id: Int, number: u8, payload: St
     stream: pick.kind,
     line,
     size: payload.size,
+    since: @now,
   })
 
   @send_waiting(peer)
@@ -248,10 +251,32 @@ fn Model.send_waiting(edit self, caller: Int) {
   }
 }
 
-pub fn Model.pace(edit self, caller: Int, window: Int) {
+pub fn Model.pace(edit self, caller: Int, window: Int, max_waits: Map<Kind, Duration>) {
   @lines[caller].window = window
+  @lines[caller].max_waits = max_waits
   @tell(caller, "paced")
+  @notice_late(caller)
   @send_waiting(caller)
+}
+
+// How long it is until the next frame that's waiting for this caller is late.
+pub fn Model.time_to_late(self, caller: Int) -> Duration? {
+  line = @lines[caller]
+  line.waiting.filter_map(held => held.since + try line.max_waits.get(held.stream) - @now).min()
+}
+
+pub fn Model.notice_late(edit self, receiver: Int) {
+  (max_waits, now) = (@lines[receiver].max_waits, @now)
+  @drop_waiting(
+    receiver,
+    "late",
+    held => max_waits.get(held.stream) is some(limit) and now - held.since >= limit,
+  )
+}
+
+pub fn Model.notice_late_both_ways(edit self, caller: Int) {
+  @notice_late(caller)
+  if @peer_of(caller) is some(peer) { @notice_late(peer) }
 }
 
 pub fn Model.frames_sent(self, caller: Int) -> Int { @lines[caller].sizes_sent.size }
@@ -264,6 +289,7 @@ pub fn Model.got(edit self, caller: Int, count: Int) {
 }
 
 pub fn Model.hang_up(edit self, caller: Int) {
+  @notice_late_both_ways(caller)
   @call_of(caller).has_ended = true
   @call_of(caller).pending = none
   @send_waiting(caller)

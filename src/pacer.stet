@@ -34,6 +34,7 @@ pub data Frame {
   sent: Label,        // as its sender gave it
   message: List<u8>,  // as its receiver gets it
   payload_size: Size,
+  arrived: MonotonicTime,
 }
 
 // `serial` counts up, to give the order in which the frames of different streams came.
@@ -95,15 +96,38 @@ pub fn Pacer.release(edit self, ranking: [Text]) -> Frame? {
 
 // Takes the oldest frame of the most important stream, whatever the window.
 pub fn Pacer.take_next(edit self, ranking: [Text]) -> Frame? {
-  @take_oldest(try ranking.first_where(stream => @lanes.has(stream)))
+  @take_oldest(try ranking.first_where(stream => @lanes.has(stream))).frame
 }
 
-fn Pacer.take_oldest(edit self, stream: Str) -> Frame {
+fn Pacer.take_oldest(edit self, stream: Str) -> Waiting {
   edit lane = @lanes[stream]
   waiting = lane.frames.pop_front() else panic("an empty lane was kept")
   lane.held -= waiting.frame.weight()
   if lane.frames.is_empty() { @lanes.swap_remove(stream) }
-  waiting.frame
+  waiting
+}
+
+// When the next frame will be late. In each lane that's the oldest.
+pub fn Pacer.next_deadline(self) -> MonotonicTime? {
+  @lanes.filter_map((stream, _) => @deadline_of(stream)).min()
+}
+
+fn Pacer.deadline_of(self, stream: Str) -> MonotonicTime? {
+  max_wait = try @pace.max_waits.get(stream)
+  oldest = try @lanes.get(stream)?.frames.first()
+  oldest.frame.arrived + max_wait
+}
+
+// Removes the frames that are late, and returns their senders' labels, oldest first.
+pub fn Pacer.remove_late(edit self, now: MonotonicTime) -> List<Label> {
+  var removed = List<Removed>()
+  for stream in @lanes.keys() {
+    while @deadline_of(stream) is some(deadline) and now >= deadline {
+      removed.push(@take_oldest(stream).removed())
+    }
+  }
+
+  oldest_first(removed)
 }
 
 // Removes frames that weigh `excess` or more, beginning with the oldest of the last of `streams`,
@@ -113,7 +137,7 @@ pub fn Pacer.evict(edit self, streams: [Text], excess: Int) -> List<Label> {
   var removed = List<Label>(), freed = 0
   for stream in reverse streams {
     while freed < excess and @lanes.has(stream) {
-      frame = @take_oldest(stream)
+      frame = @take_oldest(stream).frame
       freed += frame.weight()
       removed.push(frame.sent)
     }
@@ -125,13 +149,13 @@ pub fn Pacer.evict(edit self, streams: [Text], excess: Int) -> List<Label> {
 // Removes the frames of agreements before `oldest_kept`, and returns their senders' labels, oldest
 // first. They can be anywhere in a lane, since a sender may use two agreements at once.
 pub fn Pacer.remove_outdated(edit self, oldest_kept: Int) -> List<Label> {
-  var removed = List<(Size, Label)>()
+  var removed = List<Removed>()
   for _, edit lane in @lanes {
     lane.frames.retain(waiting => {
       is_kept = waiting.frame.sent.agreement >= oldest_kept
       if not is_kept {
         lane.held -= waiting.frame.weight()
-        removed.push((waiting.serial, waiting.frame.sent))
+        removed.push(waiting.removed())
       }
 
       is_kept
@@ -139,5 +163,14 @@ pub fn Pacer.remove_outdated(edit self, oldest_kept: Int) -> List<Label> {
   }
 
   @lanes.retain((_, lane) => not lane.frames.is_empty())
-  removed.sorted_by(((serial, _)) => serial).map(((_, sent)) => sent)
+  oldest_first(removed)
+}
+
+// What's needed to report a frame as dropped.
+data Removed { sent: Label, serial: Size }
+
+fn Waiting.removed(self) -> Removed { Removed { sent: @frame.sent, serial: @serial } }
+
+fn oldest_first(removed: [Removed]) -> List<Label> {
+  removed.sorted_by(each => each.serial).map(each => each.sent)
 }

@@ -5,6 +5,8 @@ fn Exchange.set_pace(edit self, edit tx: Tx, seat: Seat, text: Str) {
   pace = pacer.parse(text) else return @tell(edit tx, seat, wire.refused("pace", "bad_pace"))
   @outboxes.at_to_edit(seat).set_pace(pace)
   @tell(edit tx, seat, "paced\n")
+  @drop_late(edit tx, seat)
+  tx.wake_all(seat.timer_bell())
   @release(edit tx, seat)
 }
 
@@ -16,6 +18,7 @@ fn Exchange.note_read(edit self, edit tx: Tx, seat: Seat, count: Size) fails Mis
 
 // Puts a frame with those that are waiting, which it leaves at once if the window has room.
 fn Exchange.hold(edit self, edit tx: Tx, seat: Seat, stream: Str, take frame: Frame) {
+  @drop_late(edit tx, seat)
   ranking = @ranking(seat)
   place = ranking.find(stream) else panic("a frame's stream isn't in either agreement")
   evicted = @outboxes.at_to_edit(seat).make_room(ranking[place + 1..])
@@ -25,6 +28,7 @@ fn Exchange.hold(edit self, edit tx: Tx, seat: Seat, stream: Str, take frame: Fr
   }
 
   @pacer_to_edit(seat).add(stream, frame)
+  tx.wake_all(seat.timer_bell())
   @release(edit tx, seat)
 }
 
@@ -40,6 +44,23 @@ fn Exchange.release_all(edit self, edit tx: Tx, seat: Seat) {
   while @pacer_to_edit(seat).take_next(ranking) is some(frame) {
     @send(edit tx, seat, frame.message)
   }
+}
+
+// When the next frame that's waiting for this seat will be late.
+pub fn Exchange.frame_deadline(self, seat: Seat) -> MonotonicTime? {
+  @outboxes.get(seat)?.pacer?.next_deadline()
+}
+
+pub fn Exchange.drop_late(edit self, edit tx: Tx, seat: Seat) {
+  deadline = @frame_deadline(seat) else return
+  now = Clock.monotonic()
+  if now < deadline { return }  // Editing an outbox copies it, so look first.
+  @report_dropped(edit tx, seat, @pacer_to_edit(seat).remove_late(now), "late")
+}
+
+fn Exchange.drop_late_both_ways(edit self, edit tx: Tx, seat: Seat) {
+  @drop_late(edit tx, seat)
+  @drop_late(edit tx, seat.opposite())
 }
 
 // An app keeps two agreements, so it couldn't read a frame from before the one that was replaced.

@@ -76,7 +76,25 @@ fn dial_in(dial: Dial) -> Caller {
 fn converse(edit connection: listener.Connection, caller: Caller) fails listener.EndReason {
   connection.flush()  // A refused dial's reply may have been held back.
   (socket, seat) = (connection.socket, caller.seat)
-  _ = tasks.all(() => read_commands(edit connection, seat), () => write_output(socket, seat))
+  _ = tasks.all(
+    () => read_commands(edit connection, seat),
+    () => tasks.cancel_when(() => write_output(socket, seat), () => drop_late_frames(seat)),
+  )
+}
+
+// This has a task too, since frames wait longest when the caller's reader and writer are blocked.
+fn drop_late_frames(seat: Seat) {
+  while not tasks.is_canceled() {
+    due = shared_state.change(Calls, (calls, tx) => {
+      calls.drop_late(edit tx, seat)
+      calls.frame_deadline(seat)
+    })
+
+    _ = seat.timer_bell().wait_until(
+      due.map(at => at - Clock.monotonic()) else forever,
+      () => shared_state.read(Calls, calls => calls.frame_deadline(seat)) != due,
+    )
+  }
 }
 
 fn write_output(socket: net.ConnId, seat: Seat) fails listener.EndReason {
