@@ -1218,3 +1218,143 @@ test "a caller whose full outbox stops their commands is heard again once its fr
     expect hear(edit ann, 1s) == "dropped 1 2 late\n".repeat(8) + "frame 1 1 2\nhi\n"
   })
 }
+
+// A frame whose payload begins with a stamp, such as the time when it was sent.
+fn stamped(id: Int, number: Int, stamp: Int, size: Int) -> Text {
+  "frame {id} {number} {size}\n{"#{number} {stamp}".pad_end(size)}\n"
+}
+
+// Returns the sender's number and the stamp, if the line is such a payload.
+fn stamp_in(line: Str) -> (Int, Int)? {
+  [number, stamp] = (try line.strip_prefix("#")).words().list() else return none
+  (try number.to_int(), try stamp.to_int())
+}
+
+test "a caller who reads 1,000 kbit/s of 2,564 gets all sound and news within half a second" {
+  with_pace("16000 sound=300 picture=300", (ann, bob) => {
+    is_proposing = each(false, true)
+    var network = Network(320_000), sounds = 0, pictures = 0, late = 0, proposed_at: Int? = none
+    for ms in 0..41_000 by 20 {
+      if ms < 40_000 { ann.say(stamped(1, 2, ms, 6250) + stamped(1, 1, ms, 160)) }
+      if is_proposing and ms == 10_000 {
+        bob.say("propose 200 | sound both, 4 opus 64 | text both, 5 t140 1\n")
+      }
+
+      for line in hear(edit ann, 20ms).lines() {
+        if line == "dropped 1 2 late" { late += 1 } else { expect line.starts_with("proposed 2 ") }
+      }
+
+      for line in network.deliver(edit bob, 2500).lines() {
+        if line.starts_with("proposed 2 ") { proposed_at = ms + 20 }
+        (number, sent_at) = stamp_in(line) else continue
+        if number == 1 {
+          expect sent_at == 20 * sounds and ms + 20 - sent_at <= 500
+          sounds += 1
+        } else {
+          pictures += 1
+        }
+
+        bob.say("got {sounds + pictures}\n")
+      }
+    }
+
+    expect sounds == 2000 and pictures >= 650 and pictures + late == 2000
+    if is_proposing { expect proposed_at is some(ms) and ms <= 10_500 }
+  })
+}
+
+type StreamPlace = Int where 0 <= it <= 2
+type Millis = Int where 1 <= it <= 30
+type Move = send(StreamPlace, is_large: Bool) | read | pause(Millis) | limit(Millis) | change
+type Moves = List<[Move; 4]> where it.size <= 10
+
+// A caller who paces, and who keeps count of what becomes of their frames and their peer's.
+type App {
+  phone: Phone,
+  offered: Text,
+  sound_number: Int,
+  window: Int,
+  network: Network = Network(0),
+  id: Int = 1,
+  sent: [Int; 3] = [0; 3],
+  dropped: [Int; 3] = [0; 3],
+  received: [List<Int>; 3] = [[], [], []],  // the stamps in each stream
+}
+
+fn App.make(edit self, move: Move) {
+  match move {
+    :send(place, is_large) => for _ in 0..3 {
+      @sent[place] += 1
+      @phone.say(
+        stamped(@id, @sound_number + place, @sent[place], if is_large { 65_536 } else { 9 })
+      )
+    }
+    :read => _ = @read()
+    :pause(ms) => wait(1ms * ms)
+    :limit(ms) => @phone.say("pace {@window} sound={ms} picture={2 * ms}\n")
+    :change => @phone.say("propose {@offered}\n")
+  }
+}
+
+// Reads what has arrived, answers it, and returns whether there was anything.
+fn App.read(edit self) -> Bool {
+  wait(5ms)
+  var on_its_way = 0
+  text = @network.deliver(edit @phone, 1 << 20)
+  for line in text.lines() {
+    if stamp_in(line) is some((number, stamp)) {
+      expect on_its_way < @window
+      on_its_way += line.size + 64
+      @received[(number - 1) % 3].push(stamp)
+    }
+
+    match line.words().list() {
+      ["dropped", _, number, _] =>
+        @dropped[(number.to_int() else panic("{line}")) - @sound_number] += 1
+      ["proposed", id, ..] => @phone.say("accept {id}\n")
+      ["agreed", id, ..] => @id = id.to_int() else panic("{line}")
+      else => {}
+    }
+  }
+
+  @phone.say("got {@received.sum(stamps => stamps.size)}\n")
+  not text.is_empty()
+}
+
+test "when paced callers act at once, each frame arrives once and in order, or is reported once" (
+  moves: [Moves; 2],
+  is_wide: Bool,
+) {
+  window = if is_wide { 200_000 } else { 100 }
+  with_relay(() => {
+    var ann = Phone(), bob = Phone()
+    code = open_three_streams(edit ann)
+    join_three_streams(edit ann, edit bob, code)
+    var apps = [
+      App { phone: ann, offered: anns_streams, sound_number: 1, window },
+      App { phone: bob, offered: bobs_streams, sound_number: 7, window },
+    ]
+
+    for edit app in apps { expect ask(edit app.phone, "pace {window}") == "paced\n" }
+    tasks.each(edit apps, (i, app) => {
+      for some_moves in moves[i] {
+        for move in some_moves { app.make(move) }
+      }
+    })
+
+    var quiet_rounds = 0
+    while quiet_rounds < 3 {
+      quiet_rounds += 1
+      for edit app in apps {
+        if app.read() { quiet_rounds = 0 }
+      }
+    }
+
+    for i, sender in apps {
+      for place, stamps in apps[1 - i].received {
+        expect stamps.size + sender.dropped[place] == sender.sent[place]
+        expect stamps.is_sorted() and Set.of(stamps).size == stamps.size
+      }
+    }
+  })
+}
