@@ -21,7 +21,9 @@ fn main() {
   flood_with_largest_frames(port)
   carry_burst(port)
   fill_outbox_with_replies(port)
+  fill_window_with_empty_frames(port)
   _ = tasks.map_index(100, _ => keep_changing(port))
+  _ = tasks.map_index(100, _ => pace_largest_frames(port))
 
   if exec.stop(relay, :term, 10s) is not :exited(0) { panic("the relay didn't stop cleanly") }
 }
@@ -159,5 +161,57 @@ fn keep_changing(port: net.Port) {
       hear_frame(edit guest, id - 1, 2 - (id - 1) % 2, "late sound")
       hear_frame(edit guest, id, 1 + id % 2, "picture")
     }
+  })
+}
+
+const sound_and_picture = "999 | sound both, 1 opus 32 | picture both, 2 av1 300"
+
+// Empty frames are the most that can be on their way, wait, be covered by one `got` or be late.
+fn fill_window_with_empty_frames(port: net.Port) {
+  with_call(port, sound_and_picture, (host, guest) => {
+    limits = List.filled_by(8, i => " {"{i}".pad_end(32, 'x')}=60000").join("")
+    say(edit guest, "pace 1000000{limits}".pad_end(max_line_size))
+    _ = hear(edit guest, "paced")
+    empty = "frame 1 2 0\n\n"
+    for _ in 0..25 {
+      say(edit host, empty.repeat(625) + "ping")
+      _ = hear(edit host, "pong")
+      for _ in 0..625 { _ = hear(edit guest, "frame 1 2 0") + hear(edit guest, "") }
+    }
+
+    // That filled the window, and each of these counts for 77 bytes while it waits.
+    waiting = (512 << 10).ceil_div(77)
+    say(edit host, empty.repeat(waiting + 1) + "ping")
+    for line in ["dropped 1 2 congested", "pong"] { _ = hear(edit host, line) }
+    say(edit guest, "pace 1 picture=1")
+    skip_late_frames(edit host, waiting)
+    say(edit guest, "got {"15625".pad_start(max_line_size - 4, '0')}\ngot 15626\nping")
+    for line in ["paced", "refused got too_many", "pong"] { _ = hear(edit guest, line) }
+  })
+}
+
+fn skip_late_frames(edit host: Connection, count: Int) {
+  for _ in 0..count { _ = hear(edit host, "dropped 1 2 late") }
+}
+
+// Sound pushes out one picture and passes the rest, which go late once nobody is sending anything.
+fn pace_largest_frames(port: net.Port) {
+  with_call(port, sound_and_picture, (host, guest) => {
+    say(edit guest, "pace 1")
+    _ = hear(edit guest, "paced")
+    payload = "x".repeat(max_frame_size)
+    say(edit host, frame(1, 2, payload))
+    hear_frame(edit guest, 1, 2, payload)
+
+    say(edit host, "{frame(1, 2, payload)}\n".repeat(8) + frame(1, 1, payload))
+    _ = hear(edit host, "dropped 1 2 congested")
+    say(edit guest, "got 1\npace 1 picture=200")
+    hear_frame(edit guest, 1, 1, payload)
+    _ = hear(edit guest, "paced")
+    skip_late_frames(edit host, 7)
+
+    say(edit host, "{frame(1, 1, payload)}\nbye")
+    hear_frame(edit guest, 1, 1, payload)
+    _ = hear(edit guest, "ended peer_left")
   })
 }
