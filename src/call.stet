@@ -293,6 +293,12 @@ pub fn Call.stream_of(self, sender: Side, sent: Label, now: MonotonicTime) -> Te
 
 // The names of the streams that a frame can be in, most important first.
 pub fn Call.ranking(self) -> List<Text> {
+  claim result.size >= @current.streams.size
+  claim every place, stream in @current.streams { result[place] == stream.name }
+  claim if @previous is some(previous) {
+    every stream in previous.terms.streams { result.has(stream.name) }
+  }
+
   var names = @current.streams.map(stream => stream.name)
   if @previous is some(previous) {
     for stream in previous.terms.streams { names.push_unique(stream.name) }

@@ -134,6 +134,9 @@ pub fn Exchange.handle(edit self, edit tx: Tx, seat: Seat, command: Command) {
       and credits_proposer(before, after, seat.side, command)
   }
 
+  // Only the end of a call takes a waiting frame without asking the window.
+  claim never uses Pacer.take_next except [Pacer.release, Exchange.hang_up]
+
   if not @rooms.has(seat.code) { return }  // The call has ended, as the caller is about to hear.
 
   // A proposal is still there after its deadline if the writes to both callers were blocked then.
@@ -175,18 +178,15 @@ fn Exchange.carry(edit self, edit tx: Tx, sender: Seat, sent: Label, payload: [u
 
   // A frame leads to one message, unless it's held for a peer who paces.
   spec is_for_paced_peer = (old self).is_paced(sender.opposite())
-  claim if Exchange.hold never called {
-    Exchange.send.calls.size == 1
-  } else {
-    is_for_paced_peer and Exchange.hold.calls.size == 1
-  }
+  claim if not is_for_paced_peer { Exchange.send.calls.size == 1 }
+  claim Exchange.hold.calls.size <= 1
 
-  // Besides its sender, only their peer is sent anything, and that's the same payload, relabeled.
+  // Besides its sender, only their peer is sent anything. Unless they pace, that's the same
+  // payload, relabeled.
   claim before Exchange.send(_, _, to, message, _) {
     to == sender
-      or (to == sender.opposite() and Exchange.hold called)
+      or (is_for_paced_peer and to == sender.opposite())
       or (to.code == sender.code
-        and not is_for_paced_peer
         and (old @rooms).get(sender.code) is some(:talking(ongoing))
         and any Clock.monotonic() returned now {
           ongoing.relabel(sender.side, sent, now) returns label
@@ -194,7 +194,7 @@ fn Exchange.carry(edit self, edit tx: Tx, sender: Seat, sent: Label, payload: [u
         })
   }
 
-  // So is what's held for them.
+  // If they do, it's what's held for them.
   claim before Exchange.hold(_, _, to, _, frame) {
     to == sender.opposite()
       and frame.payload_size == payload.size
@@ -258,7 +258,8 @@ fn Exchange.accept(edit self, edit tx: Tx, seat: Seat, id: Int, by: Who?) fails 
 
   terms = ongoing.current
   @tell_both(edit tx, seat.code, reader => wire.agreed(terms, reader), :agreed(terms.id))
-  for receiver in [seat, seat.opposite()] { @drop_outdated(edit tx, receiver, replaced_id) }
+  @drop_outdated(edit tx, seat, replaced_id)
+  @drop_outdated(edit tx, seat.opposite(), replaced_id)
 }
 
 fn Exchange.reject(edit self, edit tx: Tx, seat: Seat, id: Int) fails Refusal {

@@ -85,8 +85,27 @@ pub fn Pacer.add(edit self, stream: Str, take frame: Frame) {
   @next_serial += 1
 }
 
+// Whether `frame` is first in its lane, and no more important stream has one.
+spec fn Pacer.is_next(self, ranking: [Text], frame: Frame) -> Bool {
+  any place in 0..ranking.size {
+    @lanes.get(ranking[place]) is some(lane)
+      and lane.frames.first() is some(waiting)
+      and waiting.frame == frame
+      and every above in 0..place { not @lanes.has(ranking[above]) }
+  }
+}
+
 // Takes the next frame if the window has room, and counts it as on its way.
 pub fn Pacer.release(edit self, ranking: [Text]) -> Frame? {
+  claim (result is not none)
+    == (old @on_its_way < @pace.window and any stream in ranking { (old @lanes).has(stream) })
+  claim identical(@pace, old @pace)
+  claim if result is some(frame) {
+    (old self).is_next(ranking, frame) and @on_its_way == old @on_its_way + frame.payload_size + 64
+  } else {
+    identical(self, old self)
+  }
+
   if @on_its_way >= @pace.window { return none }
   frame = try @take_next(ranking)
   @unread.push_back(frame.payload_size + frame_overhead)
@@ -96,6 +115,9 @@ pub fn Pacer.release(edit self, ranking: [Text]) -> Frame? {
 
 // Takes the oldest frame of the most important stream, whatever the window.
 pub fn Pacer.take_next(edit self, ranking: [Text]) -> Frame? {
+  claim (result is not none) == any stream in ranking { (old @lanes).has(stream) }
+  claim if result is some(frame) { (old self).is_next(ranking, frame) }
+
   @take_oldest(try ranking.first_where(stream => @lanes.has(stream))).frame
 }
 

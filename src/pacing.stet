@@ -1,7 +1,13 @@
 // What the exchange does for a caller who paces. Each `seat` here is that caller's.
 part of exchange
 
+spec fn changes_only_outboxes(code: Str, before: Exchange, after: Exchange) -> Bool {
+  changes_only(code, before, after) and identical(after.rooms, before.rooms)
+}
+
 fn Exchange.set_pace(edit self, edit tx: Tx, seat: Seat, text: Str) {
+  claim changes_only_outboxes(seat.code, old self, self)
+
   pace = pacer.parse(text) else return @tell(edit tx, seat, wire.refused("pace", "bad_pace"))
   @outboxes.at_to_edit(seat).set_pace(pace)
   @tell(edit tx, seat, "paced\n")
@@ -11,6 +17,8 @@ fn Exchange.set_pace(edit self, edit tx: Tx, seat: Seat, text: Str) {
 }
 
 fn Exchange.note_read(edit self, edit tx: Tx, seat: Seat, count: Size) fails Miscount {
+  claim changes_only_outboxes(seat.code, old self, self)
+
   edit paced = @outboxes.at_to_edit(seat).pacer else fail :not_paced
   paced.note_read(count)
   @release(edit tx, seat)
@@ -18,6 +26,8 @@ fn Exchange.note_read(edit self, edit tx: Tx, seat: Seat, count: Size) fails Mis
 
 // Puts a frame with those that are waiting, which it leaves at once if the window has room.
 fn Exchange.hold(edit self, edit tx: Tx, seat: Seat, stream: Str, take frame: Frame) {
+  claim changes_only_outboxes(seat.code, old self, self)
+
   @drop_late(edit tx, seat)
   ranking = @ranking(seat)
   place = ranking.find(stream) else panic("a frame's stream isn't in either agreement")
@@ -33,12 +43,19 @@ fn Exchange.hold(edit self, edit tx: Tx, seat: Seat, stream: Str, take frame: Fr
 }
 
 fn Exchange.release(edit self, edit tx: Tx, seat: Seat) {
+  claim changes_only_outboxes(seat.code, old self, self)
+  claim before Exchange.send(_, _, to, message, _) {
+    to == seat and last Pacer.release returned some(frame) and message == frame.message
+  }
+
   ranking = @ranking(seat)
   while @pacer_to_edit(seat).release(ranking) is some(frame) { @send(edit tx, seat, frame.message) }
 }
 
 // At the end of a call, the window holds nothing back.
 fn Exchange.release_all(edit self, edit tx: Tx, seat: Seat) {
+  claim changes_only_outboxes(seat.code, old self, self)
+
   if not @is_paced(seat) { return }
   ranking = @ranking(seat)
   while @pacer_to_edit(seat).take_next(ranking) is some(frame) {
@@ -52,6 +69,8 @@ pub fn Exchange.frame_deadline(self, seat: Seat) -> MonotonicTime? {
 }
 
 pub fn Exchange.drop_late(edit self, edit tx: Tx, seat: Seat) {
+  claim changes_only_outboxes(seat.code, old self, self)
+
   deadline = @frame_deadline(seat) else return
   now = Clock.monotonic()
   if now < deadline { return }  // Editing an outbox copies it, so look first.
@@ -59,12 +78,16 @@ pub fn Exchange.drop_late(edit self, edit tx: Tx, seat: Seat) {
 }
 
 fn Exchange.drop_late_both_ways(edit self, edit tx: Tx, seat: Seat) {
+  claim changes_only_outboxes(seat.code, old self, self)
+
   @drop_late(edit tx, seat)
   @drop_late(edit tx, seat.opposite())
 }
 
 // An app keeps two agreements, so it couldn't read a frame from before the one that was replaced.
 fn Exchange.drop_outdated(edit self, edit tx: Tx, seat: Seat, replaced_id: Int) {
+  claim changes_only_outboxes(seat.code, old self, self)
+
   if not @is_paced(seat) { return }
   outdated = @pacer_to_edit(seat).remove_outdated(replaced_id)
   @report_dropped(edit tx, seat, outdated, "no_such_agreement")
@@ -72,6 +95,8 @@ fn Exchange.drop_outdated(edit self, edit tx: Tx, seat: Seat, replaced_id: Int) 
 
 // Tells the sender of frames that were waiting for `seat`.
 fn Exchange.report_dropped(edit self, edit tx: Tx, seat: Seat, labels: [Label], reason: Str) {
+  claim changes_only_outboxes(seat.code, old self, self)
+
   for sent in labels { @tell(edit tx, seat.opposite(), wire.dropped(sent, reason)) }
   if not labels.is_empty() { tx.wake_all(seat.reader_bell()) }
 }
