@@ -61,6 +61,8 @@ A message is a line of up to 16 KiB. A `frame` line is followed by SIZE bytes, u
 | `propose OFFER` | `proposed ID you STREAMS` | `proposed ID peer STREAMS` |
 | `accept ID`, `accept ID you` or `accept ID peer` | `accepted ID`, or `agreed ID STREAMS` once both have | `agreed ID STREAMS` once both have |
 | `reject ID` | `rejected ID you` | `rejected ID peer` |
+| `pace WINDOW STREAM=MS …` | `paced` | |
+| `got COUNT` | nothing but the frames that now fit your window | |
 | `ping` | `pong` | |
 | `bye` | `ended bye` | `ended peer_left` |
 
@@ -78,9 +80,31 @@ Begin with `open` or `join`, and use the rest once one has succeeded. Send a who
 A proposal's id is one more than the last in the call. If you guess it wrong, accept again when you read `proposed`. Switch to one change before you accept the next, because a replaced agreement stops carrying frames as soon as its successor is replaced.
 
 **When something goes wrong.**
-- `refused COMMAND WHY` changes nothing. WHY is `nothing_in_common`, `too_little_bandwidth`, `no_such_call`, `no_peer`, `collision`, `no_such_proposal`, `congested` or a mistake in the offer, such as `repeated_number`.
-- A frame is `dropped` for `no_such_agreement`, `not_agreed`, or `congested` if your peer is too far behind in reading.
+- `refused COMMAND WHY` changes nothing. WHY is `nothing_in_common`, `too_little_bandwidth`, `no_such_call`, `no_peer`, `collision`, `no_such_proposal`, `congested`, `bad_pace`, `not_paced`, `too_many` or a mistake in the offer, such as `repeated_number`.
+- A frame is `dropped` for `no_such_agreement`, `not_agreed`, `congested` if your peer is too far behind in reading, or `late`. If your peer paces, that can come long after you sent the frame. It always has the id and number that you gave.
 - `ended WHY` closes the connection. WHY is `bye`, `peer_left`, `bad_command`, `too_long`, `idle`, `full` or `shutdown`.
+
+## Pacing
+Ordinarily you get every frame that the relay takes, in order, so on a slow line sound runs later and later. To keep the call live, say how much may be on its way to you. The rest waits in the relay, where sound can pass pictures and stale frames can be dropped.
+
+    bob> pace 16000 sound=300 picture=300
+    bob< paced
+    bob< frame 1 8 5
+    bob< hello
+    bob> got 1
+
+WINDOW is 1 to 1,000,000 bytes. Up to eight different streams may follow, agreed or not, each with a limit of 1 to 60,000 ms. Pacing covers the frames after `paced`, for the rest of the call. A later `pace` replaces all the settings, for waiting frames too.
+
+`got COUNT` says how many frames you've read since your first `paced`, and a count no higher than before changes nothing. Send it after each frame.
+
+- **The window.** A frame is on its way from when it's sent until a `got` covers it, and counts for its SIZE plus 64. A frame of any size is sent as soon as less than WINDOW is on its way. Other lines never wait for the window, and pass the waiting frames.
+- **Importance.** The next to go is the oldest frame of the most important stream. Streams go by name, in the order of the agreement in force, and then any that only the one before has, in its order.
+- **Age.** A frame that has waited its stream's limit is dropped as `late`. A stream that you didn't name is never late.
+- **Room.** When a new frame finds 512 KiB held for you, waiting frames of less important streams are dropped as `congested` until less is held: the least important stream first, and its oldest first. If that couldn't be enough, only the new frame is dropped.
+- **Changes.** A waiting frame keeps its label through a change, however long it waits. At a second change it's dropped for `no_such_agreement`, since your app keeps just two agreements.
+- **The end.** The waiting frames that aren't late are all sent before `ended`, whatever the window. A shutdown discards them.
+
+**Choosing a window.** Multiply the bytes that your line carries in a second by its round trip in seconds, and add one of your larger frames. A smaller window leaves the line idle while a `got` travels back. A larger one adds delay, because nothing can pass what's already on its way: sound or a proposal can be behind a full window and one more frame. At 1,000 kbit/s, which is 125,000 bytes a second, a round trip of 80 ms and pictures of 6,000 bytes call for 16,000, and sound is then at most about 0.2 s behind. If your line slows, send a smaller window. A stream's MS only limits its wait in the relay, so leave that much out of the delay that you can bear, and don't name a stream that mustn't lose frames to age, such as text.
 
 ## What's proved
 The proofs begin with offers and commands that have been read, and end before messages are written.
@@ -94,7 +118,12 @@ The proofs begin with offers and commands that have been read, and end before me
 **Frames:**
 - The label that's worked out for a frame names the agreement that its sender named. Its number stands for the same stream and format in the receiver's offer as the sender's did in theirs. An id is never used twice in a call.
 - A replaced agreement gives a caller the same labels until 120 seconds after they're noted as told of the change, or until the next change, and then gives none.
-- Carrying a frame sends exactly one message. Unless that's a reply to its sender, it goes to their peer, and is written from that label and the same payload.
+- Carrying a frame to a caller who doesn't pace sends exactly one message. Unless that's a reply to its sender, it goes to their peer, and is written from that label and the same payload.
+- For a caller who paces, a frame is offered to their waiting frames at most once, and is written in the same way.
+
+**Pacing:**
+- Until the call ends, a command releases a waiting frame only if less than the window is counted as on its way, and that adds its SIZE plus 64 to the count. Taking frames off the count at a `got` is only tested.
+- The frame that goes is at the front of its stream's queue, and no stream that's ranked above it has a queue. A call's ranking begins with the streams of the agreement in force, in order, and has all those of the one before. Putting each frame in the right queue, in order, and using the right ranking are only tested.
 
 **Changes:**
 - A caller's command changes the agreement only if it accepts the very proposal that their peer has accepted. Nobody can accept for their peer.
@@ -111,7 +140,8 @@ That two calls never have the same code at once is checked at run time, on every
 ## What's only tested
 - **Reading offers and writing agreements.** Each caller's whole `agreed` and `proposed` lines are compared with a model that tries every set of streams, on drawn offers of up to three streams, four formats to a stream and three parameters.
 - **Who is told what.** That covers giving a call each offer for the right side, each command and the right time, noting when a caller has been told of a change, and also the replies, that frames are delivered whole and in order, the limits on a backlog, and that no reply reveals another call. Five callers are compared with a model as they dial, talk, fall behind and hang up, while time passes.
+- **What becomes of a waiting frame.** That covers reading `pace` and `got`, age, room, second changes and the end of a call, and that each frame arrives once, in its stream's order, or is reported once. A call of three streams is compared with the same model. On the real server, two paced callers act at once and count their frames, and one reads 1,000 kbit/s of 2,564.
 - **Connections.** That covers reading commands, keeping each connection to its own call and side, waking at a deadline, slow and silent callers, a full relay and shutdown. These tests run the real server on a simulated network, with callers who act at once, or read at a drawn pace over a network that holds up to two minutes of data, and test/run.stet runs the built one with the largest messages and a hundred calls.
 
 ## The code
-In src/, offer.stet reads offers, agreement.stet negotiates, budget.stet shares out bandwidth, and call.stet has the rules for changes and labels. exchange.stet holds all the calls, with an outbox.stet for each caller. wire.stet has the messages, and talk.stet runs a connection. proofs/agreement.stet has the lemmas about negotiation, samples.tests and model.tests have the two models, and phone.tests plays a slow caller and their network.
+In src/, offer.stet reads offers, agreement.stet negotiates, budget.stet shares out bandwidth, and call.stet has the rules for changes and labels. exchange.stet holds all the calls, with an outbox.stet for each caller. If they pace, a pacer.stet holds their waiting frames, and pacing.stet is the part of the exchange that runs it. wire.stet has the messages, and talk.stet runs a connection. proofs/agreement.stet has the lemmas about negotiation, samples.tests and model.tests have the two models, and phone.tests plays a slow caller and their network.

@@ -51,7 +51,8 @@ pub fn Outbox.make_room(edit self, lesser_streams: [Text]) -> List<Label> {
 pub fn Outbox.is_full(self) -> Bool { @held() >= max_backlog }
 
 // This never refuses, because a caller mustn't miss a change of agreement. What bounds the backlog
-// is that a full outbox stops new frames, new proposals and its own caller's commands.
+// is that a full outbox stops new frames, new proposals and its own caller's commands. Each
+// frame of theirs that's waiting for a paced peer can still add one `dropped`.
 pub fn Outbox.add(edit self, take bytes: List<u8>, news: News? = none) {
   @backlog += weight(bytes)
   @messages.push_back(Message { bytes, news })
