@@ -349,13 +349,25 @@ test "waiting frames count exactly toward the limits on a backlog" with Calls = 
   trial.finish()
 }
 
-// The first sound frame finds room. The second needs all that the picture frame weighs if the first
-// was no larger, and a byte more if it was.
+// The first sound frame finds room, so the second needs as much to be freed as the first weighs.
+// The picture's number has two more digits than the sound's, so "ssss" weighs just what "pp" does.
 test "frames are only dropped to make room if that makes enough" with Calls = new() {
   var trial = three_streams()
   trial.pace(1, :pace(Settings { window: :smallest }))
   for _ in 0..2 { trial.send_frame(0, 1, 1, "pp") }
   trial.fall_behind(1, :nearly_no_frames)
-  for payload in [each("s", "ss", "sss"), "next"] { trial.send_frame(0, 1, 0, payload) }
+  for payload in [each("sss", "ssss", "sssss"), "next"] { trial.send_frame(0, 1, 0, payload) }
+  trial.finish()
+}
+
+test "waiting frames take their order from the new agreement, and then from the old" (
+  kinds: [Kind; 4],
+  room: samples.Small,
+) with Calls = new() {
+  var trial = three_streams()
+  trial.pace(1, :pace(Settings { window: :smallest }))
+  trial.pace(0, :burst(Burst { places: [0, 2, 1, 0] }))
+  trial.change(1, Ranked { kinds, room }.sample())
+  for _ in 0..3 { trial.pace(1, :got(0)) }
   trial.finish()
 }
