@@ -22,8 +22,7 @@ None.
 - A parameter that a caller doesn't name is unlimited for them, so one who doesn't mention `height` can be given `height=2160`. A feature that an old release can't decode needs a format name of its own.
 - A limit counts both directions, so a two-way stream costs twice its rate. It bounds the agreement, and frames aren't metered against it.
 - For a caller who doesn't pace, every frame that the relay takes is delivered, in order, however stale. So news of a change waits behind all of their frames.
-- For a caller who paces, frames wait while their window is full, and other lines pass them. The most important stream goes first. A waiting frame is dropped once it has waited its stream's limit, to make room for a more important one, or when its agreement is no longer one of the last two. The rest are sent before `ended`.
-- A frame counts as sent, and stops waiting, as soon as the window has room for it, even if the caller's socket hasn't. From then on it's never dropped or passed.
+- A paced frame counts as sent, and stops waiting, as soon as the window has room for it, even if the caller's socket hasn't. From then on it's never dropped or passed.
 - A frame that has waited exactly its limit is late. Frames that are found to be late together are reported oldest first, and a later `pace` doesn't save one that was already late.
 - A `got` with a whole number of any length is a count, so a huge one is refused and doesn't end the call.
 - The first agreement takes effect as the second caller joins. A change needs an `accept` from both, including its proposer.
