@@ -1,7 +1,7 @@
 # Notes
 
 ## Open questions
-None.
+- Should a caller be able to take back a code whose call only looks alive? When a phone loses its network without closing its connection, the call lasts until its peer hangs up or the relay cuts the phone off, usually after a minute's silence. Until then its `host` gets `code_in_use`, since the relay can't tell it from a stranger who would end the call.
 
 ## Rules that must always hold
 1. I'm never given a stream, a direction, a format or a rate that I didn't say I can handle, or a parameter outside the range that I gave for it.
@@ -15,6 +15,8 @@ None.
 9. When I accept my own proposal by name, I never accept my peer's instead, nor the other way round.
 10. While our call lasts, each frame that I send reaches my peer once, or I'm told once that it was dropped, never both. A stream's frames never arrive out of order.
 11. If I pace, no frame goes ahead of a more important one that's waiting, or past my full window while the call lasts.
+12. As soon as my call has ended, I can open a new one under the same code.
+13. A call that I begin with `host` works just as one that I begin with `open`.
 
 ## Other rules
 - Streams go down to their minimum, least important first, before any is dropped. A caller who wants good sound at any price declares a high minimum for it.
@@ -26,7 +28,7 @@ None.
 - A frame that has waited exactly its limit is late. Frames that are found to be late together are reported oldest first, and a later `pace` doesn't save one that was already late.
 - A `got` with a whole number of any length is a count, so a huge one is refused and doesn't end the call.
 - The first agreement takes effect as the second caller joins. A change needs an `accept` from both, including its proposer.
-- There are no accounts and no encryption. Anyone who can reach the port may open a call, and anyone who has its code may join it.
+- There are no accounts and no encryption. Anyone who can reach the port may open a call, and anyone who has its code may join it. Nobody owns a code between calls, so anyone may host under one that's free, and the relay doesn't judge whether it's easy to guess.
 - A frame is dropped while the relay holds 512 KiB for its receiver, and a proposal is refused at 768 KiB. Each message counts for 64 bytes more than its size, and that includes a waiting frame, with its `frame` line. Nothing but frames is ever dropped from a running call.
 - A caller who's behind in reading is still heard. Only while the relay holds 768 KiB for them do their commands and frames wait. A caller whose network takes nothing for two minutes is cut off, with no `ended`.
 - A caller who has stopped reading may stay for those two minutes, as long as they go on sending. A network reports what it has taken in steps of up to all that it holds, so a shorter wait would cut off callers who are reading steadily.
@@ -37,5 +39,7 @@ None.
 - An `accept`, a `reject` or a frame is judged when the relay gets to it. So the time that it spends on its way there, or waiting while its sender's outbox is full, counts against the same 120 seconds.
 - A proposal that's rejected or expires uses up its id, so the ids of agreements can have gaps.
 - An agreement has at least one stream, so a call can't be put on hold by proposing none.
-- A refused `join` leaves the code usable, and the host isn't told. A code works for one guest, and a caller who loses their connection can't rejoin.
+- A refused `join` leaves the code usable, and the host isn't told. A call takes one guest, and a caller who loses their connection can't rejoin it. A redial is a new call.
+- The connections of an ended call may outlast it. Nothing that they send or are still owed, nor their closing, touches a later call under the same code.
+- `host` is split at single spaces, as `join` is. So an empty code between two spaces is `bad_code`, and an empty offer after a space is `bad_limit`, as it is for `open`.
 - A caller whose peer hangs up still gets all that was carried before that, but for waiting frames that are late. After writing `ended`, the relay gives them up to four minutes to read it, as long as they go on sending once a minute. A shutdown ends every call at once, and discards what's still held. It takes up to 6 seconds if a caller is stalled.
