@@ -278,6 +278,39 @@ fn Trial.finish(edit self) {
   expect shared_state.read(Calls, calls => calls.rooms.is_empty() and calls.outboxes.is_empty())
 }
 
+test "frames and proposals stop exactly at their limits on a backlog" with Calls = new() {
+  var trial = Trial {}
+  trial.dial(0, :open(Simple {}))
+  trial.dial(1, :join(0, Simple {}))
+  slow = each(0, 1)
+  trial.fall_behind(slow, each(Backlog.all))
+  trial.send_frames(1 - slow)
+  trial.talk(1 - slow, :change(Simple { is_swapped: true }))
+  for caller in 0..2 { trial.catch_up(caller) }
+}
+
+// Nothing expires a proposal while the writes to both callers are blocked, but their commands are
+// still run.
+test "a proposal whose time is up can't be answered, or block another" {
+  var calls = Exchange {}, tx = Tx.for_test()
+  offered = "99 | sound both, 1 opus 5"
+  host = calls.open(edit tx, "c", offer.parse(offered))
+  guest = calls.join(edit tx, "c", offer.parse(offered))
+  calls.handle(edit tx, guest, :propose(offered))
+  calls.handle(edit tx, guest, :accept(2, none))
+  _ = calls.take_output(edit tx, host)
+  for seat in [host, guest] { calls.note_told(edit tx, seat, :proposed(2)) }
+  _ = tasks.sleep(120s)
+
+  (command, reply) = each(
+    (Command.accept(2, none), "refused accept no_such_proposal"),
+    (Command.reject(2), "refused reject no_such_proposal"),
+    (Command.propose(offered), "proposed 3 you | sound both, 1 opus 5"),
+  )
+  calls.handle(edit tx, host, command)
+  expect calls.take_output(edit tx, host).bytes.utf8_lossy() == "expired 2\n{reply}\n"
+}
+
 fn Trial.pace(edit self, caller: Int, pacing: Pacing) {
   match pacing {
     :pace(settings) => {
