@@ -17,12 +17,16 @@ const frame_held = tasks.Notify.new()
 
 pub shared port Calls = SharedState<Exchange>
 
+// The connections of an ended call can still be open when its code is used again. The serial keeps
+// them out of the new call.
+pub data CallId { code: Text, serial: Size }
+
 // One caller's place in a call.
-pub data Seat { code: Text, side: Side }
+pub data Seat { call: CallId, side: Side }
 
-fn Seat.opposite(self) -> Seat { Seat { code: @code, side: @side.other() } }
+fn Seat.opposite(self) -> Seat { Seat { call: @call, side: @side.other() } }
 
-fn Seat.key(self) -> Text { "{@code} {@side.name}" }
+fn Seat.key(self) -> Text { "{@call.serial} {@side.name}" }
 
 // Rings when there's something to send, or a new deadline.
 pub fn Seat.writer_bell(self) -> tasks.Notify { output_added.derive_from_text(@key()) }
@@ -35,35 +39,42 @@ pub fn Seat.timer_bell(self) -> tasks.Notify { frame_held.derive_from_text(@key(
 
 type Room = waiting(Offer) | talking(Call)
 
-// A room goes as soon as either caller hangs up. An outbox lasts as long as its connection, so that
-// what was sent before that still arrives.
-pub type Exchange { rooms: Table<Text, Room> = Table(), outboxes: Table<Seat, Outbox> = Table() }
+// A room goes as soon as either caller hangs up, and that frees its code. An outbox lasts as long
+// as its connection, so that what was sent before that still arrives.
+pub type Exchange {
+  rooms: Table<CallId, Room> = Table(),
+  serials: Table<Text, Size> = Table(),  // by the code of each call that has a room
+  outboxes: Table<Seat, Outbox> = Table(),
+  next_serial: Size = 0,
+}
 
 fn Exchange.visit_tables(edit self, edit visitor: Visitor) {
   @rooms.visit(edit visitor)
+  @serials.visit(edit visitor)
   @outboxes.visit_with_rows(edit visitor, Outbox.visit_tables)
 }
 
 pub fn new() -> SharedState<Exchange> { shared_state.new(Exchange {}, Exchange.visit_tables) }
 
 // Whether every other call is as it was, along with all that its callers have yet to be sent.
-spec fn changes_only(code: Str, before: Exchange, after: Exchange) -> Bool {
-  (every other: Text {
-    other == code or identical(after.rooms.get(other), before.rooms.get(other))
+spec fn changes_only(id: CallId, before: Exchange, after: Exchange) -> Bool {
+  (every other: CallId {
+    other == id or identical(after.rooms.get(other), before.rooms.get(other))
   })
     and every seat: Seat {
-      seat.code == code or identical(after.outboxes.get(seat), before.outboxes.get(seat))
+      seat.call == id or identical(after.outboxes.get(seat), before.outboxes.get(seat))
     }
 }
 
 pub fn Exchange.open(edit self, edit tx: Tx, code: Str, take offered: Offer) -> Seat {
-  claim not (old @rooms).has(code) and result.code == code and result.side is :host
-  claim changes_only(code, old self, self)
+  claim not (old @serials).has(code) and result.call.code == code and result.side is :host
+  claim changes_only(result.call, old self, self)
 
-  if @rooms.has(code) { panic("a random code came up twice") }
-  @rooms.put(code, :waiting(offered))
-
-  seat = Seat { code, side: :host }
+  if @serials.has(code) { panic("a random code came up twice") }
+  seat = Seat { call: CallId { code, serial: @next_serial }, side: :host }
+  @next_serial += 1
+  @serials.put(code, seat.call.serial)
+  @rooms.put(seat.call, :waiting(offered))
   @outboxes.put(seat, Outbox())
   @tell(edit tx, seat, wire.waiting(code))
   seat
@@ -72,23 +83,30 @@ pub fn Exchange.open(edit self, edit tx: Tx, code: Str, take offered: Offer) -> 
 // Nobody is waiting under that code, or someone else has joined them.
 pub data NoSuchCall {}
 
+spec fn Exchange.is_waiting_under(self, code: Str) -> Bool {
+  @serials.get(code) is some(serial) and @rooms.get(CallId { code, serial }) is some(:waiting(_))
+}
+
 pub fn Exchange.join(edit self, edit tx: Tx, code: Str, take offered: Offer) -> Seat {
   // The only way in is by the code of a host who's alone, and that works once.
-  claim (fails NoSuchCall) == ((old @rooms).get(code) is not some(:waiting(_)))
+  claim (fails NoSuchCall) == not (old self).is_waiting_under(code)
   claim if fails { identical(self, old self) }
   claim if succeeds {
-    result.code == code and result.side is :guest and @rooms.get(code) is some(:talking(_))
+    result.call.code == code
+      and result.side is :guest
+      and (old @rooms).get(result.call) is some(:waiting(_))
+      and @rooms.get(result.call) is some(:talking(_))
+      and changes_only(result.call, old self, self)
   }
 
-  claim changes_only(code, old self, self)
-
-  some(:waiting(host)) = @rooms.get(code) else fail NoSuchCall {}
+  id = CallId { code, serial: @serials.get(code) else fail NoSuchCall {} }
+  :waiting(host) = @rooms.at(id) else fail NoSuchCall {}
   started = Call(Both { host, guest: offered })
 
-  seat = Seat { code, side: :guest }
+  seat = Seat { call: id, side: :guest }
   @outboxes.put(seat, Outbox())
-  @tell_both(edit tx, code, reader => wire.agreed(started.current, reader))
-  @rooms.put(code, :talking(started))
+  @tell_both(edit tx, id, reader => wire.agreed(started.current, reader))
+  @rooms.put(id, :talking(started))
   seat
 }
 
@@ -127,9 +145,9 @@ spec fn credits_proposer(before: Call, after: Call, side: Side, command: Command
 }
 
 pub fn Exchange.handle(edit self, edit tx: Tx, seat: Seat, command: Command) {
-  claim changes_only(seat.code, old self, self)
-  claim if (old @rooms).get(seat.code) is some(:talking(before)) and command is not :bye {
-    @rooms.get(seat.code) is some(:talking(after))
+  claim changes_only(seat.call, old self, self)
+  claim if (old @rooms).get(seat.call) is some(:talking(before)) and command is not :bye {
+    @rooms.get(seat.call) is some(:talking(after))
       and respects_consent(before, after, seat.side, command)
       and credits_proposer(before, after, seat.side, command)
   }
@@ -137,7 +155,7 @@ pub fn Exchange.handle(edit self, edit tx: Tx, seat: Seat, command: Command) {
   // Only the end of a call takes a waiting frame without asking the window.
   claim never uses Pacer.take_next except [Pacer.release, Exchange.hang_up]
 
-  if not @rooms.has(seat.code) { return }  // The call has ended, as the caller is about to hear.
+  if not @rooms.has(seat.call) { return }  // The call has ended, as the caller is about to hear.
 
   // A proposal is still there after its deadline if the writes to both callers were blocked then.
   // So is a late frame if its timer hasn't had a turn yet.
@@ -173,7 +191,7 @@ pub fn Exchange.handle(edit self, edit tx: Tx, seat: Seat, command: Command) {
 }
 
 fn Exchange.carry(edit self, edit tx: Tx, sender: Seat, sent: Label, payload: [u8]) {
-  claim changes_only(sender.code, old self, self)
+  claim changes_only(sender.call, old self, self)
   claim never uses Outbox.add except [Exchange.send]
 
   // A frame leads to one message, unless it's held for a peer who paces.
@@ -186,8 +204,8 @@ fn Exchange.carry(edit self, edit tx: Tx, sender: Seat, sent: Label, payload: [u
   claim before Exchange.send(_, _, to, message, _) {
     to == sender
       or (is_for_paced_peer and to == sender.opposite())
-      or (to.code == sender.code
-        and (old @rooms).get(sender.code) is some(:talking(ongoing))
+      or (to.call == sender.call
+        and (old @rooms).get(sender.call) is some(:talking(ongoing))
         and any Clock.monotonic() returned now {
           ongoing.relabel(sender.side, sent, now) returns label
             and message == wire.frame(label, payload)
@@ -198,14 +216,14 @@ fn Exchange.carry(edit self, edit tx: Tx, sender: Seat, sent: Label, payload: [u
   claim before Exchange.hold(_, _, to, _, frame) {
     to == sender.opposite()
       and frame.payload_size == payload.size
-      and (old @rooms).get(sender.code) is some(:talking(ongoing))
+      and (old @rooms).get(sender.call) is some(:talking(ongoing))
       and any Clock.monotonic() returned now {
         ongoing.relabel(sender.side, sent, now) returns label
           and frame.message == wire.frame(label, payload)
       }
   }
 
-  :talking(ongoing) = @rooms.at(sender.code)
+  :talking(ongoing) = @rooms.at(sender.call)
     else return @tell(edit tx, sender, wire.dropped(sent, "no_such_agreement"))
   now = Clock.monotonic()
   label = ongoing.relabel(sender.side, sent, now) catch why {
@@ -233,14 +251,14 @@ fn Exchange.carry(edit self, edit tx: Tx, sender: Seat, sent: Label, payload: [u
 }
 
 fn Exchange.propose(edit self, edit tx: Tx, seat: Seat, text: Str) {
-  claim changes_only(seat.code, old self, self)
+  claim changes_only(seat.call, old self, self)
 
   if @is_backed_up(seat.opposite()) { fail Refusal.congested }
   edit ongoing = @call_to_edit(seat) else fail Refusal.no_peer
   terms = ongoing.propose(seat.side, offer.parse(text))
   @tell_both(
     edit tx,
-    seat.code,
+    seat.call,
     reader => wire.proposed(terms, seat.side, reader),
     :proposed(terms.id),
   )
@@ -248,7 +266,7 @@ fn Exchange.propose(edit self, edit tx: Tx, seat: Seat, text: Str) {
 
 // `agreed` goes in the same outboxes as frames do, so nobody gets a frame before its agreement.
 fn Exchange.accept(edit self, edit tx: Tx, seat: Seat, id: Int, by: Who?) fails Refusal {
-  claim changes_only(seat.code, old self, self)
+  claim changes_only(seat.call, old self, self)
 
   edit ongoing = @call_to_edit(seat) else fail :no_peer
   replaced_id = ongoing.current.id
@@ -257,29 +275,29 @@ fn Exchange.accept(edit self, edit tx: Tx, seat: Seat, id: Int, by: Who?) fails 
   }
 
   terms = ongoing.current
-  @tell_both(edit tx, seat.code, reader => wire.agreed(terms, reader), :agreed(terms.id))
+  @tell_both(edit tx, seat.call, reader => wire.agreed(terms, reader), :agreed(terms.id))
   @drop_outdated(edit tx, seat, replaced_id)
   @drop_outdated(edit tx, seat.opposite(), replaced_id)
 }
 
 fn Exchange.reject(edit self, edit tx: Tx, seat: Seat, id: Int) fails Refusal {
-  claim changes_only(seat.code, old self, self)
+  claim changes_only(seat.call, old self, self)
 
   edit ongoing = @call_to_edit(seat) else fail :no_peer
   ongoing.reject(id)
-  @tell_both(edit tx, seat.code, reader => wire.rejected(id, seat.side, reader))
+  @tell_both(edit tx, seat.call, reader => wire.rejected(id, seat.side, reader))
 }
 
 // When the open proposal in this seat's call runs out of time.
 pub fn Exchange.proposal_deadline(self, seat: Seat) -> MonotonicTime? {
-  :talking(ongoing) = try @rooms.get(seat.code) else return none
+  :talking(ongoing) = try @rooms.get(seat.call) else return none
   ongoing.proposal?.deadline()
 }
 
 pub fn Exchange.expire_proposal(edit self, edit tx: Tx, seat: Seat) {
-  claim changes_only(seat.code, old self, self)
-  claim if (old @rooms).get(seat.code) is some(:talking(before)) {
-    @rooms.get(seat.code) is some(:talking(after))
+  claim changes_only(seat.call, old self, self)
+  claim if (old @rooms).get(seat.call) is some(:talking(before)) {
+    @rooms.get(seat.call) is some(:talking(after))
       and call.carries_the_same(before, after)
       and (after.proposal is none or identical(after, before))
   }
@@ -287,30 +305,31 @@ pub fn Exchange.expire_proposal(edit self, edit tx: Tx, seat: Seat) {
   if @proposal_deadline(seat) is none { return }  // Editing a room copies it, so look first.
   edit ongoing = @call_to_edit(seat) else panic("only a call has a proposal")
   id = ongoing.expire_proposal(Clock.monotonic()) else return
-  @tell_both(edit tx, seat.code, _ => wire.expired(id))
+  @tell_both(edit tx, seat.call, _ => wire.expired(id))
 }
 
 fn Exchange.call_to_edit(edit self, seat: Seat) -> edit Call? {
-  if edit @rooms.get_to_edit(seat.code) is some(:talking(ongoing)) { ongoing } else { none }
+  if edit @rooms.get_to_edit(seat.call) is some(:talking(ongoing)) { ongoing } else { none }
 }
 
 // Ends the call for both callers, unless it has ended already.
 pub fn Exchange.hang_up(edit self, edit tx: Tx, seat: Seat, why: Ending) {
-  claim changes_only(seat.code, old self, self) and not @rooms.has(seat.code)
+  claim changes_only(seat.call, old self, self) and not @rooms.has(seat.call)
 
-  room = @rooms.get(seat.code) else return
+  room = @rooms.get(seat.call) else return
   if room is :talking(_) {
     @drop_late_both_ways(edit tx, seat)
     @dismiss(edit tx, seat.opposite(), :peer_left)
   }
 
   @dismiss(edit tx, seat, why)
-  @rooms.remove(seat.code)
+  @rooms.remove(seat.call)
+  @serials.remove(seat.call.code)
 }
 
 // Forgets a caller whose connection has ended.
 pub fn Exchange.leave(edit self, edit tx: Tx, seat: Seat) {
-  claim changes_only(seat.code, old self, self) and not @rooms.has(seat.code)
+  claim changes_only(seat.call, old self, self) and not @rooms.has(seat.call)
 
   @hang_up(edit tx, seat, :bye)
   @outboxes.remove(seat)
@@ -325,7 +344,7 @@ pub fn Exchange.is_backed_up(self, seat: Seat) -> Bool {
 pub fn Exchange.is_finished(self, seat: Seat) -> Bool { @outboxes.at(seat).is_finished() }
 
 pub fn Exchange.take_output(edit self, edit tx: Tx, seat: Seat) -> Output {
-  claim changes_only(seat.code, old self, self)
+  claim changes_only(seat.call, old self, self)
 
   was_backed_up = @is_backed_up(seat)
   output = @outboxes.at_to_edit(seat).take_output()
@@ -335,9 +354,9 @@ pub fn Exchange.take_output(edit self, edit tx: Tx, seat: Seat) -> Output {
 
 // Call this once a line with news in it has been written to the seat's caller.
 pub fn Exchange.note_told(edit self, edit tx: Tx, seat: Seat, news: News) {
-  claim changes_only(seat.code, old self, self)
-  claim if (old @rooms).get(seat.code) is some(:talking(before)) {
-    @rooms.get(seat.code) is some(:talking(after))
+  claim changes_only(seat.call, old self, self)
+  claim if (old @rooms).get(seat.call) is some(:talking(before)) {
+    @rooms.get(seat.call) is some(:talking(after))
       and identical(after.current, before.current)
       and after.proposal?.proposer == before.proposal?.proposer
       and every side: Side { identical(after.accepted_by(side), before.accepted_by(side)) }
@@ -357,11 +376,13 @@ fn Exchange.dismiss(edit self, edit tx: Tx, seat: Seat, why: Ending) {
 fn Exchange.tell_both(
   edit self,
   edit tx: Tx,
-  code: Str,
+  id: CallId,
   line_for: fn(Side) -> Text,
   news: News? = none,
 ) {
-  for side in Side.all { @tell(edit tx, Seat { code, side }, line_for(side), news) }
+  for side in Side.all {
+    @tell(edit tx, Seat { call: id, side }, line_for(side), news)
+  }
 }
 
 fn Exchange.tell(edit self, edit tx: Tx, seat: Seat, take line: Text, news: News? = none) {

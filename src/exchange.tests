@@ -198,7 +198,7 @@ fn Trial.disconnect(edit self, caller: Int) {
 
 // The caller, and their peer if there is one.
 fn Trial.party_of(self, caller: Int) -> List<Int> {
-  @seats.keys().filter(other => @seats[other].code == @seats.get(caller)?.code)
+  @seats.keys().filter(other => @seats[other].call == @seats.get(caller)?.call)
 }
 
 fn Trial.dial(edit self, caller: Int, dialing: Dialing) {
@@ -276,6 +276,7 @@ fn Trial.finish(edit self) {
   }
 
   expect shared_state.read(Calls, calls => calls.rooms.is_empty() and calls.outboxes.is_empty())
+  expect shared_state.read(Calls, calls => calls.serials.is_empty())
 }
 
 test "frames and proposals stop exactly at their limits on a backlog" with Calls = new() {
@@ -309,6 +310,24 @@ test "a proposal whose time is up can't be answered, or block another" {
   )
   calls.handle(edit tx, host, command)
   expect calls.take_output(edit tx, host).bytes.utf8_lossy() == "expired 2\n{reply}\n"
+}
+
+test "the seats of an ended call can't touch the next one under its code" {
+  var calls = Exchange {}, tx = Tx.for_test()
+  offered = offer.parse("99 | sound both, 1 opus 5")
+  old_seats = [calls.open(edit tx, "c", offered), calls.join(edit tx, "c", offered)]
+  calls.handle(edit tx, old_seats[0], :bye)
+
+  host = calls.open(edit tx, "c", offered)
+  for seat in old_seats {
+    calls.handle(edit tx, seat, :ping)
+    expect calls.take_output(edit tx, seat).is_last
+    calls.leave(edit tx, seat)
+  }
+
+  _ = calls.join(edit tx, "c", offered)
+  expect calls.take_output(edit tx, host).bytes.utf8_lossy()
+    == "waiting c\nagreed 1 | sound both, 1 opus 5\n"
 }
 
 fn Trial.pace(edit self, caller: Int, pacing: Pacing) {

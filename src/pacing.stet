@@ -1,12 +1,12 @@
 // What the exchange does for a caller who paces. Each `seat` here is that caller's.
 part of exchange
 
-spec fn changes_only_outboxes(code: Str, before: Exchange, after: Exchange) -> Bool {
-  changes_only(code, before, after) and identical(after.rooms, before.rooms)
+spec fn changes_only_outboxes(id: CallId, before: Exchange, after: Exchange) -> Bool {
+  changes_only(id, before, after) and identical(after.rooms, before.rooms)
 }
 
 fn Exchange.set_pace(edit self, edit tx: Tx, seat: Seat, text: Str) {
-  claim changes_only_outboxes(seat.code, old self, self)
+  claim changes_only_outboxes(seat.call, old self, self)
 
   pace = pacer.parse(text) else return @tell(edit tx, seat, wire.refused("pace", "bad_pace"))
   @outboxes.at_to_edit(seat).set_pace(pace)
@@ -17,7 +17,7 @@ fn Exchange.set_pace(edit self, edit tx: Tx, seat: Seat, text: Str) {
 }
 
 fn Exchange.note_read(edit self, edit tx: Tx, seat: Seat, count: Size) fails Miscount {
-  claim changes_only_outboxes(seat.code, old self, self)
+  claim changes_only_outboxes(seat.call, old self, self)
 
   edit paced = @outboxes.at_to_edit(seat).pacer else fail :not_paced
   paced.note_read(count)
@@ -26,7 +26,7 @@ fn Exchange.note_read(edit self, edit tx: Tx, seat: Seat, count: Size) fails Mis
 
 // Puts a frame with those that are waiting, which it leaves at once if the window has room.
 fn Exchange.hold(edit self, edit tx: Tx, seat: Seat, stream: Str, take frame: Frame) {
-  claim changes_only_outboxes(seat.code, old self, self)
+  claim changes_only_outboxes(seat.call, old self, self)
 
   @drop_late(edit tx, seat)
   ranking = @ranking(seat)
@@ -43,7 +43,7 @@ fn Exchange.hold(edit self, edit tx: Tx, seat: Seat, stream: Str, take frame: Fr
 }
 
 fn Exchange.release(edit self, edit tx: Tx, seat: Seat) {
-  claim changes_only_outboxes(seat.code, old self, self)
+  claim changes_only_outboxes(seat.call, old self, self)
   claim before Exchange.send(_, _, to, message, _) {
     to == seat and last Pacer.release returned some(frame) and message == frame.message
   }
@@ -54,7 +54,7 @@ fn Exchange.release(edit self, edit tx: Tx, seat: Seat) {
 
 // At the end of a call, the window holds nothing back.
 fn Exchange.release_all(edit self, edit tx: Tx, seat: Seat) {
-  claim changes_only_outboxes(seat.code, old self, self)
+  claim changes_only_outboxes(seat.call, old self, self)
 
   if not @is_paced(seat) { return }
   ranking = @ranking(seat)
@@ -69,7 +69,7 @@ pub fn Exchange.frame_deadline(self, seat: Seat) -> MonotonicTime? {
 }
 
 pub fn Exchange.drop_late(edit self, edit tx: Tx, seat: Seat) {
-  claim changes_only_outboxes(seat.code, old self, self)
+  claim changes_only_outboxes(seat.call, old self, self)
 
   deadline = @frame_deadline(seat) else return
   now = Clock.monotonic()
@@ -78,7 +78,7 @@ pub fn Exchange.drop_late(edit self, edit tx: Tx, seat: Seat) {
 }
 
 fn Exchange.drop_late_both_ways(edit self, edit tx: Tx, seat: Seat) {
-  claim changes_only_outboxes(seat.code, old self, self)
+  claim changes_only_outboxes(seat.call, old self, self)
 
   @drop_late(edit tx, seat)
   @drop_late(edit tx, seat.opposite())
@@ -86,7 +86,7 @@ fn Exchange.drop_late_both_ways(edit self, edit tx: Tx, seat: Seat) {
 
 // An app keeps two agreements, so it couldn't read a frame from before the one that was replaced.
 fn Exchange.drop_outdated(edit self, edit tx: Tx, seat: Seat, replaced_id: Int) {
-  claim changes_only_outboxes(seat.code, old self, self)
+  claim changes_only_outboxes(seat.call, old self, self)
 
   if not @is_paced(seat) { return }
   outdated = @pacer_to_edit(seat).remove_outdated(replaced_id)
@@ -95,14 +95,14 @@ fn Exchange.drop_outdated(edit self, edit tx: Tx, seat: Seat, replaced_id: Int) 
 
 // Tells the sender of frames that were waiting for `seat`.
 fn Exchange.report_dropped(edit self, edit tx: Tx, seat: Seat, labels: [Label], reason: Str) {
-  claim changes_only_outboxes(seat.code, old self, self)
+  claim changes_only_outboxes(seat.call, old self, self)
 
   for sent in labels { @tell(edit tx, seat.opposite(), wire.dropped(sent, reason)) }
   if not labels.is_empty() { tx.wake_all(seat.reader_bell()) }
 }
 
 fn Exchange.ranking(self, seat: Seat) -> List<Text> {
-  if @rooms.at(seat.code) is :talking(ongoing) { ongoing.ranking() } else { [] }
+  if @rooms.at(seat.call) is :talking(ongoing) { ongoing.ranking() } else { [] }
 }
 
 fn Exchange.is_paced(self, seat: Seat) -> Bool { @outboxes.get(seat)?.pacer is not none }
