@@ -70,7 +70,14 @@ pub fn Exchange.open(edit self, edit tx: Tx, code: Str, take offered: Offer) -> 
   claim not (old @serials).has(code) and result.call.code == code and result.side is :host
   claim changes_only(result.call, old self, self)
 
-  if @serials.has(code) { panic("a random code came up twice") }
+  @host(edit tx, code, offered) catch _ { panic("a random code came up twice") }
+}
+
+// A call under that code is waiting for a guest, or under way.
+pub data CodeInUse {}
+
+pub fn Exchange.host(edit self, edit tx: Tx, code: Str, take offered: Offer) -> Seat {
+  if @serials.has(code) { fail CodeInUse {} }
   seat = Seat { call: CallId { code, serial: @next_serial }, side: :host }
   @next_serial += 1
   @serials.put(code, seat.call.serial)

@@ -1358,3 +1358,103 @@ test "when paced callers act at once, each frame arrives once and in order, or i
     }
   })
 }
+
+const own_code = "9f3c7a1e5b2d48c6a0e17d94b83f6c25"
+const anns_sound = "2000 | sound both, 111 opus 16-64"
+const bobs_sound = "1000 | sound both, 8 opus 16-32"
+const agreed_for_ann = "agreed 1 | sound both, 111 opus 32\n"
+const agreed_for_bob = "agreed 1 | sound both, 8 opus 32\n"
+
+fn host_as_ann(caller: Str = "ann", code: Str = own_code) {
+  expect send(caller, "host {code} {anns_sound}\n") == "waiting {code}\n"
+}
+
+fn join_as_bob(host: Str = "ann", guest: Str = "bob", code: Str = own_code) {
+  expect send(guest, "join {code} {bobs_sound}\n") == agreed_for_bob
+  expect receive(host) == agreed_for_ann
+}
+
+fn expect_sound_crosses(host: Str = "ann", guest: Str = "bob") {
+  expect send(host, "frame 1 111 2\nhi\n") == ""
+  expect send(guest, "frame 1 8 2\nho\n") == "frame 1 8 2\nhi\n"
+  expect receive(host) == "frame 1 111 2\nho\n"
+}
+
+test "a host may bring their own code" {
+  with_relay(() => {
+    host_as_ann()
+    join_as_bob()
+    expect_sound_crosses()
+  })
+}
+
+test "a guest who's early may try again on the same connection" {
+  with_relay(() => {
+    expect send("bob", "join {own_code} {bobs_sound}\n") == "refused join no_such_call\n"
+    host_as_ann()
+    join_as_bob()
+  })
+}
+
+test "a host's code is checked before their offer, and they may try again" {
+  with_relay(() => {
+    for code in [own_code[..31], "{own_code}0", own_code.upper_ascii(), "team-meeting"] {
+      expect send("ann", "host {code} {anns_sound}\n") == "refused host bad_code\n"
+    }
+
+    expect send("ann", "host x 2000\n") == "refused host bad_code\n"
+    expect send("ann", "host {own_code} 2000\n") == "refused host no_streams\n"
+    host_as_ann()
+    expect last_words("ann", "host {own_code} {anns_sound}\n") == "ended bad_command\n"
+    expect last_words("bob", "host\n") == "ended bad_command\n"
+    expect last_words("cy", "host {own_code}\n") == "ended bad_command\n"
+  })
+}
+
+test "a code is in use while its call is waiting or under way" {
+  with_relay(() => {
+    host_as_ann()
+    expect send("cy", "host {own_code} {bobs_sound}\n") == "refused host code_in_use\n"
+    expect send("cy", "host {own_code} 1000\n") == "refused host no_streams\n"
+    join_as_bob()
+    expect send("cy", "host {own_code} {bobs_sound}\n") == "refused host code_in_use\n"
+    expect_sound_crosses()
+
+    expect send("cy", "host {open("dan")} {bobs_sound}\n") == "refused host code_in_use\n"
+    host_as_ann("cy", "0".repeat(32))
+  })
+}
+
+test "a redial is a new call, with no earlier agreement and nobody pacing" {
+  with_relay(() => {
+    code = send("ann", "open {anns_sound}\n").trim().trim_prefix("waiting ")
+    join_as_bob(code: code)
+    expect send("bob", "pace 1\npropose {bobs_sound}\n").starts_with("paced\nproposed 2 you ")
+    expect receive("ann").starts_with("proposed 2 peer ")
+    agree_on(2)
+    expect last_words("ann", "bye\n") == "ended bye\n"
+    expect last_words("bob") == "ended peer_left\n"
+    for caller in ["ann", "bob"] { close(caller) }
+
+    expect send("bob-2", "host {code} {bobs_sound}\n") == "waiting {code}\n"
+    expect send("ann-2", "join {code} {anns_sound}\n") == agreed_for_ann
+    expect receive("bob-2") == agreed_for_bob
+    expect send("ann-2", "frame 1 111 2\nhi\n".repeat(2)) == ""
+    expect receive("bob-2") == "frame 1 8 2\nhi\n".repeat(2)
+    expect send("ann-2", "frame 2 111 2\nhi\n") == "dropped 2 111 no_such_agreement\n"
+  })
+}
+
+test "the order of whoever hosts settles a tie" {
+  with_relay(() => {
+    anns = "{own_code} 100 | sound both, 1 opus 32, 2 g722 32\n"
+    bobs = "{own_code} 100 | sound both, 3 g722 32, 4 opus 32\n"
+    if each(true, false) {
+      _ = send("ann", "host {anns}") + send("bob", "join {bobs}")
+      expect receive("ann") == "agreed 1 | sound both, 1 opus 32\n"
+    } else {
+      _ = send("bob", "host {bobs}")
+      expect send("ann", "join {anns}") == "agreed 1 | sound both, 2 g722 32\n"
+    }
+  })
+}

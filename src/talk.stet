@@ -5,7 +5,7 @@ import shared_state
 import tasks
 import server/listener
 import ./agreement { Unworkable }
-import ./exchange { Calls, NoSuchCall, Seat }
+import ./exchange { Calls, CodeInUse, NoSuchCall, Seat }
 import ./offer { Mistake }
 import ./wire { Dial, Ending }
 
@@ -41,9 +41,11 @@ pub fn handle_connection(edit connection: listener.Connection) {
         Mistake(mistake) => mistake.name
         Unworkable(why) => why.name
         NoSuchCall(_) => "no_such_call"
+        BadCode(_) => "bad_code"
+        CodeInUse(_) => "code_in_use"
       }
 
-      connection.send(wire.refused(if dial is :open(_) { "open" } else { "join" }, reason))
+      connection.send(wire.refused(dial.command(), reason))
       continue
     }
 
@@ -51,8 +53,10 @@ pub fn handle_connection(edit connection: listener.Connection) {
   }
 }
 
+data BadCode {}
+
 fn dial_in(dial: Dial) -> Caller {
-  // A code is all that keeps strangers out, so it mustn't be guessable.
+  // A code is all that keeps strangers out, so one that the relay draws mustn't be guessable.
   claim before exchange.Exchange.open(_, _, code, _) {
     any Random.bytes(size) returned secret { size >= 16 and code == codec.hex(secret) }
   }
@@ -62,6 +66,11 @@ fn dial_in(dial: Dial) -> Caller {
       offered = offer.parse(text)
       code = codec.hex(Random.bytes(16))
       shared_state.change(Calls, (calls, tx) => calls.open(edit tx, code, offered))
+    }
+    :host(code, text) => {
+      if not wire.is_code(code) { fail BadCode {} }
+      offered = offer.parse(text)
+      shared_state.change(Calls, (calls, tx) => calls.host(edit tx, code, offered))
     }
     :join(code, text) => {
       offered = offer.parse(text)

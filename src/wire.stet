@@ -7,17 +7,34 @@ pub const max_line_size = 16 << 10
 const max_frame_size = 64 << 10
 
 // What a caller may send before they're in a call.
-pub type Dial = open(offer: Str) | join(code: Str, offer: Str)
+pub type Dial = open(offer: Str) | host(code: Str, offer: Str) | join(code: Str, offer: Str)
 
 pub fn parse_dial(line: Str) -> Dial? {
   match line.cut(' ') {
     ("open", some(offered)) => :open(offered)
+    ("host", some(rest)) => {
+      (code, offered) = rest.cut(' ')
+      :host(code, try offered)
+    }
     ("join", some(rest)) => {
       (code, offered) = rest.cut(' ')
       :join(code, try offered)
     }
     else => none
   }
+}
+
+pub fn Dial.command(self) -> Str {
+  match self {
+    :open(_) => "open"
+    :host(_, _) => "host"
+    :join(_, _) => "join"
+  }
+}
+
+// Whether a word has the form of the codes that the relay gives out.
+pub fn is_code(word: Str) -> Bool {
+  word.size == 32 and word.bytes.all(byte => byte is '0'..='9' | 'a'..='f')
 }
 
 // What a caller may send once they're in a call.

@@ -1,6 +1,15 @@
 expect parse_dial("join abc 9 | a both") == :join("abc", "9 | a both")
 expect parse_dial("join abc") is none
 expect parse_dial("opened 9") is none
+expect parse_dial("host abc 9 | a both") == :host("abc", "9 | a both")
+expect parse_dial(each("host", "host ", "host abc", "hosts abc 9")) is none
+expect parse_dial("host  9") == :host("", "9")
+expect parse_dial("host abc ") == :host("abc", "")
+
+expect is_code("0123456789abcdef".repeat(2))
+expect not is_code("0".repeat(each(0, 31, 33)))
+expect not is_code(each("/", ":", "`", "g", "A", "F", "é").pad_end(32, '0'))
+expect not is_code("0".repeat(30) + each("0g", "é"))
 
 expect next_command("pin") is none
 expect next_command("ping\r\nbye\n") == (:ping, 6)
