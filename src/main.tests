@@ -1458,3 +1458,129 @@ test "the order of whoever hosts settles a tie" {
     }
   })
 }
+
+type Parting = bye | nonsense | too_long | closed | half_closed | reset | silence
+
+// Ends the call. A Phone that's still there keeps its connection open, and doesn't read `ended`.
+fn part(take phone: Phone, parting: Parting) -> Phone? {
+  match parting {
+    :bye => phone.say("bye\n")
+    :nonsense => phone.say("host {own_code} {bobs_sound}\n")
+    :too_long => phone.say("frame 1 8 65537\n")
+    :closed => return none
+    :half_closed => phone.stop_sending()
+    :reset => {
+      phone.reset_on_close()
+      return none
+    }
+    :silence => wait(30s)
+  }
+
+  phone
+}
+
+test "however a call ends, its code is free at once, and its connections leave the next one alone" {
+  with_relay(() => {
+    host_as_ann()
+    var bob = Phone()
+    expect ask(edit bob, "join {own_code} {bobs_sound}") == agreed_for_bob
+    expect receive("ann") == agreed_for_ann
+    wait(30s)
+    backlog = "frame 1 111 60000\n{"x".repeat(60_000)}\n".repeat(each(0, 4))
+    expect send("ann", "{backlog}ping\n") == "pong\n"
+
+    lingering = part(bob, each(Parting.all))
+    expect last_words("ann") == "ended peer_left\n"
+    host_as_ann("ann-2")
+    join_as_bob("ann-2", "bob-2")
+    expect_sound_crosses("ann-2", "bob-2")
+
+    _ = take lingering
+    close("ann")
+    expect_sound_crosses("ann-2", "bob-2")
+  })
+}
+
+test "a host who gives up waiting frees their code too" {
+  with_relay(() => {
+    var ann = Phone()
+    expect ask(edit ann, "host {own_code} {anns_sound}") == "waiting {own_code}\n"
+    wait(30s)
+    lingering = part(ann, each(Parting.all))
+    wait(10ms)
+    host_as_ann()
+    _ = take lingering
+    join_as_bob()
+  })
+}
+
+test "so does a caller who's cut off for never reading" {
+  with_relay(() => {
+    var bob = Phone()
+    host_as_ann()
+    bob.say("join {own_code} {bobs_sound}\n")
+    expect receive("ann") == agreed_for_ann
+    expect send("ann", "frame 1 111 60000\n{"x".repeat(60_000)}\n".repeat(4)) == ""
+    talk_without_reading(bob, Clock.monotonic() + 100s)
+    wait(20s)
+    expect last_words("ann") == "ended peer_left\n"
+    host_as_ann("ann-2")
+  })
+}
+
+// The old bob is told of his call's proposal 2 while the new call has one of its own.
+test "a caller who's still reading an ended call gets all of it, and has no say in the next" {
+  with_relay(() => {
+    var bob = Phone()
+    host_as_ann()
+    expect ask(edit bob, "join {own_code} {bobs_sound}") == agreed_for_bob
+    payload = "x".repeat(60_000)
+    _ = last_words(
+      "ann",
+      "frame 1 111 60000\n{payload}\n".repeat(4) + "propose {anns_sound}\nbye\n",
+    )
+
+    host_as_ann("ann-2")
+    join_as_bob("ann-2", "bob-2")
+    terms = " | sound both, 111 opus 32\n"
+    expect send("ann-2", "propose {anns_sound}\naccept 2\n") == "proposed 2 you{terms}accepted 2\n"
+    expect receive("bob-2").starts_with("proposed 2 peer ")
+
+    line = each("frame 1 8 2\nno", "accept 2", "reject 2", "pace 1", "ping", "bye", "hello")
+    bob.say("{line}\n")
+    expect_sound_crosses("ann-2", "bob-2")
+    expect bob.read_to_end(64_000)
+      == "frame 1 8 60000\n{payload}\n".repeat(4)
+        + "proposed 2 peer | sound both, 8 opus 32\nended peer_left\n"
+
+    expect_sound_crosses("ann-2", "bob-2")
+    expect send("bob-2", "accept 2\n").starts_with("agreed 2 ")
+  })
+}
+
+// Hosts under the code, or joins if somebody else has. Returns all that the caller hears.
+fn redial(caller: Str) -> Text {
+  reply = send(caller, "host {own_code} {bobs_sound}\n")
+  if reply != "refused host code_in_use\n" { return reply + receive(caller) }
+  reply + send(caller, "join {own_code} {bobs_sound}\n")
+}
+
+test "of the callers who redial at once, one hosts and one gets in" {
+  with_relay(() => {
+    host_as_ann()
+    join_as_bob()
+    expect last_words("ann", "bye\n") == "ended bye\n"
+    heard = simulate(only: [], () => tasks.map_index(4, i => {
+      if i < 3 { return redial("caller-{i}") }
+      for caller in ["ann", "bob"] { close(caller) }
+      ""
+    }))
+
+    in_use = "refused host code_in_use\n"
+    expect List.filled_by(3, i => heard[i] + receive("caller-{i}")).sorted() == [
+      "{in_use}{agreed_for_bob}",
+      "{in_use}refused join no_such_call\n",
+      "waiting {own_code}\n{agreed_for_bob}",
+    ]
+  })
+}

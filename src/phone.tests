@@ -15,6 +15,8 @@ pub fn Phone.say(self, text: Str) { _ = Net.write(@socket, text) }
 
 pub fn Phone.stop_sending(self) { Net.shutdown(@socket) }
 
+pub fn Phone.reset_on_close(self) { Net.reset_on_close(@socket) }
+
 // Returns up to `max_bytes` of what has arrived, without waiting.
 pub fn Phone.read(edit self, max_bytes: Int) -> Text {
   var bytes = List<u8>()
