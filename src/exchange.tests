@@ -1,6 +1,6 @@
 // Plays random steps by five callers on the exchange and on a model, and compares all that each
 // caller is sent. They dial, talk, fall behind in reading and hang up, while time passes.
-import ./model { Model, code_of }
+import ./model { Model }
 import ./samples { Kind, Ranked, Sample, Simple }
 
 const caller_count = 5
@@ -32,7 +32,11 @@ table Naming | word: Str {
   peers      | "peer"
 }
 
-type Dialing = open(Simple) | join(Behind, Simple) | join_with_anything(Behind, Sample)
+type Dialing =
+  | open(Simple)
+  | host(Behind, Simple)
+  | join(Behind, Simple)
+  | join_with_anything(Behind, Sample)
 
 type Talking =
   | change(Simple)  // Random steps seldom finish a change, so here both callers accept at once.
@@ -91,18 +95,27 @@ type Pacing =
 type Trial { model: Model = Model(), seats: Map<Int, Seat> = Map(), frame_count: Int = 0 }
 
 fn Trial.open(edit self, caller: Int, sample: Sample) {
-  (code, offered) = (code_of(@model.call_count()), offer.parse(sample.written()))
+  (code, offered) = (@model.code(-1), offer.parse(sample.written()))
   @seats[caller] = shared_state.change(Calls, (calls, tx) => calls.open(edit tx, code, offered))
-  @model.open(caller, sample)
+  expect @model.host(caller, code, sample)
+}
+
+fn Trial.host(edit self, caller: Int, behind: Behind, sample: Sample) {
+  (code, offered) = (@model.code(behind), offer.parse(sample.written()))
+  is_free = @model.host(caller, code, sample)
+  seat = shared_state.change(Calls, (calls, tx) => calls.host(edit tx, code, offered)) catch _ {
+    expect not is_free
+    return
+  }
+
+  expect is_free
+  @seats[caller] = seat
 }
 
 fn Trial.join(edit self, caller: Int, behind: Behind, sample: Sample) {
-  (wanted, offered) = (@model.call_count() - 1 - behind, offer.parse(sample.written()))
-  refusal = @model.join(caller, wanted, sample)
-  seat = shared_state.change(
-    Calls,
-    (calls, tx) => calls.join(edit tx, code_of(wanted), offered),
-  ) catch e {
+  (code, offered) = (@model.code(behind), offer.parse(sample.written()))
+  refusal = @model.join(caller, code, sample)
+  seat = shared_state.change(Calls, (calls, tx) => calls.join(edit tx, code, offered)) catch e {
     expect refusal == match e {
       Unworkable(why) => why.name
       NoSuchCall(_) => "no_such_call"
@@ -204,6 +217,7 @@ fn Trial.party_of(self, caller: Int) -> List<Int> {
 fn Trial.dial(edit self, caller: Int, dialing: Dialing) {
   match dialing {
     :open(simple) => @open(caller, simple.sample())
+    :host(behind, simple) => @host(caller, behind, simple.sample())
     :join(behind, simple) => @join(caller, behind, simple.sample())
     :join_with_anything(behind, sample) => @join(caller, behind, sample)
   }
@@ -264,6 +278,27 @@ test "the calls follow their model, and leave nothing behind" (rounds: List<[Ste
 
       for member in trial.party_of(caller) { trial.send_frames(member) }
     }
+  }
+
+  trial.finish()
+}
+
+data Redial { steps: [(Caller, Simple, Talking); 4], leaver: Caller, says_bye: Bool }
+
+// A caller with no seat redials. One who has been hung up on keeps theirs until they next read.
+test "calls under one code follow the model" (rounds: List<Redial>) with Calls = new() {
+  var trial = Trial {}
+  trial.dial(0, :host(-1, Simple {}))
+  trial.dial(1, :join(0, Simple {}))
+  for Redial { steps, leaver, says_bye } in rounds {
+    for (caller, simple, talking) in steps {
+      if not trial.seats.has(caller) { trial.dial(caller, :host(0, simple)) }
+      if not trial.seats.has(caller) { trial.dial(caller, :join(0, simple)) }
+      if trial.seats.has(caller) { trial.talk(caller, talking) }
+      for member in trial.seats.keys() { trial.send_frames(member) }
+    }
+
+    if trial.seats.has(leaver) { trial.talk(leaver, :hang_up(says_bye)) }
   }
 
   trial.finish()

@@ -15,6 +15,7 @@ data Terms {
 data Pending { terms: Terms, proposer: Int, accepted_by: Set<Side> = Set() }
 
 data ModelCall {
+  code: Text,
   callers: Both<Int>,  // both are the host until a guest joins
   first_offer: Sample,
   agreed: List<Terms> = [],  // each agreement so far
@@ -48,9 +49,11 @@ pub type Model {
 
 pub fn Model.new() -> Model { Model {} }
 
-pub fn code_of(call: Int) -> Text { "code{call}" }
-
-pub fn Model.call_count(self) -> Int { @calls.size }
+// The code of the call that's this far behind the latest. For -1, that's one that nobody has used.
+pub fn Model.code(self, behind: Int) -> Text {
+  call = @calls.size - 1 - behind
+  @calls.get(call)?.code else "code{call}"
+}
 
 pub fn Model.last_id(self, caller: Int) -> Int { @call_of(caller).last_id }
 
@@ -80,16 +83,29 @@ pub fn Model.read(edit self, caller: Int) -> Text {
 
 pub fn Model.wait(edit self, time: Duration) { @now += time }
 
-pub fn Model.open(edit self, caller: Int, offered: Sample) {
+fn Model.call_under(self, code: Str) -> Int? {
+  @calls.find_where(call => call.code == code and not call.has_ended)
+}
+
+// Returns false if the code is in use.
+pub fn Model.host(edit self, caller: Int, code: Str, offered: Sample) -> Bool {
+  if @call_under(code) is not none { return false }
   @lines[caller] = Line { call: @calls.size, side: :host }
-  @tell(caller, "waiting {code_of(@calls.size)}")
-  @calls.push(ModelCall { callers: Both { host: caller, guest: caller }, first_offer: offered })
+  @tell(caller, "waiting {code}")
+  @calls.push(ModelCall {
+    code,
+    callers: Both { host: caller, guest: caller },
+    first_offer: offered,
+  })
+
+  true
 }
 
 // Returns the reason, if it's refused.
-pub fn Model.join(edit self, caller: Int, call: Int, offered: Sample) -> Text? {
-  edit joined = @calls.get(call) else return "no_such_call"
-  if joined.has_ended or not joined.agreed.is_empty() { return "no_such_call" }
+pub fn Model.join(edit self, caller: Int, code: Str, offered: Sample) -> Text? {
+  call = @call_under(code) else return "no_such_call"
+  edit joined = @calls[call]
+  if not joined.agreed.is_empty() { return "no_such_call" }
   offers = Both { host: joined.first_offer, guest: offered }
   picks = samples.agree_slowly(offers.host, offers.guest) catch Refused { reason } { return reason }
 
