@@ -24,6 +24,7 @@ fn main() {
   fill_window_with_empty_frames(port)
   _ = tasks.map_index(100, _ => keep_changing(port))
   _ = tasks.map_index(100, _ => pace_largest_frames(port))
+  _ = tasks.map_index(100, i => keep_redialing(port, i.zero_pad(32)))
 
   if exec.stop(relay, :term, 10s) is not :exited(0) { panic("the relay didn't stop cleanly") }
 }
@@ -67,7 +68,7 @@ fn hear_frame(edit caller: Connection, id: Int, number: Int, payload: Str) {
 }
 
 // Every format is compatible with every other, which is the most work for the relay.
-fn renegotiate_largest_offer(port: net.Port) {
+fn largest_offer() -> Text {
   var offer = "1000000000"
   for stream in 0..8 {
     offer.add("|s{stream} both")
@@ -77,6 +78,11 @@ fn renegotiate_largest_offer(port: net.Port) {
     }
   }
 
+  offer
+}
+
+fn renegotiate_largest_offer(port: net.Port) {
+  offer = largest_offer()
   with_call(port, offer, (host, guest) => {
     for id in 2..50 {
       say(edit guest, "propose {offer}".pad_end(max_line_size) + "\nreject {id}")
@@ -214,4 +220,30 @@ fn pace_largest_frames(port: net.Port) {
     hear_frame(edit guest, 1, 1, payload)
     _ = hear(edit guest, "ended peer_left")
   })
+}
+
+// Each call is hosted by the longest line. The last one's guest, who hasn't read its end yet,
+// closes their connection while this one waits for a guest.
+fn keep_redialing(port: net.Port, code: Str) {
+  offer = largest_offer()
+  payload = "x".repeat(max_frame_size)
+  var last_guest: net.Conn? = none
+  for _ in 0..5 {
+    host_socket = net.connect("127.0.0.1", port)
+    var host = listener.wrap_outgoing(host_socket.id(), 30s)
+    say(edit host, "host {code} {offer}".pad_end(max_line_size))
+    _ = hear(edit host, "waiting {code}")
+    _ = last_guest.take()
+
+    guest_socket = net.connect("127.0.0.1", port)
+    var guest = listener.wrap_outgoing(guest_socket.id(), 30s)
+    say(edit guest, "host {code} {offer}\njoin {code} {offer}")
+    for line in ["refused host code_in_use", "agreed 1 "] { _ = hear(edit guest, line) }
+    _ = hear(edit host, "agreed 1 ")
+
+    say(edit host, "{frame(1, 0, payload)}\n".repeat(4) + "bye")
+    hear_frame(edit guest, 1, 0, payload)
+    _ = hear(edit host, "ended bye")
+    last_guest = guest_socket
+  }
 }
