@@ -47,6 +47,14 @@ pub type Exchange {
   outboxes: Table<Seat, Outbox> = Table(),
   next_serial: Size = 0,
 }
+  // A code leads to its call for just as long as that lasts, so two calls never have it at once.
+  claim every id: CallId { @rooms.has(id) == (@serials.get(id.code) == id.serial) }
+  claim every id: CallId {
+    if @rooms.has(id) { id.serial < @next_serial }
+  }
+  claim every seat: Seat {
+    if @outboxes.has(seat) { seat.call.serial < @next_serial }
+  }
 
 fn Exchange.visit_tables(edit self, edit visitor: Visitor) {
   @rooms.visit(edit visitor)
@@ -66,9 +74,26 @@ spec fn changes_only(id: CallId, before: Exchange, after: Exchange) -> Bool {
     }
 }
 
+spec fn Exchange.is_in_use(self, code: Str) -> Bool {
+  any id: CallId { id.code == code and @rooms.has(id) }
+}
+
+// Whether `seat` is waiting with this offer in a new call, which no earlier connection is part of.
+spec fn begins_call(before: Exchange, after: Exchange, seat: Seat, offered: Offer) -> Bool {
+  seat.side is :host
+    and after.rooms.get(seat.call) is some(:waiting(held))
+    and identical(held, offered)
+    and not after.is_paced(seat)
+    and not before.rooms.has(seat.call)
+    and (every other: Seat {
+      if before.outboxes.has(other) { other.call != seat.call }
+    })
+    and changes_only(seat.call, before, after)
+}
+
 pub fn Exchange.open(edit self, edit tx: Tx, code: Str, take offered: Offer) -> Seat {
-  claim not (old @serials).has(code) and result.call.code == code and result.side is :host
-  claim changes_only(result.call, old self, self)
+  claim not (old self).is_in_use(code) and result.call.code == code
+  claim begins_call(old self, self, result, old offered)
 
   @host(edit tx, code, offered) catch _ { panic("a random code came up twice") }
 }
@@ -77,6 +102,13 @@ pub fn Exchange.open(edit self, edit tx: Tx, code: Str, take offered: Offer) -> 
 pub data CodeInUse {}
 
 pub fn Exchange.host(edit self, edit tx: Tx, code: Str, take offered: Offer) -> Seat {
+  claim fails == (old self).is_in_use(code)
+  claim if fails { identical(self, old self) }
+  claim if succeeds {
+    result.call.code == code and begins_call(old self, self, result, old offered)
+  }
+
+  prove if @serials.get(code) is some(serial) { @rooms.has(CallId { code, serial }) }
   if @serials.has(code) { fail CodeInUse {} }
   seat = Seat { call: CallId { code, serial: @next_serial }, side: :host }
   @next_serial += 1
@@ -91,7 +123,7 @@ pub fn Exchange.host(edit self, edit tx: Tx, code: Str, take offered: Offer) -> 
 pub data NoSuchCall {}
 
 spec fn Exchange.is_waiting_under(self, code: Str) -> Bool {
-  @serials.get(code) is some(serial) and @rooms.get(CallId { code, serial }) is some(:waiting(_))
+  any id: CallId { id.code == code and @rooms.get(id) is some(:waiting(_)) }
 }
 
 pub fn Exchange.join(edit self, edit tx: Tx, code: Str, take offered: Offer) -> Seat {
@@ -151,13 +183,18 @@ spec fn credits_proposer(before: Call, after: Call, side: Side, command: Command
   }
 }
 
+// A call that was under way still is, and the command has kept both of those rules.
+spec fn does_as_asked(before: Exchange, after: Exchange, seat: Seat, command: Command) -> Bool {
+  some(:talking(earlier)) = before.rooms.get(seat.call) else return true
+  after.rooms.get(seat.call) is some(:talking(later))
+    and respects_consent(earlier, later, seat.side, command)
+    and credits_proposer(earlier, later, seat.side, command)
+}
+
 pub fn Exchange.handle(edit self, edit tx: Tx, seat: Seat, command: Command) {
   claim changes_only(seat.call, old self, self)
-  claim if (old @rooms).get(seat.call) is some(:talking(before)) and command is not :bye {
-    @rooms.get(seat.call) is some(:talking(after))
-      and respects_consent(before, after, seat.side, command)
-      and credits_proposer(before, after, seat.side, command)
-  }
+  claim if command is not :bye { does_as_asked(old self, self, seat, command) }
+  claim if command is :bye and (old @rooms).has(seat.call) { not @is_in_use(seat.call.code) }
 
   // Only the end of a call takes a waiting frame without asking the window.
   claim never uses Pacer.take_next except [Pacer.release, Exchange.hang_up]
@@ -247,7 +284,12 @@ fn Exchange.carry(edit self, edit tx: Tx, sender: Seat, sent: Label, payload: [u
       arrived: now,
     }
 
-    return @hold(edit tx, receiver, ongoing.stream_of(sender.side, sent, now), frame)
+    @hold(edit tx, receiver, ongoing.stream_of(sender.side, sent, now), frame)
+    prove every seat: Seat {
+      if @outboxes.has(seat) { seat.call.serial < @next_serial }
+    }
+
+    return
   }
 
   if not destination.has_room_for_frame() {
@@ -274,6 +316,7 @@ fn Exchange.propose(edit self, edit tx: Tx, seat: Seat, text: Str) {
 // `agreed` goes in the same outboxes as frames do, so nobody gets a frame before its agreement.
 fn Exchange.accept(edit self, edit tx: Tx, seat: Seat, id: Int, by: Who?) fails Refusal {
   claim changes_only(seat.call, old self, self)
+  claim does_as_asked(old self, self, seat, :accept(id, by))
 
   edit ongoing = @call_to_edit(seat) else fail :no_peer
   replaced_id = ongoing.current.id
@@ -289,6 +332,7 @@ fn Exchange.accept(edit self, edit tx: Tx, seat: Seat, id: Int, by: Who?) fails 
 
 fn Exchange.reject(edit self, edit tx: Tx, seat: Seat, id: Int) fails Refusal {
   claim changes_only(seat.call, old self, self)
+  claim does_as_asked(old self, self, seat, :reject(id))
 
   edit ongoing = @call_to_edit(seat) else fail :no_peer
   ongoing.reject(id)
@@ -322,6 +366,7 @@ fn Exchange.call_to_edit(edit self, seat: Seat) -> edit Call? {
 // Ends the call for both callers, unless it has ended already.
 pub fn Exchange.hang_up(edit self, edit tx: Tx, seat: Seat, why: Ending) {
   claim changes_only(seat.call, old self, self) and not @rooms.has(seat.call)
+  claim if (old @rooms).has(seat.call) { not @is_in_use(seat.call.code) }
 
   room = @rooms.get(seat.call) else return
   if room is :talking(_) {
@@ -337,6 +382,7 @@ pub fn Exchange.hang_up(edit self, edit tx: Tx, seat: Seat, why: Ending) {
 // Forgets a caller whose connection has ended.
 pub fn Exchange.leave(edit self, edit tx: Tx, seat: Seat) {
   claim changes_only(seat.call, old self, self) and not @rooms.has(seat.call)
+  claim if (old @rooms).has(seat.call) { not @is_in_use(seat.call.code) }
 
   @hang_up(edit tx, seat, :bye)
   @outboxes.remove(seat)

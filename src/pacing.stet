@@ -2,7 +2,8 @@
 part of exchange
 
 spec fn changes_only_outboxes(id: CallId, before: Exchange, after: Exchange) -> Bool {
-  changes_only(id, before, after) and identical(after.rooms, before.rooms)
+  changes_only(id, before, after)
+    and identical(after, Exchange { ..before, outboxes: after.outboxes })
 }
 
 fn Exchange.set_pace(edit self, edit tx: Tx, seat: Seat, text: Str) {
@@ -27,6 +28,7 @@ fn Exchange.note_read(edit self, edit tx: Tx, seat: Seat, count: Size) fails Mis
 // Puts a frame with those that are waiting, which it leaves at once if the window has room.
 fn Exchange.hold(edit self, edit tx: Tx, seat: Seat, stream: Str, take frame: Frame) {
   claim changes_only_outboxes(seat.call, old self, self)
+  claim before Exchange.send(_, _, to, _, _) { to == seat or to == seat.opposite() }
 
   @drop_late(edit tx, seat)
   ranking = @ranking(seat)
