@@ -37,6 +37,23 @@ Bob's network gets worse, so he proposes a lower limit, with new numbers. The pi
     ann< ended bye
     bob< ended peer_left
 
+## A redial
+With `host`, you bring the code, so it can go into an invitation ahead of time, and two callers can find each other again. It's exactly 32 of `0-9 a-f`: one that the relay gave out before, or 16 random bytes that your app drew, in hex. A code is free the moment that its call ends, however it ends. Here the call above is over, and both are on new connections. Ann is early, so she tries again.
+
+    ann> join CODE 2000 | sound both, 111 opus 16-64
+    ann< refused join no_such_call
+    bob> host CODE 1000 | sound both, 8 opus 16-32
+    bob< waiting CODE
+    ann> join CODE 2000 | sound both, 111 opus 16-64
+    ann< agreed 1 | sound both, 111 opus 32
+    bob< agreed 1 | sound both, 8 opus 32
+
+That's a new call, from the two new offers and with nobody pacing, and it works just as if Bob had begun it with `open`.
+
+A `host` is refused for `bad_code`, for a mistake in the offer, or for `code_in_use` while a call under that code is waiting or under way, in that order. If both of you redial with `host`, the one who gets `code_in_use` can `join` on the same connection. If that gets `no_such_call`, the relay may not have noticed yet that the old call was lost, so try both again. Either caller can end it sooner with `bye`.
+
+Anyone who knows a code can host or join under it, including the guest of an earlier call, and can tell whether it's in use. So don't use one that could be guessed, and draw a new one to call someone else.
+
 ## Offers
     LIMIT | STREAM DIRECTION, NUMBER FORMAT KBPS PARAMETER=RANGE …, NUMBER FORMAT KBPS … | STREAM …
 
@@ -46,7 +63,7 @@ Bob's network gets worse, so he proposes a lower limit, with new numbers. The pi
 - A range is `16-64` or just `64`, up to 1,000,000,000. A name has 1 to 32 of `a-z 0-9 _ - .`, and means nothing to the relay.
 - An offer has up to 8 streams, each with up to 16 formats, each with up to 8 parameters.
 
-Streams and formats are matched by name, and all their ranges have to overlap. A caller who doesn't name a parameter puts no limit on it. Both are ranked by the sum of their places in the two lists, and the order of the caller who opened the call settles a tie. Going down the ranking, a stream is kept if its cheapest form still fits the lower limit. Then each kept stream in turn gets its best format and highest rate that leave room for the cheapest forms of those below it.
+Streams and formats are matched by name, and all their ranges have to overlap. A caller who doesn't name a parameter puts no limit on it. Both are ranked by the sum of their places in the two lists, and the order of the caller who opened or hosted the call settles a tie. Going down the ranking, a stream is kept if its cheapest form still fits the lower limit. Then each kept stream in turn gets its best format and highest rate that leave room for the cheapest forms of those below it.
 
 An agreement lists its streams in the same way, with your own directions and numbers, one rate, and the range of each parameter that you both allow.
 
@@ -56,6 +73,7 @@ A message is a line of up to 16 KiB. A `frame` line is followed by SIZE bytes, u
 | You send | You get | Your peer gets |
 |-|-|-|
 | `open OFFER` | `waiting CODE` | |
+| `host CODE OFFER` | `waiting CODE` | |
 | `join CODE OFFER` | `agreed 1 STREAMS` | the same |
 | `frame ID NUMBER SIZE` | nothing, or `dropped ID NUMBER WHY` | `frame ID THEIR_NUMBER SIZE`, unless it was dropped |
 | `propose OFFER` | `proposed ID you STREAMS` | `proposed ID peer STREAMS` |
@@ -66,7 +84,7 @@ A message is a line of up to 16 KiB. A `frame` line is followed by SIZE bytes, u
 | `ping` | `pong` | |
 | `bye` | `ended bye` | `ended peer_left` |
 
-Begin with `open` or `join`, and use the rest once one has succeeded. Send a whole message at least once a minute.
+Begin with `open`, `host` or `join`, and use the rest once one has succeeded. Send a whole message at least once a minute.
 
 **Changes.** A proposal replaces your own offer, and is negotiated against the one that your peer has in force. Only one can be open at a time, and 120 seconds after both callers have been sent it, they get `expired ID`. Read `proposed` before you send a plain `accept ID`, since after a collision the id is your peer's proposal. Switch to a new agreement as soon as you read its `agreed`, and keep the one before for reading. A caller's frames under that one are carried, with its id and its numbers, until 120 seconds after they were sent `agreed`. The relay can't know when you've read a line, so if your network holds more than two minutes of data, you can still miss either deadline. The time that your own messages take to reach it counts too.
 
@@ -80,7 +98,7 @@ Begin with `open` or `join`, and use the rest once one has succeeded. Send a who
 A proposal's id is one more than the last in the call. If you guess it wrong, accept again when you read `proposed`. Switch to one change before you accept the next, because a replaced agreement stops carrying frames as soon as its successor is replaced.
 
 **When something goes wrong.**
-- `refused COMMAND WHY` changes nothing. WHY is `nothing_in_common`, `too_little_bandwidth`, `no_such_call`, `no_peer`, `collision`, `no_such_proposal`, `congested`, `bad_pace`, `not_paced`, `too_many` or a mistake in the offer, such as `repeated_number`.
+- `refused COMMAND WHY` changes nothing. WHY is `nothing_in_common`, `too_little_bandwidth`, `no_such_call`, `bad_code`, `code_in_use`, `no_peer`, `collision`, `no_such_proposal`, `congested`, `bad_pace`, `not_paced`, `too_many` or a mistake in the offer, such as `repeated_number`.
 - A frame is `dropped` for `no_such_agreement`, `not_agreed`, `congested` if your peer is too far behind in reading, or `late`. If your peer paces, that can come long after you sent the frame. It always has the id and number that you gave.
 - `ended WHY` closes the connection. WHY is `bye`, `peer_left`, `bad_command`, `too_long`, `idle`, `full` or `shutdown`.
 
@@ -132,16 +150,20 @@ The proofs begin with offers and commands that have been read, and end before me
 - Proposing, rejecting, expiring and colliding leave the agreement and the frames' labels as they were.
 
 **Strangers:**
-- A code is made from 16 random bytes. A join succeeds only with the code of a host who's still waiting, and one that's refused changes nothing.
-- Opening, joining, sending commands and leaving never change another call, or what its callers have yet to be sent.
+- The code that `open` gives is made from 16 random bytes. A join succeeds only with the code of a host who's still waiting, and one that's refused changes nothing.
+- Opening, hosting, joining, sending commands and leaving never change another call, or what its callers have yet to be sent, even if it has the same code.
 
-That two calls never have the same code at once is checked at run time, on every `open`.
+**Redials:**
+- Two calls never have the same code at once. That a random code isn't in use is checked at run time, on every `open`.
+- Hosting with a well-formed code and offer is refused just when a call that's waiting or under way has that code, and then it changes nothing.
+- Once a call is hung up, or either caller leaves, no call has its code. That each way of losing a connection leads to one of those is only tested.
+- `host` and `open` both leave their caller waiting as the host, with their offer and not pacing, in a new call that no earlier connection belongs to.
 
 ## What's only tested
 - **Reading offers and writing agreements.** Each caller's whole `agreed` and `proposed` lines are compared with a model that tries every set of streams, on drawn offers of up to three streams, four formats to a stream and three parameters.
-- **Who is told what.** That covers giving a call each offer for the right side, each command and the right time, noting when a caller has been told of a change, and also the replies, that frames are delivered whole and in order, the limits on a backlog, and that no reply reveals another call. Five callers are compared with a model as they dial, talk, fall behind and hang up, while time passes.
+- **Who is told what.** That covers giving a call each offer for the right side, each command and the right time, noting when a caller has been told of a change, and also the replies, that frames are delivered whole and in order, the limits on a backlog, and that no reply but `code_in_use` reveals another call. Five callers are compared with a model as they dial, redial, talk, fall behind and hang up, while time passes.
 - **What becomes of a waiting frame.** That covers reading `pace` and `got`, age, room, second changes and the end of a call, and that each frame arrives once, in its stream's order, or is reported once. A call of three streams is compared with the same model. On the real server, two paced callers act at once and count their frames, and one reads 1,000 kbit/s of 2,564.
-- **Connections.** That covers reading commands, keeping each connection to its own call and side, waking at a deadline, slow and silent callers, a full relay and shutdown. These tests run the real server on a simulated network, with callers who act at once, or read at a drawn pace over a network that holds up to two minutes of data, and test/run.stet runs the built one with the largest messages and a hundred calls.
+- **Connections.** That covers reading commands, the form of a code and the order of a `host`'s refusals, keeping each connection to its own call and side, waking at a deadline, slow and silent callers, a full relay and shutdown. These tests run the real server on a simulated network, with callers who act at once, or read at a drawn pace over a network that holds up to two minutes of data, and test/run.stet runs the built one with the largest messages and a hundred calls.
 
 ## The code
 In src/, offer.stet reads offers, agreement.stet negotiates, budget.stet shares out bandwidth, and call.stet has the rules for changes and labels. exchange.stet holds all the calls, with an outbox.stet for each caller. If they pace, a pacer.stet holds their waiting frames, and pacing.stet is the part of the exchange that runs it. wire.stet has the messages, and talk.stet runs a connection. proofs/agreement.stet has the lemmas about negotiation, samples.tests and model.tests have the two models, and phone.tests plays a slow caller and their network.
