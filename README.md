@@ -125,38 +125,41 @@ WINDOW is 1 to 1,000,000 bytes. Up to eight different streams may follow, agreed
 **Choosing a window.** Multiply the bytes that your line carries in a second by its round trip in seconds, and add one of your larger frames. A smaller window leaves the line idle while a `got` travels back. A larger one adds delay, because nothing can pass what's already on its way: sound or a proposal can be behind a full window and one more frame. At 1,000 kbit/s, which is 125,000 bytes a second, a round trip of 80 ms and pictures of 6,000 bytes call for 16,000, and sound is then at most about 0.2 s behind. If your line slows, send a smaller window. A stream's MS only limits its wait in the relay, so leave that much out of the delay that you can bear, and don't name a stream that mustn't lose frames to age, such as text.
 
 ## What's proved
-The proofs begin with offers and commands that have been read, and end before messages are written.
+The proofs begin with offers and commands that have been read, and end before messages are written. So they don't show that any message arrives. They count deadlines from when the relay notes that it has told a caller, and noting that at the right moment is only tested.
 
 **Agreements**, whether in force or proposed:
-- Every stream lies within both callers' offers: its direction, format and rate, and the parameters that each of them named. The streams' total fits both limits.
+- Every stream lies within both callers' offers: its direction, format and rate, and the parameters that each of them named. The agreed rates together fit both limits, though the relay doesn't hold frames to those rates.
 - A stream has every direction that both callers allow, and all the values of each parameter that both allow in its format.
-- The streams are ranked as described above, and no other set that would work is better. None keeps a stream that was dropped along with all the agreed ones above it. None with the same streams gives one a better format or rate without changing a more important one.
+- The streams are ranked as described above. One that both can handle is left out only if it can't fit beside the more important ones that were kept, even with all of them at their cheapest.
+- No stream could have a better format or rate without dropping a stream or changing a more important one.
 - Negotiation fails only if no stream that both can handle fits both limits, and says `nothing_in_common` just when they can't both handle any. A stream that both offer as `both` is never tried in one direction alone.
 
 **Frames:**
-- The label that's worked out for a frame names the agreement that its sender named. Its number stands for the same stream and format in the receiver's offer as the sender's did in theirs. An id is never used twice in a call.
-- A replaced agreement gives a caller the same labels until 120 seconds after they're noted as told of the change, or until the next change, and then gives none.
-- Carrying a frame to a caller who doesn't pace sends exactly one message. Unless that's a reply to its sender, it goes to their peer, and is written from that label and the same payload.
-- For a caller who paces, a frame is offered to their waiting frames at most once, and is written in the same way.
+- A frame's label for its receiver has the id that its sender gave, and the receiver's own number for the same stream and format in that agreement. An id is never used twice in a call.
+- A replaced agreement gives a caller the same labels until 120 seconds after they're told of the change, or until the next change, and then gives none.
+- If your peer doesn't pace, your frame leads to exactly one message: the frame for them, with that label and the same payload, or else a reply to you. Which frames get dropped is only tested.
+- If they pace, your frame is handed to their queues at most once, with that label and the same payload.
 
 **Pacing:**
-- Until the call ends, a command releases a waiting frame only if less than the window is counted as on its way, and that adds its SIZE plus 64 to the count. Taking frames off the count at a `got` is only tested.
-- The frame that goes is at the front of its stream's queue, and no stream that's ranked above it has a queue. A call's ranking begins with the streams of the agreement in force, in order, and has all those of the one before. Putting each frame in the right queue, in order, and using the right ranking are only tested.
+- Until the call ends, a command lets a waiting frame go only if less than the window is counted as on its way, and that adds its SIZE plus 64 to the count. What `pace` and `got` do to the window and the count is only tested.
+- The waiting frame that goes is first in its stream's queue, and no stream that's ranked above it has a frame waiting. That a new frame joins the back of the right queue, and doesn't skip the queues and the window, is only tested.
+- A call's ranking begins with the streams of the agreement in force, in order, and has all those of the one before. That pacing uses this ranking is only tested.
 
 **Changes:**
 - A caller's command changes the agreement only if it accepts the very proposal that their peer has accepted. Nobody can accept for their peer.
 - An `accept` that says `you` only ever accepts a proposal that its caller sent, and one that says `peer` only one that their peer sent.
-- A proposal can be accepted until 120 seconds after both callers are noted as told of it, and no longer. Accepting doesn't move that deadline.
+- A proposal can be accepted until 120 seconds after both callers are told of it, and no longer. Accepting doesn't move that deadline.
 - Proposing, rejecting, expiring and colliding leave the agreement and the frames' labels as they were.
 
 **Strangers:**
-- The code that `open` gives is made from 16 random bytes. A join succeeds only with the code of a host who's still waiting, and one that's refused changes nothing.
+- The code that `open` gives is made from 16 random bytes. One that you bring to `host` is only as secret as you've kept it.
+- A join succeeds only with the code of a host who's still waiting, and one that's refused changes nothing.
 - Opening, hosting, joining, sending commands and leaving never change another call, or what its callers have yet to be sent, even if it has the same code.
 
 **Redials:**
 - Two calls never have the same code at once. That a random code isn't in use is checked at run time, on every `open`.
 - Hosting with a well-formed code and offer is refused just when a call that's waiting or under way has that code, and then it changes nothing.
-- Once a call is hung up, or either caller leaves, no call has its code. That each way of losing a connection leads to one of those is only tested.
+- Once a call is hung up, or either caller leaves, no call has its code. That each way of losing a connection leads to one of those, and how soon, is only tested.
 - `host` and `open` both leave their caller waiting as the host, with their offer and not pacing, in a new call that no earlier connection belongs to.
 
 ## What's only tested
