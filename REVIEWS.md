@@ -43,3 +43,41 @@ These are recorded as settled, and behave as recorded:
 - Fifty hosts racing for one code, a full relay with 64 MB, a shutdown, and a restart after a kill.
 - A stranger's 3,000 refused joins with 15 KB offers, which held up another call's frames by 6 ms at most.
 - Three million frames, and 200,000 short calls that ended in resets beside an open one. Memory stayed under 4 MB.
+
+## 2027-01-08, of a0b3189
+A second look at the same code, where the review above didn't go. One new bug, seen in the built relay on real sockets. The bug above is still open.
+
+### Bug: when a call ends, a caller who's behind and still sending can hang for two minutes, and lose their frames
+Bob's app has one loop on a blocking socket: it sends a frame, and then reads some of what has arrived. He can't know that the call is over until he gets to `ended`. Ann reads everything, and sends `ping` every 20 s.
+
+    ann> host K 6000 | picture both, 2 h264 100-2500
+    bob> join K 6000 | picture both, 8 h264 100-2500
+
+**After an ordinary `bye`.** Bob's `SO_SNDBUF` is 65,536. Ann sends eight frames of 60,000 bytes, 10 ms apart, none of which is dropped, and then `bye`. Every 100 ms, Bob sends a frame of 25,000 bytes and reads 2,500 bytes. So he sends 2,000 kbit/s, within the agreed 2,500, and reads 200.
+
+- **Right:** in about 20 s he reads all eight frames and `ended peer_left`. NOTES.md says that a caller whose peer hangs up "still gets all that was carried before that", and that a caller's frames wait "only while the relay holds 768 KiB for them". If Ann doesn't hang up, the same app gets every frame (10 of 10 calls).
+- **Seen, in 7 of 7 calls:** the relay stops taking his bytes after about 2 s, so his send blocks, for 119 s. Then he's reset. He has two of the eight frames and no `ended`. Ann got `ended bye` and no `dropped`, and nothing is logged.
+- A paced caller can lose frames in the same way, and so can one who sent the `bye` himself (3 of 3 each). It depends on the backlog and the buffers: 8, 12 and 16 frames failed, and 10 and 14 didn't. I didn't see this case with Linux's default send buffer.
+
+**After `idle`, `too_long` or `bad_command`,** it happens with the default buffers too. Ann sends 16 such frames, none of which is dropped, and stays. Bob's phone stalls for 65 s, between two messages. Then every 40 ms he sends a frame of 10,000 bytes and reads 1,000 bytes.
+
+- **Right:** all 16 frames and `ended idle`, in about 40 s. NOTES.md says that every frame that the relay takes for him is delivered.
+- **Seen:** his send blocks for 116 s, and then he's reset, with five frames and no `ended`. So he never learns why the call ended. It's the same if, in place of the stall, he sends one frame of 65,537 bytes or the line `hello`, and if he stalls for 65 s after Ann's `bye` (3 of 3 each). With a stall of 55 s after her `bye`, he gets everything.
+
+An app that reads in a thread of its own got everything after a `bye` (26 of 26). README.md doesn't ask for one.
+
+### For the owner to decide
+1. **On a slow line, a paced caller's text can wait for the whole call.** The streams were sound, picture and text, in that order, and Bob sent README.md's `pace 16000 sound=300 picture=300`. Ann sent 2,500 kbit/s, with a text frame each second, and he read 1,000. None of the 90 text frames arrived until she hung up at 90 s, and none was reported. That follows the rule on importance, but README.md's advice on text only says not to name it. It could also say to rank it above pictures.
+2. **A stranger can keep the relay full without ever being in a call.** With room for 160 connections, 160 that each sent `join x y` every 45 s kept their places for as long as I tried, which was 135 s. Everyone else got `ended full`, as a redial would. The listener's documentation limits a public address to half of the places, which I couldn't try here.
+
+### Tried, with nothing wrong
+- Backlogs of 960 KB read at 16 and 32 kbit/s, for up to eight minutes, after either caller's `bye`, a half-close or a bad command, by a caller who sends only pings or nothing.
+- A full outbox that holds up its caller's frames for 30, 70 and 110 s, also partway through one.
+- A frame that takes over a minute to arrive, messages that are always split across writes, a call sent a byte at a time, and a half-close partway through a message.
+- A host who waits five minutes, and a relay that's paused for 14 s across its callers' idle deadline.
+- Shutdowns under traffic, with 3,500 calls, and by SIGINT. Everyone got `ended shutdown`, but for callers who read 160 kbit/s or less behind a backlog, who were reset after 5 s.
+- A full relay of 32 and of 128 MB, with the largest offers, three agreements to a call and every outbox flooded. It used about half of its memory.
+- 1,000 redials on a relay that was full, half of them with the old connections left open.
+- Bursts of up to 200,000 small frames, none of which was dropped.
+- 300 strangers sending the joins that are costliest to negotiate, which held up another call's frames by 19 ms at most.
+- Memory, which stayed under 8 MB over 360,000 short calls that ended cleanly beside an open one, 1.5 million paced frames behind a queue that never emptied, and 300,000 changes to one call.
