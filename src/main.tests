@@ -1584,3 +1584,98 @@ test "of the callers who redial at once, one hosts and one gets in" {
     ]
   })
 }
+
+const anns_picture = "6000 | picture both, 2 h264 100-2500"
+const bobs_picture = "6000 | picture both, 8 h264 100-2500"
+
+// Runs the scenario with ann and bob on Phones, in a call with only a picture.
+fn with_picture_call(scenario: fn(edit Phone, edit Phone)) {
+  with_relay(() => {
+    var ann = Phone(), bob = Phone()
+    expect ask(edit ann, "host {own_code} {anns_picture}") == "waiting {own_code}\n"
+    expect ask(edit bob, "join {own_code} {bobs_picture}").starts_with("agreed 1 ")
+    expect hear(edit ann).starts_with("agreed 1 ")
+    scenario(edit ann, edit bob)
+  })
+}
+
+// Has ann send large pictures, none of which is dropped. Returns them as bob should get them.
+fn send_pictures(edit ann: Phone, count: Int = 8) -> Text {
+  var pictures = ""
+  for i in 0..count {
+    payload = "{i}".pad_end(60_000)
+    expect ask(edit ann, "frame 1 2 60000\n{payload}") == ""
+    pictures.add("frame 1 8 60000\n{payload}\n")
+  }
+
+  pictures
+}
+
+fn bobs_frame(size: Int) -> Text { "frame 1 8 {size}\n{"b".repeat(size)}\n" }
+
+// Lets time pass in which ann pings every 20 s. Returns what she hears besides the replies.
+fn keep_pinging(edit ann: Phone, time: Duration) -> Text {
+  end = Clock.monotonic() + time
+  var heard = ""
+  while Clock.monotonic() < end {
+    ann.say("ping\n")
+    heard.add(hear(edit ann, min(end - Clock.monotonic(), 20s)))
+  }
+
+  heard.replace("pong\n", "")
+}
+
+test "an app that sends and reads in one blocking loop gets its backlog after either's bye" {
+  with_picture_call((ann, bob) => {
+    if each(false, true) { expect ask(edit bob, "pace 16000") == "paced\n" }
+    pictures = send_pictures(edit ann)
+    (anns_end, bobs_end) = each(("bye", "peer_left"), ("peer_left", "bye"))
+    if anns_end == "bye" { ann.say("bye\n") } else { bob.say("bye\n") }
+
+    start = Clock.monotonic()
+    expect bob.talk_to_end(bobs_frame(25_000), 2500, 100ms) == "{pictures}ended {bobs_end}\n"
+    expect Clock.monotonic() - start < 20s
+    expect hear(edit ann) == "ended {anns_end}\n"
+  })
+}
+
+test "it gets its backlog after a stall, whether or not the call was already over" {
+  with_picture_call((ann, bob) => {
+    pictures = send_pictures(edit ann)
+    (anns_end, bobs_end) = each(("peer_left", "idle"), ("bye", "peer_left"))
+    if anns_end == "bye" { ann.say("bye\n") }
+    expect keep_pinging(edit ann, 65s) == "ended {anns_end}\n"
+    expect bob.talk_to_end(bobs_frame(10_000), 1000, 40ms) == "{pictures}ended {bobs_end}\n"
+  })
+}
+
+test "it gets its backlog after a mistake of its own" {
+  with_picture_call((ann, bob) => {
+    pictures = send_pictures(edit ann)
+    why = each("bad_command", "too_long")
+    bob.say(if why == "too_long" { bobs_frame(65_537) } else { "hello\n" })
+    expect bob.talk_to_end(bobs_frame(10_000), 1000, 40ms) == "{pictures}ended {why}\n"
+    expect hear(edit ann) == "ended peer_left\n"
+  })
+}
+
+test "a caller who sends after the end and never reads is cut off, and stays out of the next call" {
+  with_picture_call((ann, bob) => {
+    start = Clock.monotonic()
+    _ = send_pictures(edit ann)
+    expect ask(edit ann, "bye") == "ended bye\n"
+    host_as_ann()
+    join_as_bob(guest: "cy")
+
+    _ = tasks.cancel_when(
+      () => bob.talk_to_end(bobs_frame(10_000), 0, 40ms),
+      () => {
+        while tasks.sleep(25s) is :woke {
+          for caller in ["ann", "cy"] { expect send(caller, "ping\n") == "pong\n" }
+        }
+      },
+    )
+    expect 120s <= Clock.monotonic() - start < 121s
+    expect_sound_crosses(guest: "cy")
+  })
+}

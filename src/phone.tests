@@ -40,6 +40,18 @@ pub fn Phone.read_to_end(edit self, pace: Int) -> Text {
   text
 }
 
+// Plays an app with one blocking loop, which sends `message` and then reads up to `read_size` bytes
+// at each tick. Returns what it has read once the connection ends.
+pub fn Phone.talk_to_end(edit self, message: Str, read_size: Int, tick: Duration) -> Text {
+  var text = ""
+  while @state is :connected and tasks.sleep(tick) is :woke {
+    sent = tasks.idle_write_timeout(1h, () => Net.write(@socket, message))
+    if sent is :sent { text.add(@read(read_size)) } else { @state = :reset }
+  }
+
+  text
+}
+
 // What the simulated network holds for a caller before the relay's writes wait.
 const socket_size = 64 << 10
 
