@@ -1679,3 +1679,106 @@ test "a caller who sends after the end and never reads is cut off, and stays out
     expect_sound_crosses(guest: "cy")
   })
 }
+
+// What a caller may go on sending once their call is over.
+type Noise = frames | pings | commands | bad_lines | endless_line | oversized_frames | dials
+
+// At least 10,000 bytes, so that a few of these fill a socket that the relay doesn't read.
+fn Noise.text(self) -> Text {
+  text: Text = match self {
+    :frames => bobs_frame(10_000)
+    :pings => "ping\n"
+    :commands => "pace 1\ngot 9\npropose {bobs_picture}\naccept 2\nreject 2\nbye\n"
+    :bad_lines => "GET / HTTP/1.1\r\n\0\n"
+    :endless_line => "x"
+    :oversized_frames => bobs_frame(65_537)
+    :dials => "host {own_code} {bobs_picture}\n"
+  }
+
+  text.repeat(10_000.ceil_div(text.size))
+}
+
+table LastStraw       | for_ann: Str | for_bob: Str {
+  anns_bye            | "bye"        | "peer_left"
+  anns_close          | "bye"        | "peer_left"
+  anns_bye_while_full | "bye"        | "peer_left"
+  bobs_bye            | "peer_left"  | "bye"
+  bobs_nonsense       | "peer_left"  | "bad_command"
+  bobs_long_line      | "peer_left"  | "too_long"
+  bobs_silence        | "peer_left"  | "idle"
+}
+
+fn LastStraw.end_call(self, edit ann: Phone, bob: Phone) {
+  match self {
+    :anns_bye => ann.say("bye\n")
+    :anns_close => ann.stop_sending()
+    :anns_bye_while_full => {
+      bob.say("ping\n".repeat(12_000))  // Behind a backlog, the replies fill his outbox.
+      wait(10ms)
+      ann.say("bye\n")
+    }
+    :bobs_bye => bob.say("bye\n")
+    :bobs_nonsense => bob.say("hello\n")
+    :bobs_long_line => bob.say("x".repeat(17 << 10))
+    :bobs_silence => expect keep_pinging(edit ann, 59s) == ""
+  }
+
+  expect hear(edit ann, 1s) == "ended {@for_ann}\n"
+}
+
+type PictureCount = Int where 0 <= it <= 8
+type StallSeconds = Int where 0 <= it <= 55
+
+test "however a call ends, and whatever a caller sends after that, they get all that they're owed" (
+  backlog: PictureCount,
+  is_paced: Bool,
+  end: LastStraw,
+  stall: StallSeconds,
+  noise: Noise,
+  pace: BytesPerSecond,
+) {
+  with_picture_call((ann, bob) => {
+    if is_paced { expect ask(edit bob, "pace 100000") == "paced\n" }
+    pictures = send_pictures(edit ann, backlog)
+    end.end_call(edit ann, bob)
+    wait(1s * stall)
+
+    var heard = bob.talk_to_end(noise.text(), pace, 1s)
+    expect heard.ends_with("ended {end.for_bob}\n") and bob.state == :closed
+    if end is :anns_bye_while_full { heard = heard.replace("pong\n", "") }
+    expect heard == "{pictures}ended {end.for_bob}\n"
+    expect hear(edit ann) == ""
+    host_as_ann()
+  })
+}
+
+// With no backlog, `ended` is written at once. With one, the network soon stops taking it.
+test "nothing that a caller sends after the end keeps their connection beyond the limits" {
+  with_picture_call((ann, bob) => {
+    (backlog, limit) = each((0, 4m), (8, 2m))
+    start = Clock.monotonic()
+    _ = send_pictures(edit ann, backlog)
+    bob.say("hello\n")
+    _ = bob.talk_to_end(each(Noise.all).text(), 0, 1s)
+    expect limit <= Clock.monotonic() - start < limit + 3s
+  })
+}
+
+test "nor does it hold up a shutdown" {
+  with_picture_call((ann, bob) => {
+    _ = send_pictures(edit ann, each(0, 2, 8))
+    each(LastStraw.anns_bye, LastStraw.bobs_nonsense).end_call(edit ann, bob)
+    noise = each(Noise.frames, Noise.endless_line).text()
+    since = checkpoint()
+    (_, time) = tasks.all(
+      () => bob.talk_to_end(noise, 0, 100ms),
+      () => {
+        wait(1s)
+        start = Clock.monotonic()
+        send_sigterm()
+        Clock.monotonic() - start
+      },
+    )
+    expect time <= 6s and since.exit_codes() == [0]
+  })
+}
