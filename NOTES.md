@@ -17,6 +17,8 @@
 11. If I pace, no frame goes ahead of a more important one that's waiting, or past my full window while the call lasts.
 12. As soon as my call has ended, I can open a new one under the same code.
 13. A call that I begin with `host` works just as one that I begin with `open`.
+14. However my call ends, but for a shutdown, if I read within the limits below I get every frame that I'm owed and then `ended`, whatever I'm sending and wherever I stopped.
+15. Nothing that I send after my call has ended reaches anyone, or keeps my connection open beyond those limits.
 
 ## Other rules
 - Streams go down to their minimum, least important first, before any is dropped. A caller who wants good sound at any price declares a high minimum for it.
@@ -30,7 +32,7 @@
 - The first agreement takes effect as the second caller joins. A change needs an `accept` from both, including its proposer.
 - There are no accounts and no encryption. Anyone who can reach the port may open a call, and anyone who has its code may join it. Nobody owns a code between calls, so anyone may host under one that's free, and the relay doesn't judge whether it's easy to guess.
 - A frame is dropped while the relay holds 512 KiB for its receiver, and a proposal is refused at 768 KiB. Each message counts for 64 bytes more than its size, and that includes a waiting frame, with its `frame` line. Nothing but frames is ever dropped from a running call.
-- A caller who's behind in reading is still heard. Only while the relay holds 768 KiB for them do their commands and frames wait. A caller whose network takes nothing for two minutes is cut off, with no `ended`.
+- A caller who's behind in reading is still heard. Only while their call lasts and the relay holds 768 KiB for them do their commands and frames wait. A caller whose network takes nothing for two minutes is cut off, with no `ended`.
 - A caller who has stopped reading may stay for those two minutes, as long as they go on sending. A network reports what it has taken in steps of up to all that it holds, so a shorter wait would cut off callers who are reading steadily.
 - Closing the sending side of a connection counts as `bye`.
 - A caller counts as having been sent a `proposed` or an `agreed` once the relay has written it to their socket. So a proposal stays open for as long as it waits behind either caller's backlog.
@@ -40,6 +42,7 @@
 - A proposal that's rejected or expires uses up its id, so the ids of agreements can have gaps.
 - An agreement has at least one stream, so a call can't be put on hold by proposing none.
 - A refused `join` leaves the code usable, and the host isn't told. A call takes one guest, and a caller who loses their connection can't rejoin it. A redial is a new call.
+- Once a call has ended, whatever its caller sends is taken and ignored, even if it's no message at all. It gets no reply, and doesn't change the reason in `ended`.
 - The connections of an ended call may outlast it. Nothing that they send or are still owed, nor their closing, touches a later call under the same code.
 - `host` is split at single spaces, as `join` is. So an empty code between two spaces is `bad_code`, and an empty offer after a space is `bad_limit`, as it is for `open`.
 - A caller whose peer hangs up still gets all that was carried before that, but for waiting frames that are late. After writing `ended`, the relay gives them up to four minutes to read it, as long as they go on sending once a minute. A shutdown ends every call at once, and discards what's still held. It takes up to 6 seconds if a caller is stalled.

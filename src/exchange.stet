@@ -31,7 +31,7 @@ fn Seat.key(self) -> Text { "{@call.serial} {@side.name}" }
 // Rings when there's something to send, or a new deadline.
 pub fn Seat.writer_bell(self) -> tasks.Notify { output_added.derive_from_text(@key()) }
 
-// Rings when a full outbox may have room again, or a closed one has been emptied.
+// Rings when a full outbox may have room again, the call has ended or the caller has left.
 pub fn Seat.reader_bell(self) -> tasks.Notify { output_taken.derive_from_text(@key()) }
 
 // Rings when a frame that's waiting for this seat may be late sooner.
@@ -39,8 +39,8 @@ pub fn Seat.timer_bell(self) -> tasks.Notify { frame_held.derive_from_text(@key(
 
 type Room = waiting(Offer) | talking(Call)
 
-// A room goes as soon as either caller hangs up, and that frees its code. An outbox lasts as long
-// as its connection, so that what was sent before that still arrives.
+// A room goes as soon as either caller hangs up, and that frees its code. An outbox lasts until its
+// own caller leaves, so that what was sent before that still arrives.
 pub type Exchange {
   rooms: Table<CallId, Room> = Table(),
   serials: Table<Text, Size> = Table(),  // by the code of each call that has a room
@@ -379,14 +379,19 @@ pub fn Exchange.hang_up(edit self, edit tx: Tx, seat: Seat, why: Ending) {
   @serials.remove(seat.call.code)
 }
 
-// Forgets a caller whose connection has ended.
+// Forgets a caller who has been sent `ended`, or whose connection is gone. It may be called twice.
 pub fn Exchange.leave(edit self, edit tx: Tx, seat: Seat) {
   claim changes_only(seat.call, old self, self) and not @rooms.has(seat.call)
   claim if (old @rooms).has(seat.call) { not @is_in_use(seat.call.code) }
 
   @hang_up(edit tx, seat, :bye)
   @outboxes.remove(seat)
+  tx.wake_all(seat.reader_bell())
 }
+
+pub fn Exchange.has_ended(self, seat: Seat) -> Bool { not @rooms.has(seat.call) }
+
+pub fn Exchange.has_left(self, seat: Seat) -> Bool { not @outboxes.has(seat) }
 
 pub fn Exchange.has_output(self, seat: Seat) -> Bool { @outboxes.at(seat).has_output() }
 
@@ -394,14 +399,12 @@ pub fn Exchange.is_backed_up(self, seat: Seat) -> Bool {
   @outboxes.get(seat) is some(waiting) and waiting.is_full()
 }
 
-pub fn Exchange.is_finished(self, seat: Seat) -> Bool { @outboxes.at(seat).is_finished() }
-
 pub fn Exchange.take_output(edit self, edit tx: Tx, seat: Seat) -> Output {
   claim changes_only(seat.call, old self, self)
 
   was_backed_up = @is_backed_up(seat)
   output = @outboxes.at_to_edit(seat).take_output()
-  if was_backed_up or output.is_last { tx.wake_all(seat.reader_bell()) }
+  if was_backed_up { tx.wake_all(seat.reader_bell()) }
   output
 }
 
@@ -424,6 +427,7 @@ fn Exchange.dismiss(edit self, edit tx: Tx, seat: Seat, why: Ending) {
   @release_all(edit tx, seat)
   @tell(edit tx, seat, wire.ended(why))
   @outboxes.at_to_edit(seat).close()
+  tx.wake_all(seat.reader_bell())
 }
 
 fn Exchange.tell_both(

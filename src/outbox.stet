@@ -64,8 +64,6 @@ pub fn Outbox.set_pace(edit self, take pace: Pace) {
 
 pub fn Outbox.close(edit self) { @is_closed = true }
 
-pub fn Outbox.is_finished(self) -> Bool { @is_closed and not @has_output() }
-
 pub fn Outbox.take_output(edit self) -> Output {
   var bytes = List<u8>(), news = List<News>()
   while bytes.size < write_size and @messages.pop_front() is some(message) {
@@ -74,5 +72,5 @@ pub fn Outbox.take_output(edit self) -> Output {
     if message.news is some(item) { news.push(item) }
   }
 
-  Output { bytes, news, is_last: @is_finished() }
+  Output { bytes, news, is_last: @is_closed and not @has_output() }
 }

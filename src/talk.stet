@@ -86,8 +86,17 @@ fn converse(edit connection: listener.Connection, caller: Caller) fails listener
   connection.flush()  // A refused dial's reply may have been held back.
   (socket, seat) = (connection.socket, caller.seat)
   _ = tasks.all(
-    () => read_commands(edit connection, seat),
-    () => tasks.cancel_when(() => write_output(socket, seat), () => drop_late_frames(seat)),
+    () => {
+      read_commands(edit connection, seat)
+      ignore_input(edit connection, seat)
+    },
+    () => tasks.cancel_when(
+      () => write_output(socket, seat),
+      () => {
+        // The listener may not cancel a busy connection until a shutdown's time is nearly up.
+        _ = tasks.race(() => drop_late_frames(seat), () => Signal.wait_for_term())
+      },
+    ),
   )
 }
 
@@ -109,7 +118,7 @@ fn drop_late_frames(seat: Seat) {
 fn write_output(socket: net.ConnId, seat: Seat) fails listener.EndReason {
   loop {
     wait_for_output(seat)
-    if listener.is_draining() { fail :draining }
+    if listener.is_stopping() { fail :draining }
     if tasks.is_canceled() { fail :aborted }
     output = shared_state.change(Calls, (calls, tx) => {
       calls.expire_proposal(edit tx, seat)
@@ -117,7 +126,7 @@ fn write_output(socket: net.ConnId, seat: Seat) fails listener.EndReason {
     })
 
     if write(socket, output.bytes) is not :sent { fail :aborted }
-    if output.is_last { return }
+    if output.is_last { return leave(seat) }
     for news in output.news {
       shared_state.change(Calls, (calls, tx) => calls.note_told(edit tx, seat, news))
     }
@@ -142,11 +151,11 @@ fn wait_for_output(seat: Seat) {
   )
 }
 
-// This goes on while an ended call's backlog is written, or a caller who's blocked in sending would
-// never get to read it. It stops by hanging up, so that the writer can finish.
+// Returns once the call has ended. A failure would cancel the writer, so this hangs up instead
+// unless the connection is broken.
 fn read_commands(edit connection: listener.Connection, seat: Seat) fails listener.EndReason {
   var idle_at = Clock.monotonic() + max_silence
-  while not is_finished(seat) {
+  while not has_ended(seat) {
     if listener.is_draining() { return hang_up(seat, :shutdown) }
     was_heard = run_commands(edit connection, seat) catch why { return hang_up(seat, why) }
     if was_heard { idle_at = Clock.monotonic() + max_silence }
@@ -154,7 +163,7 @@ fn read_commands(edit connection: listener.Connection, seat: Seat) fails listene
     _ = connection.wait_for_more_input_or(
       seat.reader_bell(),
       idle_at - Clock.monotonic(),
-      () => is_finished(seat),
+      () => has_ended(seat),
     ) catch why {
       if why is :draining { return hang_up(seat, :shutdown) }
       if why is :closed { return hang_up(seat, :bye) }
@@ -181,13 +190,37 @@ fn run_commands(edit connection: listener.Connection, seat: Seat) -> Bool fails 
   has_run
 }
 
-// A caller whose outbox is full can't add replies to it. Returns false if the task is canceled.
+// While their call lasts, a caller whose outbox is full can't add replies to it. Returns false if
+// the task is canceled.
 fn wait_for_room(seat: Seat) -> Bool {
-  seat.reader_bell()
-    .wait_until(forever, () => not shared_state.read(Calls, calls => calls.is_backed_up(seat)))
+  seat.reader_bell().wait_until(
+    forever,
+    () => shared_state.read(Calls, calls => not calls.is_backed_up(seat) or calls.has_ended(seat)),
+  )
 }
 
-fn is_finished(seat: Seat) -> Bool { shared_state.read(Calls, calls => calls.is_finished(seat)) }
+// Takes whatever arrives until an ended call's backlog has been written, or a caller who's blocked
+// in sending would never get to read it. After that the listener does, for `close_wait`.
+fn ignore_input(edit connection: listener.Connection, seat: Seat) fails listener.EndReason {
+  loop {
+    connection.skip(connection.buffered_size())
+    connection.mark_idle()
+
+    // In a flood there's always input, so the wait alone wouldn't give other calls a turn.
+    if not tasks.yield_now() or has_left(seat) { return }
+    _ = connection.wait_for_input_or(
+      seat.reader_bell(),
+      forever,
+      () => has_left(seat),
+    ) catch :closed | :draining {
+      return
+    }
+  }
+}
+
+fn has_ended(seat: Seat) -> Bool { shared_state.read(Calls, calls => calls.has_ended(seat)) }
+
+fn has_left(seat: Seat) -> Bool { shared_state.read(Calls, calls => calls.has_left(seat)) }
 
 fn hang_up(seat: Seat, why: Ending) {
   shared_state.change(Calls, (calls, tx) => calls.hang_up(edit tx, seat, why))
