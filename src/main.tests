@@ -1,4 +1,5 @@
 // These tests run the real main on a simulated network and clock.
+import sim
 import tasks
 import server/scenarios { checkpoint, close, send_sigterm, wait, write_bytes }
 import ./phone { Network, Phone }
@@ -1780,5 +1781,39 @@ test "nor does it hold up a shutdown" {
       },
     )
     expect time <= 6s and since.exit_codes() == [0]
+  })
+}
+
+// Bob's last write. As on a real machine, the relay's tasks may be resumed a little late.
+fn trail_off(bob: Phone, text: Str) {
+  simulate(only: [], () => {
+    sim.set_max_delay(5ms)
+    bob.say(text)
+    wait(100ms)
+  })
+}
+
+test "a paced caller who goes silent partway through a message gets their waiting frames" {
+  with_pace("1", (ann, bob) => {
+    ann.say("frame 1 3 2\nhi\n".repeat(5))
+    expect hear(edit bob) == "frame 1 9 2\nhi\n"
+    trail_off(bob, each("ping\nframe 1 9 5\nhe", "ping\npi"))
+    expect keep_pinging(edit ann, 59s) == ""
+    expect hear(edit bob) == "pong\n"
+    expect hear(edit bob, 1s) == "frame 1 9 2\nhi\n".repeat(4) + "ended idle\n"
+    expect hear(edit ann) == "ended peer_left\n"
+  })
+}
+
+test "one who's behind gets their backlog, and their code is free after a minute" {
+  with_picture_call((ann, bob) => {
+    pictures = send_pictures(edit ann)
+    trail_off(bob, "ping\nframe 1 8 5\nhe")
+    expect keep_pinging(edit ann, 59s) == ""
+    expect hear(edit ann, 1s) == "ended peer_left\n"
+    wait(2s)
+    host_as_ann()
+    wait(8s)
+    expect hear_backlog(edit bob) == "{pictures}pong\nended idle\n"
   })
 }
