@@ -1817,3 +1817,50 @@ test "one who's behind gets their backlog, and their code is free after a minute
     expect hear_backlog(edit bob) == "{pictures}pong\nended idle\n"
   })
 }
+
+type BytesSent = Int where 1 <= it <= 66_000
+type Sequel = silence | bobs_close | anns_bye
+
+// The last byte that he sends may come after a pause, and mustn't count as a sign of life.
+test "wherever in a message a caller stops, their call ends on time and they get all they're owed" (
+  backlog: PictureCount,
+  is_paced: Bool,
+  is_frame: Bool,
+  sent: BytesSent,
+  pause: StallSeconds?,
+  sequel: Sequel,
+) {
+  message = if is_frame { bobs_frame(65_536) } else { "ping".pad_end(16 << 10) + "\n" }
+  begun = message.first_bytes(min(sent, message.size - 1))
+  with_picture_call((ann, bob) => {
+    if is_paced { expect ask(edit bob, "pace 100000") == "paced\n" }
+    pictures = send_pictures(edit ann, backlog)
+    idle_at = Clock.monotonic() + 60s
+    trail_off(bob, bobs_frame(1) + if pause is none { begun } else { begun[..begun.size - 1] })
+    expect hear(edit ann) == "frame 1 2 1\nb\n"
+    if pause is some(seconds) {
+      expect keep_pinging(edit ann, 1s * seconds) == ""
+      bob.say(begun.last_bytes(1))
+    }
+
+    (anns_end, bobs_end) = match sequel {
+      :silence => {
+        expect keep_pinging(edit ann, idle_at - Clock.monotonic()) == ""
+        ("peer_left", "idle")
+      }
+      :bobs_close => {
+        bob.stop_sending()
+        ("peer_left", "bye")
+      }
+      :anns_bye => {
+        ann.say("bye\n")
+        ("bye", "peer_left")
+      }
+    }
+
+    expect hear(edit ann, 100ms) == "ended {anns_end}\n"
+    host_as_ann()
+    wait(idle_at + 50s - Clock.monotonic())
+    expect bob.read_to_end(64_000) == "{pictures}ended {bobs_end}\n" and bob.state == :closed
+  })
+}
