@@ -34,6 +34,7 @@
 - A frame is dropped while the relay holds 512 KiB for its receiver, and a proposal is refused at 768 KiB. Each message counts for 64 bytes more than its size, and that includes a waiting frame, with its `frame` line. Nothing but frames is ever dropped from a running call.
 - A caller who's behind in reading is still heard. Only while their call lasts and the relay holds 768 KiB for them do their commands and frames wait. A caller whose network takes nothing for two minutes is cut off, with no `ended`.
 - A caller who has stopped reading may stay for those two minutes, as long as they go on sending. A network reports what it has taken in steps of up to all that it holds, so a shorter wait would cut off callers who are reading steadily.
+- Silence partway through a line or a payload ends the call just as silence between messages does, 60 seconds after the last whole message.
 - Closing the sending side of a connection counts as `bye`.
 - A caller counts as having been sent a `proposed` or an `agreed` once the relay has written it to their socket. So a proposal stays open for as long as it waits behind either caller's backlog.
 - A replaced agreement stops carrying frames at once if its successor is replaced too, even within the 120 seconds.

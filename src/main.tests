@@ -1864,3 +1864,16 @@ test "wherever in a message a caller stops, their call ends on time and they get
     expect bob.read_to_end(64_000) == "{pictures}ended {bobs_end}\n" and bob.state == :closed
   })
 }
+
+test "a shutdown ends within its limit, wherever a stalled caller stopped" {
+  with_picture_call((ann, bob) => {
+    _ = send_pictures(edit ann)
+    ann.say(each("", "pi"))
+    bob.say(each("", "frame 1 8 5\nhe", "ping\n".repeat(12_000)))
+    wait(1s)
+    start = Clock.monotonic()
+    send_sigterm()
+    expect Clock.monotonic() - start <= 6s
+    expect hear(edit ann) == "ended shutdown\n"
+  })
+}

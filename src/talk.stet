@@ -151,9 +151,11 @@ fn wait_for_output(seat: Seat) {
   )
 }
 
-// Returns once the call has ended. A failure would cancel the writer, so this hangs up instead
-// unless the connection is broken.
-fn read_commands(edit connection: listener.Connection, seat: Seat) fails listener.EndReason {
+// Returns once the call has ended. A failure would cancel the writer, and lose what the caller is
+// owed, so this hangs up instead.
+fn read_commands(edit connection: listener.Connection, seat: Seat) {
+  // Only `idle_at` measures silence, from the last whole message.
+  connection.idle_timeout = forever
   var idle_at = Clock.monotonic() + max_silence
   while not has_ended(seat) {
     if listener.is_draining() { return hang_up(seat, :shutdown) }
@@ -165,9 +167,7 @@ fn read_commands(edit connection: listener.Connection, seat: Seat) fails listene
       idle_at - Clock.monotonic(),
       () => has_ended(seat),
     ) catch why {
-      if why is :draining { return hang_up(seat, :shutdown) }
-      if why is :closed { return hang_up(seat, :bye) }
-      fail why
+      return hang_up(seat, ending_for(why) else :bye)
     }
   }
 }
@@ -201,19 +201,15 @@ fn wait_for_room(seat: Seat) -> Bool {
 
 // Takes whatever arrives until an ended call's backlog has been written, or a caller who's blocked
 // in sending would never get to read it. After that the listener does, for `close_wait`.
-fn ignore_input(edit connection: listener.Connection, seat: Seat) fails listener.EndReason {
+fn ignore_input(edit connection: listener.Connection, seat: Seat) {
   loop {
     connection.skip(connection.buffered_size())
     connection.mark_idle()
 
     // In a flood there's always input, so the wait alone wouldn't give other calls a turn.
     if not tasks.yield_now() or has_left(seat) { return }
-    _ = connection.wait_for_input_or(
-      seat.reader_bell(),
-      forever,
-      () => has_left(seat),
-    ) catch :closed | :draining {
-      return
+    _ = connection.wait_for_input_or(seat.reader_bell(), forever, () => has_left(seat)) catch _ {
+      return  // No more can be read. If the connection is broken, the writer finds that out too.
     }
   }
 }
@@ -228,13 +224,15 @@ fn hang_up(seat: Seat, why: Ending) {
 
 // The listener calls this whenever a connection ends, unless handle_connection returned normally.
 pub fn send_goodbye(socket: net.Conn, reason: listener.EndReason) {
-  why: Ending = match reason {
+  if ending_for(reason) is some(why) { _ = Net.write(socket, wire.ended(why)) }
+}
+
+fn ending_for(reason: listener.EndReason) -> Ending? {
+  match reason {
     :full => :full
     :idle => :idle
     :too_long => :too_long
     :draining => :shutdown
-    :stopped(_) | :closed | :aborted => return
+    :stopped(_) | :closed | :aborted => none
   }
-
-  _ = Net.write(socket, wire.ended(why))
 }
