@@ -7,9 +7,23 @@ import tasks
 import server/listener { Connection }
 
 const max_line_size = 16 << 10
-const max_frame_size = 64 << 10
+pub const max_frame_size = 64 << 10
 
 fn main() {
+  with_relay(port => {
+    renegotiate_largest_offer(port)
+    flood_with_largest_frames(port)
+    carry_burst(port)
+    fill_outbox_with_replies(port)
+    fill_window_with_empty_frames(port)
+    _ = tasks.map_index(20, backlog => flood_after_end(port, backlog))
+    _ = tasks.map_index(100, _ => keep_changing(port))
+    _ = tasks.map_index(100, _ => pace_largest_frames(port))
+    _ = tasks.map_index(100, i => keep_redialing(port, i.zero_pad(32)))
+  })
+}
+
+pub fn with_relay<E>(scenario: fn(net.Port) fails E) {
   program = Env.get("PROGRAM") else panic("PROGRAM isn't set")
   port = settings.port("PORT") else panic("PORT isn't set")
   command = exec.any_program(program, ["--listen", "127.0.0.1:{port}"])
@@ -17,20 +31,12 @@ fn main() {
     else panic("the relay didn't start")
   if Exec.stream(relay, :output)?.next() is none { panic("the relay didn't start") }
 
-  renegotiate_largest_offer(port)
-  flood_with_largest_frames(port)
-  carry_burst(port)
-  fill_outbox_with_replies(port)
-  fill_window_with_empty_frames(port)
-  _ = tasks.map_index(100, _ => keep_changing(port))
-  _ = tasks.map_index(100, _ => pace_largest_frames(port))
-  _ = tasks.map_index(100, i => keep_redialing(port, i.zero_pad(32)))
-
+  scenario(port)
   if exec.stop(relay, :term, 10s) is not :exited(0) { panic("the relay didn't stop cleanly") }
 }
 
 // Connects two callers with the same offer, and reads their first agreement.
-fn with_call(
+pub fn with_call(
   port: net.Port,
   offer: Str,
   scenario: fn(edit Connection, edit Connection) fails listener.EndReason,
@@ -46,13 +52,13 @@ fn with_call(
   scenario(edit host, edit guest)
 }
 
-fn say(edit caller: Connection, text: Str) {
+pub fn say(edit caller: Connection, text: Str) {
   caller.send("{text}\n")
   caller.flush()
 }
 
 // Reads a line that has to begin with `start`, and returns the rest of it.
-fn hear(edit caller: Connection, start: Str) -> Text {
+pub fn hear(edit caller: Connection, start: Str) -> Text {
   line = caller.read_line(max_frame_size + 1).utf8_lossy()
   line.strip_prefix(start) else panic("expected '{start}', but got '{line.first_bytes(99)}'")
 }
@@ -61,7 +67,7 @@ fn frame(id: Int, number: Int, payload: Str) -> Text {
   "frame {id} {number} {payload.size}\n{payload}"
 }
 
-fn hear_frame(edit caller: Connection, id: Int, number: Int, payload: Str) {
+pub fn hear_frame(edit caller: Connection, id: Int, number: Int, payload: Str) {
   for line in frame(id, number, payload).lines() {
     if hear(edit caller, line) != "" { panic("a frame was changed") }
   }
@@ -126,6 +132,34 @@ fn flood_with_largest_frames(port: net.Port) {
   })
 }
 
+// Sends the largest frames, and returns how many of them the relay took.
+pub fn send_backlog(edit host: Connection, count: Int) -> Int {
+  for sent in 0..count {
+    say(edit host, frame(1, 2, "x".repeat(max_frame_size)) + "\nping")
+    if hear(edit host, "") == "dropped 1 2 congested" {
+      _ = hear(edit host, "pong")
+      return sent
+    }
+  }
+
+  count
+}
+
+// Once the call is over, the guest sends more than any socket holds before they read anything.
+fn flood_after_end(port: net.Port, backlog: Int) {
+  payload = "x".repeat(max_frame_size)
+  for (line, why) in [("bye", "bye"), ("hello", "bad_command"), ("frame 1 2 65537", "too_long")] {
+    with_call(port, sound_and_picture, (host, guest) => {
+      carried = send_backlog(edit host, backlog)
+      say(edit guest, line)
+      for _ in 0..1000 { say(edit guest, frame(1, 2, payload)) }
+      for _ in 0..carried { hear_frame(edit guest, 1, 2, payload) }
+      _ = hear(edit guest, "ended {why}")
+      _ = hear(edit host, "ended peer_left")
+    })
+  }
+}
+
 // These are one more than an outbox holds, so the relay has to begin writing while it reads them.
 fn carry_burst(port: net.Port) {
   with_call(port, "99 | picture both, 7 av1 9", (host, guest) => {
@@ -170,7 +204,7 @@ fn keep_changing(port: net.Port) {
   })
 }
 
-const sound_and_picture = "999 | sound both, 1 opus 32 | picture both, 2 av1 300"
+pub const sound_and_picture = "999 | sound both, 1 opus 32 | picture both, 2 av1 300"
 
 // Empty frames are the most that can be on their way, wait, be covered by one `got` or be late.
 fn fill_window_with_empty_frames(port: net.Port) {
