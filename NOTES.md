@@ -1,7 +1,7 @@
 # Notes
 
 ## Open questions
-- Should a caller be able to take back a code whose call only looks alive? When a phone loses its network without closing its connection, the call lasts until its peer hangs up or the relay cuts the phone off, usually after a minute's silence. Until then its `host` gets `code_in_use`, since the relay can't tell it from a stranger who would end the call.
+None.
 
 ## Rules that must always hold
 1. I'm never given a stream, a direction, a format or a rate that I didn't say I can handle, or a parameter outside the range that I gave for it.
@@ -19,6 +19,7 @@
 13. A call that I begin with `host` works just as one that I begin with `open`.
 14. However my call ends, but for a shutdown, if I read within the limits below I get every frame that I'm owed and then `ended`, whatever I'm sending and wherever I stopped.
 15. Nothing that I send after my call has ended reaches anyone, or keeps my connection open beyond those limits.
+16. Nobody can take back a code whose call only looks alive, since anyone with the code could then end a live call.
 
 ## Other rules
 - Streams go down to their minimum, least important first, before any is dropped. A caller who wants good sound at any price declares a high minimum for it.

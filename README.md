@@ -38,7 +38,7 @@ Bob's network gets worse, so he proposes a lower limit, with new numbers. The pi
     bob< ended peer_left
 
 ## A redial
-With `host`, you bring the code, so it can go into an invitation ahead of time, and two callers can find each other again. It's exactly 32 of `0-9 a-f`: one that the relay gave out before, or 16 random bytes that your app drew, in hex. A code is free the moment that its call ends, however it ends. Here the call above is over, and both are on new connections. Ann is early, so she tries again.
+With `host`, you bring the code, so it can go into an invitation ahead of time, and two callers can find each other again. It's exactly 32 of `0-9 a-f`: one that the relay gave out before, or 16 random bytes that your app drew, in hex. A code is free the moment that its call ends, however it ends. Here the call above is over, and both are on new connections. They've settled that Bob hosts. Ann is early, so she tries again.
 
     ann> join CODE 2000 | sound both, 111 opus 16-64
     ann< refused join no_such_call
@@ -50,7 +50,11 @@ With `host`, you bring the code, so it can go into an invitation ahead of time, 
 
 That's a new call, from the two new offers and with nobody pacing, and it works just as if Bob had begun it with `open`.
 
-A `host` is refused for `bad_code`, for a mistake in the offer, or for `code_in_use` while a call under that code is waiting or under way, in that order. If both of you redial with `host`, the one who gets `code_in_use` can `join` on the same connection. If that gets `no_such_call`, the relay may not have noticed yet that the old call was lost, so try both again. Either caller can end it sooner with `bye`.
+A `host` is refused for `bad_code`, for a mistake in the offer, or for `code_in_use` while a call under that code is waiting or under way, in that order.
+
+**Settle beforehand who hosts.** That one only ever tries `host`, and the other only `join`, each until it works. A host who joins after `code_in_use` can end up in a call with their own dead connection, which shuts their guest out.
+
+A lost connection can hold the code for a minute, or for two if the relay holds 768 KiB for it, even after its `bye`. A guest who joins a dead host gets `ended peer_left`, and joins again on a new connection.
 
 Anyone who knows a code can host or join under it, including the guest of an earlier call, and can tell whether it's in use. So don't use one that could be guessed, and draw a new one to call someone else.
 

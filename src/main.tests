@@ -1877,3 +1877,31 @@ test "a shutdown ends within its limit, wherever a stalled caller stopped" {
     expect hear(edit ann) == "ended shutdown\n"
   })
 }
+
+test "a host who loses her network while she waits gets her code back after a minute" {
+  with_relay(() => {
+    var lost = Phone(), ann = Phone()
+    dial = "host {own_code} {anns_picture}"
+    expect ask(edit lost, dial) == "waiting {own_code}\n"
+    for second in 7..=63 by 7 {
+      wait(7s)
+      expect ask(edit ann, dial)
+        == if second <= 56 { "refused host code_in_use\n" } else { "waiting {own_code}\n" }
+    }
+
+    expect send("bob", "join {own_code} {bobs_picture}\n").starts_with("agreed 1 ")
+    expect hear(edit ann).starts_with("agreed 1 ")
+  })
+}
+
+test "a guest who joins a dead host is told within that minute, and can join again" {
+  with_relay(() => {
+    host_as_ann()
+    wait(30s)
+    expect send("bob", "join {own_code} {bobs_sound}\n") == agreed_for_bob
+    wait(30s)
+    expect last_words("bob") == "ended peer_left\n"
+    host_as_ann("ann-2")
+    join_as_bob("ann-2", "bob-2")
+  })
+}
