@@ -128,6 +128,8 @@ WINDOW is 1 to 1,000,000 bytes. Up to eight different streams may follow, agreed
 
 **Choosing a window.** Multiply the bytes that your line carries in a second by its round trip in seconds, and add one of your larger frames. A smaller window leaves the line idle while a `got` travels back. A larger one adds delay, because nothing can pass what's already on its way: sound or a proposal can be behind a full window and one more frame. At 1,000 kbit/s, which is 125,000 bytes a second, a round trip of 80 ms and pictures of 6,000 bytes call for 16,000, and sound is then at most about 0.2 s behind. If your line slows, send a smaller window. A stream's MS only limits its wait in the relay, so leave that much out of the delay that you can bear, and don't name a stream that mustn't lose frames to age, such as text.
 
+**Ranking small streams.** On a line that's too slow for the pictures, a picture is always waiting, so a stream that's ranked below them can wait for the whole call. If a small stream has to get through, as text does, both of you should list it above the large ones: sound, text and then picture. It takes both, since the ranking comes from both lists.
+
 ## What's proved
 The proofs begin with offers and commands that have been read, and end before messages are written. So they don't show that any message arrives. They count deadlines from when the relay notes that it has told a caller, and noting that at the right moment is only tested.
 

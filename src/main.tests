@@ -1905,3 +1905,27 @@ test "a guest who joins a dead host is told within that minute, and can join aga
     join_as_bob("ann-2", "bob-2")
   })
 }
+
+test "on a line that's too slow for the pictures, text only gets through if it's ranked above them" {
+  with_relay(() => {
+    (picture, text) = (" | picture both, 2 h264 100-2500", " | text both, 3 t140 1")
+    (streams, expected) = each((text + picture, 15), (picture + text, 0))
+    var ann = Phone(), bob = Phone(), network = Network(0), count = 0, texts = 0
+    _ = ask(edit ann, "host {own_code} 6000{streams}")
+    _ = ask(edit bob, "join {own_code} 6000{streams}")
+    expect ask(edit bob, "pace 16000 sound=300 picture=300") == "paced\n"
+    for ms in 0..15_000 by 20 {
+      ann.say(stamped(1, 2, ms, 6250))
+      if ms % 1000 == 500 { ann.say(stamped(1, 3, ms, 20)) }
+      _ = hear(edit ann, 20ms)
+      for line in network.deliver(edit bob, 2500).lines() {
+        (number, _) = stamp_in(line) else continue
+        if number == 3 { texts += 1 }
+        count += 1
+        bob.say("got {count}\n")
+      }
+    }
+
+    expect texts == expected and count > 250
+  })
+}
