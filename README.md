@@ -101,6 +101,8 @@ Begin with `open`, `host` or `join`, and use the rest once one has succeeded. Se
 
 A proposal's id is one more than the last in the call. If you guess it wrong, accept again when you read `proposed`. Switch to one change before you accept the next, because a replaced agreement stops carrying frames as soon as its successor is replaced.
 
+**Hanging up.** After `bye`, read up to `ended` before you close. Closing sooner can reset the connection, and then your peer may lose the last frames that you sent, and neither of you is told.
+
 **When something goes wrong.**
 - `refused COMMAND WHY` changes nothing. WHY is `nothing_in_common`, `too_little_bandwidth`, `no_such_call`, `bad_code`, `code_in_use`, `no_peer`, `collision`, `no_such_proposal`, `congested`, `bad_pace`, `not_paced`, `too_many` or a mistake in the offer, such as `repeated_number`.
 - A frame is `dropped` for `no_such_agreement`, `not_agreed`, `congested` if your peer is too far behind in reading, or `late`. If your peer paces, that can come long after you sent the frame. It always has the id and number that you gave.

@@ -17,6 +17,7 @@ fn main() {
     fill_outbox_with_replies(port)
     fill_window_with_empty_frames(port)
     _ = tasks.map_index(20, backlog => flood_after_end(port, backlog))
+    _ = tasks.map_index(100, _ => hang_up_after_burst(port))
     _ = tasks.map_index(100, _ => keep_changing(port))
     _ = tasks.map_index(100, _ => pace_largest_frames(port))
     _ = tasks.map_index(100, i => keep_redialing(port, i.zero_pad(32)))
@@ -158,6 +159,21 @@ fn flood_after_end(port: net.Port, backlog: Int) {
       _ = hear(edit host, "ended peer_left")
     })
   }
+}
+
+// The host has a frame unread as they say `bye`, and closes once they've read up to `ended`.
+fn hang_up_after_burst(port: net.Port) {
+  with_call(port, sound_and_picture, (host, guest) => {
+    say(edit guest, "{frame(1, 1, "hi")}\nping")
+    _ = hear(edit guest, "pong")
+    say(edit host, "{frame(1, 1, "last")}\n".repeat(1000) + "bye")
+    say(edit guest, frame(1, 1, "hi"))
+    while hear(edit host, "") != "ended bye" {}
+    Net.close(host.socket)
+
+    for _ in 0..1000 { hear_frame(edit guest, 1, 1, "last") }
+    _ = hear(edit guest, "ended peer_left")
+  })
 }
 
 // These are one more than an outbox holds, so the relay has to begin writing while it reads them.
