@@ -1740,9 +1740,12 @@ test "however a call ends, and whatever a caller sends after that, they get all 
 ) {
   with_picture_call((ann, bob) => {
     if is_paced { expect ask(edit bob, "pace 100000") == "paced\n" }
+
+    // His network may take no more until he has read all that it holds, and has two minutes to.
+    must_read_at = Clock.monotonic() + 2m - 1s * (phone.socket_size.ceil_div(pace) + 1)
     pictures = send_pictures(edit ann, backlog)
     end.end_call(edit ann, bob)
-    wait(1s * stall)
+    wait(min(1s * stall, must_read_at - Clock.monotonic()))
 
     var heard = bob.talk_to_end(noise.text(), pace, 1s)
     expect heard.ends_with("ended {end.for_bob}\n") and bob.state == :closed

@@ -53,7 +53,7 @@ pub fn Phone.talk_to_end(edit self, message: Str, read_size: Int, tick: Duration
 }
 
 // What the simulated network holds for a caller before the relay's writes wait.
-const socket_size = 64 << 10
+pub const socket_size = 64 << 10
 
 // A network that holds `size` bytes on their way to a Phone, or `socket_size` if that's more.
 pub type Network { size: Int, taken: Text = "", delivered: Size = 0, line_start: Size = 0 }
