@@ -101,7 +101,7 @@ Begin with `open`, `host` or `join`, and use the rest once one has succeeded. Se
 
 A proposal's id is one more than the last in the call. If you guess it wrong, accept again when you read `proposed`. Switch to one change before you accept the next, because a replaced agreement stops carrying frames as soon as its successor is replaced.
 
-**Hanging up.** After `bye`, read up to `ended` before you close. Closing sooner can reset the connection, and then your peer may lose the last frames that you sent, and neither of you is told.
+**Hanging up.** After `bye`, read up to `ended` before you close. Closing sooner can reset the connection, and then your peer may lose the last frames that you sent, and neither of you is told. However a call ends, it's safe to go on sending until you've read `ended`, since the relay takes it and ignores it.
 
 **When something goes wrong.**
 - `refused COMMAND WHY` changes nothing. WHY is `nothing_in_common`, `too_little_bandwidth`, `no_such_call`, `bad_code`, `code_in_use`, `no_peer`, `collision`, `no_such_proposal`, `congested`, `bad_pace`, `not_paced`, `too_many` or a mistake in the offer, such as `repeated_number`.
@@ -175,6 +175,7 @@ The proofs begin with offers and commands that have been read, and end before me
 - **Who is told what.** That covers giving a call each offer for the right side, each command and the right time, noting when a caller has been told of a change, and also the replies, that frames are delivered whole and in order, the limits on a backlog, and that no reply but `code_in_use` reveals another call. Five callers are compared with a model as they dial, redial, talk, fall behind and hang up, while time passes.
 - **What becomes of a waiting frame.** That covers reading `pace` and `got`, age, room, second changes and the end of a call, and that each frame arrives once, in its stream's order, or is reported once. A call of three streams is compared with the same model. On the real server, two paced callers act at once and count their frames, and one reads 1,000 kbit/s of 2,564.
 - **Connections.** That covers reading commands, the form of a code and the order of a `host`'s refusals, keeping each connection to its own call and side, waking at a deadline, slow and silent callers, a full relay and shutdown. These tests run the real server on a simulated network, with callers who act at once, or read at a drawn pace over a network that holds up to two minutes of data, and test/run.stet runs the built one with the largest messages and a hundred calls.
+- **The end of a call.** That covers getting all that you're owed and then `ended`, whatever you go on sending and wherever in a message you stopped, and the limits on how long your connection lasts after that. The ending, the backlog, what's sent and where it stops are drawn. On real sockets, test/run.stet floods an ended call, and slow/silence.stet goes silent for a minute. Run that one by hand, with `PROGRAM=$PWD/tmp/main PORT=9000 stet run slow/silence.stet`.
 
 ## The code
 In src/, offer.stet reads offers, agreement.stet negotiates, budget.stet shares out bandwidth, and call.stet has the rules for changes and labels. exchange.stet holds all the calls, with an outbox.stet for each caller. If they pace, a pacer.stet holds their waiting frames, and pacing.stet is the part of the exchange that runs it. wire.stet has the messages, and talk.stet runs a connection. proofs/agreement.stet has the lemmas about negotiation, samples.tests and model.tests have the two models, and phone.tests plays a slow caller and their network.
