@@ -4,7 +4,7 @@ A TCP relay for two callers whose apps support different formats. It picks the s
     stet build
     tmp/main --listen 127.0.0.1:9000
 
-Calls are kept in memory, and nothing is encrypted.
+Calls are kept in memory. There are no accounts and nothing is encrypted, so anyone who can reach the port may open a call.
 
 ## A call
 Connect twice, as with `nc 127.0.0.1 9000`. Below, `ann>` is what Ann sends and `ann<` is what she gets. Use the code that the relay gives you.
@@ -67,7 +67,7 @@ Anyone who knows a code can host or join under it, including the guest of an ear
 - A range is `16-64` or just `64`, up to 1,000,000,000. A name has 1 to 32 of `a-z 0-9 _ - .`, and means nothing to the relay.
 - An offer has up to 8 streams, each with up to 16 formats, each with up to 8 parameters.
 
-Streams and formats are matched by name, and all their ranges have to overlap. A caller who doesn't name a parameter puts no limit on it. Both are ranked by the sum of their places in the two lists, and the order of the caller who opened or hosted the call settles a tie. Going down the ranking, a stream is kept if its cheapest form still fits the lower limit. Then each kept stream in turn gets its best format and highest rate that leave room for the cheapest forms of those below it.
+Streams and formats are matched by name, and all their ranges have to overlap. A caller who doesn't name a parameter puts no limit on it, so a feature that an old release can't decode needs a format name of its own. Both are ranked by the sum of their places in the two lists, and the order of the caller who opened or hosted the call settles a tie. Going down the ranking, a stream is kept if its cheapest form still fits the lower limit. Then each kept stream in turn gets its best format and highest rate that leave room for the cheapest forms of those below it. So if you want good sound at any price, declare a high minimum for it. A stream that you both offer as `both` is kept in both directions or dropped, since the relay shouldn't pick who's silenced.
 
 An agreement lists its streams in the same way, with your own directions and numbers, one rate, and the range of each parameter that you both allow.
 
@@ -88,9 +88,9 @@ A message is a line of up to 16 KiB. A `frame` line is followed by SIZE bytes, u
 | `ping` | `pong` | |
 | `bye` | `ended bye` | `ended peer_left` |
 
-Begin with `open`, `host` or `join`, and use the rest once one has succeeded. Send a whole message at least once a minute.
+Begin with `open`, `host` or `join`, and use the rest once one has succeeded. Send a whole message at least once a minute. Part of one doesn't count.
 
-**Changes.** A proposal replaces your own offer, and is negotiated against the one that your peer has in force. Only one can be open at a time, and 120 seconds after both callers have been sent it, they get `expired ID`. Read `proposed` before you send a plain `accept ID`, since after a collision the id is your peer's proposal. Switch to a new agreement as soon as you read its `agreed`, and keep the one before for reading. A caller's frames under that one are carried, with its id and its numbers, until 120 seconds after they were sent `agreed`. The relay can't know when you've read a line, so if your network holds more than two minutes of data, you can still miss either deadline. The time that your own messages take to reach it counts too.
+**Changes.** A proposal replaces your own offer, and is negotiated against the one that your peer has in force. It needs an `accept` from both callers, including its proposer. Only one can be open at a time, and 120 seconds after both callers have been sent it, they get `expired ID`. Read `proposed` before you send a plain `accept ID`, since after a collision the id is your peer's proposal. Switch to a new agreement as soon as you read its `agreed`, and keep the one before for reading. A caller's frames under that one are carried, with its id and its numbers, until 120 seconds after they were sent `agreed`. The relay can't know when you've read a line, so if your network holds more than two minutes of data, you can still miss either deadline. The time that your own messages take to reach it counts too.
 
 **Accepting without waiting.** An `accept` may say whose proposal it means, with the word that `proposed` shows you: `you` for your own, and `peer` for your peer's. With the wrong word you get `refused accept no_such_proposal`, and nothing changes. So it's safe to accept your own proposal as you make it, however far behind you are in reading:
 
@@ -109,7 +109,7 @@ A proposal's id is one more than the last in the call. If you guess it wrong, ac
 - `ended WHY` closes the connection. WHY is `bye`, `peer_left`, `bad_command`, `too_long`, `idle`, `full` or `shutdown`.
 
 ## Pacing
-Ordinarily you get every frame that the relay takes, in order, so on a slow line sound runs later and later. To keep the call live, say how much may be on its way to you. The rest waits in the relay, where sound can pass pictures and stale frames can be dropped.
+Ordinarily you get every frame that the relay takes, in order, so on a slow line sound runs later and later, and news of a change waits behind it. To keep the call live, say how much may be on its way to you. The rest waits in the relay, where sound can pass pictures and stale frames can be dropped.
 
     bob> pace 16000 sound=300 picture=300
     bob< paced
