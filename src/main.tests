@@ -434,13 +434,13 @@ test "a slow caller gets their whole backlog before the call's end" {
 }
 
 // Like `with_call`, but bob is on a Phone.
-fn with_slow_bob(scenario: fn(edit Phone)) {
+fn with_slow_bob(scenario: fn(Phone)) {
   with_relay(() => {
-    var bob = Phone()
+    bob = Phone()
     bob.say("join {open("ann")} {old_app}\n")
     expect receive("ann").starts_with("agreed 1 ")
-    expect bob.read(1000).starts_with("agreed 1 ")
-    scenario(edit bob)
+    expect bob.read().starts_with("agreed 1 ")
+    scenario(bob)
   })
 }
 
@@ -448,15 +448,7 @@ test "a slow caller who goes on talking still gets the end of the call" {
   with_slow_bob(bob => {
     payload = "x".repeat(60_000)
     expect last_words("ann", "frame 1 97 60000\n{payload}\nbye\n") == "ended bye\n"
-    var heard = ""
-    while bob.state is :connected {
-      wait(3s)
-      bob.say("ping\n")
-      heard.add(bob.read(16_000))
-    }
-
-    expect heard == "frame 1 96 60000\n{payload}\nended peer_left\n"
-    expect bob.state == :closed
+    expect bob.talk_to_end("ping\n", 16_000, 3s) == "frame 1 96 60000\n{payload}\nended peer_left\n"
   })
 }
 
@@ -491,23 +483,16 @@ test "however a call ends, a caller at any pace gets all that was carried, and a
       }
     }
 
-    var heard = ""
-    for second in 1..200 {
-      wait(1s)
-      if second % ping_seconds == 0 { bob.say("ping\n") }
-      heard.add(bob.read(pace))
-      if bob.state is not :connected { break }
-    }
-
-    expect bob.state == :closed
-    expect heard == "{carried}ended {why}\n"
+    start = Clock.monotonic()
+    expect bob.talk_to_end("ping\n", pace, 1s, ping_seconds) == "{carried}ended {why}\n"
+    expect Clock.monotonic() - start < 200s
   })
 }
 
 test "a caller who's behind in reading is still heard, and can still answer in time" {
   with_slow_bob(bob => {
     _ = send("ann", "propose 64 | sound both, 1 opus 32\naccept 2\n")
-    expect bob.read(1000).starts_with("proposed 2 peer ")
+    expect bob.read().starts_with("proposed 2 peer ")
     _ = flood_bob()
 
     bob.say("frame 1 8 2\nhi\naccept 2\n")
@@ -594,27 +579,16 @@ test "callers who answer as soon as they can always get their change, and lose n
   change_while_behind(backlog, pace, is_bobs_proposal)
 }
 
-// Returns all that has arrived once this much time has passed.
-fn hear(edit caller: Phone, time: Duration = 10ms) -> Text {
-  wait(time)
-  caller.read(1 << 20)
-}
-
-fn hear_backlog(edit caller: Phone) -> Text {
-  more = hear(edit caller)
-  if more.is_empty() { more } else { more + hear_backlog(edit caller) }
-}
-
 // Runs the scenario with ann and bob on Phones, in a call with only sound. He could add a picture.
-fn with_phones(scenario: fn(edit Phone, edit Phone)) {
+fn with_phones(scenario: fn(Phone, Phone)) {
   with_relay(() => {
-    var ann = Phone(), bob = Phone()
+    (ann, bob) = (Phone(), Phone())
     ann.say("open 1000 | sound both, 1 opus 32\n")
-    code = hear(edit ann).trim().trim_prefix("waiting ")
+    code = ann.hear().trim().trim_prefix("waiting ")
     bob.say("join {code} 1000 | sound both, 8 opus 32 | picture both, 9 h264 100-800\n")
-    expect hear(edit ann) == "agreed 1 | sound both, 1 opus 32\n"
-    expect hear(edit bob) == "agreed 1 | sound both, 8 opus 32\n"
-    scenario(edit ann, edit bob)
+    expect ann.hear() == "agreed 1 | sound both, 1 opus 32\n"
+    expect bob.hear() == "agreed 1 | sound both, 8 opus 32\n"
+    scenario(ann, bob)
   })
 }
 
@@ -622,62 +596,62 @@ const propose_lower = "propose 100 | sound both, 7 opus 32\n"
 const propose_picture = "propose 1000 | sound both, 1 opus 32 | picture both, 2 h264 100-800\n"
 
 // Lets time pass, in which the callers ping and are sent nothing else.
-fn stay_on(edit ann: Phone, edit bob: Phone, time: Duration) {
+fn stay_on(ann: Phone, bob: Phone, time: Duration) {
   end = Clock.monotonic() + time
   while Clock.monotonic() < end {
     ann.say("ping\n")
     bob.say("ping\n")
     wait(min(end - Clock.monotonic(), 50s))
-    expect ann.read(1000) == "pong\n" and bob.read(1000) == "pong\n"
+    expect ann.read() == "pong\n" and bob.read() == "pong\n"
   }
 }
 
 // Has bob propose a lower limit, which ann accepts. Returns when they were both sent it.
-fn propose_lower_to_ann(edit ann: Phone, edit bob: Phone) -> MonotonicTime {
+fn propose_lower_to_ann(ann: Phone, bob: Phone) -> MonotonicTime {
   sent_at = Clock.monotonic()
   bob.say(propose_lower)
-  expect hear(edit bob) == "proposed 2 you | sound both, 7 opus 32\n"
+  expect bob.hear() == "proposed 2 you | sound both, 7 opus 32\n"
   ann.say("accept 2\n")
-  expect hear(edit ann) == "proposed 2 peer | sound both, 1 opus 32\naccepted 2\n"
+  expect ann.hear() == "proposed 2 peer | sound both, 1 opus 32\naccepted 2\n"
   sent_at
 }
 
 test "a proposal can be accepted for two minutes" {
   with_phones((ann, bob) => {
-    sent_at = propose_lower_to_ann(edit ann, edit bob)
-    stay_on(edit ann, edit bob, sent_at + each(119s, 119999ms) - Clock.monotonic())
+    sent_at = propose_lower_to_ann(ann, bob)
+    stay_on(ann, bob, sent_at + each(119s, 119999ms) - Clock.monotonic())
     bob.say("accept 2\n")
-    expect hear(edit bob) == "agreed 2 | sound both, 7 opus 32\n"
+    expect bob.hear() == "agreed 2 | sound both, 7 opus 32\n"
   })
 }
 
 test "a proposal expires at two minutes exactly" {
   with_phones((ann, bob) => {
-    sent_at = propose_lower_to_ann(edit ann, edit bob)
-    stay_on(edit ann, edit bob, sent_at + 119999ms - Clock.monotonic())
+    sent_at = propose_lower_to_ann(ann, bob)
+    stay_on(ann, bob, sent_at + 119999ms - Clock.monotonic())
     wait(2ms)
-    expect ann.read(1000) == "expired 2\n" and bob.read(1000) == "expired 2\n"
+    expect ann.read() == "expired 2\n" and bob.read() == "expired 2\n"
     bob.say("frame 1 8 2\nhi\n")
-    expect hear(edit ann) == "frame 1 1 2\nhi\n"
+    expect ann.hear() == "frame 1 1 2\nhi\n"
   })
 }
 
 test "a replaced agreement stops at two minutes exactly" {
   with_phones((ann, bob) => {
-    _ = propose_lower_to_ann(edit ann, edit bob)
+    _ = propose_lower_to_ann(ann, bob)
     sent_at = Clock.monotonic()
     bob.say("accept 2\n")
-    expect hear(edit ann) == "agreed 2 | sound both, 1 opus 32\n"
-    expect hear(edit bob) == "agreed 2 | sound both, 7 opus 32\n"
+    expect ann.hear() == "agreed 2 | sound both, 1 opus 32\n"
+    expect bob.hear() == "agreed 2 | sound both, 7 opus 32\n"
     for time in [119s, 119999ms] {
-      stay_on(edit ann, edit bob, sent_at + time - Clock.monotonic())
+      stay_on(ann, bob, sent_at + time - Clock.monotonic())
       bob.say("frame 1 8 2\nhi\n")
-      expect hear(edit ann, 1ms) == "frame 1 1 2\nhi\n"
+      expect ann.hear(1ms) == "frame 1 1 2\nhi\n"
     }
 
     bob.say("frame 1 8 2\nno\nframe 2 7 2\nhi\n")
-    expect hear(edit bob) == "dropped 1 8 no_such_agreement\n"
-    expect hear(edit ann) == "frame 2 1 2\nhi\n"
+    expect bob.hear() == "dropped 1 8 no_such_agreement\n"
+    expect ann.hear() == "frame 2 1 2\nhi\n"
   })
 }
 
@@ -686,15 +660,15 @@ test "accepting my own proposal by name doesn't accept the one that it collided 
     for_ann = " | sound both, 1 opus 32 | picture both, 2 h264 468\n"
     for_bob = " | sound both, 8 opus 32 | picture both, 9 h264 468\n"
     ann.say("{propose_picture}accept 2 you\n")
-    expect hear(edit ann) == "proposed 2 you{for_ann}accepted 2\n"
+    expect ann.hear() == "proposed 2 you{for_ann}accepted 2\n"
     bob.say("{propose_lower}accept 2 you\n")
-    expect hear(edit bob)
+    expect bob.hear()
       == "proposed 2 peer{for_bob}refused propose collision\nrefused accept no_such_proposal\n"
-    expect hear(edit ann) == ""
+    expect ann.hear() == ""
 
     bob.say("accept 2 peer\n")
-    expect hear(edit ann) == "agreed 2{for_ann}"
-    expect hear(edit bob) == "agreed 2{for_bob}"
+    expect ann.hear() == "agreed 2{for_ann}"
+    expect bob.hear() == "agreed 2{for_bob}"
   })
 }
 
@@ -702,29 +676,29 @@ test "a caller who's far behind can propose and accept without reading anything"
   with_phones((ann, bob) => {
     payload = "x".repeat(50_000)
     ann.say("frame 1 1 50000\n{payload}\n".repeat(8))
-    expect hear(edit ann) == ""
+    expect ann.hear() == ""
     bob.say("{propose_lower}accept 2 you\n")
-    expect hear(edit ann) == "proposed 2 peer | sound both, 1 opus 32\n"
+    expect ann.hear() == "proposed 2 peer | sound both, 1 opus 32\n"
     ann.say("accept 2 peer\n")
-    expect hear(edit ann) == "agreed 2 | sound both, 1 opus 32\n"
+    expect ann.hear() == "agreed 2 | sound both, 1 opus 32\n"
 
     frames = "frame 1 8 50000\n{payload}\n".repeat(8)
     for_bob = " | sound both, 7 opus 32\n"
-    expect hear_backlog(edit bob) == "{frames}proposed 2 you{for_bob}accepted 2\nagreed 2{for_bob}"
+    expect bob.hear_backlog() == "{frames}proposed 2 you{for_bob}accepted 2\nagreed 2{for_bob}"
   })
 }
 
 test "an accept that names the wrong proposal leaves an earlier acceptance standing" {
   with_phones((ann, bob) => {
     bob.say("{propose_lower}accept 2\n")
-    expect hear(edit bob) == "proposed 2 you | sound both, 7 opus 32\naccepted 2\n"
+    expect bob.hear() == "proposed 2 you | sound both, 7 opus 32\naccepted 2\n"
     bob.say("accept 2 peer\naccept 3 you\n")
-    expect hear(edit bob) == "refused accept no_such_proposal\n".repeat(2)
-    expect hear(edit ann) == "proposed 2 peer | sound both, 1 opus 32\n"
+    expect bob.hear() == "refused accept no_such_proposal\n".repeat(2)
+    expect ann.hear() == "proposed 2 peer | sound both, 1 opus 32\n"
 
     ann.say("accept 2\n")
-    expect hear(edit ann) == "agreed 2 | sound both, 1 opus 32\n"
-    expect hear(edit bob) == "agreed 2 | sound both, 7 opus 32\n"
+    expect ann.hear() == "agreed 2 | sound both, 1 opus 32\n"
+    expect bob.hear() == "agreed 2 | sound both, 7 opus 32\n"
   })
 }
 
@@ -753,12 +727,12 @@ fn change_over(line: SlowLine) {
       bob.say("frame {bobs_id} {bobs_number} 5\n{sound}\n")
       wait(line.tick)
 
-      for_ann = ann.read(1 << 20)
+      for_ann = ann.read()
       expect not for_ann.contains("expired")
       expect for_ann.contains("frame {bobs_id} 1 5\n{sound}\n")
       if anns_id == 2 and bobs_id == 2 { return }
 
-      for_bob = network.deliver(edit bob, line.pace * line.tick.ms() / 1000)
+      for_bob = network.deliver(bob, line.pace * line.tick.ms() / 1000)
       if for_ann.contains("proposed 2 ") { ann.say("accept 2\n") }
       if for_bob.contains("proposed 2 ") { bob.say("accept 2\n") }
       if for_ann.contains("agreed 2 ") { anns_id = 2 }
@@ -843,9 +817,9 @@ test "a network that takes nothing for under two minutes costs its caller nothin
     _ = send("ann", "propose 64 | sound both, 1 opus 32\naccept 2\n")
     talk_without_reading(bob, end)
 
-    expect hear_backlog(edit bob) == "{carried}proposed 2 peer | sound both, 8 opus 32\n"
+    expect bob.hear_backlog() == "{carried}proposed 2 peer | sound both, 8 opus 32\n"
     bob.say("accept 2\n")
-    expect hear(edit bob) == "agreed 2 | sound both, 8 opus 32\n"
+    expect bob.hear() == "agreed 2 | sound both, 8 opus 32\n"
   })
 }
 
@@ -888,7 +862,7 @@ test "a caller who closes only their sending side has hung up, and still gets th
     bob.say("ping\n")
     bob.stop_sending()
     expect last_words("ann") == "ended peer_left\n"
-    expect bob.read_to_end(64_000) == "{carried}pong\nended bye\n" and bob.state == :closed
+    expect bob.read_to_end(64_000) == "{carried}pong\nended bye\n"
   })
 }
 
@@ -982,7 +956,7 @@ test "a shutdown doesn't cut a slow caller's frame in two" {
     carried = flood_bob()
     (heard, _) = tasks.all(() => bob.read_to_end(64_000), send_sigterm)
     frames = heard.strip_suffix("ended shutdown\n") else panic("bob wasn't told")
-    expect carried.starts_with("{frames}frame ") and bob.state == :closed
+    expect carried.starts_with("{frames}frame ")
   })
 }
 
@@ -992,30 +966,24 @@ const anns_streams =
 const bobs_streams =
   "6000 | sound both, 7 opus 64 | picture both, 8 h264 100-2500" + " | text both, 9 t140 1"
 
-// Sends a line, and returns what arrives soon after.
-fn ask(edit caller: Phone, line: Str) -> Text {
-  caller.say("{line}\n")
-  hear(edit caller)
+fn open_three_streams(ann: Phone) -> Text {
+  ann.ask("open {anns_streams}\n").trim().trim_prefix("waiting ")
 }
 
-fn open_three_streams(edit ann: Phone) -> Text {
-  ask(edit ann, "open {anns_streams}").trim().trim_prefix("waiting ")
-}
-
-fn join_three_streams(edit ann: Phone, edit bob: Phone, code: Str) {
-  expect ask(edit bob, "join {code} {bobs_streams}").starts_with("agreed 1 ")
-  expect hear(edit ann).starts_with("agreed 1 ")
+fn join_three_streams(ann: Phone, bob: Phone, code: Str) {
+  expect bob.ask("join {code} {bobs_streams}\n").starts_with("agreed 1 ")
+  expect ann.hear().starts_with("agreed 1 ")
 }
 
 // Runs the scenario in a call with sound, picture and text, once bob has sent these settings.
-fn with_pace(settings: Str, scenario: fn(edit Phone, edit Phone)) {
+fn with_pace(settings: Str, scenario: fn(Phone, Phone)) {
   with_relay(() => {
-    var ann = Phone(), bob = Phone()
-    code = open_three_streams(edit ann)
-    join_three_streams(edit ann, edit bob, code)
-    expect ask(edit bob, "pace {settings}") == "paced\n"
-    expect hear(edit ann) == ""
-    scenario(edit ann, edit bob)
+    (ann, bob) = (Phone(), Phone())
+    code = open_three_streams(ann)
+    join_three_streams(ann, bob, code)
+    expect bob.ask("pace {settings}\n") == "paced\n"
+    expect ann.hear() == ""
+    scenario(ann, bob)
   })
 }
 
@@ -1037,43 +1005,43 @@ fn for_bob(names: Str) -> Text { frames(names, 7) }
 test "frames wait for a caller's window, and the most important go first" {
   with_pace("132", (ann, bob) => {
     ann.say(from_ann("p1 p2 p3 t1 s1 s2"))
-    expect hear(edit bob) == "frame 1 8 2\np1\nframe 1 8 2\np2\n"
-    expect ask(edit bob, "ping") == "pong\n"
-    expect ask(edit bob, "got 1") == "frame 1 7 2\ns1\n"
-    expect ask(edit bob, "got 3") == for_bob("s2 p3")
-    expect ask(edit bob, "got 2") == ""
-    expect ask(edit bob, "got 6") == "refused got too_many\n"
-    expect ask(edit bob, "got {"9".repeat(30)}") == "refused got too_many\n"
-    expect ask(edit bob, "got 5") == for_bob("t1")
-    expect hear(edit ann) == ""
+    expect bob.hear() == "frame 1 8 2\np1\nframe 1 8 2\np2\n"
+    expect bob.ask("ping\n") == "pong\n"
+    expect bob.ask("got 1\n") == "frame 1 7 2\ns1\n"
+    expect bob.ask("got 3\n") == for_bob("s2 p3")
+    expect bob.ask("got 2\n") == ""
+    expect bob.ask("got 6\n") == "refused got too_many\n"
+    expect bob.ask("got {"9".repeat(30)}\n") == "refused got too_many\n"
+    expect bob.ask("got 5\n") == for_bob("t1")
+    expect ann.hear() == ""
   })
 }
 
 test "a frame goes as soon as less than the window is on its way" {
   with_pace("133", (ann, bob) => {
     ann.say(from_ann("p1 p2 p3 t1 s1 s2"))
-    expect hear(edit bob) == for_bob("p1 p2 p3")
+    expect bob.hear() == for_bob("p1 p2 p3")
   })
 }
 
 test "a host may pace before anyone joins, a bad pace changes nothing, and the end sends all" {
   with_relay(() => {
-    var ann = Phone(), bob = Phone()
-    code = open_three_streams(edit ann)
-    expect ask(edit ann, "got 0") == "refused got not_paced\n"
-    expect ask(edit ann, "pace 1000000 screen=60000") == "paced\n"
-    join_three_streams(edit ann, edit bob, code)
+    (ann, bob) = (Phone(), Phone())
+    code = open_three_streams(ann)
+    expect ann.ask("got 0\n") == "refused got not_paced\n"
+    expect ann.ask("pace 1000000 screen=60000\n") == "paced\n"
+    join_three_streams(ann, bob, code)
 
-    expect ask(edit bob, "pace 1") == "paced\n"
+    expect bob.ask("pace 1\n") == "paced\n"
     for bad in [
       "", " 0", " 1000001", " 9 sound", " 9 sound=0", " 9 sound=60001", " 9 sound=5 sound=5",
     ] {
-      expect ask(edit bob, "pace{bad}") == "refused pace bad_pace\n"
+      expect bob.ask("pace{bad}\n") == "refused pace bad_pace\n"
     }
 
     ann.say(from_ann("p1 p2 s1") + "bye\n")
-    expect hear(edit bob) == for_bob("p1 s1 p2") + "ended peer_left\n"
-    expect hear(edit ann) == "ended bye\n"
+    expect bob.hear() == for_bob("p1 s1 p2") + "ended peer_left\n"
+    expect ann.hear() == "ended bye\n"
   })
 }
 
@@ -1086,75 +1054,75 @@ test "pace and got aren't commands until a caller has dialed" {
 test "a caller who ends the call themselves still gets their waiting frames" {
   with_pace("1", (ann, bob) => {
     ann.say(from_ann("p1 t1 s1"))
-    expect hear(edit bob) == for_bob("p1")
+    expect bob.hear() == for_bob("p1")
     (line, why) = each(("bye", "bye"), ("got one", "bad_command"))
-    expect ask(edit bob, line) == for_bob("s1 t1") + "ended {why}\n"
+    expect bob.ask("{line}\n") == for_bob("s1 t1") + "ended {why}\n"
   })
 }
 
 test "a shutdown discards waiting frames" {
   with_pace("1", (ann, bob) => {
     ann.say(from_ann("p1 p2"))
-    expect hear(edit bob) == for_bob("p1")
+    expect bob.hear() == for_bob("p1")
     send_sigterm()
-    expect hear(edit bob) == "ended shutdown\n" and hear(edit ann) == "ended shutdown\n"
+    expect bob.hear() == "ended shutdown\n" and ann.hear() == "ended shutdown\n"
   })
 }
 
 // Bob proposes a call with no picture, and both accept. Returns what ann hears after `agreed`.
-fn lower(edit ann: Phone, edit bob: Phone, id: Int) -> Text {
+fn lower(ann: Phone, bob: Phone, id: Int) -> Text {
   anns = " | sound both, 1 opus 64 | text both, 3 t140 1\n"
   bobs = " | sound both, 4 opus 64 | text both, 5 t140 1\n"
-  expect ask(edit bob, "propose 200{bobs}accept {id}") == "proposed {id} you{bobs}accepted {id}\n"
-  heard = ask(edit ann, "accept {id}")
-  expect hear(edit bob) == "agreed {id}{bobs}"
+  expect bob.ask("propose 200{bobs}accept {id}\n") == "proposed {id} you{bobs}accepted {id}\n"
+  heard = ann.ask("accept {id}\n")
+  expect bob.hear() == "agreed {id}{bobs}"
   heard.strip_prefix("proposed {id} peer{anns}agreed {id}{anns}") else panic("ann heard {heard}")
 }
 
 // Leaves p1, s2 and t1 waiting under agreement 1, and s3 under agreement 2.
-fn wait_through_change(edit ann: Phone, edit bob: Phone) {
+fn wait_through_change(ann: Phone, bob: Phone) {
   ann.say(from_ann("s1 p1 s2 t1"))
-  expect hear(edit bob) == for_bob("s1")
-  expect lower(edit ann, edit bob, 2) == ""
-  expect ask(edit ann, "frame 2 1 2\ns3") == ""
+  expect bob.hear() == for_bob("s1")
+  expect lower(ann, bob, 2) == ""
+  expect ann.ask("frame 2 1 2\ns3\n") == ""
 }
 
 test "a change passes waiting frames, which keep their labels however long they wait" {
   with_pace("1", (ann, bob) => {
-    wait_through_change(edit ann, edit bob)
-    stay_on(edit ann, edit bob, each(0s, 3m))
-    expect ask(edit bob, "got 1") == "frame 1 7 2\ns2\n"
-    expect ask(edit bob, "got 2") == "frame 2 4 2\ns3\n"
-    expect ask(edit bob, "got 3") == "frame 1 9 2\nt1\n"
-    expect ask(edit bob, "got 4") == "frame 1 8 2\np1\n"
+    wait_through_change(ann, bob)
+    stay_on(ann, bob, each(0s, 3m))
+    expect bob.ask("got 1\n") == "frame 1 7 2\ns2\n"
+    expect bob.ask("got 2\n") == "frame 2 4 2\ns3\n"
+    expect bob.ask("got 3\n") == "frame 1 9 2\nt1\n"
+    expect bob.ask("got 4\n") == "frame 1 8 2\np1\n"
   })
 }
 
 test "a second change drops the waiting frames of the agreement before last" {
   with_pace("1", (ann, bob) => {
-    wait_through_change(edit ann, edit bob)
-    expect lower(edit ann, edit bob, 3)
+    wait_through_change(ann, bob)
+    expect lower(ann, bob, 3)
       == [2, 1, 3].map(number => "dropped 1 {number} no_such_agreement\n").join("")
-    expect ask(edit bob, "got 1") == "frame 2 4 2\ns3\n"
-    expect ask(edit bob, "got 2") == ""
+    expect bob.ask("got 1\n") == "frame 2 4 2\ns3\n"
+    expect bob.ask("got 2\n") == ""
   })
 }
 
 test "when the relay is out of room, less important frames give way" {
   with_pace("1", (ann, bob) => {
     ann.say(from_ann("p1"))
-    expect hear(edit bob) == for_bob("p1")
+    expect bob.hear() == for_bob("p1")
     payloads = List.filled_by(9, i => "{i}".pad_end(65_536))
     for i, payload in payloads {
-      reply = ask(edit ann, "frame 1 2 65536\n{payload}")
+      reply = ann.ask("frame 1 2 65536\n{payload}\n")
       expect reply == if i < 8 { "" } else { "dropped 1 2 congested\n" }
     }
 
-    expect ask(edit ann, "frame 1 3 2\nt1") == "dropped 1 3 congested\n"
-    expect ask(edit ann, "frame 1 1 2\ns1") == "dropped 1 2 congested\n"
-    expect ask(edit bob, "got 1") == for_bob("s1")
+    expect ann.ask("frame 1 3 2\nt1\n") == "dropped 1 3 congested\n"
+    expect ann.ask("frame 1 1 2\ns1\n") == "dropped 1 2 congested\n"
+    expect bob.ask("got 1\n") == for_bob("s1")
     bob.say("got 2\n")
-    expect hear_backlog(edit bob) == "frame 1 8 65536\n{payloads[1]}\n"
+    expect bob.hear_backlog() == "frame 1 8 65536\n{payloads[1]}\n"
   })
 }
 
@@ -1166,15 +1134,15 @@ test "a frame is dropped as soon as it's late, though nothing else is happening"
   with_pace("1 sound=200 picture=500", (ann, bob) => {
     start = Clock.monotonic()
     ann.say(from_ann("s1 p1 s2 t1"))
-    expect hear(edit bob) == for_bob("s1")
+    expect bob.hear() == for_bob("s1")
     for (time, number) in [(200ms, 1), (500ms, 2)] {
-      expect hear(edit ann, start + time + round_trip - 1ms - Clock.monotonic()) == ""
-      expect hear(edit ann, 1ms) == "dropped 1 {number} late\n"
+      expect ann.hear(start + time + round_trip - 1ms - Clock.monotonic()) == ""
+      expect ann.hear(1ms) == "dropped 1 {number} late\n"
     }
 
     wait(start + 5s - Clock.monotonic())
-    expect ask(edit bob, "got 1") == for_bob("t1")
-    expect hear(edit ann) == ""
+    expect bob.ask("got 1\n") == for_bob("t1")
+    expect ann.hear() == ""
   })
 }
 
@@ -1182,18 +1150,18 @@ test "a frame can go until the moment that it's late" {
   with_pace("1 sound=200 picture=500", (ann, bob) => {
     (time, next) = each((199ms, "s2"), (200ms, "p1"))
     ann.say(from_ann("s1 p1 s2 t1"))
-    expect hear(edit bob, time) == for_bob("s1")
-    expect ask(edit bob, "got 1") == for_bob(next)
+    expect bob.hear(time) == for_bob("s1")
+    expect bob.ask("got 1\n") == for_bob(next)
   })
 }
 
 test "a later pace applies to the frames that are waiting" {
   with_pace("1", (ann, bob) => {
     ann.say(from_ann("p1 p2 t1"))
-    expect hear(edit bob, 1s) == for_bob("p1")
-    expect ask(edit bob, "pace 1000 picture=500") == "paced\n" + for_bob("t1")
-    expect hear(edit ann) == "dropped 1 2 late\n"
-    expect ask(edit bob, "got 2") == ""
+    expect bob.hear(1s) == for_bob("p1")
+    expect bob.ask("pace 1000 picture=500\n") == "paced\n" + for_bob("t1")
+    expect ann.hear() == "dropped 1 2 late\n"
+    expect bob.ask("got 2\n") == ""
   })
 }
 
@@ -1201,22 +1169,22 @@ test "a later pace can bring a frame's limit forward, or take it away" {
   with_pace("1 sound=200 picture=5000", (ann, bob) => {
     start = Clock.monotonic()
     ann.say(from_ann("t1 s1 p1"))
-    expect hear(edit bob) == for_bob("t1")
-    expect ask(edit bob, "pace 1 picture=100") == "paced\n"
-    expect hear(edit ann, start + 99ms + round_trip - Clock.monotonic()) == ""
-    expect hear(edit ann, 1ms) == "dropped 1 2 late\n"
-    expect hear(edit ann, 10s) == ""
-    expect ask(edit bob, "got 1") == for_bob("s1")
+    expect bob.hear() == for_bob("t1")
+    expect bob.ask("pace 1 picture=100\n") == "paced\n"
+    expect ann.hear(start + 99ms + round_trip - Clock.monotonic()) == ""
+    expect ann.hear(1ms) == "dropped 1 2 late\n"
+    expect ann.hear(10s) == ""
+    expect bob.ask("got 1\n") == for_bob("s1")
   })
 }
 
 test "a caller whose full outbox stops their commands is heard again once its frames are late" {
   with_pace("1 picture=5000", (ann, bob) => {
     ann.say("frame 1 2 65536\n{"x".repeat(65_536)}\n".repeat(9))
-    expect hear(edit ann) == ""
+    expect ann.hear() == ""
     bob.say("ping\n".repeat(5000) + "frame 1 7 2\nhi\n")
-    expect hear(edit ann, 4s) == ""
-    expect hear(edit ann, 1s) == "dropped 1 2 late\n".repeat(8) + "frame 1 1 2\nhi\n"
+    expect ann.hear(4s) == ""
+    expect ann.hear(1s) == "dropped 1 2 late\n".repeat(8) + "frame 1 1 2\nhi\n"
   })
 }
 
@@ -1241,11 +1209,11 @@ test "a caller who reads 1,000 kbit/s of 2,564 gets all sound and news within ha
         bob.say("propose 200 | sound both, 4 opus 64 | text both, 5 t140 1\n")
       }
 
-      for line in hear(edit ann, 20ms).lines() {
+      for line in ann.hear(20ms).lines() {
         if line == "dropped 1 2 late" { late += 1 } else { expect line.starts_with("proposed 2 ") }
       }
 
-      for line in network.deliver(edit bob, 2500).lines() {
+      for line in network.deliver(bob, 2500).lines() {
         if line.starts_with("proposed 2 ") { proposed_at = ms + 20 }
         (number, sent_at) = stamp_in(line) else continue
         if number == 1 {
@@ -1301,7 +1269,7 @@ fn App.make(edit self, move: Move) {
 fn App.read(edit self) -> Bool {
   wait(5ms)
   var on_its_way = 0
-  text = @network.deliver(edit @phone, 1 << 20)
+  text = @network.deliver(@phone, 1 << 20)
   for line in text.lines() {
     if stamp_in(line) is some((number, stamp)) {
       expect on_its_way < @window
@@ -1328,15 +1296,15 @@ test "when paced callers act at once, each frame arrives once and in order, or i
 ) {
   window = if is_wide { 200_000 } else { 100 }
   with_relay(() => {
-    var ann = Phone(), bob = Phone()
-    code = open_three_streams(edit ann)
-    join_three_streams(edit ann, edit bob, code)
+    (ann, bob) = (Phone(), Phone())
+    code = open_three_streams(ann)
+    join_three_streams(ann, bob, code)
     var apps = [
       App { phone: ann, offered: anns_streams, sound_number: 1, window },
       App { phone: bob, offered: bobs_streams, sound_number: 7, window },
     ]
 
-    for edit app in apps { expect ask(edit app.phone, "pace {window}") == "paced\n" }
+    for app in apps { expect app.phone.ask("pace {window}\n") == "paced\n" }
     tasks.each(edit apps, (i, app) => {
       for some_moves in moves[i] {
         for move in some_moves { app.make(move) }
@@ -1483,8 +1451,8 @@ fn part(take phone: Phone, parting: Parting) -> Phone? {
 test "however a call ends, its code is free at once, and its connections leave the next one alone" {
   with_relay(() => {
     host_as_ann()
-    var bob = Phone()
-    expect ask(edit bob, "join {own_code} {bobs_sound}") == agreed_for_bob
+    bob = Phone()
+    expect bob.ask("join {own_code} {bobs_sound}\n") == agreed_for_bob
     expect receive("ann") == agreed_for_ann
     wait(30s)
     backlog = "frame 1 111 60000\n{"x".repeat(60_000)}\n".repeat(each(0, 4))
@@ -1504,8 +1472,8 @@ test "however a call ends, its code is free at once, and its connections leave t
 
 test "a host who gives up waiting frees their code too" {
   with_relay(() => {
-    var ann = Phone()
-    expect ask(edit ann, "host {own_code} {anns_sound}") == "waiting {own_code}\n"
+    ann = Phone()
+    expect ann.ask("host {own_code} {anns_sound}\n") == "waiting {own_code}\n"
     wait(30s)
     lingering = part(ann, each(Parting.all))
     wait(10ms)
@@ -1517,7 +1485,7 @@ test "a host who gives up waiting frees their code too" {
 
 test "so does a caller who's cut off for never reading" {
   with_relay(() => {
-    var bob = Phone()
+    bob = Phone()
     host_as_ann()
     bob.say("join {own_code} {bobs_sound}\n")
     expect receive("ann") == agreed_for_ann
@@ -1532,9 +1500,9 @@ test "so does a caller who's cut off for never reading" {
 // The old bob is told of his call's proposal 2 while the new call has one of its own.
 test "a caller who's still reading an ended call gets all of it, and has no say in the next" {
   with_relay(() => {
-    var bob = Phone()
+    bob = Phone()
     host_as_ann()
-    expect ask(edit bob, "join {own_code} {bobs_sound}") == agreed_for_bob
+    expect bob.ask("join {own_code} {bobs_sound}\n") == agreed_for_bob
     payload = "x".repeat(60_000)
     _ = last_words(
       "ann",
@@ -1590,22 +1558,22 @@ const anns_picture = "6000 | picture both, 2 h264 100-2500"
 const bobs_picture = "6000 | picture both, 8 h264 100-2500"
 
 // Runs the scenario with ann and bob on Phones, in a call with only a picture.
-fn with_picture_call(scenario: fn(edit Phone, edit Phone)) {
+fn with_picture_call(scenario: fn(Phone, Phone)) {
   with_relay(() => {
-    var ann = Phone(), bob = Phone()
-    expect ask(edit ann, "host {own_code} {anns_picture}") == "waiting {own_code}\n"
-    expect ask(edit bob, "join {own_code} {bobs_picture}").starts_with("agreed 1 ")
-    expect hear(edit ann).starts_with("agreed 1 ")
-    scenario(edit ann, edit bob)
+    (ann, bob) = (Phone(), Phone())
+    expect ann.ask("host {own_code} {anns_picture}\n") == "waiting {own_code}\n"
+    expect bob.ask("join {own_code} {bobs_picture}\n").starts_with("agreed 1 ")
+    expect ann.hear().starts_with("agreed 1 ")
+    scenario(ann, bob)
   })
 }
 
 // Has ann send large pictures, none of which is dropped. Returns them as bob should get them.
-fn send_pictures(edit ann: Phone, count: Int = 8) -> Text {
+fn send_pictures(ann: Phone, count: Int = 8) -> Text {
   var pictures = ""
   for i in 0..count {
     payload = "{i}".pad_end(60_000)
-    expect ask(edit ann, "frame 1 2 60000\n{payload}") == ""
+    expect ann.ask("frame 1 2 60000\n{payload}\n") == ""
     pictures.add("frame 1 8 60000\n{payload}\n")
   }
 
@@ -1615,12 +1583,12 @@ fn send_pictures(edit ann: Phone, count: Int = 8) -> Text {
 fn bobs_frame(size: Int) -> Text { "frame 1 8 {size}\n{"b".repeat(size)}\n" }
 
 // Lets time pass in which ann pings every 20 s. Returns what she hears besides the replies.
-fn keep_pinging(edit ann: Phone, time: Duration) -> Text {
+fn keep_pinging(ann: Phone, time: Duration) -> Text {
   end = Clock.monotonic() + time
   var heard = ""
   while Clock.monotonic() < end {
     ann.say("ping\n")
-    heard.add(hear(edit ann, min(end - Clock.monotonic(), 20s)))
+    heard.add(ann.hear(min(end - Clock.monotonic(), 20s)))
   }
 
   heard.replace("pong\n", "")
@@ -1628,48 +1596,48 @@ fn keep_pinging(edit ann: Phone, time: Duration) -> Text {
 
 test "an app that sends and reads in one blocking loop gets its backlog after either's bye" {
   with_picture_call((ann, bob) => {
-    if each(false, true) { expect ask(edit bob, "pace 16000") == "paced\n" }
-    pictures = send_pictures(edit ann)
+    if each(false, true) { expect bob.ask("pace 16000\n") == "paced\n" }
+    pictures = send_pictures(ann)
     (anns_end, bobs_end) = each(("bye", "peer_left"), ("peer_left", "bye"))
     if anns_end == "bye" { ann.say("bye\n") } else { bob.say("bye\n") }
 
     start = Clock.monotonic()
     expect bob.talk_to_end(bobs_frame(25_000), 2500, 100ms) == "{pictures}ended {bobs_end}\n"
     expect Clock.monotonic() - start < 20s
-    expect hear(edit ann) == "ended {anns_end}\n"
+    expect ann.hear() == "ended {anns_end}\n"
   })
 }
 
 test "it gets its backlog after a stall, whether or not the call was already over" {
   with_picture_call((ann, bob) => {
-    pictures = send_pictures(edit ann)
+    pictures = send_pictures(ann)
     (anns_end, bobs_end) = each(("peer_left", "idle"), ("bye", "peer_left"))
     if anns_end == "bye" { ann.say("bye\n") }
-    expect keep_pinging(edit ann, 65s) == "ended {anns_end}\n"
+    expect keep_pinging(ann, 65s) == "ended {anns_end}\n"
     expect bob.talk_to_end(bobs_frame(10_000), 1000, 40ms) == "{pictures}ended {bobs_end}\n"
   })
 }
 
 test "it gets its backlog after a mistake of its own" {
   with_picture_call((ann, bob) => {
-    pictures = send_pictures(edit ann)
+    pictures = send_pictures(ann)
     why = each("bad_command", "too_long")
     bob.say(if why == "too_long" { bobs_frame(65_537) } else { "hello\n" })
     expect bob.talk_to_end(bobs_frame(10_000), 1000, 40ms) == "{pictures}ended {why}\n"
-    expect hear(edit ann) == "ended peer_left\n"
+    expect ann.hear() == "ended peer_left\n"
   })
 }
 
 test "a caller who sends after the end and never reads is cut off, and stays out of the next call" {
   with_picture_call((ann, bob) => {
     start = Clock.monotonic()
-    _ = send_pictures(edit ann)
-    expect ask(edit ann, "bye") == "ended bye\n"
+    _ = send_pictures(ann)
+    expect ann.ask("bye\n") == "ended bye\n"
     host_as_ann()
     join_as_bob(guest: "cy")
 
-    _ = tasks.cancel_when(
-      () => bob.talk_to_end(bobs_frame(10_000), 0, 40ms),
+    tasks.cancel_when(
+      () => bob.talk_until_cut_off(bobs_frame(10_000), 40ms),
       () => {
         while tasks.sleep(25s) is :woke {
           for caller in ["ann", "cy"] { expect send(caller, "ping\n") == "pong\n" }
@@ -1709,7 +1677,7 @@ table LastStraw       | for_ann: Str | for_bob: Str {
   bobs_silence        | "peer_left"  | "idle"
 }
 
-fn LastStraw.end_call(self, edit ann: Phone, bob: Phone) {
+fn LastStraw.end_call(self, ann: Phone, bob: Phone) {
   match self {
     :anns_bye => ann.say("bye\n")
     :anns_close => ann.stop_sending()
@@ -1721,10 +1689,10 @@ fn LastStraw.end_call(self, edit ann: Phone, bob: Phone) {
     :bobs_bye => bob.say("bye\n")
     :bobs_nonsense => bob.say("hello\n")
     :bobs_long_line => bob.say("x".repeat(17 << 10))
-    :bobs_silence => expect keep_pinging(edit ann, 59s) == ""
+    :bobs_silence => expect keep_pinging(ann, 59s) == ""
   }
 
-  expect hear(edit ann, 1s) == "ended {@for_ann}\n"
+  expect ann.hear(1s) == "ended {@for_ann}\n"
 }
 
 type PictureCount = Int where 0 <= it <= 8
@@ -1739,19 +1707,19 @@ test "however a call ends, and whatever a caller sends after that, they get all 
   pace: BytesPerSecond,
 ) {
   with_picture_call((ann, bob) => {
-    if is_paced { expect ask(edit bob, "pace 100000") == "paced\n" }
+    if is_paced { expect bob.ask("pace 100000\n") == "paced\n" }
 
     // His network may take no more until he has read all that it holds, and has two minutes to.
     must_read_at = Clock.monotonic() + 2m - 1s * (phone.socket_size.ceil_div(pace) + 1)
-    pictures = send_pictures(edit ann, backlog)
-    end.end_call(edit ann, bob)
+    pictures = send_pictures(ann, backlog)
+    end.end_call(ann, bob)
     wait(min(1s * stall, must_read_at - Clock.monotonic()))
 
     var heard = bob.talk_to_end(noise.text(), pace, 1s)
-    expect heard.ends_with("ended {end.for_bob}\n") and bob.state == :closed
+    expect heard.ends_with("ended {end.for_bob}\n")
     if end is :anns_bye_while_full { heard = heard.replace("pong\n", "") }
     expect heard == "{pictures}ended {end.for_bob}\n"
-    expect hear(edit ann) == ""
+    expect ann.hear() == ""
     host_as_ann()
   })
 }
@@ -1761,21 +1729,21 @@ test "nothing that a caller sends after the end keeps their connection beyond th
   with_picture_call((ann, bob) => {
     (backlog, limit) = each((0, 4m), (8, 2m))
     start = Clock.monotonic()
-    _ = send_pictures(edit ann, backlog)
+    _ = send_pictures(ann, backlog)
     bob.say("hello\n")
-    _ = bob.talk_to_end(each(Noise.all).text(), 0, 1s)
+    bob.talk_until_cut_off(each(Noise.all).text(), 1s)
     expect limit <= Clock.monotonic() - start < limit + 3s
   })
 }
 
 test "nor does it hold up a shutdown" {
   with_picture_call((ann, bob) => {
-    _ = send_pictures(edit ann, each(0, 2, 8))
-    each(LastStraw.anns_bye, LastStraw.bobs_nonsense).end_call(edit ann, bob)
+    _ = send_pictures(ann, each(0, 2, 8))
+    each(LastStraw.anns_bye, LastStraw.bobs_nonsense).end_call(ann, bob)
     noise = each(Noise.frames, Noise.endless_line).text()
     since = checkpoint()
     (_, time) = tasks.all(
-      () => bob.talk_to_end(noise, 0, 100ms),
+      () => bob.talk_until_cut_off(noise, 100ms),
       () => {
         wait(1s)
         start = Clock.monotonic()
@@ -1799,25 +1767,25 @@ fn trail_off(bob: Phone, text: Str) {
 test "a paced caller who goes silent partway through a message gets their waiting frames" {
   with_pace("1", (ann, bob) => {
     ann.say("frame 1 3 2\nhi\n".repeat(5))
-    expect hear(edit bob) == "frame 1 9 2\nhi\n"
+    expect bob.hear() == "frame 1 9 2\nhi\n"
     trail_off(bob, each("ping\nframe 1 9 5\nhe", "ping\npi"))
-    expect keep_pinging(edit ann, 59s) == ""
-    expect hear(edit bob) == "pong\n"
-    expect hear(edit bob, 1s) == "frame 1 9 2\nhi\n".repeat(4) + "ended idle\n"
-    expect hear(edit ann) == "ended peer_left\n"
+    expect keep_pinging(ann, 59s) == ""
+    expect bob.hear() == "pong\n"
+    expect bob.hear(1s) == "frame 1 9 2\nhi\n".repeat(4) + "ended idle\n"
+    expect ann.hear() == "ended peer_left\n"
   })
 }
 
 test "one who's behind gets their backlog, and their code is free after a minute" {
   with_picture_call((ann, bob) => {
-    pictures = send_pictures(edit ann)
+    pictures = send_pictures(ann)
     trail_off(bob, "ping\nframe 1 8 5\nhe")
-    expect keep_pinging(edit ann, 59s) == ""
-    expect hear(edit ann, 1s) == "ended peer_left\n"
+    expect keep_pinging(ann, 59s) == ""
+    expect ann.hear(1s) == "ended peer_left\n"
     wait(2s)
     host_as_ann()
     wait(8s)
-    expect hear_backlog(edit bob) == "{pictures}pong\nended idle\n"
+    expect bob.hear_backlog() == "{pictures}pong\nended idle\n"
   })
 }
 
@@ -1836,19 +1804,19 @@ test "wherever in a message a caller stops, their call ends on time and they get
   message = if is_frame { bobs_frame(65_536) } else { "ping".pad_end(16 << 10) + "\n" }
   begun = message.first_bytes(min(sent, message.size - 1))
   with_picture_call((ann, bob) => {
-    if is_paced { expect ask(edit bob, "pace 100000") == "paced\n" }
-    pictures = send_pictures(edit ann, backlog)
+    if is_paced { expect bob.ask("pace 100000\n") == "paced\n" }
+    pictures = send_pictures(ann, backlog)
     idle_at = Clock.monotonic() + 60s
     trail_off(bob, bobs_frame(1) + if pause is none { begun } else { begun[..begun.size - 1] })
-    expect hear(edit ann) == "frame 1 2 1\nb\n"
+    expect ann.hear() == "frame 1 2 1\nb\n"
     if pause is some(seconds) {
-      expect keep_pinging(edit ann, 1s * seconds) == ""
+      expect keep_pinging(ann, 1s * seconds) == ""
       bob.say(begun.last_bytes(1))
     }
 
     (anns_end, bobs_end) = match sequel {
       :silence => {
-        expect keep_pinging(edit ann, idle_at - Clock.monotonic()) == ""
+        expect keep_pinging(ann, idle_at - Clock.monotonic()) == ""
         ("peer_left", "idle")
       }
       :bobs_close => {
@@ -1861,39 +1829,39 @@ test "wherever in a message a caller stops, their call ends on time and they get
       }
     }
 
-    expect hear(edit ann, 100ms) == "ended {anns_end}\n"
+    expect ann.hear(100ms) == "ended {anns_end}\n"
     host_as_ann()
     wait(idle_at + 50s - Clock.monotonic())
-    expect bob.read_to_end(64_000) == "{pictures}ended {bobs_end}\n" and bob.state == :closed
+    expect bob.read_to_end(64_000) == "{pictures}ended {bobs_end}\n"
   })
 }
 
 test "a shutdown ends within its limit, wherever a stalled caller stopped" {
   with_picture_call((ann, bob) => {
-    _ = send_pictures(edit ann)
+    _ = send_pictures(ann)
     ann.say(each("", "pi"))
     bob.say(each("", "frame 1 8 5\nhe", "ping\n".repeat(12_000)))
     wait(1s)
     start = Clock.monotonic()
     send_sigterm()
     expect Clock.monotonic() - start <= 6s
-    expect hear(edit ann) == "ended shutdown\n"
+    expect ann.hear() == "ended shutdown\n"
   })
 }
 
 test "a host who loses her network while she waits gets her code back after a minute" {
   with_relay(() => {
-    var lost = Phone(), ann = Phone()
+    (lost, ann) = (Phone(), Phone())
     dial = "host {own_code} {anns_picture}"
-    expect ask(edit lost, dial) == "waiting {own_code}\n"
+    expect lost.ask("{dial}\n") == "waiting {own_code}\n"
     for second in 7..=63 by 7 {
       wait(7s)
-      expect ask(edit ann, dial)
+      expect ann.ask("{dial}\n")
         == if second <= 56 { "refused host code_in_use\n" } else { "waiting {own_code}\n" }
     }
 
     expect send("bob", "join {own_code} {bobs_picture}\n").starts_with("agreed 1 ")
-    expect hear(edit ann).starts_with("agreed 1 ")
+    expect ann.hear().starts_with("agreed 1 ")
   })
 }
 
@@ -1913,15 +1881,16 @@ test "on a line that's too slow for the pictures, text only gets through if it's
   with_relay(() => {
     (picture, text) = (" | picture both, 2 h264 100-2500", " | text both, 3 t140 1")
     (streams, expected) = each((text + picture, 15), (picture + text, 0))
-    var ann = Phone(), bob = Phone(), network = Network(0), count = 0, texts = 0
-    _ = ask(edit ann, "host {own_code} 6000{streams}")
-    _ = ask(edit bob, "join {own_code} 6000{streams}")
-    expect ask(edit bob, "pace 16000 sound=300 picture=300") == "paced\n"
+    (ann, bob) = (Phone(), Phone())
+    var network = Network(0), count = 0, texts = 0
+    _ = ann.ask("host {own_code} 6000{streams}\n")
+    _ = bob.ask("join {own_code} 6000{streams}\n")
+    expect bob.ask("pace 16000 sound=300 picture=300\n") == "paced\n"
     for ms in 0..15_000 by 20 {
       ann.say(stamped(1, 2, ms, 6250))
       if ms % 1000 == 500 { ann.say(stamped(1, 3, ms, 20)) }
-      _ = hear(edit ann, 20ms)
-      for line in network.deliver(edit bob, 2500).lines() {
+      _ = ann.hear(20ms)
+      for line in network.deliver(bob, 2500).lines() {
         (number, _) = stamp_in(line) else continue
         if number == 3 { texts += 1 }
         count += 1

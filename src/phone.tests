@@ -1,55 +1,100 @@
-// A caller on a socket of their own, who reads only when a test says so. A scene's named
-// connections read all that has arrived whenever they send, so they can't play a slow caller.
+// A caller on a socket of their own, who reads only when a test says so. Finding that the
+// connection was reset fails the test, unless a method says otherwise.
 import net
 import tasks
+import server/scenarios { wait }
 
-pub type Phone { socket: net.Conn, pub readonly state: State = :connected }
-
-pub type State = connected | closed | reset
+pub type Phone { socket: net.Conn }
 
 pub fn Phone.new() -> Phone {
   Phone { socket: net.connect("127.0.0.1", 8090) catch e { panic("{e}") } }
 }
 
-pub fn Phone.say(self, text: Str) { _ = Net.write(@socket, text) }
+pub fn Phone.say(self, bytes: [u8]) { _ = Net.write(@socket, bytes) }
 
 pub fn Phone.stop_sending(self) { Net.shutdown(@socket) }
 
 pub fn Phone.reset_on_close(self) { Net.reset_on_close(@socket) }
 
-// Returns up to `max_bytes` of what has arrived, without waiting.
-pub fn Phone.read(edit self, max_bytes: Int) -> Text {
-  var bytes = List<u8>()
-  while @state is :connected and bytes.size < max_bytes {
-    match Net.read_some(@socket, edit bytes, max_bytes - bytes.size) {
+type State = connected | closed | reset
+
+// Adds up to `max_bytes` of what has arrived to `bytes`, without waiting.
+fn Phone.read_into(self, edit bytes: List<u8>, max_bytes: Int) -> State {
+  end = bytes.size + max_bytes
+  while bytes.size < end {
+    match Net.read_some(@socket, edit bytes, end - bytes.size) {
       :ok(0) => break
       :ok(_) => {}
-      :closed => @state = :closed
-      :broken => @state = :reset
+      :closed => return :closed
+      :broken => return :reset
     }
   }
 
+  :connected
+}
+
+const everything = 1 << 20
+
+// Returns up to `max_bytes` of what has arrived, without waiting.
+pub fn Phone.read(self, max_bytes: Int = everything) -> Text {
+  var bytes = List<u8>()
+  expect @read_into(edit bytes, max_bytes) != :reset
   bytes.utf8_lossy()
 }
 
-// Reads at this many bytes a second until the connection ends.
-pub fn Phone.read_to_end(edit self, pace: Int) -> Text {
-  var text = ""
-  while @state is :connected and tasks.sleep(1s) is :woke { text.add(@read(pace)) }
+// Long enough for any reply, since the relay's work takes no simulated time.
+const moment = 10ms
 
-  text
+// Returns all that has arrived once this much time has passed.
+pub fn Phone.hear(self, time: Duration = moment) -> Text {
+  wait(time)
+  @read()
+}
+
+// Returns all that arrives until the relay has gone quiet.
+pub fn Phone.hear_backlog(self) -> Text {
+  more = @hear()
+  if more.is_empty() { more } else { more + @hear_backlog() }
+}
+
+// Sends the bytes, and returns what arrives soon after.
+pub fn Phone.ask(self, bytes: [u8]) -> Text {
+  @say(bytes)
+  @hear()
 }
 
 // Plays an app with one blocking loop, which sends `message` and then reads up to `read_size` bytes
-// at each tick. Returns what it has read once the connection ends.
-pub fn Phone.talk_to_end(edit self, message: Str, read_size: Int, tick: Duration) -> Text {
-  var text = ""
-  while @state is :connected and tasks.sleep(tick) is :woke {
-    sent = tasks.idle_write_timeout(1h, () => Net.write(@socket, message))
-    if sent is :sent { text.add(@read(read_size)) } else { @state = :reset }
+// at each tick. Returns what it has read once the relay has closed the connection cleanly.
+pub fn Phone.talk_to_end(
+  self,
+  message: Str,
+  read_size: Int,
+  tick: Duration,
+  ticks_per_message: Int = 1,
+) -> Text {
+  var bytes = List<u8>(), state = State.connected, ticks = 0
+  while state is :connected {
+    wait(tick)
+    ticks += 1
+    if message != "" and ticks % ticks_per_message == 0 { expect @send_patiently(message) }
+    state = @read_into(edit bytes, read_size)
   }
 
-  text
+  expect state == :closed
+  bytes.utf8_lossy()
+}
+
+// Reads at this many bytes a second, and sends nothing, until the connection is closed cleanly.
+pub fn Phone.read_to_end(self, pace: Int) -> Text { @talk_to_end("", pace, 1s) }
+
+// Sends `message` at each tick and reads nothing, until the connection is reset.
+pub fn Phone.talk_until_cut_off(self, message: Str, tick: Duration) {
+  while tasks.sleep(tick) is :woke and @send_patiently(message) {}
+}
+
+// Returns whether the message was sent. This outlasts each of the relay's limits.
+fn Phone.send_patiently(self, message: Str) -> Bool {
+  tasks.idle_write_timeout(1h, () => Net.write(@socket, message)) is :sent
 }
 
 // What the simulated network holds for a caller before the relay's writes wait.
@@ -61,7 +106,7 @@ pub type Network { size: Int, taken: Text = "", delivered: Size = 0, line_start:
 pub fn Network.new(size: Int) -> Network { Network { size } }
 
 // Passes on up to `max_bytes` more, and returns the lines that they complete.
-pub fn Network.deliver(edit self, edit phone: Phone, max_bytes: Int) -> Text {
+pub fn Network.deliver(edit self, phone: Phone, max_bytes: Int) -> Text {
   room = max(@size - socket_size, 0) - (@taken.size - @delivered)
   @taken.add(phone.read(room + max_bytes))
 
