@@ -2,7 +2,10 @@
 import sim
 import tasks
 import server/scenarios { checkpoint, close, send_sigterm, wait, write_bytes }
-import ./phone { Network, Phone }
+import ./scenes/phone { Network, Phone }
+import ./scenes/setup {
+  Party, Setup, own_code, picture_only, room_for_picture, three_streams, with_call, with_relay,
+}
 
 with scenarios
 
@@ -11,10 +14,6 @@ const new_app = "2000 | sound both, 111 opus 16-64, 0 pcmu 64"
   + " | picture both, 96 av1 200-900, 97 h264 300-1500 height=360-1080"
 
 const old_app = "1000 | sound both, 8 opus 16-32 | picture both, 96 h264 100-800 height=240-720"
-
-fn with_relay(scenario: fn()) {
-  scenarios.run(main, settings: ["--listen", "127.0.0.1:8090"], scenario)
-}
 
 // Sends text on the named connection, which stays open, and returns what arrives soon after.
 fn send(caller: Str, text: Str) -> Text { write_bytes(caller, text, 200ms).bytes().utf8_lossy() }
@@ -40,7 +39,7 @@ fn connect(host: Str, guest: Str) {
 }
 
 // Runs the scenario with ann on the new app, in a call with bob on the old one.
-fn with_call(scenario: fn()) {
+fn with_named_call(scenario: fn()) {
   with_relay(() => {
     connect("ann", "bob")
     scenario()
@@ -140,7 +139,7 @@ test "a stranger can't tell what calls there are, and a call's secrets aren't lo
 }
 
 test "frames cross in order, with the receiver's numbers" {
-  with_call(() => {
+  with_named_call(() => {
     expect send("ann", "frame 1 111 2\nhi\nframe 1 97 5\n\nbye\n\n") == ""
     expect receive("bob") == "frame 1 8 2\nhi\nframe 1 96 5\n\nbye\n\n"
     expect send("bob", "frame 1 96 0\n\n") == ""
@@ -149,7 +148,7 @@ test "frames cross in order, with the receiver's numbers" {
 }
 
 test "a frame that wasn't agreed is dropped, and its sender is told" {
-  with_call(() => {
+  with_named_call(() => {
     expect send("ann", "frame 1 96 1\nx\n") == "dropped 1 96 not_agreed\n"
     expect send("ann", "frame 2 97 1\nx\n") == "dropped 2 97 no_such_agreement\n"
     expect receive("bob") == ""
@@ -162,7 +161,7 @@ test "a frame that wasn't agreed is dropped, and its sender is told" {
 }
 
 test "a caller who's partway through sending a frame still receives" {
-  with_call(() => {
+  with_named_call(() => {
     _ = send("ann", "frame 1 111 4\nab")
     expect send("bob", "frame 1 8 1\nx\n") == ""
     expect send("ann", "cd\n") == "frame 1 111 1\nx\n"
@@ -171,7 +170,7 @@ test "a caller who's partway through sending a frame still receives" {
 }
 
 test "frames that are sent at once each stay in their own call" {
-  with_call(() => {
+  with_named_call(() => {
     connect("cat", "dan")
     callers = [("ann", 111), ("bob", 8), ("cat", 111), ("dan", 8)]
     heard = simulate(only: [], () => tasks.map(callers, ((name, number)) => {
@@ -204,7 +203,7 @@ fn expect_first_agreement_works() {
 }
 
 test "the old agreement stays in force until both accept the new one" {
-  with_call(() => {
+  with_named_call(() => {
     for_ann = " | sound both, 111 opus 32 | picture both, 97 h264 368 height=360\n"
     for_bob = " | sound both, 96 opus 32 | picture both, 8 h264 368 height=360\n"
     expect send("bob", "propose {swapped}\n") == "proposed 2 you{for_bob}"
@@ -227,7 +226,7 @@ fn agree_on(id: Int) {
 }
 
 test "a frame that crosses a change keeps the label and the numbers that it was sent under" {
-  with_call(() => {
+  with_named_call(() => {
     propose_swap()
     agree_on(2)
     _ = send("ann", "frame 1 111 3\nold\nframe 2 111 3\nnew\n")
@@ -251,7 +250,7 @@ fn wait_119_seconds() {
 }
 
 test "a replaced agreement carries frames for two more minutes" {
-  with_call(() => {
+  with_named_call(() => {
     propose_swap()
     agree_on(2)
     wait_119_seconds()
@@ -263,7 +262,7 @@ test "a replaced agreement carries frames for two more minutes" {
 }
 
 test "a proposal that isn't answered expires, and makes way for another" {
-  with_call(() => {
+  with_named_call(() => {
     propose_swap()
     _ = send("bob", "accept 2\n")
     wait_119_seconds()
@@ -279,7 +278,7 @@ test "a proposal that isn't answered expires, and makes way for another" {
 }
 
 test "a rejected proposal leaves no trace, and a late answer can't touch the next one" {
-  with_call(() => {
+  with_named_call(() => {
     propose_swap()
     expect send("bob", "accept 2\n") == "accepted 2\n"
     expect send("ann", "reject 2\n") == "rejected 2 you\n"
@@ -295,7 +294,7 @@ test "a rejected proposal leaves no trace, and a late answer can't touch the nex
 }
 
 test "only its author hears of a proposal that can't work" {
-  with_call(() => {
+  with_named_call(() => {
     expect send("bob", "propose\n") == "refused propose bad_limit\n"
     expect send("bob", "propose 99 | sound both, 1 gsm 13\n")
       == "refused propose nothing_in_common\n"
@@ -311,7 +310,7 @@ test "only its author hears of a proposal that can't work" {
 }
 
 test "when proposals collide, both callers see the same one stand" {
-  with_call(() => {
+  with_named_call(() => {
     heard = simulate(
       only: [],
       () => tasks.map([("ann", new_app), ("bob", swapped)], ((name, offered)) => {
@@ -329,7 +328,7 @@ test "when proposals collide, both callers see the same one stand" {
 }
 
 test "callers who propose and accept their own at the same time never agree by accident" {
-  with_call(() => {
+  with_named_call(() => {
     heard = simulate(
       only: [],
       () => tasks.map([("ann", new_app), ("bob", swapped)], ((name, offered)) => {
@@ -345,7 +344,7 @@ test "callers who propose and accept their own at the same time never agree by a
 }
 
 test "when a last accept crosses a reject, both callers see the same outcome" {
-  with_call(() => {
+  with_named_call(() => {
     propose_swap()
     _ = send("bob", "accept 2\n")
     heard = simulate(
@@ -393,7 +392,7 @@ fn flood_bob(count: FrameCount = 14) -> Text {
 }
 
 test "a slow caller misses whole frames, and never a change of agreement" {
-  with_call(() => {
+  with_named_call(() => {
     carried = flood_bob()
     expect send("ann", "propose 64 | sound both, 1 opus 32\n").starts_with("proposed 2 you")
     expect catch_up("bob") == "{carried}proposed 2 peer | sound both, 8 opus 32\n"
@@ -402,7 +401,7 @@ test "a slow caller misses whole frames, and never a change of agreement" {
 }
 
 test "endless proposals can't push a slow caller out of the call" {
-  with_call(() => {
+  with_named_call(() => {
     _ = flood_bob()
     var id = 2, replies = ""
     while not replies.contains("refused propose congested\n") {
@@ -418,7 +417,7 @@ test "endless proposals can't push a slow caller out of the call" {
 }
 
 test "a slow caller's burst of commands is answered in full" {
-  with_call(() => {
+  with_named_call(() => {
     _ = flood_bob()
     replies = send("bob", "ping\n".repeat(12_000)) + catch_up("bob")
     expect replies.count("pong\n") == 12_000
@@ -426,7 +425,7 @@ test "a slow caller's burst of commands is answered in full" {
 }
 
 test "a slow caller gets their whole backlog before the call's end" {
-  with_call(() => {
+  with_named_call(() => {
     carried = flood_bob()
     close("ann")
     expect catch_up("bob") == "{carried}ended peer_left\n"
@@ -579,19 +578,6 @@ test "callers who answer as soon as they can always get their change, and lose n
   change_while_behind(backlog, pace, is_bobs_proposal)
 }
 
-// Runs the scenario with ann and bob on Phones, in a call with only sound. He could add a picture.
-fn with_phones(scenario: fn(Phone, Phone)) {
-  with_relay(() => {
-    (ann, bob) = (Phone(), Phone())
-    ann.say("open 1000 | sound both, 1 opus 32\n")
-    code = ann.hear().trim().trim_prefix("waiting ")
-    bob.say("join {code} 1000 | sound both, 8 opus 32 | picture both, 9 h264 100-800\n")
-    expect ann.hear() == "agreed 1 | sound both, 1 opus 32\n"
-    expect bob.hear() == "agreed 1 | sound both, 8 opus 32\n"
-    scenario(ann, bob)
-  })
-}
-
 const propose_lower = "propose 100 | sound both, 7 opus 32\n"
 const propose_picture = "propose 1000 | sound both, 1 opus 32 | picture both, 2 h264 100-800\n"
 
@@ -617,7 +603,7 @@ fn propose_lower_to_ann(ann: Phone, bob: Phone) -> MonotonicTime {
 }
 
 test "a proposal can be accepted for two minutes" {
-  with_phones((ann, bob) => {
+  with_call(room_for_picture, (ann, bob) => {
     sent_at = propose_lower_to_ann(ann, bob)
     stay_on(ann, bob, sent_at + each(119s, 119999ms) - Clock.monotonic())
     bob.say("accept 2\n")
@@ -626,7 +612,7 @@ test "a proposal can be accepted for two minutes" {
 }
 
 test "a proposal expires at two minutes exactly" {
-  with_phones((ann, bob) => {
+  with_call(room_for_picture, (ann, bob) => {
     sent_at = propose_lower_to_ann(ann, bob)
     stay_on(ann, bob, sent_at + 119999ms - Clock.monotonic())
     wait(2ms)
@@ -637,7 +623,7 @@ test "a proposal expires at two minutes exactly" {
 }
 
 test "a replaced agreement stops at two minutes exactly" {
-  with_phones((ann, bob) => {
+  with_call(room_for_picture, (ann, bob) => {
     _ = propose_lower_to_ann(ann, bob)
     sent_at = Clock.monotonic()
     bob.say("accept 2\n")
@@ -656,7 +642,7 @@ test "a replaced agreement stops at two minutes exactly" {
 }
 
 test "accepting my own proposal by name doesn't accept the one that it collided with" {
-  with_phones((ann, bob) => {
+  with_call(room_for_picture, (ann, bob) => {
     for_ann = " | sound both, 1 opus 32 | picture both, 2 h264 468\n"
     for_bob = " | sound both, 8 opus 32 | picture both, 9 h264 468\n"
     ann.say("{propose_picture}accept 2 you\n")
@@ -673,7 +659,7 @@ test "accepting my own proposal by name doesn't accept the one that it collided 
 }
 
 test "a caller who's far behind can propose and accept without reading anything" {
-  with_phones((ann, bob) => {
+  with_call(room_for_picture, (ann, bob) => {
     payload = "x".repeat(50_000)
     ann.say("frame 1 1 50000\n{payload}\n".repeat(8))
     expect ann.hear() == ""
@@ -689,7 +675,7 @@ test "a caller who's far behind can propose and accept without reading anything"
 }
 
 test "an accept that names the wrong proposal leaves an earlier acceptance standing" {
-  with_phones((ann, bob) => {
+  with_call(room_for_picture, (ann, bob) => {
     bob.say("{propose_lower}accept 2\n")
     expect bob.hear() == "proposed 2 you | sound both, 7 opus 32\naccepted 2\n"
     bob.say("accept 2 peer\naccept 3 you\n")
@@ -713,7 +699,7 @@ data SlowLine {
 // Ann sends 500 kbit/s, and bob sends sound. Each accepts the proposal and switches to it as soon
 // as they read that they can. Both have to get the change, and ann has to get all of bob's sound.
 fn change_over(line: SlowLine) {
-  with_phones((ann, bob) => {
+  with_call(room_for_picture, (ann, bob) => {
     var network = Network(line.network_size), anns_id = 1, bobs_id = 1
     payload = "x".repeat(62_500 * line.tick.ms() / 1000)
     for count in 0..20m.ms() / line.tick.ms() {
@@ -824,7 +810,7 @@ test "a network that takes nothing for under two minutes costs its caller nothin
 }
 
 test "a caller who stops reading for good is cut off" {
-  with_call(() => {
+  with_named_call(() => {
     _ = flood_bob()
     wait(30s)
     expect send("ann", "ping\n") == "pong\n"
@@ -867,28 +853,28 @@ test "a caller who closes only their sending side has hung up, and still gets th
 }
 
 test "frames that were sent before hanging up still arrive" {
-  with_call(() => {
+  with_named_call(() => {
     expect last_words("ann", "frame 1 111 1\na\nbye\nframe 1 111 1\nb\n") == "ended bye\n"
     expect last_words("bob") == "frame 1 8 1\na\nended peer_left\n"
   })
 }
 
 test "hanging up ends the call for both" {
-  with_call(() => {
+  with_named_call(() => {
     expect last_words("bob", "ping\nbye\nping\n") == "pong\nended bye\n"
     expect last_words("ann") == "ended peer_left\n"
   })
 }
 
 test "so does a dropped connection" {
-  with_call(() => {
+  with_named_call(() => {
     close("ann")
     expect last_words("bob") == "ended peer_left\n"
   })
 }
 
 test "a caller who's silent for a minute is cut off" {
-  with_call(() => {
+  with_named_call(() => {
     wait(55s)
     expect send("ann", "ping\n") == "pong\n"
     wait(5s)
@@ -898,14 +884,14 @@ test "a caller who's silent for a minute is cut off" {
 }
 
 test "a line that isn't a command ends the connection" {
-  with_call(() => {
+  with_named_call(() => {
     expect last_words("eve", "hello\nopen {new_app}\n") == "ended bad_command\n"
     expect last_words("ann", "hello\nping\n") == "ended bad_command\n"
   })
 }
 
 test "only an accept can say whose proposal it means, and only with you or peer" {
-  with_call(() => {
+  with_named_call(() => {
     propose_swap()
     line = each("accept 2 mine", "accept 2 You", "accept 2 you you", "reject 2 you")
     expect last_words("bob", "{line}\n") == "ended bad_command\n"
@@ -942,7 +928,7 @@ test "a full relay turns newcomers away, and keeps its call, however quiet" {
 }
 
 test "a shutdown tells every caller, and doesn't wait for them" {
-  with_call(() => {
+  with_named_call(() => {
     _ = open("cat")
     since = checkpoint()
     send_sigterm()
@@ -957,33 +943,6 @@ test "a shutdown doesn't cut a slow caller's frame in two" {
     (heard, _) = tasks.all(() => bob.read_to_end(64_000), send_sigterm)
     frames = heard.strip_suffix("ended shutdown\n") else panic("bob wasn't told")
     expect carried.starts_with("{frames}frame ")
-  })
-}
-
-const anns_streams =
-  "6000 | sound both, 1 opus 64 | picture both, 2 h264 100-2500" + " | text both, 3 t140 1"
-
-const bobs_streams =
-  "6000 | sound both, 7 opus 64 | picture both, 8 h264 100-2500" + " | text both, 9 t140 1"
-
-fn open_three_streams(ann: Phone) -> Text {
-  ann.ask("open {anns_streams}\n").trim().trim_prefix("waiting ")
-}
-
-fn join_three_streams(ann: Phone, bob: Phone, code: Str) {
-  expect bob.ask("join {code} {bobs_streams}\n").starts_with("agreed 1 ")
-  expect ann.hear().starts_with("agreed 1 ")
-}
-
-// Runs the scenario in a call with sound, picture and text, once bob has sent these settings.
-fn with_pace(settings: Str, scenario: fn(Phone, Phone)) {
-  with_relay(() => {
-    (ann, bob) = (Phone(), Phone())
-    code = open_three_streams(ann)
-    join_three_streams(ann, bob, code)
-    expect bob.ask("pace {settings}\n") == "paced\n"
-    expect ann.hear() == ""
-    scenario(ann, bob)
   })
 }
 
@@ -1003,7 +962,7 @@ fn from_ann(names: Str) -> Text { frames(names, 1) }
 fn for_bob(names: Str) -> Text { frames(names, 7) }
 
 test "frames wait for a caller's window, and the most important go first" {
-  with_pace("132", (ann, bob) => {
+  with_call(three_streams, bobs_pace: "132", (ann, bob) => {
     ann.say(from_ann("p1 p2 p3 t1 s1 s2"))
     expect bob.hear() == "frame 1 8 2\np1\nframe 1 8 2\np2\n"
     expect bob.ask("ping\n") == "pong\n"
@@ -1018,7 +977,7 @@ test "frames wait for a caller's window, and the most important go first" {
 }
 
 test "a frame goes as soon as less than the window is on its way" {
-  with_pace("133", (ann, bob) => {
+  with_call(three_streams, bobs_pace: "133", (ann, bob) => {
     ann.say(from_ann("p1 p2 p3 t1 s1 s2"))
     expect bob.hear() == for_bob("p1 p2 p3")
   })
@@ -1027,10 +986,10 @@ test "a frame goes as soon as less than the window is on its way" {
 test "a host may pace before anyone joins, a bad pace changes nothing, and the end sends all" {
   with_relay(() => {
     (ann, bob) = (Phone(), Phone())
-    code = open_three_streams(ann)
+    code = three_streams.begin(ann)
     expect ann.ask("got 0\n") == "refused got not_paced\n"
     expect ann.ask("pace 1000000 screen=60000\n") == "paced\n"
-    join_three_streams(ann, bob, code)
+    three_streams.join(ann, bob, code)
 
     expect bob.ask("pace 1\n") == "paced\n"
     for bad in [
@@ -1052,7 +1011,7 @@ test "pace and got aren't commands until a caller has dialed" {
 }
 
 test "a caller who ends the call themselves still gets their waiting frames" {
-  with_pace("1", (ann, bob) => {
+  with_call(three_streams, bobs_pace: "1", (ann, bob) => {
     ann.say(from_ann("p1 t1 s1"))
     expect bob.hear() == for_bob("p1")
     (line, why) = each(("bye", "bye"), ("got one", "bad_command"))
@@ -1061,7 +1020,7 @@ test "a caller who ends the call themselves still gets their waiting frames" {
 }
 
 test "a shutdown discards waiting frames" {
-  with_pace("1", (ann, bob) => {
+  with_call(three_streams, bobs_pace: "1", (ann, bob) => {
     ann.say(from_ann("p1 p2"))
     expect bob.hear() == for_bob("p1")
     send_sigterm()
@@ -1088,7 +1047,7 @@ fn wait_through_change(ann: Phone, bob: Phone) {
 }
 
 test "a change passes waiting frames, which keep their labels however long they wait" {
-  with_pace("1", (ann, bob) => {
+  with_call(three_streams, bobs_pace: "1", (ann, bob) => {
     wait_through_change(ann, bob)
     stay_on(ann, bob, each(0s, 3m))
     expect bob.ask("got 1\n") == "frame 1 7 2\ns2\n"
@@ -1099,7 +1058,7 @@ test "a change passes waiting frames, which keep their labels however long they 
 }
 
 test "a second change drops the waiting frames of the agreement before last" {
-  with_pace("1", (ann, bob) => {
+  with_call(three_streams, bobs_pace: "1", (ann, bob) => {
     wait_through_change(ann, bob)
     expect lower(ann, bob, 3)
       == [2, 1, 3].map(number => "dropped 1 {number} no_such_agreement\n").join("")
@@ -1109,7 +1068,7 @@ test "a second change drops the waiting frames of the agreement before last" {
 }
 
 test "when the relay is out of room, less important frames give way" {
-  with_pace("1", (ann, bob) => {
+  with_call(three_streams, bobs_pace: "1", (ann, bob) => {
     ann.say(from_ann("p1"))
     expect bob.hear() == for_bob("p1")
     payloads = List.filled_by(9, i => "{i}".pad_end(65_536))
@@ -1131,7 +1090,7 @@ test "when the relay is out of room, less important frames give way" {
 const round_trip = 2ms
 
 test "a frame is dropped as soon as it's late, though nothing else is happening" {
-  with_pace("1 sound=200 picture=500", (ann, bob) => {
+  with_call(three_streams, bobs_pace: "1 sound=200 picture=500", (ann, bob) => {
     start = Clock.monotonic()
     ann.say(from_ann("s1 p1 s2 t1"))
     expect bob.hear() == for_bob("s1")
@@ -1147,7 +1106,7 @@ test "a frame is dropped as soon as it's late, though nothing else is happening"
 }
 
 test "a frame can go until the moment that it's late" {
-  with_pace("1 sound=200 picture=500", (ann, bob) => {
+  with_call(three_streams, bobs_pace: "1 sound=200 picture=500", (ann, bob) => {
     (time, next) = each((199ms, "s2"), (200ms, "p1"))
     ann.say(from_ann("s1 p1 s2 t1"))
     expect bob.hear(time) == for_bob("s1")
@@ -1156,7 +1115,7 @@ test "a frame can go until the moment that it's late" {
 }
 
 test "a later pace applies to the frames that are waiting" {
-  with_pace("1", (ann, bob) => {
+  with_call(three_streams, bobs_pace: "1", (ann, bob) => {
     ann.say(from_ann("p1 p2 t1"))
     expect bob.hear(1s) == for_bob("p1")
     expect bob.ask("pace 1000 picture=500\n") == "paced\n" + for_bob("t1")
@@ -1166,7 +1125,7 @@ test "a later pace applies to the frames that are waiting" {
 }
 
 test "a later pace can bring a frame's limit forward, or take it away" {
-  with_pace("1 sound=200 picture=5000", (ann, bob) => {
+  with_call(three_streams, bobs_pace: "1 sound=200 picture=5000", (ann, bob) => {
     start = Clock.monotonic()
     ann.say(from_ann("t1 s1 p1"))
     expect bob.hear() == for_bob("t1")
@@ -1179,7 +1138,7 @@ test "a later pace can bring a frame's limit forward, or take it away" {
 }
 
 test "a caller whose full outbox stops their commands is heard again once its frames are late" {
-  with_pace("1 picture=5000", (ann, bob) => {
+  with_call(three_streams, bobs_pace: "1 picture=5000", (ann, bob) => {
     ann.say("frame 1 2 65536\n{"x".repeat(65_536)}\n".repeat(9))
     expect ann.hear() == ""
     bob.say("ping\n".repeat(5000) + "frame 1 7 2\nhi\n")
@@ -1200,7 +1159,7 @@ fn stamp_in(line: Str) -> (Int, Int)? {
 }
 
 test "a caller who reads 1,000 kbit/s of 2,564 gets all sound and news within half a second" {
-  with_pace("16000 sound=300 picture=300", (ann, bob) => {
+  with_call(three_streams, bobs_pace: "16000 sound=300 picture=300", (ann, bob) => {
     is_proposing = each(false, true)
     var network = Network(320_000), sounds = 0, pictures = 0, late = 0, proposed_at: Int? = none
     for ms in 0..41_000 by 20 {
@@ -1296,12 +1255,10 @@ test "when paced callers act at once, each frame arrives once and in order, or i
 ) {
   window = if is_wide { 200_000 } else { 100 }
   with_relay(() => {
-    (ann, bob) = (Phone(), Phone())
-    code = open_three_streams(ann)
-    join_three_streams(ann, bob, code)
+    (ann, bob) = three_streams.connect()
     var apps = [
-      App { phone: ann, offered: anns_streams, sound_number: 1, window },
-      App { phone: bob, offered: bobs_streams, sound_number: 7, window },
+      App { phone: ann, offered: three_streams.ann.offer, sound_number: 1, window },
+      App { phone: bob, offered: three_streams.bob.offer, sound_number: 7, window },
     ]
 
     for app in apps { expect app.phone.ask("pace {window}\n") == "paced\n" }
@@ -1328,7 +1285,6 @@ test "when paced callers act at once, each frame arrives once and in order, or i
   })
 }
 
-const own_code = "9f3c7a1e5b2d48c6a0e17d94b83f6c25"
 const anns_sound = "2000 | sound both, 111 opus 16-64"
 const bobs_sound = "1000 | sound both, 8 opus 16-32"
 const agreed_for_ann = "agreed 1 | sound both, 111 opus 32\n"
@@ -1554,20 +1510,6 @@ test "of the callers who redial at once, one hosts and one gets in" {
   })
 }
 
-const anns_picture = "6000 | picture both, 2 h264 100-2500"
-const bobs_picture = "6000 | picture both, 8 h264 100-2500"
-
-// Runs the scenario with ann and bob on Phones, in a call with only a picture.
-fn with_picture_call(scenario: fn(Phone, Phone)) {
-  with_relay(() => {
-    (ann, bob) = (Phone(), Phone())
-    expect ann.ask("host {own_code} {anns_picture}\n") == "waiting {own_code}\n"
-    expect bob.ask("join {own_code} {bobs_picture}\n").starts_with("agreed 1 ")
-    expect ann.hear().starts_with("agreed 1 ")
-    scenario(ann, bob)
-  })
-}
-
 // Has ann send large pictures, none of which is dropped. Returns them as bob should get them.
 fn send_pictures(ann: Phone, count: Int = 8) -> Text {
   var pictures = ""
@@ -1595,8 +1537,8 @@ fn keep_pinging(ann: Phone, time: Duration) -> Text {
 }
 
 test "an app that sends and reads in one blocking loop gets its backlog after either's bye" {
-  with_picture_call((ann, bob) => {
-    if each(false, true) { expect bob.ask("pace 16000\n") == "paced\n" }
+  bobs_pace: Str? = if each(false, true) { "16000" } else { none }
+  with_call(picture_only, bobs_pace, (ann, bob) => {
     pictures = send_pictures(ann)
     (anns_end, bobs_end) = each(("bye", "peer_left"), ("peer_left", "bye"))
     if anns_end == "bye" { ann.say("bye\n") } else { bob.say("bye\n") }
@@ -1609,7 +1551,7 @@ test "an app that sends and reads in one blocking loop gets its backlog after ei
 }
 
 test "it gets its backlog after a stall, whether or not the call was already over" {
-  with_picture_call((ann, bob) => {
+  with_call(picture_only, (ann, bob) => {
     pictures = send_pictures(ann)
     (anns_end, bobs_end) = each(("peer_left", "idle"), ("bye", "peer_left"))
     if anns_end == "bye" { ann.say("bye\n") }
@@ -1619,7 +1561,7 @@ test "it gets its backlog after a stall, whether or not the call was already ove
 }
 
 test "it gets its backlog after a mistake of its own" {
-  with_picture_call((ann, bob) => {
+  with_call(picture_only, (ann, bob) => {
     pictures = send_pictures(ann)
     why = each("bad_command", "too_long")
     bob.say(if why == "too_long" { bobs_frame(65_537) } else { "hello\n" })
@@ -1629,7 +1571,7 @@ test "it gets its backlog after a mistake of its own" {
 }
 
 test "a caller who sends after the end and never reads is cut off, and stays out of the next call" {
-  with_picture_call((ann, bob) => {
+  with_call(picture_only, (ann, bob) => {
     start = Clock.monotonic()
     _ = send_pictures(ann)
     expect ann.ask("bye\n") == "ended bye\n"
@@ -1657,11 +1599,11 @@ fn Noise.text(self) -> Text {
   text: Text = match self {
     :frames => bobs_frame(10_000)
     :pings => "ping\n"
-    :commands => "pace 1\ngot 9\npropose {bobs_picture}\naccept 2\nreject 2\nbye\n"
+    :commands => "pace 1\ngot 9\npropose {picture_only.bob.offer}\naccept 2\nreject 2\nbye\n"
     :bad_lines => "GET / HTTP/1.1\r\n\0\n"
     :endless_line => "x"
     :oversized_frames => bobs_frame(65_537)
-    :dials => "host {own_code} {bobs_picture}\n"
+    :dials => "host {own_code} {picture_only.bob.offer}\n"
   }
 
   text.repeat(10_000.ceil_div(text.size))
@@ -1706,9 +1648,8 @@ test "however a call ends, and whatever a caller sends after that, they get all 
   noise: Noise,
   pace: BytesPerSecond,
 ) {
-  with_picture_call((ann, bob) => {
-    if is_paced { expect bob.ask("pace 100000\n") == "paced\n" }
-
+  bobs_pace: Str? = if is_paced { "100000" } else { none }
+  with_call(picture_only, bobs_pace, (ann, bob) => {
     // His network may take no more until he has read all that it holds, and has two minutes to.
     must_read_at = Clock.monotonic() + 2m - 1s * (phone.socket_size.ceil_div(pace) + 1)
     pictures = send_pictures(ann, backlog)
@@ -1726,7 +1667,7 @@ test "however a call ends, and whatever a caller sends after that, they get all 
 
 // With no backlog, `ended` is written at once. With one, the network soon stops taking it.
 test "nothing that a caller sends after the end keeps their connection beyond the limits" {
-  with_picture_call((ann, bob) => {
+  with_call(picture_only, (ann, bob) => {
     (backlog, limit) = each((0, 4m), (8, 2m))
     start = Clock.monotonic()
     _ = send_pictures(ann, backlog)
@@ -1737,7 +1678,7 @@ test "nothing that a caller sends after the end keeps their connection beyond th
 }
 
 test "nor does it hold up a shutdown" {
-  with_picture_call((ann, bob) => {
+  with_call(picture_only, (ann, bob) => {
     _ = send_pictures(ann, each(0, 2, 8))
     each(LastStraw.anns_bye, LastStraw.bobs_nonsense).end_call(ann, bob)
     noise = each(Noise.frames, Noise.endless_line).text()
@@ -1765,7 +1706,7 @@ fn trail_off(bob: Phone, text: Str) {
 }
 
 test "a paced caller who goes silent partway through a message gets their waiting frames" {
-  with_pace("1", (ann, bob) => {
+  with_call(three_streams, bobs_pace: "1", (ann, bob) => {
     ann.say("frame 1 3 2\nhi\n".repeat(5))
     expect bob.hear() == "frame 1 9 2\nhi\n"
     trail_off(bob, each("ping\nframe 1 9 5\nhe", "ping\npi"))
@@ -1777,7 +1718,7 @@ test "a paced caller who goes silent partway through a message gets their waitin
 }
 
 test "one who's behind gets their backlog, and their code is free after a minute" {
-  with_picture_call((ann, bob) => {
+  with_call(picture_only, (ann, bob) => {
     pictures = send_pictures(ann)
     trail_off(bob, "ping\nframe 1 8 5\nhe")
     expect keep_pinging(ann, 59s) == ""
@@ -1803,8 +1744,8 @@ test "wherever in a message a caller stops, their call ends on time and they get
 ) {
   message = if is_frame { bobs_frame(65_536) } else { "ping".pad_end(16 << 10) + "\n" }
   begun = message.first_bytes(min(sent, message.size - 1))
-  with_picture_call((ann, bob) => {
-    if is_paced { expect bob.ask("pace 100000\n") == "paced\n" }
+  bobs_pace: Str? = if is_paced { "100000" } else { none }
+  with_call(picture_only, bobs_pace, (ann, bob) => {
     pictures = send_pictures(ann, backlog)
     idle_at = Clock.monotonic() + 60s
     trail_off(bob, bobs_frame(1) + if pause is none { begun } else { begun[..begun.size - 1] })
@@ -1837,7 +1778,7 @@ test "wherever in a message a caller stops, their call ends on time and they get
 }
 
 test "a shutdown ends within its limit, wherever a stalled caller stopped" {
-  with_picture_call((ann, bob) => {
+  with_call(picture_only, (ann, bob) => {
     _ = send_pictures(ann)
     ann.say(each("", "pi"))
     bob.say(each("", "frame 1 8 5\nhe", "ping\n".repeat(12_000)))
@@ -1852,7 +1793,7 @@ test "a shutdown ends within its limit, wherever a stalled caller stopped" {
 test "a host who loses her network while she waits gets her code back after a minute" {
   with_relay(() => {
     (lost, ann) = (Phone(), Phone())
-    dial = "host {own_code} {anns_picture}"
+    dial = "host {own_code} {picture_only.ann.offer}"
     expect lost.ask("{dial}\n") == "waiting {own_code}\n"
     for second in 7..=63 by 7 {
       wait(7s)
@@ -1860,7 +1801,7 @@ test "a host who loses her network while she waits gets her code back after a mi
         == if second <= 56 { "refused host code_in_use\n" } else { "waiting {own_code}\n" }
     }
 
-    expect send("bob", "join {own_code} {bobs_picture}\n").starts_with("agreed 1 ")
+    expect send("bob", "join {own_code} {picture_only.bob.offer}\n").starts_with("agreed 1 ")
     expect ann.hear().starts_with("agreed 1 ")
   })
 }
@@ -1878,14 +1819,12 @@ test "a guest who joins a dead host is told within that minute, and can join aga
 }
 
 test "on a line that's too slow for the pictures, text only gets through if it's ranked above them" {
-  with_relay(() => {
-    (picture, text) = (" | picture both, 2 h264 100-2500", " | text both, 3 t140 1")
-    (streams, expected) = each((text + picture, 15), (picture + text, 0))
-    (ann, bob) = (Phone(), Phone())
+  (picture, text) = ("picture both, 2 h264 100-2500", "text both, 3 t140 1")
+  (streams, expected) = each(("{text} | {picture}", 15), ("{picture} | {text}", 0))
+  party = Party { offer: "6000 | {streams}", streams: streams.replace("100-2500", "2500") }
+  ranked = Setup { code: own_code, ann: party, bob: party }
+  with_call(ranked, bobs_pace: "16000 sound=300 picture=300", (ann, bob) => {
     var network = Network(0), count = 0, texts = 0
-    _ = ann.ask("host {own_code} 6000{streams}\n")
-    _ = bob.ask("join {own_code} 6000{streams}\n")
-    expect bob.ask("pace 16000 sound=300 picture=300\n") == "paced\n"
     for ms in 0..15_000 by 20 {
       ann.say(stamped(1, 2, ms, 6250))
       if ms % 1000 == 500 { ann.say(stamped(1, 3, ms, 20)) }
