@@ -2,18 +2,13 @@
 import sim
 import tasks
 import server/scenarios { checkpoint, close, send_sigterm, wait, write_bytes }
-import ./scenes/phone { Network, Phone }
+import ./scenes/phone { Network, Phone, ask_at_once }
 import ./scenes/setup {
-  Party, Setup, own_code, picture_only, room_for_picture, three_streams, with_call, with_relay,
+  Party, Setup, both_accept, new_app, old_app, two_releases, own_code, picture_only,
+  room_for_picture, three_streams, with_call, with_relay,
 }
 
 with scenarios
-
-// Two releases of an app. The number 96 means a different format in each.
-const new_app = "2000 | sound both, 111 opus 16-64, 0 pcmu 64"
-  + " | picture both, 96 av1 200-900, 97 h264 300-1500 height=360-1080"
-
-const old_app = "1000 | sound both, 8 opus 16-32 | picture both, 96 h264 100-800 height=240-720"
 
 // Sends text on the named connection, which stays open, and returns what arrives soon after.
 fn send(caller: Str, text: Str) -> Text { write_bytes(caller, text, 200ms).bytes().utf8_lossy() }
@@ -48,90 +43,100 @@ fn with_named_call(scenario: fn()) {
 
 test "each call gets a long code of its own" {
   with_relay(() => {
-    code = open("ann")
+    (ann, bob) = (Phone(), Phone())
+    code = two_releases.begin(ann)
     expect code.size == 32
-    expect open("bob") != code
+    expect two_releases.begin(bob) != code
   })
 }
 
 test "a caller is told what's wrong with an offer, and may try again" {
   with_relay(() => {
-    expect send("ann", "open 100 | sound both\n") == "refused open no_formats\n"
-    _ = open("ann")
+    ann = Phone()
+    expect ann.ask("open 100 | sound both\n") == "refused open no_formats\n"
+    _ = two_releases.begin(ann)
   })
 }
 
 test "replies to dials that are sent together stay in order" {
   with_relay(() => {
-    expect send("ann", "open ?\nopen {new_app}\nping\n").lines().map(line => line.first_bytes(7))
+    ann = Phone()
+    expect ann.ask("open ?\nopen {new_app}\nping\n").lines().map(line => line.first_bytes(7))
       == ["refused", "waiting", "pong"]
   })
 }
 
 test "both callers hear the agreement, each with their own numbers" {
   with_relay(() => {
-    expect send("bob", "join {open("ann")} {old_app}\n")
+    (ann, bob) = (Phone(), Phone())
+    expect bob.ask("join {two_releases.begin(ann)} {old_app}\n")
       == "agreed 1 | sound both, 8 opus 32 | picture both, 96 h264 468 height=360-720\n"
-    expect receive("ann")
+    expect ann.hear()
       == "agreed 1 | sound both, 111 opus 32 | picture both, 97 h264 468 height=360-720\n"
   })
 }
 
 test "each caller sees a one-way stream from their own side" {
   with_relay(() => {
-    expect send("bob", "join {open("ann")} 99 | sound receive, 3 pcmu 64\n")
+    (ann, bob) = (Phone(), Phone())
+    expect bob.ask("join {two_releases.begin(ann)} 99 | sound receive, 3 pcmu 64\n")
       == "agreed 1 | sound receive, 3 pcmu 64\n"
-    expect receive("ann") == "agreed 1 | sound send, 0 pcmu 64\n"
+    expect ann.hear() == "agreed 1 | sound send, 0 pcmu 64\n"
   })
 }
 
 test "a join that's refused leaves the host waiting" {
   with_relay(() => {
-    code = open("ann")
-    expect send("bob", "join {code} 99 | sound both, 3 gsm 13\n")
-      == "refused join nothing_in_common\n"
-    expect send("bob", "join {code} 99 | sound both, 3 pcmu 64\n")
+    (ann, bob) = (Phone(), Phone())
+    code = two_releases.begin(ann)
+    expect bob.ask("join {code} 99 | sound both, 3 gsm 13\n") == "refused join nothing_in_common\n"
+    expect bob.ask("join {code} 99 | sound both, 3 pcmu 64\n")
       == "refused join too_little_bandwidth\n"
-    expect send("bob", "join {code[1..]} {old_app}\n") == "refused join no_such_call\n"
-    expect receive("ann") == ""
-    expect send("bob", "join {code} {old_app}\n").starts_with("agreed 1 ")
+    expect bob.ask("join {code[1..]} {old_app}\n") == "refused join no_such_call\n"
+    expect ann.hear() == ""
+    expect bob.ask("join {code} {old_app}\n").starts_with("agreed 1 ")
   })
 }
 
 test "of the callers who join at once, only one gets in" {
   with_relay(() => {
-    join = "join {open("ann")} {old_app}\n"
-    replies = simulate(only: [], () => tasks.map_index(3, i => send("guest-{i}", join)))
+    (ann, bob, cat, dan) = (Phone(), Phone(), Phone(), Phone())
+    join = "join {two_releases.begin(ann)} {old_app}\n"
+    replies = ask_at_once([bob, cat, dan], [join, join, join])
     expect replies.count(reply => reply.starts_with("agreed 1 ")) == 1
     expect replies.count(reply => reply == "refused join no_such_call\n") == 2
-    expect receive("ann").count("\n") == 1
+    expect ann.hear().count("\n") == 1
   })
 }
 
 test "a code is no use once its host has gone" {
   with_relay(() => {
-    code = open("ann")
-    expect last_words("ann", "bye\n") == "ended bye\n"
-    expect send("bob", "join {code} {old_app}\n") == "refused join no_such_call\n"
+    (ann, bob) = (Phone(), Phone())
+    code = two_releases.begin(ann)
+    expect ann.last_words("bye\n") == "ended bye\n"
+    expect bob.ask("join {code} {old_app}\n") == "refused join no_such_call\n"
   })
 }
 
 test "a stranger can't tell what calls there are, and a call's secrets aren't logged" {
   with_relay(() => {
     since = checkpoint()
-    (waiting, taken, ended) = (open("cat"), open("ann"), open("dan"))
-    _ = send("bob", "join {taken} {old_app}\n") + receive("ann") + last_words("dan", "bye\n")
-    expect send("ann", "frame 1 111 7\nwhisper\n") == ""
+    (ann, bob, cat, dan, eve) = (Phone(), Phone(), Phone(), Phone(), Phone())
+    (waiting, taken, ended) =
+      (two_releases.begin(cat), two_releases.begin(ann), two_releases.begin(dan))
+    _ = bob.ask("join {taken} {old_app}\n") + ann.hear() + dan.last_words("bye\n")
+    expect ann.ask("frame 1 111 7\nwhisper\n") == ""
 
-    // Her offers would work, have nothing in common, and need too much bandwidth.
+    // Eve's offers would work, have nothing in common, and need too much bandwidth.
     for code in ["", "0".repeat(32), waiting[..31], "{waiting}0", taken, ended] {
       for offered in [old_app, "99 | sound both, 3 gsm 13", "1 | sound both, 3 pcmu 64"] {
-        expect send("eve", "join {code} {offered}\n") == "refused join no_such_call\n"
+        expect eve.ask("join {code} {offered}\n") == "refused join no_such_call\n"
       }
     }
 
-    expect receive("bob") == "frame 1 8 7\nwhisper\n"
-    for caller in ["ann", "cat", "eve"] { expect receive(caller) == "" }
+    expect bob.hear() == "frame 1 8 7\nwhisper\n"
+    expect ann.hear() == "" and cat.hear() == "" and eve.hear() == ""
+    wait(5s)  // Some of what a server reports goes out in the background.
     for secret in [waiting, taken, ended, "whisper"] {
       expect since.places_reached(secret).is_empty()
     }
@@ -139,44 +144,44 @@ test "a stranger can't tell what calls there are, and a call's secrets aren't lo
 }
 
 test "frames cross in order, with the receiver's numbers" {
-  with_named_call(() => {
-    expect send("ann", "frame 1 111 2\nhi\nframe 1 97 5\n\nbye\n\n") == ""
-    expect receive("bob") == "frame 1 8 2\nhi\nframe 1 96 5\n\nbye\n\n"
-    expect send("bob", "frame 1 96 0\n\n") == ""
-    expect receive("ann") == "frame 1 97 0\n\n"
+  with_call(two_releases, (ann, bob) => {
+    expect ann.ask("frame 1 111 2\nhi\nframe 1 97 5\n\nbye\n\n") == ""
+    expect bob.hear() == "frame 1 8 2\nhi\nframe 1 96 5\n\nbye\n\n"
+    expect bob.ask("frame 1 96 0\n\n") == ""
+    expect ann.hear() == "frame 1 97 0\n\n"
   })
 }
 
 test "a frame that wasn't agreed is dropped, and its sender is told" {
-  with_named_call(() => {
-    expect send("ann", "frame 1 96 1\nx\n") == "dropped 1 96 not_agreed\n"
-    expect send("ann", "frame 2 97 1\nx\n") == "dropped 2 97 no_such_agreement\n"
-    expect receive("bob") == ""
+  with_call(two_releases, (ann, bob) => {
+    expect ann.ask("frame 1 96 1\nx\n") == "dropped 1 96 not_agreed\n"
+    expect ann.ask("frame 2 97 1\nx\n") == "dropped 2 97 no_such_agreement\n"
+    expect bob.hear() == ""
 
-    code = open("cat")
-    expect send("cat", "frame 1 0 1\nx\n") == "dropped 1 0 no_such_agreement\n"
-    _ = send("dan", "join {code} 99 | sound receive, 3 pcmu 64\n")
-    expect send("dan", "frame 1 3 1\nx\n") == "dropped 1 3 not_agreed\n"
+    (cat, dan) = (Phone(), Phone())
+    code = two_releases.begin(cat)
+    expect cat.ask("frame 1 0 1\nx\n") == "dropped 1 0 no_such_agreement\n"
+    _ = dan.ask("join {code} 99 | sound receive, 3 pcmu 64\n")
+    expect dan.ask("frame 1 3 1\nx\n") == "dropped 1 3 not_agreed\n"
   })
 }
 
 test "a caller who's partway through sending a frame still receives" {
-  with_named_call(() => {
-    _ = send("ann", "frame 1 111 4\nab")
-    expect send("bob", "frame 1 8 1\nx\n") == ""
-    expect send("ann", "cd\n") == "frame 1 111 1\nx\n"
-    expect receive("bob") == "frame 1 8 4\nabcd\n"
+  with_call(two_releases, (ann, bob) => {
+    _ = ann.ask("frame 1 111 4\nab")
+    expect bob.ask("frame 1 8 1\nx\n") == ""
+    expect ann.ask("cd\n") == "frame 1 111 1\nx\n"
+    expect bob.hear() == "frame 1 8 4\nabcd\n"
   })
 }
 
 test "frames that are sent at once each stay in their own call" {
-  with_named_call(() => {
-    connect("cat", "dan")
-    callers = [("ann", 111), ("bob", 8), ("cat", 111), ("dan", 8)]
-    heard = simulate(only: [], () => tasks.map(callers, ((name, number)) => {
-      send(name, "frame 1 {number} 3\n{name}\n") + receive(name)
-    }))
-
+  with_call(two_releases, (ann, bob) => {
+    (cat, dan) = two_releases.connect()
+    sent = [(111, "ann"), (8, "bob"), (111, "cat"), (8, "dan")].map(
+      ((number, name)) => "frame 1 {number} 3\n{name}\n"
+    )
+    heard = ask_at_once([ann, bob, cat, dan], sent)
     expect heard == [
       "frame 1 111 3\nbob\n",
       "frame 1 8 3\nann\n",
@@ -191,9 +196,9 @@ test "frames that are sent at once each stay in their own call" {
 const swapped = "800 | sound both, 96 opus 16-32 | picture both, 8 h264 100-800 height=360"
 
 // Has bob propose `swapped`, which becomes proposal 2 if it's the first.
-fn propose_swap() {
-  expect send("bob", "propose {swapped}\n").starts_with("proposed ")
-  expect receive("ann").starts_with("proposed ")
+fn propose_swap(ann: Phone, bob: Phone) {
+  expect bob.ask("propose {swapped}\n").starts_with("proposed ")
+  expect ann.hear().starts_with("proposed ")
 }
 
 fn expect_first_agreement_works() {
@@ -203,18 +208,18 @@ fn expect_first_agreement_works() {
 }
 
 test "the old agreement stays in force until both accept the new one" {
-  with_named_call(() => {
+  with_call(two_releases, (ann, bob) => {
     for_ann = " | sound both, 111 opus 32 | picture both, 97 h264 368 height=360\n"
     for_bob = " | sound both, 96 opus 32 | picture both, 8 h264 368 height=360\n"
-    expect send("bob", "propose {swapped}\n") == "proposed 2 you{for_bob}"
-    expect receive("ann") == "proposed 2 peer{for_ann}"
+    expect bob.ask("propose {swapped}\n") == "proposed 2 you{for_bob}"
+    expect ann.hear() == "proposed 2 peer{for_ann}"
 
-    expect send("ann", "accept 2\naccept 2\n") == "accepted 2\naccepted 2\n"
-    expect send("bob", "frame 2 8 1\nx\n") == "dropped 2 8 no_such_agreement\n"
-    expect_first_agreement_works()
+    expect ann.ask("accept 2\naccept 2\n") == "accepted 2\naccepted 2\n"
+    expect bob.ask("frame 2 8 1\nx\n") == "dropped 2 8 no_such_agreement\n"
+    two_releases.expect_frames_cross(ann, bob)
 
-    expect send("bob", "accept 2\nframe 2 8 1\nx\n") == "agreed 2{for_bob}"
-    expect receive("ann") == "agreed 2{for_ann}frame 2 97 1\nx\n"
+    expect bob.ask("accept 2\nframe 2 8 1\nx\n") == "agreed 2{for_bob}"
+    expect ann.hear() == "agreed 2{for_ann}frame 2 97 1\nx\n"
   })
 }
 
@@ -226,133 +231,121 @@ fn agree_on(id: Int) {
 }
 
 test "a frame that crosses a change keeps the label and the numbers that it was sent under" {
-  with_named_call(() => {
-    propose_swap()
-    agree_on(2)
-    _ = send("ann", "frame 1 111 3\nold\nframe 2 111 3\nnew\n")
-    expect receive("bob") == "frame 1 8 3\nold\nframe 2 96 3\nnew\n"
+  with_call(two_releases, (ann, bob) => {
+    propose_swap(ann, bob)
+    both_accept(ann, bob, 2)
+    _ = ann.ask("frame 1 111 3\nold\nframe 2 111 3\nnew\n")
+    expect bob.hear() == "frame 1 8 3\nold\nframe 2 96 3\nnew\n"
 
-    propose_swap()
-    agree_on(3)
-    expect send("ann", "frame 1 111 1\nx\n") == "dropped 1 111 no_such_agreement\n"
+    propose_swap(ann, bob)
+    both_accept(ann, bob, 3)
+    expect ann.ask("frame 1 111 1\nx\n") == "dropped 1 111 no_such_agreement\n"
   })
 }
 
 // Lets 119 seconds pass, with pings so that neither caller is cut off.
-fn wait_119_seconds() {
+fn wait_119_seconds(ann: Phone, bob: Phone) {
   end = Clock.monotonic() + 119s
   for _ in 0..2 {
     wait(40s)
-    for caller in ["ann", "bob"] { expect send(caller, "ping\n") == "pong\n" }
+    expect ann.ask("ping\n") == "pong\n" and bob.ask("ping\n") == "pong\n"
   }
 
   wait(end - Clock.monotonic())
 }
 
 test "a replaced agreement carries frames for two more minutes" {
-  with_named_call(() => {
-    propose_swap()
-    agree_on(2)
-    wait_119_seconds()
-    expect send("ann", "frame 1 111 1\nx\n") == ""
+  with_call(two_releases, (ann, bob) => {
+    propose_swap(ann, bob)
+    both_accept(ann, bob, 2)
+    wait_119_seconds(ann, bob)
+    expect ann.ask("frame 1 111 1\nx\n") == ""
     wait(1s)
-    expect send("ann", "frame 1 111 1\ny\n") == "dropped 1 111 no_such_agreement\n"
-    expect receive("bob") == "frame 1 8 1\nx\n"
+    expect ann.ask("frame 1 111 1\ny\n") == "dropped 1 111 no_such_agreement\n"
+    expect bob.hear() == "frame 1 8 1\nx\n"
   })
 }
 
 test "a proposal that isn't answered expires, and makes way for another" {
-  with_named_call(() => {
-    propose_swap()
-    _ = send("bob", "accept 2\n")
-    wait_119_seconds()
-    expect receive("ann") == ""
+  with_call(two_releases, (ann, bob) => {
+    propose_swap(ann, bob)
+    _ = bob.ask("accept 2\n")
+    wait_119_seconds(ann, bob)
+    expect ann.hear() == ""
     wait(1s)
-    expect receive("bob") == "expired 2\n"
-    expect send("ann", "accept 2\n") == "expired 2\nrefused accept no_such_proposal\n"
-    expect_first_agreement_works()
+    expect bob.hear() == "expired 2\n"
+    expect ann.ask("accept 2\n") == "expired 2\nrefused accept no_such_proposal\n"
+    two_releases.expect_frames_cross(ann, bob)
 
-    propose_swap()
-    agree_on(3)
+    propose_swap(ann, bob)
+    both_accept(ann, bob, 3)
   })
 }
 
 test "a rejected proposal leaves no trace, and a late answer can't touch the next one" {
-  with_named_call(() => {
-    propose_swap()
-    expect send("bob", "accept 2\n") == "accepted 2\n"
-    expect send("ann", "reject 2\n") == "rejected 2 you\n"
-    expect receive("bob") == "rejected 2 peer\n"
-    expect_first_agreement_works()
+  with_call(two_releases, (ann, bob) => {
+    propose_swap(ann, bob)
+    expect bob.ask("accept 2\n") == "accepted 2\n"
+    expect ann.ask("reject 2\n") == "rejected 2 you\n"
+    expect bob.hear() == "rejected 2 peer\n"
+    two_releases.expect_frames_cross(ann, bob)
 
-    _ = send("ann", "propose 64 | sound both, 1 opus 32\n")
-    expect receive("bob") == "proposed 3 peer | sound both, 8 opus 32\n"
-    expect send("bob", "accept 2\nreject 2\n")
+    _ = ann.ask("propose 64 | sound both, 1 opus 32\n")
+    expect bob.hear() == "proposed 3 peer | sound both, 8 opus 32\n"
+    expect bob.ask("accept 2\nreject 2\n")
       == "refused accept no_such_proposal\nrefused reject no_such_proposal\n"
-    expect send("ann", "accept 3\n") == "accepted 3\n"
+    expect ann.ask("accept 3\n") == "accepted 3\n"
   })
 }
 
 test "only its author hears of a proposal that can't work" {
-  with_named_call(() => {
-    expect send("bob", "propose\n") == "refused propose bad_limit\n"
-    expect send("bob", "propose 99 | sound both, 1 gsm 13\n")
-      == "refused propose nothing_in_common\n"
-    expect send("bob", "propose 31 | sound both, 1 opus 16\n")
+  with_call(two_releases, (ann, bob) => {
+    expect bob.ask("propose\n") == "refused propose bad_limit\n"
+    expect bob.ask("propose 99 | sound both, 1 gsm 13\n") == "refused propose nothing_in_common\n"
+    expect bob.ask("propose 31 | sound both, 1 opus 16\n")
       == "refused propose too_little_bandwidth\n"
-    expect_first_agreement_works()
+    two_releases.expect_frames_cross(ann, bob)
 
-    _ = open("cat")
-    expect send("cat", "propose {old_app}\naccept 1\nreject 1\n")
+    cat = Phone()
+    _ = two_releases.begin(cat)
+    expect cat.ask("propose {old_app}\naccept 1\nreject 1\n")
       == "refused propose no_peer\nrefused accept no_peer\nrefused reject no_peer\n"
-    expect send("cat", "accept 2 you\n") == "refused accept no_peer\n"
+    expect cat.ask("accept 2 you\n") == "refused accept no_peer\n"
   })
 }
 
 test "when proposals collide, both callers see the same one stand" {
-  with_named_call(() => {
-    heard = simulate(
-      only: [],
-      () => tasks.map([("ann", new_app), ("bob", swapped)], ((name, offered)) => {
-        send(name, "propose {offered}\n") + receive(name)
-      }),
-    )
+  with_call(two_releases, (ann, bob) => {
+    heard = ask_at_once([ann, bob], ["propose {new_app}\n", "propose {swapped}\n"])
     [winner, loser] = heard.sorted_by(text => text.count("\n")) else panic("two callers")
     expect winner.starts_with("proposed 2 you |") and winner.count("\n") == 1
     expect loser.starts_with("proposed 2 peer |")
     expect loser.lines()[1..] == ["refused propose collision"]
 
-    expect_first_agreement_works()
-    agree_on(2)
+    two_releases.expect_frames_cross(ann, bob)
+    both_accept(ann, bob, 2)
   })
 }
 
 test "callers who propose and accept their own at the same time never agree by accident" {
-  with_named_call(() => {
-    heard = simulate(
-      only: [],
-      () => tasks.map([("ann", new_app), ("bob", swapped)], ((name, offered)) => {
-        send(name, "propose {offered}\naccept 2 you\n") + receive(name)
-      }),
+  with_call(two_releases, (ann, bob) => {
+    heard = ask_at_once(
+      [ann, bob],
+      ["propose {new_app}\naccept 2 you\n", "propose {swapped}\naccept 2 you\n"],
     )
     [winner, loser] = heard.sorted_by(text => text.count("\n")) else panic("two callers")
     expect winner.starts_with("proposed 2 you |") and winner.lines()[1..] == ["accepted 2"]
     expect loser.starts_with("proposed 2 peer |")
     expect loser.lines()[1..] == ["refused propose collision", "refused accept no_such_proposal"]
-    expect_first_agreement_works()
+    two_releases.expect_frames_cross(ann, bob)
   })
 }
 
 test "when a last accept crosses a reject, both callers see the same outcome" {
-  with_named_call(() => {
-    propose_swap()
-    _ = send("bob", "accept 2\n")
-    heard = simulate(
-      only: [],
-      () => tasks.map([("ann", "accept"), ("bob", "reject")], ((name, answer)) => {
-        send(name, "{answer} 2\n") + receive(name)
-      }),
-    )
+  with_call(two_releases, (ann, bob) => {
+    propose_swap(ann, bob)
+    _ = bob.ask("accept 2\n")
+    heard = ask_at_once([ann, bob], ["accept 2\n", "reject 2\n"])
     outcome = if heard[0].starts_with("agreed") { "agreed 2 " } else { "rejected 2 " }
     expect heard.all(text => text.starts_with(outcome))
     expect heard.count(text => text.ends_with(" no_such_proposal\n")) == 1
@@ -853,57 +846,59 @@ test "a caller who closes only their sending side has hung up, and still gets th
 }
 
 test "frames that were sent before hanging up still arrive" {
-  with_named_call(() => {
-    expect last_words("ann", "frame 1 111 1\na\nbye\nframe 1 111 1\nb\n") == "ended bye\n"
-    expect last_words("bob") == "frame 1 8 1\na\nended peer_left\n"
+  with_call(two_releases, (ann, bob) => {
+    expect ann.last_words("frame 1 111 1\na\nbye\nframe 1 111 1\nb\n") == "ended bye\n"
+    expect bob.last_words() == "frame 1 8 1\na\nended peer_left\n"
   })
 }
 
 test "hanging up ends the call for both" {
-  with_named_call(() => {
-    expect last_words("bob", "ping\nbye\nping\n") == "pong\nended bye\n"
-    expect last_words("ann") == "ended peer_left\n"
+  with_call(two_releases, (ann, bob) => {
+    expect bob.last_words("ping\nbye\nping\n") == "pong\nended bye\n"
+    expect ann.last_words() == "ended peer_left\n"
   })
 }
 
 test "so does a dropped connection" {
-  with_named_call(() => {
-    close("ann")
-    expect last_words("bob") == "ended peer_left\n"
+  with_call(two_releases, (ann, bob) => {
+    ann.close()
+    expect bob.last_words() == "ended peer_left\n"
   })
 }
 
 test "a caller who's silent for a minute is cut off" {
-  with_named_call(() => {
+  with_call(two_releases, (ann, bob) => {
     wait(55s)
-    expect send("ann", "ping\n") == "pong\n"
+    expect ann.ask("ping\n") == "pong\n"
     wait(5s)
-    expect last_words("bob") == "ended idle\n"
-    expect last_words("ann") == "ended peer_left\n"
+    expect bob.last_words() == "ended idle\n"
+    expect ann.last_words() == "ended peer_left\n"
   })
 }
 
 test "a line that isn't a command ends the connection" {
-  with_named_call(() => {
-    expect last_words("eve", "hello\nopen {new_app}\n") == "ended bad_command\n"
-    expect last_words("ann", "hello\nping\n") == "ended bad_command\n"
+  with_call(two_releases, (ann, bob) => {
+    eve = Phone()
+    expect eve.last_words("hello\nopen {new_app}\n") == "ended bad_command\n"
+    expect ann.last_words("hello\nping\n") == "ended bad_command\n"
   })
 }
 
 test "only an accept can say whose proposal it means, and only with you or peer" {
-  with_named_call(() => {
-    propose_swap()
+  with_call(two_releases, (ann, bob) => {
+    propose_swap(ann, bob)
     line = each("accept 2 mine", "accept 2 You", "accept 2 you you", "reject 2 you")
-    expect last_words("bob", "{line}\n") == "ended bad_command\n"
+    expect bob.last_words("{line}\n") == "ended bad_command\n"
   })
 }
 
 test "a caller who hasn't dialed is held to the same limits" {
   with_relay(() => {
-    expect last_words("ann", "open ".pad_end(17 << 10)) == "ended too_long\n"
-    expect send("bob", "open ?\n") == "refused open bad_limit\n"
+    (ann, bob) = (Phone(), Phone())
+    expect ann.last_words("open ".pad_end(17 << 10)) == "ended too_long\n"
+    expect bob.ask("open ?\n") == "refused open bad_limit\n"
     wait(60s)
-    expect last_words("bob") == "ended idle\n"
+    expect bob.last_words() == "ended idle\n"
   })
 }
 
@@ -916,24 +911,28 @@ fn main_with_two_slots() -> u8 {
 
 test "a full relay turns newcomers away, and keeps its call, however quiet" {
   scenarios.run(main_with_two_slots, settings: ["--listen", "127.0.0.1:8090"], () => {
-    connect("ann", "bob")
+    (ann, bob) = two_releases.connect()
     wait(each(0s, 50s))
-    expect last_words("cat", "open {new_app}\n") == "ended full\n"
-    expect_first_agreement_works()
+    cat = Phone()
+    expect cat.last_words("open {new_app}\n") == "ended full\n"
+    two_releases.expect_frames_cross(ann, bob)
 
-    close("ann")
-    expect last_words("bob") == "ended peer_left\n"
-    connect("dan", "eve")
+    ann.close()
+    expect bob.last_words() == "ended peer_left\n"
+    _ = two_releases.connect()
   })
 }
 
 test "a shutdown tells every caller, and doesn't wait for them" {
-  with_named_call(() => {
-    _ = open("cat")
+  with_call(two_releases, (ann, bob) => {
+    cat = Phone()
+    _ = two_releases.begin(cat)
     since = checkpoint()
     send_sigterm()
     expect since.exit_codes() == [0]
-    for caller in ["ann", "bob", "cat"] { expect last_words(caller) == "ended shutdown\n" }
+    for heard in [ann.last_words(), bob.last_words(), cat.last_words()] {
+      expect heard == "ended shutdown\n"
+    }
   })
 }
 
@@ -1006,7 +1005,8 @@ test "a host may pace before anyone joins, a bad pace changes nothing, and the e
 
 test "pace and got aren't commands until a caller has dialed" {
   with_relay(() => {
-    expect last_words("ann", each("pace 1\n", "got 0\n")) == "ended bad_command\n"
+    ann = Phone()
+    expect ann.last_words(each("pace 1\n", "got 0\n")) == "ended bad_command\n"
   })
 }
 
@@ -1821,7 +1821,13 @@ test "a guest who joins a dead host is told within that minute, and can join aga
 test "on a line that's too slow for the pictures, text only gets through if it's ranked above them" {
   (picture, text) = ("picture both, 2 h264 100-2500", "text both, 3 t140 1")
   (streams, expected) = each(("{text} | {picture}", 15), ("{picture} | {text}", 0))
-  party = Party { offer: "6000 | {streams}", streams: streams.replace("100-2500", "2500") }
+  party = Party {
+    offer: "6000 | {streams}",
+    streams: streams.replace("100-2500", "2500"),
+    sends: 2,
+    receives: 2,
+  }
+
   ranked = Setup { code: own_code, ann: party, bob: party }
   with_call(ranked, bobs_pace: "16000 sound=300 picture=300", (ann, bob) => {
     var network = Network(0), count = 0, texts = 0

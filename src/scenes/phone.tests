@@ -14,6 +14,8 @@ pub fn Phone.say(self, bytes: [u8]) { _ = Net.write(@socket, bytes) }
 
 pub fn Phone.stop_sending(self) { Net.shutdown(@socket) }
 
+pub fn Phone.close(self) { Net.close(@socket) }
+
 pub fn Phone.reset_on_close(self) { Net.reset_on_close(@socket) }
 
 type State = connected | closed | reset
@@ -45,6 +47,9 @@ pub fn Phone.read(self, max_bytes: Int = everything) -> Text {
 // Long enough for any reply, since the relay's work takes no simulated time.
 const moment = 10ms
 
+// The same in a simulation, which resumes tasks a little late.
+pub const time_to_settle = 300ms
+
 // Returns all that has arrived once this much time has passed.
 pub fn Phone.hear(self, time: Duration = moment) -> Text {
   wait(time)
@@ -61,6 +66,24 @@ pub fn Phone.hear_backlog(self) -> Text {
 pub fn Phone.ask(self, bytes: [u8]) -> Text {
   @say(bytes)
   @hear()
+}
+
+// Like `ask`, but expects the relay to close the connection.
+pub fn Phone.last_words(self, bytes: [u8] = []) -> Text {
+  if not bytes.is_empty() { @say(bytes) }
+  wait(moment)
+  var heard = List<u8>()
+  expect @read_into(edit heard, everything) == :closed
+  heard.utf8_lossy()
+}
+
+// Has the callers send their texts at the same time, in many orders. Returns what each hears.
+pub fn ask_at_once(callers: [read Phone], texts: [Text]) -> List<Text> {
+  simulate(only: [], () => {
+    tasks.each_index(callers.size, i => callers[i].say(texts[i]))
+    wait(time_to_settle)
+    callers.map(caller => caller.read())
+  })
 }
 
 // Plays an app with one blocking loop, which sends `message` and then reads up to `read_size` bytes

@@ -20,8 +20,12 @@ pub fn with_call(setup: Setup, bobs_pace: Str? = none, scenario: fn(Phone, Phone
   })
 }
 
-// What a caller offers, and the streams that they're then told are agreed.
-pub data Party { offer: Text, streams: Text }
+pub data Party {
+  offer: Text,
+  streams: Text,  // as they're told in `agreed 1`
+  sends: Int,     // their number for the frames that the helpers have them send
+  receives: Int,  // and for those that their peer sends
+}
 
 pub fn Party.agreed(self) -> Text { "agreed 1 | {@streams}\n" }
 
@@ -51,14 +55,57 @@ pub fn Setup.connect(self) -> (Phone, Phone) {
   (ann, bob)
 }
 
+// Expects a frame to get through in each direction, under the first agreement.
+pub fn Setup.expect_frames_cross(self, ann: Phone, bob: Phone) {
+  expect bob.ask("frame 1 {@bob.sends} 2\nho\n") == ""
+  expect ann.ask("frame 1 {@ann.sends} 2\nhi\n") == "frame 1 {@ann.receives} 2\nho\n"
+  expect bob.hear() == "frame 1 {@bob.receives} 2\nhi\n"
+}
+
+// Has both accept the open proposal.
+pub fn both_accept(ann: Phone, bob: Phone, id: Int) {
+  expect ann.ask("accept {id}\n") == "accepted {id}\n"
+  expect bob.ask("accept {id}\n").starts_with("agreed {id} ")
+  expect ann.hear().starts_with("agreed {id} ")
+}
+
 pub const own_code = "9f3c7a1e5b2d48c6a0e17d94b83f6c25"
+
+// Two releases of an app. The number 96 means a different format in each.
+pub const new_app = "2000 | sound both, 111 opus 16-64, 0 pcmu 64"
+  + " | picture both, 96 av1 200-900, 97 h264 300-1500 height=360-1080"
+
+pub const old_app = "1000 | sound both, 8 opus 16-32 | picture both, 96 h264 100-800 height=240-720"
+
+// Ann sends pictures, and Bob sends sound.
+pub const two_releases = Setup {
+  ann: Party {
+    offer: new_app,
+    streams: "sound both, 111 opus 32 | picture both, 97 h264 468 height=360-720",
+    sends: 97,
+    receives: 111,
+  },
+  bob: Party {
+    offer: old_app,
+    streams: "sound both, 8 opus 32 | picture both, 96 h264 468 height=360-720",
+    sends: 8,
+    receives: 96,
+  },
+}
 
 // Only sound is agreed, but Ann could add a picture.
 pub const room_for_picture = Setup {
-  ann: Party { offer: "1000 | sound both, 1 opus 32", streams: "sound both, 1 opus 32" },
+  ann: Party {
+    offer: "1000 | sound both, 1 opus 32",
+    streams: "sound both, 1 opus 32",
+    sends: 1,
+    receives: 1,
+  },
   bob: Party {
     offer: "1000 | sound both, 8 opus 32 | picture both, 9 h264 100-800",
     streams: "sound both, 8 opus 32",
+    sends: 8,
+    receives: 8,
   },
 }
 
@@ -66,10 +113,14 @@ pub const three_streams = Setup {
   ann: Party {
     offer: "6000 | sound both, 1 opus 64 | picture both, 2 h264 100-2500 | text both, 3 t140 1",
     streams: "sound both, 1 opus 64 | picture both, 2 h264 2500 | text both, 3 t140 1",
+    sends: 1,
+    receives: 1,
   },
   bob: Party {
     offer: "6000 | sound both, 7 opus 64 | picture both, 8 h264 100-2500 | text both, 9 t140 1",
     streams: "sound both, 7 opus 64 | picture both, 8 h264 2500 | text both, 9 t140 1",
+    sends: 7,
+    receives: 7,
   },
 }
 
@@ -78,9 +129,13 @@ pub const picture_only = Setup {
   ann: Party {
     offer: "6000 | picture both, 2 h264 100-2500",
     streams: "picture both, 2 h264 2500",
+    sends: 2,
+    receives: 2,
   },
   bob: Party {
     offer: "6000 | picture both, 8 h264 100-2500",
     streams: "picture both, 8 h264 2500",
+    sends: 8,
+    receives: 8,
   },
 }
