@@ -4,8 +4,8 @@ import tasks
 import server/scenarios { checkpoint, close, send_sigterm, wait, write_bytes }
 import ./scenes/phone { Network, Phone, ask_at_once }
 import ./scenes/setup {
-  Party, Setup, both_accept, new_app, old_app, two_releases, own_code, picture_only,
-  room_for_picture, three_streams, with_call, with_relay,
+  FrameCount, Party, Setup, sound_only, both_accept, new_app, old_app, two_releases, own_code,
+  picture_only, room_for_picture, three_streams, with_call, with_relay,
 }
 
 with scenarios
@@ -26,19 +26,6 @@ fn last_words(caller: Str, text: Str = "") -> Text {
 fn open(caller: Str) -> Text {
   reply = send(caller, "open {new_app}\n")
   reply.trim().strip_prefix("waiting ") else panic("the call wasn't opened: {reply}")
-}
-
-fn connect(host: Str, guest: Str) {
-  expect send(guest, "join {open(host)} {old_app}\n").starts_with("agreed 1 ")
-  expect receive(host).starts_with("agreed 1 ")
-}
-
-// Runs the scenario with ann on the new app, in a call with bob on the old one.
-fn with_named_call(scenario: fn()) {
-  with_relay(() => {
-    connect("ann", "bob")
-    scenario()
-  })
 }
 
 test "each call gets a long code of its own" {
@@ -201,12 +188,6 @@ fn propose_swap(ann: Phone, bob: Phone) {
   expect ann.hear().starts_with("proposed ")
 }
 
-fn expect_first_agreement_works() {
-  expect send("bob", "frame 1 8 1\nb\n") == ""
-  expect send("ann", "frame 1 97 1\na\n") == "frame 1 111 1\nb\n"
-  expect receive("bob") == "frame 1 96 1\na\n"
-}
-
 test "the old agreement stays in force until both accept the new one" {
   with_call(two_releases, (ann, bob) => {
     for_ann = " | sound both, 111 opus 32 | picture both, 97 h264 368 height=360\n"
@@ -352,94 +333,51 @@ test "when a last accept crosses a reject, both callers see the same outcome" {
   })
 }
 
-// Returns all that arrives until the relay has gone quiet.
-fn catch_up(caller: Str) -> Text {
-  var text = ""
-  loop {
-    more = receive(caller)
-    if more.is_empty() { return text }
-    text.add(more)
-  }
-}
-
-// 14 frames are more than the relay will hold for a caller.
-type FrameCount = Int where 0 <= it <= 14
-
-// Has ann send large frames to bob, who isn't reading. Returns those that she wasn't told were
-// dropped, as bob should get them.
-fn flood_bob(count: FrameCount = 14) -> Text {
-  var carried = "", dropped = 0
-  for i in 0..count {
-    payload = "{i}".pad_end(60_000)
-    reply = send("ann", "frame 1 97 60000\n{payload}\n")
-    if reply.is_empty() {
-      carried.add("frame 1 96 60000\n{payload}\n")
-    } else {
-      expect reply == "dropped 1 97 congested\n"
-      dropped += 1
-    }
-  }
-
-  if count == 14 { expect dropped > 0 and carried.size > 512 << 10 }
-  carried
-}
-
 test "a slow caller misses whole frames, and never a change of agreement" {
-  with_named_call(() => {
-    carried = flood_bob()
-    expect send("ann", "propose 64 | sound both, 1 opus 32\n").starts_with("proposed 2 you")
-    expect catch_up("bob") == "{carried}proposed 2 peer | sound both, 8 opus 32\n"
-    expect_first_agreement_works()
+  with_call(two_releases, (ann, bob) => {
+    carried = two_releases.send_backlog(ann, 14)
+    expect ann.ask("propose 64 | sound both, 1 opus 32\n").starts_with("proposed 2 you")
+    expect bob.hear_backlog() == "{carried}proposed 2 peer | sound both, 8 opus 32\n"
+    two_releases.expect_frames_cross(ann, bob)
   })
 }
 
 test "endless proposals can't push a slow caller out of the call" {
-  with_named_call(() => {
-    _ = flood_bob()
+  with_call(two_releases, (ann, bob) => {
+    _ = two_releases.send_backlog(ann, 14)
     var id = 2, replies = ""
     while not replies.contains("refused propose congested\n") {
       expect id < 3000
       rounds = List.filled_by(100, i => "propose 64 | sound both, 1 opus 32\nreject {id + i}\n")
-      replies = send("ann", rounds.join(""))
+      replies = ann.ask(rounds.join(""))
       id += 100
     }
 
-    expect catch_up("bob").ends_with(" peer\n")
-    expect_first_agreement_works()
+    expect bob.hear_backlog().ends_with(" peer\n")
+    two_releases.expect_frames_cross(ann, bob)
   })
 }
 
 test "a slow caller's burst of commands is answered in full" {
-  with_named_call(() => {
-    _ = flood_bob()
-    replies = send("bob", "ping\n".repeat(12_000)) + catch_up("bob")
+  with_call(two_releases, (ann, bob) => {
+    _ = two_releases.send_backlog(ann, 14)
+    replies = bob.ask("ping\n".repeat(12_000)) + bob.hear_backlog()
     expect replies.count("pong\n") == 12_000
   })
 }
 
 test "a slow caller gets their whole backlog before the call's end" {
-  with_named_call(() => {
-    carried = flood_bob()
-    close("ann")
-    expect catch_up("bob") == "{carried}ended peer_left\n"
-  })
-}
-
-// Like `with_call`, but bob is on a Phone.
-fn with_slow_bob(scenario: fn(Phone)) {
-  with_relay(() => {
-    bob = Phone()
-    bob.say("join {open("ann")} {old_app}\n")
-    expect receive("ann").starts_with("agreed 1 ")
-    expect bob.read().starts_with("agreed 1 ")
-    scenario(bob)
+  with_call(two_releases, (ann, bob) => {
+    carried = two_releases.send_backlog(ann, 14)
+    ann.close()
+    expect bob.hear_backlog() == "{carried}ended peer_left\n"
   })
 }
 
 test "a slow caller who goes on talking still gets the end of the call" {
-  with_slow_bob(bob => {
+  with_call(two_releases, (ann, bob) => {
     payload = "x".repeat(60_000)
-    expect last_words("ann", "frame 1 97 60000\n{payload}\nbye\n") == "ended bye\n"
+    expect ann.last_words("frame 1 97 60000\n{payload}\nbye\n") == "ended bye\n"
     expect bob.talk_to_end("ping\n", 16_000, 3s) == "frame 1 96 60000\n{payload}\nended peer_left\n"
   })
 }
@@ -454,15 +392,15 @@ test "however a call ends, a caller at any pace gets all that was carried, and a
   ping_seconds: PingSeconds,
   end: CallEnd,
 ) {
-  with_slow_bob(bob => {
-    carried = flood_bob(backlog)
+  with_call(two_releases, (ann, bob) => {
+    carried = two_releases.send_backlog(ann, backlog)
     why = match end {
       :ann_says_bye => {
-        _ = send("ann", "bye\n")
+        _ = ann.ask("bye\n")
         "peer_left"
       }
       :ann_vanishes => {
-        close("ann")
+        ann.close()
         "peer_left"
       }
       :bob_says_bye => {
@@ -482,13 +420,13 @@ test "however a call ends, a caller at any pace gets all that was carried, and a
 }
 
 test "a caller who's behind in reading is still heard, and can still answer in time" {
-  with_slow_bob(bob => {
-    _ = send("ann", "propose 64 | sound both, 1 opus 32\naccept 2\n")
+  with_call(two_releases, (ann, bob) => {
+    _ = ann.ask("propose 64 | sound both, 1 opus 32\naccept 2\n")
     expect bob.read().starts_with("proposed 2 peer ")
-    _ = flood_bob()
+    _ = two_releases.send_backlog(ann, 14)
 
     bob.say("frame 1 8 2\nhi\naccept 2\n")
-    expect receive("ann") == "frame 1 111 2\nhi\nagreed 2 | sound both, 1 opus 32\n"
+    expect ann.hear() == "frame 1 111 2\nhi\nagreed 2 | sound both, 1 opus 32\n"
   })
 }
 
@@ -511,29 +449,29 @@ test "a caller's backlog makes no difference to what their peer hears, or when" 
   backlog: FrameCount,
   remarks: Remarks,
 ) {
-  with_slow_bob(bob => {
-    connect("cat", "dan")
-    _ = flood_bob(backlog)
+  with_call(two_releases, (ann, bob) => {
+    (cat, dan) = two_releases.connect()
+    _ = two_releases.send_backlog(ann, backlog)
     for (is_hosts, remark) in remarks {
       if is_hosts and remark is not :frame(_) {
-        expect send("ann", remark.text()) == send("cat", remark.text())
+        expect ann.ask(remark.text()) == cat.ask(remark.text())
       } else {
         bob.say(remark.text())
-        _ = send("dan", remark.text())
-        expect receive("ann") == receive("cat")
+        _ = dan.ask(remark.text())
+        expect ann.hear() == cat.hear()
       }
     }
 
     bob.say("bye\n")
-    expect last_words("ann") == "ended peer_left\n"
+    expect ann.last_words() == "ended peer_left\n"
   })
 }
 
 // Ann's picture keeps bob behind until a change drops it. Each accepts the proposal and switches to
 // it as soon as they read that they can, and ann has to hear all of bob's sound meanwhile.
 fn change_while_behind(backlog: FrameCount, pace: Int, is_bobs_proposal: Bool) {
-  with_slow_bob(bob => {
-    _ = flood_bob(backlog)
+  with_call(two_releases, (ann, bob) => {
+    _ = two_releases.send_backlog(ann, backlog)
     picture = "frame 1 97 60000\n{"x".repeat(60_000)}\n"
     var anns_next = "", heard = "", has_ann_switched = false
     if is_bobs_proposal {
@@ -544,7 +482,7 @@ fn change_while_behind(backlog: FrameCount, pace: Int, is_bobs_proposal: Bool) {
 
     for _ in 0..400 {
       bob.say("frame 1 8 2\nhi\n")
-      reply = send("ann", anns_next + if has_ann_switched { "ping\n" } else { picture })
+      reply = ann.ask(anns_next + if has_ann_switched { "ping\n" } else { picture })
       expect reply.contains("frame 1 111 2\nhi\n") and not reply.contains("expired")
       anns_next = if reply.contains("proposed 2 ") { "accept 2\n" } else { "" }
       if reply.contains("agreed 2 ") { has_ann_switched = true }
@@ -753,36 +691,36 @@ test "whatever a network holds under two minutes, prompt callers get their chang
 }
 
 test "a proposal's time runs from when the slower caller is sent it, even if they stall again" {
-  with_slow_bob(bob => {
-    _ = flood_bob(2)
-    expect send("ann", "propose 64 | sound both, 1 opus 32\n").starts_with("proposed 2 you ")
+  with_call(two_releases, (ann, bob) => {
+    _ = two_releases.send_backlog(ann, 2)
+    expect ann.ask("propose 64 | sound both, 1 opus 32\n").starts_with("proposed 2 you ")
     wait(40s)
     bob.say("ping\n")
-    expect send("ann", "ping\n") == "pong\n"
+    expect ann.ask("ping\n") == "pong\n"
 
     _ = bob.read(64_000)
     sent_at = Clock.monotonic()
     for _ in 0..2 {
       wait(45s)
       bob.say("ping\n")
-      expect send("ann", "ping\n") == "pong\n"
+      expect ann.ask("ping\n") == "pong\n"
     }
 
     bob.say("ping\n".repeat(4000))  // The replies block the write to him.
     wait(sent_at + 119s - Clock.monotonic())
-    expect receive("ann") == ""
+    expect ann.hear() == ""
     wait(1s)
-    expect receive("ann") == "expired 2\n"
+    expect ann.hear() == "expired 2\n"
   })
 }
 
 // Bob reads nothing until `end`, and ann has to hear him all the while.
-fn talk_without_reading(bob: Phone, end: MonotonicTime) {
+fn talk_without_reading(ann: Phone, bob: Phone, end: MonotonicTime) {
   while Clock.monotonic() < end {
     wait(min(end - Clock.monotonic(), 40s))
     bob.say("frame 1 8 2\nhi\n")
-    expect receive("ann") == "frame 1 111 2\nhi\n"
-    expect send("ann", "ping\n") == "pong\n"
+    expect ann.hear() == "frame 1 111 2\nhi\n"
+    expect ann.ask("ping\n") == "pong\n"
   }
 }
 
@@ -790,11 +728,11 @@ test "a network that takes nothing for under two minutes costs its caller nothin
   backlog: FrameCount,
   seconds: UnderTwoMinutes,
 ) {
-  with_slow_bob(bob => {
+  with_call(two_releases, (ann, bob) => {
     end = Clock.monotonic() + 1s * seconds
-    carried = flood_bob(backlog)
-    _ = send("ann", "propose 64 | sound both, 1 opus 32\naccept 2\n")
-    talk_without_reading(bob, end)
+    carried = two_releases.send_backlog(ann, backlog)
+    _ = ann.ask("propose 64 | sound both, 1 opus 32\naccept 2\n")
+    talk_without_reading(ann, bob, end)
 
     expect bob.hear_backlog() == "{carried}proposed 2 peer | sound both, 8 opus 32\n"
     bob.say("accept 2\n")
@@ -803,44 +741,44 @@ test "a network that takes nothing for under two minutes costs its caller nothin
 }
 
 test "a caller who stops reading for good is cut off" {
-  with_named_call(() => {
-    _ = flood_bob()
+  with_call(two_releases, (ann, bob) => {
+    _ = two_releases.send_backlog(ann, 14)
     wait(30s)
-    expect send("ann", "ping\n") == "pong\n"
+    expect ann.ask("ping\n") == "pong\n"
     wait(50s)
-    expect last_words("ann") == "ended peer_left\n"
+    expect ann.last_words() == "ended peer_left\n"
   })
 }
 
 test "so is one who goes on talking, but never reads" {
-  with_slow_bob(bob => {
-    _ = flood_bob()
-    talk_without_reading(bob, Clock.monotonic() + 100s)
+  with_call(two_releases, (ann, bob) => {
+    _ = two_releases.send_backlog(ann, 14)
+    talk_without_reading(ann, bob, Clock.monotonic() + 100s)
     wait(25s)
-    expect last_words("ann") == "ended peer_left\n"
+    expect ann.last_words() == "ended peer_left\n"
   })
 }
 
 test "a caller whose own replies fill their outbox isn't heard until they read" {
-  with_slow_bob(bob => {
-    _ = flood_bob()
+  with_call(two_releases, (ann, bob) => {
+    _ = two_releases.send_backlog(ann, 14)
     bob.say("ping\n".repeat(5000) + "frame 1 8 2\nhi\n")
-    expect receive("ann") == ""
+    expect ann.hear() == ""
     for _ in 0..4 {
       _ = bob.read(64_000)
       wait(1s)
     }
 
-    expect receive("ann") == "frame 1 111 2\nhi\n"
+    expect ann.hear() == "frame 1 111 2\nhi\n"
   })
 }
 
 test "a caller who closes only their sending side has hung up, and still gets their backlog" {
-  with_slow_bob(bob => {
-    carried = flood_bob()
+  with_call(two_releases, (ann, bob) => {
+    carried = two_releases.send_backlog(ann, 14)
     bob.say("ping\n")
     bob.stop_sending()
-    expect last_words("ann") == "ended peer_left\n"
+    expect ann.last_words() == "ended peer_left\n"
     expect bob.read_to_end(64_000) == "{carried}pong\nended bye\n"
   })
 }
@@ -937,8 +875,8 @@ test "a shutdown tells every caller, and doesn't wait for them" {
 }
 
 test "a shutdown doesn't cut a slow caller's frame in two" {
-  with_slow_bob(bob => {
-    carried = flood_bob()
+  with_call(two_releases, (ann, bob) => {
+    carried = two_releases.send_backlog(ann, 14)
     (heard, _) = tasks.all(() => bob.read_to_end(64_000), send_sigterm)
     frames = heard.strip_suffix("ended shutdown\n") else panic("bob wasn't told")
     expect carried.starts_with("{frames}frame ")
@@ -1440,16 +1378,12 @@ test "a host who gives up waiting frees their code too" {
 }
 
 test "so does a caller who's cut off for never reading" {
-  with_relay(() => {
-    bob = Phone()
-    host_as_ann()
-    bob.say("join {own_code} {bobs_sound}\n")
-    expect receive("ann") == agreed_for_ann
-    expect send("ann", "frame 1 111 60000\n{"x".repeat(60_000)}\n".repeat(4)) == ""
-    talk_without_reading(bob, Clock.monotonic() + 100s)
+  with_call(sound_only, (ann, bob) => {
+    _ = sound_only.send_backlog(ann, 4)
+    talk_without_reading(ann, bob, Clock.monotonic() + 100s)
     wait(20s)
-    expect last_words("ann") == "ended peer_left\n"
-    host_as_ann("ann-2")
+    expect ann.last_words() == "ended peer_left\n"
+    _ = sound_only.begin(Phone())
   })
 }
 
@@ -1510,18 +1444,6 @@ test "of the callers who redial at once, one hosts and one gets in" {
   })
 }
 
-// Has ann send large pictures, none of which is dropped. Returns them as bob should get them.
-fn send_pictures(ann: Phone, count: Int = 8) -> Text {
-  var pictures = ""
-  for i in 0..count {
-    payload = "{i}".pad_end(60_000)
-    expect ann.ask("frame 1 2 60000\n{payload}\n") == ""
-    pictures.add("frame 1 8 60000\n{payload}\n")
-  }
-
-  pictures
-}
-
 fn bobs_frame(size: Int) -> Text { "frame 1 8 {size}\n{"b".repeat(size)}\n" }
 
 // Lets time pass in which ann pings every 20 s. Returns what she hears besides the replies.
@@ -1539,7 +1461,7 @@ fn keep_pinging(ann: Phone, time: Duration) -> Text {
 test "an app that sends and reads in one blocking loop gets its backlog after either's bye" {
   bobs_pace: Str? = if each(false, true) { "16000" } else { none }
   with_call(picture_only, bobs_pace, (ann, bob) => {
-    pictures = send_pictures(ann)
+    pictures = picture_only.send_backlog(ann, 8)
     (anns_end, bobs_end) = each(("bye", "peer_left"), ("peer_left", "bye"))
     if anns_end == "bye" { ann.say("bye\n") } else { bob.say("bye\n") }
 
@@ -1552,7 +1474,7 @@ test "an app that sends and reads in one blocking loop gets its backlog after ei
 
 test "it gets its backlog after a stall, whether or not the call was already over" {
   with_call(picture_only, (ann, bob) => {
-    pictures = send_pictures(ann)
+    pictures = picture_only.send_backlog(ann, 8)
     (anns_end, bobs_end) = each(("peer_left", "idle"), ("bye", "peer_left"))
     if anns_end == "bye" { ann.say("bye\n") }
     expect keep_pinging(ann, 65s) == "ended {anns_end}\n"
@@ -1562,7 +1484,7 @@ test "it gets its backlog after a stall, whether or not the call was already ove
 
 test "it gets its backlog after a mistake of its own" {
   with_call(picture_only, (ann, bob) => {
-    pictures = send_pictures(ann)
+    pictures = picture_only.send_backlog(ann, 8)
     why = each("bad_command", "too_long")
     bob.say(if why == "too_long" { bobs_frame(65_537) } else { "hello\n" })
     expect bob.talk_to_end(bobs_frame(10_000), 1000, 40ms) == "{pictures}ended {why}\n"
@@ -1573,7 +1495,7 @@ test "it gets its backlog after a mistake of its own" {
 test "a caller who sends after the end and never reads is cut off, and stays out of the next call" {
   with_call(picture_only, (ann, bob) => {
     start = Clock.monotonic()
-    _ = send_pictures(ann)
+    _ = picture_only.send_backlog(ann, 8)
     expect ann.ask("bye\n") == "ended bye\n"
     host_as_ann()
     join_as_bob(guest: "cy")
@@ -1652,7 +1574,7 @@ test "however a call ends, and whatever a caller sends after that, they get all 
   with_call(picture_only, bobs_pace, (ann, bob) => {
     // His network may take no more until he has read all that it holds, and has two minutes to.
     must_read_at = Clock.monotonic() + 2m - 1s * (phone.socket_size.ceil_div(pace) + 1)
-    pictures = send_pictures(ann, backlog)
+    pictures = picture_only.send_backlog(ann, backlog)
     end.end_call(ann, bob)
     wait(min(1s * stall, must_read_at - Clock.monotonic()))
 
@@ -1670,7 +1592,7 @@ test "nothing that a caller sends after the end keeps their connection beyond th
   with_call(picture_only, (ann, bob) => {
     (backlog, limit) = each((0, 4m), (8, 2m))
     start = Clock.monotonic()
-    _ = send_pictures(ann, backlog)
+    _ = picture_only.send_backlog(ann, backlog)
     bob.say("hello\n")
     bob.talk_until_cut_off(each(Noise.all).text(), 1s)
     expect limit <= Clock.monotonic() - start < limit + 3s
@@ -1679,7 +1601,7 @@ test "nothing that a caller sends after the end keeps their connection beyond th
 
 test "nor does it hold up a shutdown" {
   with_call(picture_only, (ann, bob) => {
-    _ = send_pictures(ann, each(0, 2, 8))
+    _ = picture_only.send_backlog(ann, each(0, 2, 8))
     each(LastStraw.anns_bye, LastStraw.bobs_nonsense).end_call(ann, bob)
     noise = each(Noise.frames, Noise.endless_line).text()
     since = checkpoint()
@@ -1719,7 +1641,7 @@ test "a paced caller who goes silent partway through a message gets their waitin
 
 test "one who's behind gets their backlog, and their code is free after a minute" {
   with_call(picture_only, (ann, bob) => {
-    pictures = send_pictures(ann)
+    pictures = picture_only.send_backlog(ann, 8)
     trail_off(bob, "ping\nframe 1 8 5\nhe")
     expect keep_pinging(ann, 59s) == ""
     expect ann.hear(1s) == "ended peer_left\n"
@@ -1746,7 +1668,7 @@ test "wherever in a message a caller stops, their call ends on time and they get
   begun = message.first_bytes(min(sent, message.size - 1))
   bobs_pace: Str? = if is_paced { "100000" } else { none }
   with_call(picture_only, bobs_pace, (ann, bob) => {
-    pictures = send_pictures(ann, backlog)
+    pictures = picture_only.send_backlog(ann, backlog)
     idle_at = Clock.monotonic() + 60s
     trail_off(bob, bobs_frame(1) + if pause is none { begun } else { begun[..begun.size - 1] })
     expect ann.hear() == "frame 1 2 1\nb\n"
@@ -1779,7 +1701,7 @@ test "wherever in a message a caller stops, their call ends on time and they get
 
 test "a shutdown ends within its limit, wherever a stalled caller stopped" {
   with_call(picture_only, (ann, bob) => {
-    _ = send_pictures(ann)
+    _ = picture_only.send_backlog(ann, 8)
     ann.say(each("", "pi"))
     bob.say(each("", "frame 1 8 5\nhe", "ping\n".repeat(12_000)))
     wait(1s)

@@ -62,6 +62,28 @@ pub fn Setup.expect_frames_cross(self, ann: Phone, bob: Phone) {
   expect bob.hear() == "frame 1 {@bob.receives} 2\nhi\n"
 }
 
+// The relay always has room for 8 large frames, and never for 14.
+pub type FrameCount = Int where 0 <= it <= 14
+
+// Has Ann send large frames to Bob, who isn't reading. Returns those that she wasn't told were
+// dropped, as he should get them.
+pub fn Setup.send_backlog(self, ann: Phone, count: FrameCount) -> Text {
+  var carried = "", dropped = 0
+  for i in 0..count {
+    payload = "{i}".pad_end(60_000)
+    reply = ann.ask("frame 1 {@ann.sends} 60000\n{payload}\n")
+    if reply.is_empty() {
+      carried.add("frame 1 {@bob.receives} 60000\n{payload}\n")
+    } else {
+      expect reply == "dropped 1 {@ann.sends} congested\n" and i >= 8
+      dropped += 1
+    }
+  }
+
+  if count == 14 { expect dropped > 0 and carried.size > 512 << 10 }
+  carried
+}
+
 // Has both accept the open proposal.
 pub fn both_accept(ann: Phone, bob: Phone, id: Int) {
   expect ann.ask("accept {id}\n") == "accepted {id}\n"
@@ -121,6 +143,22 @@ pub const three_streams = Setup {
     streams: "sound both, 7 opus 64 | picture both, 8 h264 2500 | text both, 9 t140 1",
     sends: 7,
     receives: 7,
+  },
+}
+
+pub const sound_only = Setup {
+  code: own_code,
+  ann: Party {
+    offer: "2000 | sound both, 111 opus 16-64",
+    streams: "sound both, 111 opus 32",
+    sends: 111,
+    receives: 111,
+  },
+  bob: Party {
+    offer: "1000 | sound both, 8 opus 16-32",
+    streams: "sound both, 8 opus 32",
+    sends: 8,
+    receives: 8,
   },
 }
 
