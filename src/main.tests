@@ -1,7 +1,7 @@
 // These tests run the real main on a simulated network and clock.
 import sim
 import tasks
-import server/scenarios { checkpoint, close, send_sigterm, wait, write_bytes }
+import server/scenarios { checkpoint, send_sigterm, wait }
 import ./scenes/phone { Network, Phone, ask_at_once }
 import ./scenes/setup {
   FrameCount, Party, Setup, sound_only, both_accept, new_app, old_app, two_releases, own_code,
@@ -9,24 +9,6 @@ import ./scenes/setup {
 }
 
 with scenarios
-
-// Sends text on the named connection, which stays open, and returns what arrives soon after.
-fn send(caller: Str, text: Str) -> Text { write_bytes(caller, text, 200ms).bytes().utf8_lossy() }
-
-fn receive(caller: Str) -> Text { send(caller, "") }
-
-// Like `send`, but expects the relay to close the connection.
-fn last_words(caller: Str, text: Str = "") -> Text {
-  reply = write_bytes(caller, text, 1s)
-  expect reply.is_closed()
-  reply.bytes().utf8_lossy()
-}
-
-// Opens a call, and returns its code.
-fn open(caller: Str) -> Text {
-  reply = send(caller, "open {new_app}\n")
-  reply.trim().strip_prefix("waiting ") else panic("the call wasn't opened: {reply}")
-}
 
 test "each call gets a long code of its own" {
   with_relay(() => {
@@ -202,13 +184,6 @@ test "the old agreement stays in force until both accept the new one" {
     expect bob.ask("accept 2\nframe 2 8 1\nx\n") == "agreed 2{for_bob}"
     expect ann.hear() == "agreed 2{for_ann}frame 2 97 1\nx\n"
   })
-}
-
-// Has both accept the open proposal.
-fn agree_on(id: Int) {
-  expect send("ann", "accept {id}\n") == "accepted {id}\n"
-  expect send("bob", "accept {id}\n").starts_with("agreed {id} ")
-  expect receive("ann").starts_with("agreed {id} ")
 }
 
 test "a frame that crosses a change keeps the label and the numbers that it was sent under" {
@@ -1223,101 +1198,89 @@ test "when paced callers act at once, each frame arrives once and in order, or i
   })
 }
 
-const anns_sound = "2000 | sound both, 111 opus 16-64"
-const bobs_sound = "1000 | sound both, 8 opus 16-32"
-const agreed_for_ann = "agreed 1 | sound both, 111 opus 32\n"
-const agreed_for_bob = "agreed 1 | sound both, 8 opus 32\n"
-
-fn host_as_ann(caller: Str = "ann", code: Str = own_code) {
-  expect send(caller, "host {code} {anns_sound}\n") == "waiting {code}\n"
-}
-
-fn join_as_bob(host: Str = "ann", guest: Str = "bob", code: Str = own_code) {
-  expect send(guest, "join {code} {bobs_sound}\n") == agreed_for_bob
-  expect receive(host) == agreed_for_ann
-}
-
-fn expect_sound_crosses(host: Str = "ann", guest: Str = "bob") {
-  expect send(host, "frame 1 111 2\nhi\n") == ""
-  expect send(guest, "frame 1 8 2\nho\n") == "frame 1 8 2\nhi\n"
-  expect receive(host) == "frame 1 111 2\nho\n"
-}
+const anns_sound = sound_only.ann.offer
+const bobs_sound = sound_only.bob.offer
 
 test "a host may bring their own code" {
   with_relay(() => {
-    host_as_ann()
-    join_as_bob()
-    expect_sound_crosses()
+    (ann, bob) = (Phone(), Phone())
+    expect ann.ask("host {own_code} {anns_sound}\n") == "waiting {own_code}\n"
+    sound_only.join(ann, bob, own_code)
+    sound_only.expect_frames_cross(ann, bob)
   })
 }
 
 test "a guest who's early may try again on the same connection" {
   with_relay(() => {
-    expect send("bob", "join {own_code} {bobs_sound}\n") == "refused join no_such_call\n"
-    host_as_ann()
-    join_as_bob()
+    (ann, bob) = (Phone(), Phone())
+    expect bob.ask("join {own_code} {bobs_sound}\n") == "refused join no_such_call\n"
+    sound_only.join(ann, bob, sound_only.begin(ann))
   })
 }
 
 test "a host's code is checked before their offer, and they may try again" {
   with_relay(() => {
+    ann = Phone()
     for code in [own_code[..31], "{own_code}0", own_code.upper_ascii(), "team-meeting"] {
-      expect send("ann", "host {code} {anns_sound}\n") == "refused host bad_code\n"
+      expect ann.ask("host {code} {anns_sound}\n") == "refused host bad_code\n"
     }
 
-    expect send("ann", "host x 2000\n") == "refused host bad_code\n"
-    expect send("ann", "host {own_code} 2000\n") == "refused host no_streams\n"
-    host_as_ann()
-    expect last_words("ann", "host {own_code} {anns_sound}\n") == "ended bad_command\n"
-    expect last_words("bob", "host\n") == "ended bad_command\n"
-    expect last_words("cy", "host {own_code}\n") == "ended bad_command\n"
+    expect ann.ask("host x 2000\n") == "refused host bad_code\n"
+    expect ann.ask("host {own_code} 2000\n") == "refused host no_streams\n"
+    _ = sound_only.begin(ann)
+    expect ann.last_words("host {own_code} {anns_sound}\n") == "ended bad_command\n"
+    expect Phone().last_words("host\n") == "ended bad_command\n"
+    expect Phone().last_words("host {own_code}\n") == "ended bad_command\n"
   })
 }
 
 test "a code is in use while its call is waiting or under way" {
   with_relay(() => {
-    host_as_ann()
-    expect send("cy", "host {own_code} {bobs_sound}\n") == "refused host code_in_use\n"
-    expect send("cy", "host {own_code} 1000\n") == "refused host no_streams\n"
-    join_as_bob()
-    expect send("cy", "host {own_code} {bobs_sound}\n") == "refused host code_in_use\n"
-    expect_sound_crosses()
+    (ann, bob, cy, dan) = (Phone(), Phone(), Phone(), Phone())
+    code = sound_only.begin(ann)
+    expect cy.ask("host {code} {bobs_sound}\n") == "refused host code_in_use\n"
+    expect cy.ask("host {code} 1000\n") == "refused host no_streams\n"
+    sound_only.join(ann, bob, code)
+    expect cy.ask("host {code} {bobs_sound}\n") == "refused host code_in_use\n"
+    sound_only.expect_frames_cross(ann, bob)
 
-    expect send("cy", "host {open("dan")} {bobs_sound}\n") == "refused host code_in_use\n"
-    host_as_ann("cy", "0".repeat(32))
+    expect cy.ask("host {two_releases.begin(dan)} {bobs_sound}\n") == "refused host code_in_use\n"
+    _ = Setup { ..sound_only, code: "0".repeat(32) }.begin(cy)
   })
 }
 
 test "a redial is a new call, with no earlier agreement and nobody pacing" {
   with_relay(() => {
-    code = send("ann", "open {anns_sound}\n").trim().trim_prefix("waiting ")
-    join_as_bob(code: code)
-    expect send("bob", "pace 1\npropose {bobs_sound}\n").starts_with("paced\nproposed 2 you ")
-    expect receive("ann").starts_with("proposed 2 peer ")
-    agree_on(2)
-    expect last_words("ann", "bye\n") == "ended bye\n"
-    expect last_words("bob") == "ended peer_left\n"
-    for caller in ["ann", "bob"] { close(caller) }
+    (ann, bob) = (Phone(), Phone())
+    code = Setup { ..sound_only, code: none }.begin(ann)
+    sound_only.join(ann, bob, code)
+    expect bob.ask("pace 1\npropose {bobs_sound}\n").starts_with("paced\nproposed 2 you ")
+    expect ann.hear().starts_with("proposed 2 peer ")
+    both_accept(ann, bob, 2)
+    expect ann.last_words("bye\n") == "ended bye\n"
+    expect bob.last_words() == "ended peer_left\n"
+    ann.close()
+    bob.close()
 
-    expect send("bob-2", "host {code} {bobs_sound}\n") == "waiting {code}\n"
-    expect send("ann-2", "join {code} {anns_sound}\n") == agreed_for_ann
-    expect receive("bob-2") == agreed_for_bob
-    expect send("ann-2", "frame 1 111 2\nhi\n".repeat(2)) == ""
-    expect receive("bob-2") == "frame 1 8 2\nhi\n".repeat(2)
-    expect send("ann-2", "frame 2 111 2\nhi\n") == "dropped 2 111 no_such_agreement\n"
+    // This time he's the host.
+    (new_bob, new_ann) = Setup { code, ann: sound_only.bob, bob: sound_only.ann }.connect()
+    expect new_ann.ask("frame 1 111 2\nhi\n".repeat(2)) == ""
+    expect new_bob.hear() == "frame 1 8 2\nhi\n".repeat(2)
+    expect new_ann.ask("frame 2 111 2\nhi\n") == "dropped 2 111 no_such_agreement\n"
   })
 }
 
 test "the order of whoever hosts settles a tie" {
   with_relay(() => {
+    (ann, bob) = (Phone(), Phone())
     anns = "{own_code} 100 | sound both, 1 opus 32, 2 g722 32\n"
     bobs = "{own_code} 100 | sound both, 3 g722 32, 4 opus 32\n"
     if each(true, false) {
-      _ = send("ann", "host {anns}") + send("bob", "join {bobs}")
-      expect receive("ann") == "agreed 1 | sound both, 1 opus 32\n"
+      _ = ann.ask("host {anns}") + bob.ask("join {bobs}")
+      expect ann.hear() == "agreed 1 | sound both, 1 opus 32\n"
     } else {
-      _ = send("bob", "host {bobs}")
-      expect send("ann", "join {anns}") == "agreed 1 | sound both, 2 g722 32\n"
+      _ = bob.ask("host {bobs}")
+      expect ann.ask("join {anns}") == "agreed 1 | sound both, 2 g722 32\n"
     }
   })
 }
@@ -1325,55 +1288,50 @@ test "the order of whoever hosts settles a tie" {
 type Parting = bye | nonsense | too_long | closed | half_closed | reset | silence
 
 // Ends the call. A Phone that's still there keeps its connection open, and doesn't read `ended`.
-fn part(take phone: Phone, parting: Parting) -> Phone? {
+fn part(phone: Phone, parting: Parting) {
   match parting {
     :bye => phone.say("bye\n")
     :nonsense => phone.say("host {own_code} {bobs_sound}\n")
     :too_long => phone.say("frame 1 8 65537\n")
-    :closed => return none
+    :closed => phone.close()
     :half_closed => phone.stop_sending()
     :reset => {
       phone.reset_on_close()
-      return none
+      phone.close()
     }
     :silence => wait(30s)
   }
-
-  phone
 }
 
 test "however a call ends, its code is free at once, and its connections leave the next one alone" {
-  with_relay(() => {
-    host_as_ann()
-    bob = Phone()
-    expect bob.ask("join {own_code} {bobs_sound}\n") == agreed_for_bob
-    expect receive("ann") == agreed_for_ann
+  with_call(sound_only, (ann, bob) => {
     wait(30s)
-    backlog = "frame 1 111 60000\n{"x".repeat(60_000)}\n".repeat(each(0, 4))
-    expect send("ann", "{backlog}ping\n") == "pong\n"
+    _ = sound_only.send_backlog(ann, each(0, 4))
+    expect ann.ask("ping\n") == "pong\n"
 
-    lingering = part(bob, each(Parting.all))
-    expect last_words("ann") == "ended peer_left\n"
-    host_as_ann("ann-2")
-    join_as_bob("ann-2", "bob-2")
-    expect_sound_crosses("ann-2", "bob-2")
+    part(bob, each(Parting.all))
+    expect ann.last_words() == "ended peer_left\n"
+    (new_ann, new_bob) = sound_only.connect()
+    sound_only.expect_frames_cross(new_ann, new_bob)
 
-    _ = take lingering
-    close("ann")
-    expect_sound_crosses("ann-2", "bob-2")
+    bob.close()
+    ann.close()
+    sound_only.expect_frames_cross(new_ann, new_bob)
   })
 }
 
 test "a host who gives up waiting frees their code too" {
   with_relay(() => {
     ann = Phone()
-    expect ann.ask("host {own_code} {anns_sound}\n") == "waiting {own_code}\n"
+    _ = sound_only.begin(ann)
     wait(30s)
-    lingering = part(ann, each(Parting.all))
+    part(ann, each(Parting.all))
     wait(10ms)
-    host_as_ann()
-    _ = take lingering
-    join_as_bob()
+
+    (new_ann, bob) = (Phone(), Phone())
+    code = sound_only.begin(new_ann)
+    ann.close()
+    sound_only.join(new_ann, bob, code)
   })
 }
 
@@ -1387,60 +1345,51 @@ test "so does a caller who's cut off for never reading" {
   })
 }
 
-// The old bob is told of his call's proposal 2 while the new call has one of its own.
+// The old Bob is told of his call's proposal 2 while the new call has one of its own.
 test "a caller who's still reading an ended call gets all of it, and has no say in the next" {
-  with_relay(() => {
-    bob = Phone()
-    host_as_ann()
-    expect bob.ask("join {own_code} {bobs_sound}\n") == agreed_for_bob
-    payload = "x".repeat(60_000)
-    _ = last_words(
-      "ann",
-      "frame 1 111 60000\n{payload}\n".repeat(4) + "propose {anns_sound}\nbye\n",
-    )
+  with_call(sound_only, (ann, bob) => {
+    carried = sound_only.send_backlog(ann, 4)
+    _ = ann.last_words("propose {anns_sound}\nbye\n")
 
-    host_as_ann("ann-2")
-    join_as_bob("ann-2", "bob-2")
+    (new_ann, new_bob) = sound_only.connect()
     terms = " | sound both, 111 opus 32\n"
-    expect send("ann-2", "propose {anns_sound}\naccept 2\n") == "proposed 2 you{terms}accepted 2\n"
-    expect receive("bob-2").starts_with("proposed 2 peer ")
+    expect new_ann.ask("propose {anns_sound}\naccept 2\n") == "proposed 2 you{terms}accepted 2\n"
+    expect new_bob.hear().starts_with("proposed 2 peer ")
 
     line = each("frame 1 8 2\nno", "accept 2", "reject 2", "pace 1", "ping", "bye", "hello")
     bob.say("{line}\n")
-    expect_sound_crosses("ann-2", "bob-2")
+    sound_only.expect_frames_cross(new_ann, new_bob)
     expect bob.read_to_end(64_000)
-      == "frame 1 8 60000\n{payload}\n".repeat(4)
-        + "proposed 2 peer | sound both, 8 opus 32\nended peer_left\n"
+      == "{carried}proposed 2 peer | sound both, 8 opus 32\nended peer_left\n"
 
-    expect_sound_crosses("ann-2", "bob-2")
-    expect send("bob-2", "accept 2\n").starts_with("agreed 2 ")
+    sound_only.expect_frames_cross(new_ann, new_bob)
+    expect new_bob.ask("accept 2\n").starts_with("agreed 2 ")
   })
 }
 
-// Hosts under the code, or joins if somebody else has. Returns all that the caller hears.
-fn redial(caller: Str) -> Text {
-  reply = send(caller, "host {own_code} {bobs_sound}\n")
-  if reply != "refused host code_in_use\n" { return reply + receive(caller) }
-  reply + send(caller, "join {own_code} {bobs_sound}\n")
+// Hosts under the code, or joins if somebody else has. Returns the replies.
+fn redial(caller: Phone) -> Text {
+  caller.say("host {own_code} {bobs_sound}\n")
+  reply = caller.hear(phone.time_to_settle)
+  if reply != "refused host code_in_use\n" { return reply }
+  caller.say("join {own_code} {bobs_sound}\n")
+  reply + caller.hear(phone.time_to_settle)
 }
 
 test "of the callers who redial at once, one hosts and one gets in" {
-  with_relay(() => {
-    host_as_ann()
-    join_as_bob()
-    expect last_words("ann", "bye\n") == "ended bye\n"
+  with_call(sound_only, (ann, bob) => {
+    expect ann.last_words("bye\n") == "ended bye\n"
+    callers = [Phone(), Phone(), Phone()]
     heard = simulate(only: [], () => tasks.map_index(4, i => {
-      if i < 3 { return redial("caller-{i}") }
-      for caller in ["ann", "bob"] { close(caller) }
+      if i < 3 { return redial(callers[i]) }
+      ann.close()
+      bob.close()
       ""
     }))
 
-    in_use = "refused host code_in_use\n"
-    expect List.filled_by(3, i => heard[i] + receive("caller-{i}")).sorted() == [
-      "{in_use}{agreed_for_bob}",
-      "{in_use}refused join no_such_call\n",
-      "waiting {own_code}\n{agreed_for_bob}",
-    ]
+    (in_use, agreed) = ("refused host code_in_use\n", sound_only.bob.agreed())
+    expect List.filled_by(3, i => heard[i] + callers[i].hear()).sorted()
+      == ["{in_use}{agreed}", "{in_use}refused join no_such_call\n", "waiting {own_code}\n{agreed}"]
   })
 }
 
@@ -1497,19 +1446,18 @@ test "a caller who sends after the end and never reads is cut off, and stays out
     start = Clock.monotonic()
     _ = picture_only.send_backlog(ann, 8)
     expect ann.ask("bye\n") == "ended bye\n"
-    host_as_ann()
-    join_as_bob(guest: "cy")
+    (new_ann, cy) = sound_only.connect()
 
     tasks.cancel_when(
       () => bob.talk_until_cut_off(bobs_frame(10_000), 40ms),
       () => {
         while tasks.sleep(25s) is :woke {
-          for caller in ["ann", "cy"] { expect send(caller, "ping\n") == "pong\n" }
+          expect new_ann.ask("ping\n") == "pong\n" and cy.ask("ping\n") == "pong\n"
         }
       },
     )
     expect 120s <= Clock.monotonic() - start < 121s
-    expect_sound_crosses(guest: "cy")
+    sound_only.expect_frames_cross(new_ann, cy)
   })
 }
 
@@ -1583,7 +1531,7 @@ test "however a call ends, and whatever a caller sends after that, they get all 
     if end is :anns_bye_while_full { heard = heard.replace("pong\n", "") }
     expect heard == "{pictures}ended {end.for_bob}\n"
     expect ann.hear() == ""
-    host_as_ann()
+    _ = sound_only.begin(Phone())
   })
 }
 
@@ -1646,7 +1594,8 @@ test "one who's behind gets their backlog, and their code is free after a minute
     expect keep_pinging(ann, 59s) == ""
     expect ann.hear(1s) == "ended peer_left\n"
     wait(2s)
-    host_as_ann()
+    new_ann = Phone()
+    _ = sound_only.begin(new_ann)
     wait(8s)
     expect bob.hear_backlog() == "{pictures}pong\nended idle\n"
   })
@@ -1693,7 +1642,8 @@ test "wherever in a message a caller stops, their call ends on time and they get
     }
 
     expect ann.hear(100ms) == "ended {anns_end}\n"
-    host_as_ann()
+    new_ann = Phone()
+    _ = sound_only.begin(new_ann)
     wait(idle_at + 50s - Clock.monotonic())
     expect bob.read_to_end(64_000) == "{pictures}ended {bobs_end}\n"
   })
@@ -1715,28 +1665,27 @@ test "a shutdown ends within its limit, wherever a stalled caller stopped" {
 test "a host who loses her network while she waits gets her code back after a minute" {
   with_relay(() => {
     (lost, ann) = (Phone(), Phone())
-    dial = "host {own_code} {picture_only.ann.offer}"
-    expect lost.ask("{dial}\n") == "waiting {own_code}\n"
+    code = picture_only.begin(lost)
     for second in 7..=63 by 7 {
       wait(7s)
-      expect ann.ask("{dial}\n")
-        == if second <= 56 { "refused host code_in_use\n" } else { "waiting {own_code}\n" }
+      expect ann.ask("host {code} {picture_only.ann.offer}\n")
+        == if second <= 56 { "refused host code_in_use\n" } else { "waiting {code}\n" }
     }
 
-    expect send("bob", "join {own_code} {picture_only.bob.offer}\n").starts_with("agreed 1 ")
-    expect ann.hear().starts_with("agreed 1 ")
+    picture_only.join(ann, Phone(), code)
   })
 }
 
 test "a guest who joins a dead host is told within that minute, and can join again" {
   with_relay(() => {
-    host_as_ann()
+    lost = Phone()
+    code = sound_only.begin(lost)
     wait(30s)
-    expect send("bob", "join {own_code} {bobs_sound}\n") == agreed_for_bob
+    bob = Phone()
+    expect bob.ask("join {code} {bobs_sound}\n") == sound_only.bob.agreed()
     wait(30s)
-    expect last_words("bob") == "ended peer_left\n"
-    host_as_ann("ann-2")
-    join_as_bob("ann-2", "bob-2")
+    expect bob.last_words() == "ended peer_left\n"
+    _ = sound_only.connect()
   })
 }
 
