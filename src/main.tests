@@ -2,7 +2,7 @@
 import sim
 import tasks
 import server/scenarios { checkpoint, send_sigterm, wait }
-import ./scenes/phone { Network, Phone, ask_at_once }
+import ./scenes/phone { Network, Phone, ask_at_once, keep_pinging }
 import ./scenes/setup {
   FrameCount, Party, Setup, sound_only, both_accept, new_app, old_app, two_releases, own_code,
   picture_only, room_for_picture, three_streams, with_call, with_relay,
@@ -199,22 +199,11 @@ test "a frame that crosses a change keeps the label and the numbers that it was 
   })
 }
 
-// Lets 119 seconds pass, with pings so that neither caller is cut off.
-fn wait_119_seconds(ann: Phone, bob: Phone) {
-  end = Clock.monotonic() + 119s
-  for _ in 0..2 {
-    wait(40s)
-    expect ann.ask("ping\n") == "pong\n" and bob.ask("ping\n") == "pong\n"
-  }
-
-  wait(end - Clock.monotonic())
-}
-
 test "a replaced agreement carries frames for two more minutes" {
   with_call(two_releases, (ann, bob) => {
     propose_swap(ann, bob)
     both_accept(ann, bob, 2)
-    wait_119_seconds(ann, bob)
+    expect keep_pinging([ann, bob], 119s) == ""
     expect ann.ask("frame 1 111 1\nx\n") == ""
     wait(1s)
     expect ann.ask("frame 1 111 1\ny\n") == "dropped 1 111 no_such_agreement\n"
@@ -226,8 +215,7 @@ test "a proposal that isn't answered expires, and makes way for another" {
   with_call(two_releases, (ann, bob) => {
     propose_swap(ann, bob)
     _ = bob.ask("accept 2\n")
-    wait_119_seconds(ann, bob)
-    expect ann.hear() == ""
+    expect keep_pinging([ann, bob], 119s) == ""
     wait(1s)
     expect bob.hear() == "expired 2\n"
     expect ann.ask("accept 2\n") == "expired 2\nrefused accept no_such_proposal\n"
@@ -487,17 +475,6 @@ test "callers who answer as soon as they can always get their change, and lose n
 const propose_lower = "propose 100 | sound both, 7 opus 32\n"
 const propose_picture = "propose 1000 | sound both, 1 opus 32 | picture both, 2 h264 100-800\n"
 
-// Lets time pass, in which the callers ping and are sent nothing else.
-fn stay_on(ann: Phone, bob: Phone, time: Duration) {
-  end = Clock.monotonic() + time
-  while Clock.monotonic() < end {
-    ann.say("ping\n")
-    bob.say("ping\n")
-    wait(min(end - Clock.monotonic(), 50s))
-    expect ann.read() == "pong\n" and bob.read() == "pong\n"
-  }
-}
-
 // Has bob propose a lower limit, which ann accepts. Returns when they were both sent it.
 fn propose_lower_to_ann(ann: Phone, bob: Phone) -> MonotonicTime {
   sent_at = Clock.monotonic()
@@ -511,7 +488,7 @@ fn propose_lower_to_ann(ann: Phone, bob: Phone) -> MonotonicTime {
 test "a proposal can be accepted for two minutes" {
   with_call(room_for_picture, (ann, bob) => {
     sent_at = propose_lower_to_ann(ann, bob)
-    stay_on(ann, bob, sent_at + each(119s, 119999ms) - Clock.monotonic())
+    expect keep_pinging([ann, bob], sent_at + each(119s, 119999ms) - Clock.monotonic()) == ""
     bob.say("accept 2\n")
     expect bob.hear() == "agreed 2 | sound both, 7 opus 32\n"
   })
@@ -520,7 +497,7 @@ test "a proposal can be accepted for two minutes" {
 test "a proposal expires at two minutes exactly" {
   with_call(room_for_picture, (ann, bob) => {
     sent_at = propose_lower_to_ann(ann, bob)
-    stay_on(ann, bob, sent_at + 119999ms - Clock.monotonic())
+    expect keep_pinging([ann, bob], sent_at + 119999ms - Clock.monotonic()) == ""
     wait(2ms)
     expect ann.read() == "expired 2\n" and bob.read() == "expired 2\n"
     bob.say("frame 1 8 2\nhi\n")
@@ -535,8 +512,11 @@ test "a replaced agreement stops at two minutes exactly" {
     bob.say("accept 2\n")
     expect ann.hear() == "agreed 2 | sound both, 1 opus 32\n"
     expect bob.hear() == "agreed 2 | sound both, 7 opus 32\n"
+
+    // The simulated network takes 0 or 1 ms to reach the relay, depending on the waits so far.
+    // After pings at this interval it takes 0, so the second frame arrives in the last millisecond.
     for time in [119s, 119999ms] {
-      stay_on(ann, bob, sent_at + time - Clock.monotonic())
+      expect keep_pinging([ann, bob], sent_at + time - Clock.monotonic(), 50s) == ""
       bob.say("frame 1 8 2\nhi\n")
       expect ann.hear(1ms) == "frame 1 1 2\nhi\n"
     }
@@ -962,7 +942,7 @@ fn wait_through_change(ann: Phone, bob: Phone) {
 test "a change passes waiting frames, which keep their labels however long they wait" {
   with_call(three_streams, bobs_pace: "1", (ann, bob) => {
     wait_through_change(ann, bob)
-    stay_on(ann, bob, each(0s, 3m))
+    expect keep_pinging([ann, bob], each(0s, 3m)) == ""
     expect bob.ask("got 1\n") == "frame 1 7 2\ns2\n"
     expect bob.ask("got 2\n") == "frame 2 4 2\ns3\n"
     expect bob.ask("got 3\n") == "frame 1 9 2\nt1\n"
@@ -1395,18 +1375,6 @@ test "of the callers who redial at once, one hosts and one gets in" {
 
 fn bobs_frame(size: Int) -> Text { "frame 1 8 {size}\n{"b".repeat(size)}\n" }
 
-// Lets time pass in which ann pings every 20 s. Returns what she hears besides the replies.
-fn keep_pinging(ann: Phone, time: Duration) -> Text {
-  end = Clock.monotonic() + time
-  var heard = ""
-  while Clock.monotonic() < end {
-    ann.say("ping\n")
-    heard.add(ann.hear(min(end - Clock.monotonic(), 20s)))
-  }
-
-  heard.replace("pong\n", "")
-}
-
 test "an app that sends and reads in one blocking loop gets its backlog after either's bye" {
   bobs_pace: Str? = if each(false, true) { "16000" } else { none }
   with_call(picture_only, bobs_pace, (ann, bob) => {
@@ -1426,7 +1394,7 @@ test "it gets its backlog after a stall, whether or not the call was already ove
     pictures = picture_only.send_backlog(ann, 8)
     (anns_end, bobs_end) = each(("peer_left", "idle"), ("bye", "peer_left"))
     if anns_end == "bye" { ann.say("bye\n") }
-    expect keep_pinging(ann, 65s) == "ended {anns_end}\n"
+    expect keep_pinging([ann], 65s) == "ended {anns_end}\n"
     expect bob.talk_to_end(bobs_frame(10_000), 1000, 40ms) == "{pictures}ended {bobs_end}\n"
   })
 }
@@ -1501,7 +1469,7 @@ fn LastStraw.end_call(self, ann: Phone, bob: Phone) {
     :bobs_bye => bob.say("bye\n")
     :bobs_nonsense => bob.say("hello\n")
     :bobs_long_line => bob.say("x".repeat(17 << 10))
-    :bobs_silence => expect keep_pinging(ann, 59s) == ""
+    :bobs_silence => expect keep_pinging([ann], 59s) == ""
   }
 
   expect ann.hear(1s) == "ended {@for_ann}\n"
@@ -1580,7 +1548,7 @@ test "a paced caller who goes silent partway through a message gets their waitin
     ann.say("frame 1 3 2\nhi\n".repeat(5))
     expect bob.hear() == "frame 1 9 2\nhi\n"
     trail_off(bob, each("ping\nframe 1 9 5\nhe", "ping\npi"))
-    expect keep_pinging(ann, 59s) == ""
+    expect keep_pinging([ann], 59s) == ""
     expect bob.hear() == "pong\n"
     expect bob.hear(1s) == "frame 1 9 2\nhi\n".repeat(4) + "ended idle\n"
     expect ann.hear() == "ended peer_left\n"
@@ -1591,7 +1559,7 @@ test "one who's behind gets their backlog, and their code is free after a minute
   with_call(picture_only, (ann, bob) => {
     pictures = picture_only.send_backlog(ann, 8)
     trail_off(bob, "ping\nframe 1 8 5\nhe")
-    expect keep_pinging(ann, 59s) == ""
+    expect keep_pinging([ann], 59s) == ""
     expect ann.hear(1s) == "ended peer_left\n"
     wait(2s)
     new_ann = Phone()
@@ -1622,13 +1590,13 @@ test "wherever in a message a caller stops, their call ends on time and they get
     trail_off(bob, bobs_frame(1) + if pause is none { begun } else { begun[..begun.size - 1] })
     expect ann.hear() == "frame 1 2 1\nb\n"
     if pause is some(seconds) {
-      expect keep_pinging(ann, 1s * seconds) == ""
+      expect keep_pinging([ann], 1s * seconds) == ""
       bob.say(begun.last_bytes(1))
     }
 
     (anns_end, bobs_end) = match sequel {
       :silence => {
-        expect keep_pinging(ann, idle_at - Clock.monotonic()) == ""
+        expect keep_pinging([ann], idle_at - Clock.monotonic()) == ""
         ("peer_left", "idle")
       }
       :bobs_close => {

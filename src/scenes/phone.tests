@@ -77,6 +77,24 @@ pub fn Phone.last_words(self, bytes: [u8] = []) -> Text {
   heard.utf8_lossy()
 }
 
+// Lets time pass, in which each caller pings at each interval and is answered until their call
+// ends. Returns all else that they hear.
+pub fn keep_pinging(callers: [read Phone], time: Duration, interval: Duration = 20s) -> Text {
+  end = Clock.monotonic() + time
+  var heard = ""
+  while Clock.monotonic() < end {
+    for caller in callers { caller.say("ping\n") }
+    wait(min(end - Clock.monotonic(), interval))
+    for caller in callers {
+      news = caller.read()
+      heard.add(news.replace("pong\n", ""))
+      expect news.count("pong\n") == 1 or heard.contains("ended ")
+    }
+  }
+
+  heard
+}
+
 // Has the callers send their texts at the same time, in many orders. Returns what each hears.
 pub fn ask_at_once(callers: [read Phone], texts: [Text]) -> List<Text> {
   simulate(only: [], () => {
