@@ -430,48 +430,6 @@ test "a caller's backlog makes no difference to what their peer hears, or when" 
   })
 }
 
-// Ann's picture keeps bob behind until a change drops it. Each accepts the proposal and switches to
-// it as soon as they read that they can, and ann has to hear all of bob's sound meanwhile.
-fn change_while_behind(backlog: FrameCount, pace: Int, is_bobs_proposal: Bool) {
-  with_call(two_releases, (ann, bob) => {
-    _ = two_releases.send_backlog(ann, backlog)
-    picture = "frame 1 97 60000\n{"x".repeat(60_000)}\n"
-    var anns_next = "", heard = "", has_ann_switched = false
-    if is_bobs_proposal {
-      bob.say("propose 64 | sound both, 8 opus 32\n")
-    } else {
-      anns_next = "propose 64 | sound both, 111 opus 32\n"
-    }
-
-    for _ in 0..400 {
-      bob.say("frame 1 8 2\nhi\n")
-      reply = ann.ask(anns_next + if has_ann_switched { "ping\n" } else { picture })
-      expect reply.contains("frame 1 111 2\nhi\n") and not reply.contains("expired")
-      anns_next = if reply.contains("proposed 2 ") { "accept 2\n" } else { "" }
-      if reply.contains("agreed 2 ") { has_ann_switched = true }
-
-      wait(1s)
-      heard = heard.last_bytes(10) + bob.read(pace)
-      if heard.contains("proposed 2 ") { bob.say("accept 2\n") }
-      if heard.contains("agreed 2 ") { return }
-    }
-
-    panic("the change never took effect")
-  })
-}
-
-test "a caller whose network slows to 100 kbit/s can lower their limit, and is heard throughout" {
-  change_while_behind(14, 12_500, true)
-}
-
-test "callers who answer as soon as they can always get their change, and lose no sound" (
-  backlog: FrameCount,
-  pace: BytesPerSecond,
-  is_bobs_proposal: Bool,
-) {
-  change_while_behind(backlog, pace, is_bobs_proposal)
-}
-
 const propose_lower = "propose 100 | sound both, 7 opus 32\n"
 const propose_picture = "propose 1000 | sound both, 1 opus 32 | picture both, 2 h264 100-800\n"
 
@@ -574,36 +532,74 @@ test "an accept that names the wrong proposal leaves an earlier acceptance stand
   })
 }
 
-data SlowLine {
-  pace: Int,  // the bytes that bob reads in a second
-  network_size: Int,
-  propose_at: Duration,
-  is_bobs_proposal: Bool = true,
-  tick: Duration = 20ms,  // how often each caller sends a frame and reads
+// A call in which Ann sends more than Bob can read, and the change that either might propose.
+data Change {
+  setup: Setup,
+  anns_pace: Int,  // the bytes that she sends in a second
+  anns_proposal: Text,
+  bobs_proposal: Text,
+  bobs_new_number: Int,  // for sound, under his own proposal
+  drops_anns_stream: Bool,
+  time_limit: Duration,
 }
 
-// Ann sends 500 kbit/s, and bob sends sound. Each accepts the proposal and switches to it as soon
-// as they read that they can. Both have to get the change, and ann has to get all of bob's sound.
-fn change_over(line: SlowLine) {
-  with_call(room_for_picture, (ann, bob) => {
+const keeping_sound = Change {
+  setup: room_for_picture,
+  anns_pace: 62_500,
+  anns_proposal: propose_picture,
+  bobs_proposal: propose_lower,
+  bobs_new_number: 7,
+  drops_anns_stream: false,
+  time_limit: 20m,
+}
+
+const dropping_picture = Change {
+  setup: two_releases,
+  anns_pace: 60_000,
+  anns_proposal: "propose 64 | sound both, 111 opus 32\n",
+  bobs_proposal: "propose 64 | sound both, 8 opus 32\n",
+  bobs_new_number: 8,
+  drops_anns_stream: true,
+  time_limit: 400s,
+}
+
+data SlowLine {
+  pace: Int,  // the bytes that Bob reads in a second
+  network_size: Int = 0,
+  backlog: FrameCount = 0,  // how far behind he begins
+  propose_at: Duration = 0s,
+  is_bobs_proposal: Bool = true,
+  tick: Duration = 1s,  // how often each caller sends a frame and reads
+}
+
+// Each caller accepts the proposal and switches to it as soon as they read that they can. Both have
+// to get the change, and Ann has to get all of Bob's sound at once.
+fn Change.play(self, line: SlowLine) {
+  with_call(@setup, (ann, bob) => {
+    _ = @setup.send_backlog(ann, line.backlog)
     var network = Network(line.network_size), anns_id = 1, bobs_id = 1
-    payload = "x".repeat(62_500 * line.tick.ms() / 1000)
-    for count in 0..20m.ms() / line.tick.ms() {
+    payload = "x".repeat(@anns_pace * line.tick.ms() / 1000)
+    for count in 0..@time_limit.ms() / line.tick.ms() {
       if line.tick * count == line.propose_at {
-        if line.is_bobs_proposal { bob.say(propose_lower) } else { ann.say(propose_picture) }
+        if line.is_bobs_proposal { bob.say(@bobs_proposal) } else { ann.say(@anns_proposal) }
+      }
+
+      if anns_id == 2 and @drops_anns_stream {
+        ann.say("ping\n")
+      } else {
+        ann.say("frame {anns_id} {@setup.ann.sends} {payload.size}\n{payload}\n")
       }
 
       sound = count.zero_pad(5)
-      bobs_number = if bobs_id == 2 and line.is_bobs_proposal { 7 } else { 8 }
-      ann.say("frame {anns_id} 1 {payload.size}\n{payload}\n")
+      bobs_number = if bobs_id == 2 and line.is_bobs_proposal { @bobs_new_number } else { 8 }
       bob.say("frame {bobs_id} {bobs_number} 5\n{sound}\n")
-      wait(line.tick)
 
-      for_ann = ann.read()
+      for_ann = ann.hear(20ms)
       expect not for_ann.contains("expired")
-      expect for_ann.contains("frame {bobs_id} 1 5\n{sound}\n")
+      expect for_ann.contains("frame {bobs_id} {@setup.ann.receives} 5\n{sound}\n")
       if anns_id == 2 and bobs_id == 2 { return }
 
+      if line.tick > 20ms { wait(line.tick - 20ms) }
       for_bob = network.deliver(bob, line.pace * line.tick.ms() / 1000)
       if for_ann.contains("proposed 2 ") { ann.say("accept 2\n") }
       if for_bob.contains("proposed 2 ") { bob.say("accept 2\n") }
@@ -615,16 +611,28 @@ fn change_over(line: SlowLine) {
   })
 }
 
+test "a caller whose network slows to 100 kbit/s can lower their limit, and is heard throughout" {
+  dropping_picture.play(SlowLine { pace: 12_500, backlog: 14 })
+}
+
+test "callers who answer as soon as they can always get their change, and lose no sound" (
+  backlog: FrameCount,
+  pace: BytesPerSecond,
+  is_bobs_proposal: Bool,
+) {
+  dropping_picture.play(SlowLine { pace, backlog, is_bobs_proposal })
+}
+
 test "a caller who reads 60 kbit/s, with 320 KB on its way to them, gets their change" {
-  change_over(SlowLine { pace: 7500, network_size: 320_000, propose_at: 5s })
+  keeping_sound.play(SlowLine { pace: 7500, network_size: 320_000, propose_at: 5s, tick: 20ms })
 }
 
 test "a caller who reads 100 kbit/s, with as much on its way to them, loses no sound at the switch" {
-  change_over(SlowLine { pace: 12_500, network_size: 320_000, propose_at: 10s })
+  keeping_sound.play(SlowLine { pace: 12_500, network_size: 320_000, propose_at: 10s, tick: 20ms })
 }
 
 test "a caller who reads 16 kbit/s of large frames isn't cut off partway through a change" {
-  change_over(SlowLine { pace: 2000, network_size: 64 << 10, propose_at: 1s, tick: 1s })
+  keeping_sound.play(SlowLine { pace: 2000, network_size: 64 << 10, propose_at: 1s })
 }
 
 type SlowPace = Int where 2000 <= it <= 25_000
@@ -636,12 +644,11 @@ test "whatever a network holds under two minutes, prompt callers get their chang
   seconds_before: UnderTwoMinutes,
   is_bobs_proposal: Bool,
 ) {
-  change_over(SlowLine {
+  keeping_sound.play(SlowLine {
     pace,
     network_size: pace * seconds_held,
     propose_at: 1s * seconds_before,
     is_bobs_proposal,
-    tick: 1s,
   })
 }
 
