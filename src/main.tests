@@ -2,6 +2,7 @@
 import sim
 import tasks
 import server/scenarios { checkpoint, send_sigterm, wait }
+import ./scenes/call_end { CallEnd, Parting }
 import ./scenes/phone { Network, Phone, ask_at_once, keep_pinging }
 import ./scenes/setup {
   FrameCount, Party, Setup, sound_only, both_accept, new_app, old_app, two_releases, own_code,
@@ -347,37 +348,19 @@ test "a slow caller who goes on talking still gets the end of the call" {
 
 type BytesPerSecond = Int where 4000 <= it <= 64_000
 type PingSeconds = Int where 1 <= it <= 50
-type CallEnd = ann_says_bye | ann_vanishes | bob_says_bye | bob_talks_nonsense
+type SuddenEnd = CallEnd where it is :ann(:bye | :close) | :bob(:bye | :nonsense)
 
 test "however a call ends, a caller at any pace gets all that was carried, and a clean close" (
   backlog: FrameCount,
   pace: BytesPerSecond,
   ping_seconds: PingSeconds,
-  end: CallEnd,
+  end: SuddenEnd,
 ) {
   with_call(two_releases, (ann, bob) => {
     carried = two_releases.send_backlog(ann, backlog)
-    why = match end {
-      :ann_says_bye => {
-        _ = ann.ask("bye\n")
-        "peer_left"
-      }
-      :ann_vanishes => {
-        ann.close()
-        "peer_left"
-      }
-      :bob_says_bye => {
-        bob.say("bye\n")
-        "bye"
-      }
-      :bob_talks_nonsense => {
-        bob.say("hello\n")
-        "bad_command"
-      }
-    }
-
+    end.play(ann, bob)
     start = Clock.monotonic()
-    expect bob.talk_to_end("ping\n", pace, 1s, ping_seconds) == "{carried}ended {why}\n"
+    expect bob.talk_to_end("ping\n", pace, 1s, ping_seconds) == carried + end.for_bob()
     expect Clock.monotonic() - start < 200s
   })
 }
@@ -1272,31 +1255,15 @@ test "the order of whoever hosts settles a tie" {
   })
 }
 
-type Parting = bye | nonsense | too_long | closed | half_closed | reset | silence
-
-// Ends the call. A Phone that's still there keeps its connection open, and doesn't read `ended`.
-fn part(phone: Phone, parting: Parting) {
-  match parting {
-    :bye => phone.say("bye\n")
-    :nonsense => phone.say("host {own_code} {bobs_sound}\n")
-    :too_long => phone.say("frame 1 8 65537\n")
-    :closed => phone.close()
-    :half_closed => phone.stop_sending()
-    :reset => {
-      phone.reset_on_close()
-      phone.close()
-    }
-    :silence => wait(30s)
-  }
-}
-
 test "however a call ends, its code is free at once, and its connections leave the next one alone" {
   with_call(sound_only, (ann, bob) => {
     wait(30s)
     _ = sound_only.send_backlog(ann, each(0, 4))
     expect ann.ask("ping\n") == "pong\n"
 
-    part(bob, each(Parting.all))
+    parting = each(Parting.all)
+    parting.play(bob)
+    if parting is :silence { wait(30s) }
     expect ann.last_words() == "ended peer_left\n"
     (new_ann, new_bob) = sound_only.connect()
     sound_only.expect_frames_cross(new_ann, new_bob)
@@ -1312,7 +1279,9 @@ test "a host who gives up waiting frees their code too" {
     ann = Phone()
     _ = sound_only.begin(ann)
     wait(30s)
-    part(ann, each(Parting.all))
+    parting = each(Parting.all)
+    parting.play(ann)
+    if parting is :silence { wait(30s) }
     wait(10ms)
 
     (new_ann, bob) = (Phone(), Phone())
@@ -1386,23 +1355,23 @@ test "an app that sends and reads in one blocking loop gets its backlog after ei
   bobs_pace: Str? = if each(false, true) { "16000" } else { none }
   with_call(picture_only, bobs_pace, (ann, bob) => {
     pictures = picture_only.send_backlog(ann, 8)
-    (anns_end, bobs_end) = each(("bye", "peer_left"), ("peer_left", "bye"))
-    if anns_end == "bye" { ann.say("bye\n") } else { bob.say("bye\n") }
+    end = each(CallEnd.ann(:bye), CallEnd.bob(:bye))
+    end.play(ann, bob)
 
     start = Clock.monotonic()
-    expect bob.talk_to_end(bobs_frame(25_000), 2500, 100ms) == "{pictures}ended {bobs_end}\n"
+    expect bob.talk_to_end(bobs_frame(25_000), 2500, 100ms) == pictures + end.for_bob()
     expect Clock.monotonic() - start < 20s
-    expect ann.hear() == "ended {anns_end}\n"
+    expect ann.hear() == end.for_ann()
   })
 }
 
 test "it gets its backlog after a stall, whether or not the call was already over" {
   with_call(picture_only, (ann, bob) => {
     pictures = picture_only.send_backlog(ann, 8)
-    (anns_end, bobs_end) = each(("peer_left", "idle"), ("bye", "peer_left"))
-    if anns_end == "bye" { ann.say("bye\n") }
-    expect keep_pinging([ann], 65s) == "ended {anns_end}\n"
-    expect bob.talk_to_end(bobs_frame(10_000), 1000, 40ms) == "{pictures}ended {bobs_end}\n"
+    end = each(CallEnd.bob(:silence), CallEnd.ann(:bye))
+    end.play(ann, bob)
+    expect keep_pinging([ann], 65s) == end.for_ann()
+    expect bob.talk_to_end(bobs_frame(10_000), 1000, 40ms) == pictures + end.for_bob()
   })
 }
 
@@ -1454,41 +1423,19 @@ fn Noise.text(self) -> Text {
   text.repeat(10_000.ceil_div(text.size))
 }
 
-table LastStraw       | for_ann: Str | for_bob: Str {
-  anns_bye            | "bye"        | "peer_left"
-  anns_close          | "bye"        | "peer_left"
-  anns_bye_while_full | "bye"        | "peer_left"
-  bobs_bye            | "peer_left"  | "bye"
-  bobs_nonsense       | "peer_left"  | "bad_command"
-  bobs_long_line      | "peer_left"  | "too_long"
-  bobs_silence        | "peer_left"  | "idle"
-}
-
-fn LastStraw.end_call(self, ann: Phone, bob: Phone) {
-  match self {
-    :anns_bye => ann.say("bye\n")
-    :anns_close => ann.stop_sending()
-    :anns_bye_while_full => {
-      bob.say("ping\n".repeat(12_000))  // Behind a backlog, the replies fill his outbox.
-      wait(10ms)
-      ann.say("bye\n")
-    }
-    :bobs_bye => bob.say("bye\n")
-    :bobs_nonsense => bob.say("hello\n")
-    :bobs_long_line => bob.say("x".repeat(17 << 10))
-    :bobs_silence => expect keep_pinging([ann], 59s) == ""
-  }
-
-  expect ann.hear(1s) == "ended {@for_ann}\n"
-}
-
 type PictureCount = Int where 0 <= it <= 8
 type StallSeconds = Int where 0 <= it <= 55
+
+// These leave Ann able to read, and Bob able to send.
+type EndBeforeNoise = CallEnd
+  where it is :ann(:bye | :half_close)
+    | :ann_while_bob_is_full
+    | :bob(:bye | :nonsense | :long_line | :silence)
 
 test "however a call ends, and whatever a caller sends after that, they get all that they're owed" (
   backlog: PictureCount,
   is_paced: Bool,
-  end: LastStraw,
+  end: EndBeforeNoise,
   stall: StallSeconds,
   noise: Noise,
   pace: BytesPerSecond,
@@ -1498,13 +1445,15 @@ test "however a call ends, and whatever a caller sends after that, they get all 
     // His network may take no more until he has read all that it holds, and has two minutes to.
     must_read_at = Clock.monotonic() + 2m - 1s * (phone.socket_size.ceil_div(pace) + 1)
     pictures = picture_only.send_backlog(ann, backlog)
-    end.end_call(ann, bob)
+    end.play(ann, bob)
+    if end is :bob(:silence) { expect keep_pinging([ann], 59s) == "" }
+    expect ann.hear(1s) == end.for_ann()
     wait(min(1s * stall, must_read_at - Clock.monotonic()))
 
     var heard = bob.talk_to_end(noise.text(), pace, 1s)
-    expect heard.ends_with("ended {end.for_bob}\n")
-    if end is :anns_bye_while_full { heard = heard.replace("pong\n", "") }
-    expect heard == "{pictures}ended {end.for_bob}\n"
+    expect heard.ends_with(end.for_bob())
+    if end is :ann_while_bob_is_full { heard = heard.replace("pong\n", "") }
+    expect heard == pictures + end.for_bob()
     expect ann.hear() == ""
     _ = sound_only.begin(Phone())
   })
@@ -1525,7 +1474,9 @@ test "nothing that a caller sends after the end keeps their connection beyond th
 test "nor does it hold up a shutdown" {
   with_call(picture_only, (ann, bob) => {
     _ = picture_only.send_backlog(ann, each(0, 2, 8))
-    each(LastStraw.anns_bye, LastStraw.bobs_nonsense).end_call(ann, bob)
+    end = each(CallEnd.ann(:bye), CallEnd.bob(:nonsense))
+    end.play(ann, bob)
+    expect ann.hear(1s) == end.for_ann()
     noise = each(Noise.frames, Noise.endless_line).text()
     since = checkpoint()
     (_, time) = tasks.all(
@@ -1577,7 +1528,9 @@ test "one who's behind gets their backlog, and their code is free after a minute
 }
 
 type BytesSent = Int where 1 <= it <= 66_000
-type Sequel = silence | bobs_close | anns_bye
+
+// These need no more bytes from Bob.
+type EndPartway = CallEnd where it is :ann(:bye) | :bob(:half_close | :silence)
 
 // The last byte that he sends may come after a pause, and mustn't count as a sign of life.
 test "wherever in a message a caller stops, their call ends on time and they get all they're owed" (
@@ -1586,7 +1539,7 @@ test "wherever in a message a caller stops, their call ends on time and they get
   is_frame: Bool,
   sent: BytesSent,
   pause: StallSeconds?,
-  sequel: Sequel,
+  end: EndPartway,
 ) {
   message = if is_frame { bobs_frame(65_536) } else { "ping".pad_end(16 << 10) + "\n" }
   begun = message.first_bytes(min(sent, message.size - 1))
@@ -1601,26 +1554,16 @@ test "wherever in a message a caller stops, their call ends on time and they get
       bob.say(begun.last_bytes(1))
     }
 
-    (anns_end, bobs_end) = match sequel {
-      :silence => {
-        expect keep_pinging([ann], idle_at - Clock.monotonic()) == ""
-        ("peer_left", "idle")
-      }
-      :bobs_close => {
-        bob.stop_sending()
-        ("peer_left", "bye")
-      }
-      :anns_bye => {
-        ann.say("bye\n")
-        ("bye", "peer_left")
-      }
+    end.play(ann, bob)
+    if end is :bob(:silence) {
+      expect keep_pinging([ann], idle_at - Clock.monotonic()) == ""
     }
 
-    expect ann.hear(100ms) == "ended {anns_end}\n"
+    expect ann.hear(100ms) == end.for_ann()
     new_ann = Phone()
     _ = sound_only.begin(new_ann)
     wait(idle_at + 50s - Clock.monotonic())
-    expect bob.read_to_end(64_000) == "{pictures}ended {bobs_end}\n"
+    expect bob.read_to_end(64_000) == pictures + end.for_bob()
   })
 }
 

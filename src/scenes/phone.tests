@@ -16,7 +16,10 @@ pub fn Phone.stop_sending(self) { Net.shutdown(@socket) }
 
 pub fn Phone.close(self) { Net.close(@socket) }
 
-pub fn Phone.reset_on_close(self) { Net.reset_on_close(@socket) }
+pub fn Phone.reset(self) {
+  Net.reset_on_close(@socket)
+  @close()
+}
 
 type State = connected | closed | reset
 
