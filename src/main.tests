@@ -2,11 +2,12 @@
 import sim
 import tasks
 import server/scenarios { checkpoint, send_sigterm, wait }
-import ./scenes/call_end { CallEnd, Parting }
-import ./scenes/phone { Network, Phone, ask_at_once, keep_pinging }
+import ./scenes/call_end { CallEnd, Noise, Parting, bobs_frame }
+import ./scenes/phone { BytesPerSecond, Network, Phone, UnderTwoMinutes, ask_at_once, keep_pinging }
 import ./scenes/setup {
-  FrameCount, Party, Setup, sound_only, both_accept, new_app, old_app, two_releases, own_code,
-  picture_only, room_for_picture, three_streams, with_call, with_relay,
+  FrameCount, Party, Setup, anns_sound, bobs_sound, both_accept, new_app, old_app, own_code,
+  picture_only, propose_lower, propose_picture, room_for_picture, sound_only, talk_without_reading,
+  three_streams, two_releases, with_call, with_relay,
 }
 
 with scenarios
@@ -346,7 +347,6 @@ test "a slow caller who goes on talking still gets the end of the call" {
   })
 }
 
-type BytesPerSecond = Int where 4000 <= it <= 64_000
 type PingSeconds = Int where 1 <= it <= 50
 type SuddenEnd = CallEnd where it is :ann(:bye | :close) | :bob(:bye | :nonsense)
 
@@ -412,9 +412,6 @@ test "a caller's backlog makes no difference to what their peer hears, or when" 
     expect ann.last_words() == "ended peer_left\n"
   })
 }
-
-const propose_lower = "propose 100 | sound both, 7 opus 32\n"
-const propose_picture = "propose 1000 | sound both, 1 opus 32 | picture both, 2 h264 100-800\n"
 
 // Has bob propose a lower limit, which ann accepts. Returns when they were both sent it.
 fn propose_lower_to_ann(ann: Phone, bob: Phone) -> MonotonicTime {
@@ -619,7 +616,6 @@ test "a caller who reads 16 kbit/s of large frames isn't cut off partway through
 }
 
 type SlowPace = Int where 2000 <= it <= 25_000
-type UnderTwoMinutes = Int where 0 <= it < 120
 
 test "whatever a network holds under two minutes, prompt callers get their change and all sound" (
   pace: SlowPace,
@@ -657,16 +653,6 @@ test "a proposal's time runs from when the slower caller is sent it, even if the
     wait(1s)
     expect ann.hear() == "expired 2\n"
   })
-}
-
-// Bob reads nothing until `end`, and ann has to hear him all the while.
-fn talk_without_reading(ann: Phone, bob: Phone, end: MonotonicTime) {
-  while Clock.monotonic() < end {
-    wait(min(end - Clock.monotonic(), 40s))
-    bob.say("frame 1 8 2\nhi\n")
-    expect ann.hear() == "frame 1 111 2\nhi\n"
-    expect ann.ask("ping\n") == "pong\n"
-  }
 }
 
 test "a network that takes nothing for under two minutes costs its caller nothing" (
@@ -1168,9 +1154,6 @@ test "when paced callers act at once, each frame arrives once and in order, or i
   })
 }
 
-const anns_sound = sound_only.ann.offer
-const bobs_sound = sound_only.bob.offer
-
 test "a host may bring their own code" {
   with_relay(() => {
     (ann, bob) = (Phone(), Phone())
@@ -1349,8 +1332,6 @@ test "of the callers who redial at once, one hosts and one gets in" {
   })
 }
 
-fn bobs_frame(size: Int) -> Text { "frame 1 8 {size}\n{"b".repeat(size)}\n" }
-
 test "an app that sends and reads in one blocking loop gets its backlog after either's bye" {
   bobs_pace: Str? = if each(false, true) { "16000" } else { none }
   with_call(picture_only, bobs_pace, (ann, bob) => {
@@ -1403,24 +1384,6 @@ test "a caller who sends after the end and never reads is cut off, and stays out
     expect 120s <= Clock.monotonic() - start < 121s
     sound_only.expect_frames_cross(new_ann, cy)
   })
-}
-
-// What a caller may go on sending once their call is over.
-type Noise = frames | pings | commands | bad_lines | endless_line | oversized_frames | dials
-
-// At least 10,000 bytes, so that a few of these fill a socket that the relay doesn't read.
-fn Noise.text(self) -> Text {
-  text: Text = match self {
-    :frames => bobs_frame(10_000)
-    :pings => "ping\n"
-    :commands => "pace 1\ngot 9\npropose {picture_only.bob.offer}\naccept 2\nreject 2\nbye\n"
-    :bad_lines => "GET / HTTP/1.1\r\n\0\n"
-    :endless_line => "x"
-    :oversized_frames => bobs_frame(65_537)
-    :dials => "host {own_code} {picture_only.bob.offer}\n"
-  }
-
-  text.repeat(10_000.ceil_div(text.size))
 }
 
 type PictureCount = Int where 0 <= it <= 8

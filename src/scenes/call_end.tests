@@ -1,7 +1,7 @@
-// The ways in which a call can end, short of a shutdown.
+// The ways in which a call can end, short of a shutdown, and what a caller may send after that.
 import server/scenarios { wait }
 import ./phone { Phone }
-import ./setup { own_code, sound_only }
+import ./setup { bobs_sound, own_code, picture_only }
 
 // How one caller leaves, and the reason in their own `ended` if they're still there to read it.
 pub table Parting | reason: Str {
@@ -24,7 +24,7 @@ pub fn Parting.play(self, caller: Phone) {
     :close => caller.close()
     :reset => caller.reset()
     :nonsense => caller.say("hello\n")
-    :second_dial => caller.say("host {own_code} {sound_only.bob.offer}\n")
+    :second_dial => caller.say("host {own_code} {bobs_sound}\n")
     :long_line => caller.say("x".repeat(17 << 10))
     :long_frame => caller.say("frame 1 8 65537\n")
     :silence => {}
@@ -57,4 +57,24 @@ pub fn CallEnd.for_ann(self) -> Text {
 
 pub fn CallEnd.for_bob(self) -> Text {
   if self is :bob(parting) { "ended {parting.reason}\n" } else { "ended peer_left\n" }
+}
+
+pub fn bobs_frame(size: Int) -> Text { "frame 1 8 {size}\n{"b".repeat(size)}\n" }
+
+// What a caller may go on sending once their call is over.
+pub type Noise = frames | pings | commands | bad_lines | endless_line | oversized_frames | dials
+
+// At least 10,000 bytes, so that a few of these fill a socket that the relay doesn't read.
+pub fn Noise.text(self) -> Text {
+  text: Text = match self {
+    :frames => bobs_frame(10_000)
+    :pings => "ping\n"
+    :commands => "pace 1\ngot 9\npropose {picture_only.bob.offer}\naccept 2\nreject 2\nbye\n"
+    :bad_lines => "GET / HTTP/1.1\r\n\0\n"
+    :endless_line => "x"
+    :oversized_frames => bobs_frame(65_537)
+    :dials => "host {own_code} {picture_only.bob.offer}\n"
+  }
+
+  text.repeat(10_000.ceil_div(text.size))
 }

@@ -141,6 +141,10 @@ fn Phone.send_patiently(self, message: Str) -> Bool {
   tasks.idle_write_timeout(1h, () => Net.write(@socket, message)) is :sent
 }
 
+// How fast a slow caller reads, and how long they may stall.
+pub type BytesPerSecond = Int where 4000 <= it <= 64_000
+pub type UnderTwoMinutes = Int where 0 <= it < 120
+
 // What the simulated network holds for a caller before the relay's writes wait.
 pub const socket_size = 64 << 10
 

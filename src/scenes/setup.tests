@@ -1,6 +1,6 @@
 // How a scene starts the relay and sets up a call. A scene runs the real main on a simulated
 // network and clock. In each call, Ann hosts and Bob joins.
-import server/scenarios
+import server/scenarios { wait }
 import ../main
 import ./phone { Phone }
 
@@ -84,6 +84,16 @@ pub fn Setup.send_backlog(self, ann: Phone, count: FrameCount) -> Text {
   carried
 }
 
+// Bob sends sound and reads nothing until `end`, and Ann has to hear him all the while.
+pub fn talk_without_reading(ann: Phone, bob: Phone, end: MonotonicTime) {
+  while Clock.monotonic() < end {
+    wait(min(end - Clock.monotonic(), 40s))
+    bob.say("frame 1 8 2\nhi\n")
+    expect ann.hear() == "frame 1 111 2\nhi\n"
+    expect ann.ask("ping\n") == "pong\n"
+  }
+}
+
 // Has both accept the open proposal.
 pub fn both_accept(ann: Phone, bob: Phone, id: Int) {
   expect ann.ask("accept {id}\n") == "accepted {id}\n"
@@ -131,6 +141,9 @@ pub const room_for_picture = Setup {
   },
 }
 
+pub const propose_lower = "propose 100 | sound both, 7 opus 32\n"
+pub const propose_picture = "propose 1000 | sound both, 1 opus 32 | picture both, 2 h264 100-800\n"
+
 pub const three_streams = Setup {
   ann: Party {
     offer: "6000 | sound both, 1 opus 64 | picture both, 2 h264 100-2500 | text both, 3 t140 1",
@@ -146,20 +159,13 @@ pub const three_streams = Setup {
   },
 }
 
+pub const anns_sound = "2000 | sound both, 111 opus 16-64"
+pub const bobs_sound = "1000 | sound both, 8 opus 16-32"
+
 pub const sound_only = Setup {
   code: own_code,
-  ann: Party {
-    offer: "2000 | sound both, 111 opus 16-64",
-    streams: "sound both, 111 opus 32",
-    sends: 111,
-    receives: 111,
-  },
-  bob: Party {
-    offer: "1000 | sound both, 8 opus 16-32",
-    streams: "sound both, 8 opus 32",
-    sends: 8,
-    receives: 8,
-  },
+  ann: Party { offer: anns_sound, streams: "sound both, 111 opus 32", sends: 111, receives: 111 },
+  bob: Party { offer: bobs_sound, streams: "sound both, 8 opus 32", sends: 8, receives: 8 },
 }
 
 pub const picture_only = Setup {
