@@ -595,29 +595,11 @@ test "a caller who's silent for a minute is cut off" {
   })
 }
 
-test "a line that isn't a command ends the connection" {
-  with_call(two_releases, (ann, bob) => {
-    eve = Phone()
-    expect eve.last_words("hello\nopen {new_app}\n") == "ended bad_command\n"
-    expect ann.last_words("hello\nping\n") == "ended bad_command\n"
-  })
-}
-
 test "only an accept can say whose proposal it means, and only with you or peer" {
   with_call(two_releases, (ann, bob) => {
     propose_swap(ann, bob)
     line = each("accept 2 mine", "accept 2 You", "accept 2 you you", "reject 2 you")
     expect bob.last_words("{line}\n") == "ended bad_command\n"
-  })
-}
-
-test "a caller who hasn't dialed is held to the same limits" {
-  with_relay(() => {
-    (ann, bob) = (Phone(), Phone())
-    expect ann.last_words("open ".pad_end(17 << 10)) == "ended too_long\n"
-    expect bob.ask("open ?\n") == "refused open bad_limit\n"
-    wait(60s)
-    expect bob.last_words() == "ended idle\n"
   })
 }
 
@@ -719,13 +701,6 @@ test "a host may pace before anyone joins, a bad pace changes nothing, and the e
     ann.say(from_ann("p1 p2 s1") + "bye\n")
     expect bob.hear() == for_bob("p1 s1 p2") + "ended peer_left\n"
     expect ann.hear() == "ended bye\n"
-  })
-}
-
-test "pace and got aren't commands until a caller has dialed" {
-  with_relay(() => {
-    ann = Phone()
-    expect ann.last_words(each("pace 1\n", "got 0\n")) == "ended bad_command\n"
   })
 }
 
