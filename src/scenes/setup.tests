@@ -159,6 +159,22 @@ pub const three_streams = Setup {
   },
 }
 
+// Writes out frames such as "s1 p1 t1", of sound, picture and text, which are numbered in that
+// order from `sound_number`.
+fn frames(names: Str, sound_number: Int) -> Text {
+  names.words()
+    .map(name => {
+      number = sound_number + ("spt".find(name[0]) else panic("no such stream"))
+      "frame 1 {number} 2\n{name}\n"
+    })
+    .join("")
+}
+
+// Frames of `three_streams`, as Ann sends them and as Bob gets them.
+pub fn from_ann(names: Str) -> Text { frames(names, 1) }
+
+pub fn for_bob(names: Str) -> Text { frames(names, 7) }
+
 pub const anns_sound = "2000 | sound both, 111 opus 16-64"
 pub const bobs_sound = "1000 | sound both, 8 opus 16-32"
 
