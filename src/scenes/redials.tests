@@ -31,11 +31,15 @@ test "a redial is a new call, with no earlier agreement and nobody pacing" {
   })
 }
 
+// Ann sends these in one write, and Bob's network holds only one.
+fn large_frames(number: Int, count: Int) -> Text {
+  "frame 1 {number} 60000\n{"x".repeat(60_000)}\n".repeat(count)
+}
+
 test "however a call ends, its code is free at once, and its connections leave the next one alone" {
   with_call(sound_only, (ann, bob) => {
     wait(30s)
-    _ = sound_only.send_backlog(ann, each(0, 4))
-    expect ann.ask("ping\n") == "pong\n"
+    expect ann.ask(large_frames(111, each(0, 4)) + "ping\n") == "pong\n"
 
     parting = each(Parting.all)
     parting.play(bob)
@@ -69,7 +73,7 @@ test "a host who gives up waiting frees their code" {
 
 test "a code is free once its caller is cut off for never reading" {
   with_call(sound_only, (ann, bob) => {
-    _ = sound_only.send_backlog(ann, 4)
+    expect ann.ask(large_frames(111, 4)) == ""
     talk_without_reading(ann, bob, Clock.monotonic() + 100s)
     wait(20s)
     expect ann.last_words() == "ended peer_left\n"
@@ -80,8 +84,7 @@ test "a code is free once its caller is cut off for never reading" {
 // The old Bob is told of his call's proposal 2 while the new call has one of its own.
 test "a caller who's still reading an ended call gets all of it, and has no say in the next" {
   with_call(sound_only, (ann, bob) => {
-    carried = sound_only.send_backlog(ann, 4)
-    _ = ann.last_words("propose {anns_sound}\nbye\n")
+    _ = ann.last_words(large_frames(111, 4) + "propose {anns_sound}\nbye\n")
 
     (new_ann, new_bob) = sound_only.connect()
     terms = " | sound both, 111 opus 32\n"
@@ -92,7 +95,7 @@ test "a caller who's still reading an ended call gets all of it, and has no say 
     bob.say("{line}\n")
     sound_only.expect_frames_cross(new_ann, new_bob)
     expect bob.read_to_end(64_000)
-      == "{carried}proposed 2 peer | sound both, 8 opus 32\nended peer_left\n"
+      == large_frames(8, 4) + "proposed 2 peer | sound both, 8 opus 32\nended peer_left\n"
 
     sound_only.expect_frames_cross(new_ann, new_bob)
     expect new_bob.ask("accept 2\n").starts_with("agreed 2 ")
