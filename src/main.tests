@@ -1,9 +1,24 @@
 // How the relay starts, and what it does when it's full. The other scenes are in scenes/.
-import server/scenarios { wait }
+import server/scenarios { run_command, wait }
 import ./scenes/phone { Phone }
-import ./scenes/setup { new_app, two_releases }
+import ./scenes/setup { fixed_rate, new_app, two_releases, with_call }
 
 with scenarios
+
+test "without an address to listen on, the relay exits with 2 and names the option" {
+  scenarios.run(main, autostart: false, () => {
+    result = run_command(each("", "--listen nonsense"))
+    expect result.exit_code == 2 and result.stderr.contains("--listen") and result.stdout == ""
+  })
+}
+
+test "a second relay at the same address exits with 1, and the first one's call goes on" {
+  with_call(fixed_rate, (ann, bob) => {
+    result = run_command("--listen 127.0.0.1:8090")
+    expect result.exit_code == 1 and result.stdout == ""
+    fixed_rate.expect_frames_cross(ann, bob)
+  })
+}
 
 // The real relay has as many slots as fit in the machine.
 fn main_with_two_slots() -> u8 {

@@ -2,8 +2,8 @@
 import server/scenarios { wait }
 import ./phone { Phone, ask_at_once, keep_pinging }
 import ./setup {
-  both_accept, new_app, old_app, propose_lower, propose_picture, room_for_picture, two_releases,
-  with_call,
+  both_accept, fixed_rate, with_relay, new_app, old_app, propose_lower, propose_picture,
+  room_for_picture, two_releases, with_call,
 }
 
 with scenarios
@@ -76,6 +76,21 @@ test "only its author hears of a proposal that can't work" {
     expect cat.ask("propose {old_app}\naccept 1\nreject 1\n")
       == "refused propose no_peer\nrefused accept no_peer\nrefused reject no_peer\n"
     expect cat.ask("accept 2 you\n") == "refused accept no_peer\n"
+  })
+}
+
+test "a proposal is refused for no peer, then for a mistake, and then for a collision" {
+  with_relay(() => {
+    (ann, bob) = (Phone(), Phone())
+    code = fixed_rate.begin(ann)
+    expect ann.ask("propose 100\n") == "refused propose no_peer\n"
+    fixed_rate.join(ann, bob, code)
+
+    expect ann.ask("propose {fixed_rate.ann.offer}\n") == "proposed 2 you | sound both, 1 opus 32\n"
+    expect bob.hear() == "proposed 2 peer | sound both, 8 opus 32\n"
+    expect bob.ask("propose 100\n") == "refused propose no_streams\n"
+    expect bob.ask("propose 100 | sound both, 8 gsm 13\n") == "refused propose collision\n"
+    expect ann.hear() == ""
   })
 }
 

@@ -2,7 +2,8 @@
 import server/scenarios { checkpoint, wait }
 import ./phone { Phone, ask_at_once }
 import ./setup {
-  Setup, anns_sound, bobs_sound, new_app, old_app, own_code, sound_only, two_releases, with_relay,
+  Setup, anns_sound, bobs_sound, fixed_rate, new_app, old_app, own_code, sound_only, two_releases,
+  with_relay,
 }
 
 with scenarios
@@ -61,6 +62,17 @@ test "a join that's refused leaves the host waiting" {
     expect bob.ask("join {code[1..]} {old_app}\n") == "refused join no_such_call\n"
     expect ann.hear() == ""
     expect bob.ask("join {code} {old_app}\n").starts_with("agreed 1 ")
+  })
+}
+
+test "a join's offer is checked before its code, which may have any form" {
+  with_relay(() => {
+    (ann, bob) = (Phone(), Phone())
+    expect bob.ask("join {own_code} 100\n") == "refused join no_streams\n"
+    expect bob.ask("join team {fixed_rate.bob.offer}\n") == "refused join no_such_call\n"
+    _ = fixed_rate.begin(ann)
+    expect bob.ask("join {own_code} 100\n") == "refused join no_streams\n"
+    expect ann.hear() == ""
   })
 }
 

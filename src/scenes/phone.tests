@@ -41,11 +41,13 @@ fn Phone.read_into(self, edit bytes: List<u8>, max_bytes: Int) -> State {
 const everything = 1 << 20
 
 // Returns up to `max_bytes` of what has arrived, without waiting.
-pub fn Phone.read(self, max_bytes: Int = everything) -> Text {
+pub fn Phone.read_bytes(self, max_bytes: Int = everything) -> List<u8> {
   var bytes = List<u8>()
   expect @read_into(edit bytes, max_bytes) != :reset
-  bytes.utf8_lossy()
+  bytes
 }
+
+pub fn Phone.read(self, max_bytes: Int = everything) -> Text { @read_bytes(max_bytes).utf8_lossy() }
 
 // Long enough for any reply, since the relay's work takes no simulated time.
 const moment = 10ms

@@ -141,6 +141,7 @@ pub const room_for_picture = Setup {
   },
 }
 
+// What Bob and Ann might each propose in that call.
 pub const propose_lower = "propose 100 | sound both, 7 opus 32\n"
 pub const propose_picture = "propose 1000 | sound both, 1 opus 32 | picture both, 2 h264 100-800\n"
 
@@ -182,6 +183,23 @@ pub const sound_only = Setup {
   code: own_code,
   ann: Party { offer: anns_sound, streams: "sound both, 111 opus 32", sends: 111, receives: 111 },
   bob: Party { offer: bobs_sound, streams: "sound both, 8 opus 32", sends: 8, receives: 8 },
+}
+
+// Each caller has one format at one rate.
+pub const fixed_rate = Setup {
+  code: own_code,
+  ann: Party {
+    offer: "100 | sound both, 1 opus 32",
+    streams: "sound both, 1 opus 32",
+    sends: 1,
+    receives: 1,
+  },
+  bob: Party {
+    offer: "100 | sound both, 8 opus 32",
+    streams: "sound both, 8 opus 32",
+    sends: 8,
+    receives: 8,
+  },
 }
 
 pub const picture_only = Setup {
