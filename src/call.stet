@@ -254,12 +254,14 @@ pub fn Call.note_told(edit self, side: Side, news: News, now: MonotonicTime) {
 // What a frame says that it is: a format number, and the agreement that gives it its meaning.
 pub data Label { agreement: Int, number: u8 }
 
-pub type Undeliverable = no_such_agreement | not_agreed
+// Why a frame is dropped.
+pub type Undeliverable = no_such_agreement | not_agreed | congested | late
 
 // Returns the label that the other caller gets on a frame that `sender` labeled `sent`.
 pub fn Call.relabel(self, sender: Side, sent: Label, now: MonotonicTime) -> Label
     fails Undeliverable {
   claim if succeeds { result.agreement == sent.agreement }
+  claim if fails { fails :no_such_agreement | :not_agreed }
 
   // A frame is carried just if the agreement that it names is still honored, and allows it.
   claim if sent.agreement == @current.id {

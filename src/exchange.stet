@@ -2,12 +2,12 @@
 // fails leaves everything as it was.
 import shared_state { SharedState, Table, Tx, Visitor }
 import tasks
-import ./agreement { Both, Side, Unworkable }
-import ./call { Call, Label, News, Refusal, Who }
-import ./offer { Mistake, Offer }
+import ./agreement { Both, Side }
+import ./call { Call, Label, News, Refusal, Undeliverable, Who }
+import ./offer { Offer }
 import ./outbox { Outbox, Output }
-import ./pacer { Frame, Miscount, Pacer }
-import ./wire { Command, Ending }
+import ./pacer { Frame, PaceRefusal, Pacer }
+import ./wire { Command, DialRefusal, Ending }
 
 part pacing
 
@@ -98,18 +98,18 @@ pub fn Exchange.open(edit self, edit tx: Tx, code: Str, take offered: Offer) -> 
   @host(edit tx, code, offered) catch _ { panic("a random code came up twice") }
 }
 
-// A call under that code is waiting for a guest, or under way.
-pub data CodeInUse {}
-
 pub fn Exchange.host(edit self, edit tx: Tx, code: Str, take offered: Offer) -> Seat {
   claim fails == (old self).is_in_use(code)
-  claim if fails { identical(self, old self) }
+  claim if fails {
+    (fails DialRefusal.code_in_use) and identical(self, old self)
+  }
+
   claim if succeeds {
     result.call.code == code and begins_call(old self, self, result, old offered)
   }
 
   prove if @serials.get(code) is some(serial) { @rooms.has(CallId { code, serial }) }
-  if @serials.has(code) { fail CodeInUse {} }
+  if @serials.has(code) { fail DialRefusal.code_in_use }
   seat = Seat { call: CallId { code, serial: @next_serial }, side: :host }
   @next_serial += 1
   @serials.put(code, seat.call.serial)
@@ -119,16 +119,13 @@ pub fn Exchange.host(edit self, edit tx: Tx, code: Str, take offered: Offer) -> 
   seat
 }
 
-// Nobody is waiting under that code, or someone else has joined them.
-pub data NoSuchCall {}
-
 spec fn Exchange.is_waiting_under(self, code: Str) -> Bool {
   any id: CallId { id.code == code and @rooms.get(id) is some(:waiting(_)) }
 }
 
 pub fn Exchange.join(edit self, edit tx: Tx, code: Str, take offered: Offer) -> Seat {
   // The only way in is by the code of a host who's alone, and that works once.
-  claim (fails NoSuchCall) == not (old self).is_waiting_under(code)
+  claim (fails DialRefusal.no_such_call) == not (old self).is_waiting_under(code)
   claim if fails { identical(self, old self) }
   claim if succeeds {
     result.call.code == code
@@ -138,8 +135,8 @@ pub fn Exchange.join(edit self, edit tx: Tx, code: Str, take offered: Offer) -> 
       and changes_only(result.call, old self, self)
   }
 
-  id = CallId { code, serial: @serials.get(code) else fail NoSuchCall {} }
-  :waiting(host) = @rooms.at(id) else fail NoSuchCall {}
+  id = CallId { code, serial: @serials.get(code) else fail DialRefusal.no_such_call }
+  :waiting(host) = @rooms.at(id) else fail DialRefusal.no_such_call
   started = Call(Both { host, guest: offered })
 
   seat = Seat { call: id, side: :guest }
@@ -210,27 +207,15 @@ pub fn Exchange.handle(edit self, edit tx: Tx, seat: Seat, command: Command) {
 
   match command {
     :frame(label, payload) => @carry(edit tx, seat, label, payload)
-    :propose(text) => @propose(edit tx, seat, text) catch e {
-      reason = match e {
-        Mistake(mistake) => mistake.name
-        Unworkable(why) => why.name
-        Refusal(why) => why.name
-      }
-
-      @tell(edit tx, seat, wire.refused("propose", reason))
-    }
-    :accept(id, by) => @accept(edit tx, seat, id, by) catch why {
-      @tell(edit tx, seat, wire.refused("accept", why.name))
-    }
-    :reject(id) => @reject(edit tx, seat, id) catch why {
-      @tell(edit tx, seat, wire.refused("reject", why.name))
-    }
+    :propose(text) => @propose(edit tx, seat, text)
+    :accept(id, by) => @accept(edit tx, seat, id, by)
+    :reject(id) => @reject(edit tx, seat, id)
     :pace(text) => @set_pace(edit tx, seat, text)
-    :got(count) => @note_read(edit tx, seat, count) catch why {
-      @tell(edit tx, seat, wire.refused("got", why.name))
-    }
-    :ping => @tell(edit tx, seat, "pong\n")
+    :got(count) => @note_read(edit tx, seat, count)
+    :ping => @tell(edit tx, seat, wire.pong())
     :bye => @hang_up(edit tx, seat, :bye)
+  } catch why {
+    @tell(edit tx, seat, wire.refused(command.name, () => fail why))
   }
 }
 
@@ -268,10 +253,10 @@ fn Exchange.carry(edit self, edit tx: Tx, sender: Seat, sent: Label, payload: [u
   }
 
   :talking(ongoing) = @rooms.at(sender.call)
-    else return @tell(edit tx, sender, wire.dropped(sent, "no_such_agreement"))
+    else return @tell(edit tx, sender, wire.dropped(sent, :no_such_agreement))
   now = Clock.monotonic()
   label = ongoing.relabel(sender.side, sent, now) catch why {
-    return @tell(edit tx, sender, wire.dropped(sent, why.name))
+    return @tell(edit tx, sender, wire.dropped(sent, why))
   }
 
   receiver = sender.opposite()
@@ -293,7 +278,7 @@ fn Exchange.carry(edit self, edit tx: Tx, sender: Seat, sent: Label, payload: [u
   }
 
   if not destination.has_room_for_frame() {
-    return @tell(edit tx, sender, wire.dropped(sent, "congested"))
+    return @tell(edit tx, sender, wire.dropped(sent, :congested))
   }
 
   @send(edit tx, receiver, wire.frame(label, payload))

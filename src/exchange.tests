@@ -1,5 +1,6 @@
 // Plays random steps by five callers on the exchange and on a model, and compares all that each
 // caller is sent. They dial, talk, fall behind in reading and hang up, while time passes.
+import ./agreement { Unworkable }
 import ./model { Model }
 import ./samples { Kind, Ranked, Sample, Simple }
 
@@ -118,7 +119,7 @@ fn Trial.join(edit self, caller: Int, behind: Behind, sample: Sample) {
   seat = shared_state.change(Calls, (calls, tx) => calls.join(edit tx, code, offered)) catch e {
     expect refusal == match e {
       Unworkable(why) => why.name
-      NoSuchCall(_) => "no_such_call"
+      DialRefusal(why) => why.name
     }
 
     return

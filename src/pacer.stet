@@ -67,10 +67,10 @@ pub fn Pacer.set_pace(edit self, take pace: Pace) { @pace = Frozen.of(pace) }
 
 pub fn Pacer.held(self) -> Int { @lanes.map((_, lane) => lane.held).sum() }
 
-pub type Miscount = not_paced | too_many
+pub type PaceRefusal = bad_pace | not_paced | too_many
 
 // Takes the caller's word for how many frames they've read in all.
-pub fn Pacer.note_read(edit self, count: Size) fails Miscount {
+pub fn Pacer.note_read(edit self, count: Size) fails PaceRefusal {
   if count > @read_count + @unread.size() { fail :too_many }
   while @read_count < count {
     @on_its_way -= @unread.pop_front() else panic("more frames were read than sent")

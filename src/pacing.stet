@@ -6,18 +6,18 @@ spec fn changes_only_outboxes(id: CallId, before: Exchange, after: Exchange) -> 
     and identical(after, Exchange { ..before, outboxes: after.outboxes })
 }
 
-fn Exchange.set_pace(edit self, edit tx: Tx, seat: Seat, text: Str) {
+fn Exchange.set_pace(edit self, edit tx: Tx, seat: Seat, text: Str) fails PaceRefusal {
   claim changes_only_outboxes(seat.call, old self, self)
 
-  pace = pacer.parse(text) else return @tell(edit tx, seat, wire.refused("pace", "bad_pace"))
+  pace = pacer.parse(text) else fail :bad_pace
   @outboxes.at_to_edit(seat).set_pace(pace)
-  @tell(edit tx, seat, "paced\n")
+  @tell(edit tx, seat, wire.paced())
   @drop_late(edit tx, seat)
   tx.wake_all(seat.timer_bell())
   @release(edit tx, seat)
 }
 
-fn Exchange.note_read(edit self, edit tx: Tx, seat: Seat, count: Size) fails Miscount {
+fn Exchange.note_read(edit self, edit tx: Tx, seat: Seat, count: Size) fails PaceRefusal {
   claim changes_only_outboxes(seat.call, old self, self)
 
   edit paced = @outboxes.at_to_edit(seat).pacer else fail :not_paced
@@ -34,9 +34,9 @@ fn Exchange.hold(edit self, edit tx: Tx, seat: Seat, stream: Str, take frame: Fr
   ranking = @ranking(seat)
   place = ranking.find(stream) else panic("a frame's stream isn't in either agreement")
   evicted = @outboxes.at_to_edit(seat).make_room(ranking[place + 1..])
-  @report_dropped(edit tx, seat, evicted, "congested")
+  @report_dropped(edit tx, seat, evicted, :congested)
   if not @outboxes.at(seat).has_room_for_frame() {
-    return @tell(edit tx, seat.opposite(), wire.dropped(frame.sent, "congested"))
+    return @tell(edit tx, seat.opposite(), wire.dropped(frame.sent, :congested))
   }
 
   @pacer_to_edit(seat).add(stream, frame)
@@ -76,7 +76,7 @@ pub fn Exchange.drop_late(edit self, edit tx: Tx, seat: Seat) {
   deadline = @frame_deadline(seat) else return
   now = Clock.monotonic()
   if now < deadline { return }  // Editing an outbox copies it, so look first.
-  @report_dropped(edit tx, seat, @pacer_to_edit(seat).remove_late(now), "late")
+  @report_dropped(edit tx, seat, @pacer_to_edit(seat).remove_late(now), :late)
 }
 
 fn Exchange.drop_late_both_ways(edit self, edit tx: Tx, seat: Seat) {
@@ -92,14 +92,20 @@ fn Exchange.drop_outdated(edit self, edit tx: Tx, seat: Seat, replaced_id: Int) 
 
   if not @is_paced(seat) { return }
   outdated = @pacer_to_edit(seat).remove_outdated(replaced_id)
-  @report_dropped(edit tx, seat, outdated, "no_such_agreement")
+  @report_dropped(edit tx, seat, outdated, :no_such_agreement)
 }
 
 // Tells the sender of frames that were waiting for `seat`.
-fn Exchange.report_dropped(edit self, edit tx: Tx, seat: Seat, labels: [Label], reason: Str) {
+fn Exchange.report_dropped(
+  edit self,
+  edit tx: Tx,
+  seat: Seat,
+  labels: [Label],
+  why: Undeliverable,
+) {
   claim changes_only_outboxes(seat.call, old self, self)
 
-  for sent in labels { @tell(edit tx, seat.opposite(), wire.dropped(sent, reason)) }
+  for sent in labels { @tell(edit tx, seat.opposite(), wire.dropped(sent, why)) }
   if not labels.is_empty() { tx.wake_all(seat.reader_bell()) }
 }
 

@@ -4,10 +4,9 @@ import net
 import shared_state
 import tasks
 import server/listener
-import ./agreement { Unworkable }
-import ./exchange { Calls, CodeInUse, NoSuchCall, Seat }
-import ./offer { Mistake }
-import ./wire { Dial, Ending }
+import ./exchange { Calls, Seat }
+import ./offer
+import ./wire { Dial, DialRefusal, Ending }
 
 // A caller has to send something at least this often.
 const max_silence = 60s
@@ -36,24 +35,14 @@ pub fn handle_connection(edit connection: listener.Connection) {
     connection.mark_idle()
     line = connection.read_line(wire.max_line_size).utf8_lossy()
     dial = wire.parse_dial(line) else return connection.send(wire.ended(:bad_command))
-    caller = dial_in(dial) catch e {
-      reason = match e {
-        Mistake(mistake) => mistake.name
-        Unworkable(why) => why.name
-        NoSuchCall(_) => "no_such_call"
-        BadCode(_) => "bad_code"
-        CodeInUse(_) => "code_in_use"
-      }
-
-      connection.send(wire.refused(dial.command(), reason))
+    caller = dial_in(dial) catch why {
+      connection.send(wire.refused(dial.name, () => fail why))
       continue
     }
 
     return converse(edit connection, caller)
   }
 }
-
-data BadCode {}
 
 fn dial_in(dial: Dial) -> Caller {
   // A code is all that keeps strangers out, so one that the relay draws mustn't be guessable.
@@ -68,7 +57,7 @@ fn dial_in(dial: Dial) -> Caller {
       shared_state.change(Calls, (calls, tx) => calls.open(edit tx, code, offered))
     }
     :host(code, text) => {
-      if not wire.is_code(code) { fail BadCode {} }
+      if not wire.is_code(code) { fail DialRefusal.bad_code }
       offered = offer.parse(text)
       shared_state.change(Calls, (calls, tx) => calls.host(edit tx, code, offered))
     }

@@ -1,7 +1,9 @@
-// The bytes that callers and the relay send each other. README.md describes them.
-import ./agreement { Agreement, Side, Stream }
-import ./call { Label, Who }
-import ./offer { Direction }
+// The bytes that callers and the relay send each other. README.md describes them. The word for a
+// command or a reason is the name of its case, so renaming a case changes the protocol.
+import ./agreement { Agreement, Side, Stream, Unworkable }
+import ./call { Label, Refusal, Undeliverable, Who }
+import ./offer { Direction, Mistake }
+import ./pacer { PaceRefusal }
 
 pub const max_line_size = 16 << 10
 const max_frame_size = 64 << 10
@@ -24,13 +26,10 @@ pub fn parse_dial(line: Str) -> Dial? {
   }
 }
 
-pub fn Dial.command(self) -> Str {
-  match self {
-    :open(_) => "open"
-    :host(_, _) => "host"
-    :join(_, _) => "join"
-  }
-}
+pub type DialRefusal =
+  | bad_code
+  | code_in_use   // A call under that code is waiting for a guest, or under way.
+  | no_such_call  // Nobody is waiting under that code, or someone else has joined them.
 
 // Whether a word has the form of the codes that the relay gives out.
 pub fn is_code(word: Str) -> Bool {
@@ -100,13 +99,29 @@ pub fn frame(label: Label, payload: [u8]) -> List<u8> {
   concat(["frame {label.agreement} {label.number} {payload.size}\n", payload, "\n"])
 }
 
-pub fn dropped(label: Label, reason: Str) -> Text {
-  "dropped {label.agreement} {label.number} {reason}\n"
+pub fn dropped(label: Label, why: Undeliverable) -> Text {
+  "dropped {label.agreement} {label.number} {why.name}\n"
 }
 
 pub fn waiting(code: Str) -> Text { "waiting {code}\n" }
 
-pub fn refused(command: Str, reason: Str) -> Text { "refused {command} {reason}\n" }
+// Pass a caught failure as `() => fail why`, since a parameter can't be one of several types.
+pub fn refused(
+  command: Str,
+  why: fn() -> never fails DialRefusal | Mistake | Unworkable | Refusal | PaceRefusal,
+) -> Text {
+  reason: Str = why() catch failure {
+    match failure {
+      DialRefusal(refusal) => refusal.name
+      Mistake(mistake) => mistake.name
+      Unworkable(problem) => problem.name
+      Refusal(refusal) => refusal.name
+      PaceRefusal(refusal) => refusal.name
+    }
+  }
+
+  "refused {command} {reason}\n"
+}
 
 pub fn ended(why: Ending) -> Text { "ended {why.name}\n" }
 
@@ -125,6 +140,10 @@ pub fn rejected(id: Int, by: Side, reader: Side) -> Text {
 }
 
 pub fn expired(id: Int) -> Text { "expired {id}\n" }
+
+pub fn paced() -> Text { "paced\n" }
+
+pub fn pong() -> Text { "pong\n" }
 
 // Each caller sees the streams with their own directions and numbers.
 fn streams_for(terms: Agreement, reader: Side) -> Text {
