@@ -11,9 +11,10 @@ import ./wire { Command, DialRefusal, Ending }
 
 part pacing
 
-const output_added = tasks.Notify.new()
-const output_taken = tasks.Notify.new()
-const frame_held = tasks.Notify.new()
+// Each of a connection's three tasks waits on a bell of its own, which its Seat derives from these.
+const writer_bells = tasks.Notify.new()
+const reader_bells = tasks.Notify.new()
+const timer_bells = tasks.Notify.new()
 
 pub shared port Calls = SharedState<Exchange>
 
@@ -29,13 +30,13 @@ fn Seat.opposite(self) -> Seat { Seat { call: @call, side: @side.other() } }
 fn Seat.key(self) -> Text { "{@call.serial} {@side.name}" }
 
 // Rings when there's something to send, or a new deadline.
-pub fn Seat.writer_bell(self) -> tasks.Notify { output_added.derive_from_text(@key()) }
+pub fn Seat.writer_bell(self) -> tasks.Notify { writer_bells.derive_from_text(@key()) }
 
 // Rings when a full outbox may have room again, the call has ended or the caller has left.
-pub fn Seat.reader_bell(self) -> tasks.Notify { output_taken.derive_from_text(@key()) }
+pub fn Seat.reader_bell(self) -> tasks.Notify { reader_bells.derive_from_text(@key()) }
 
 // Rings when a frame that's waiting for this seat may be late sooner.
-pub fn Seat.timer_bell(self) -> tasks.Notify { frame_held.derive_from_text(@key()) }
+pub fn Seat.timer_bell(self) -> tasks.Notify { timer_bells.derive_from_text(@key()) }
 
 type Room = waiting(Offer) | talking(Call)
 
@@ -261,7 +262,7 @@ fn Exchange.carry(edit self, edit tx: Tx, sender: Seat, sent: Label, payload: [u
 
   receiver = sender.opposite()
   destination = @outboxes.at(receiver)
-  if destination.pacer is not none {
+  if destination.is_paced() {
     frame = Frame {
       sent,
       message: wire.frame(label, payload),
@@ -287,7 +288,7 @@ fn Exchange.carry(edit self, edit tx: Tx, sender: Seat, sent: Label, payload: [u
 fn Exchange.propose(edit self, edit tx: Tx, seat: Seat, text: Str) {
   claim changes_only(seat.call, old self, self)
 
-  if @is_backed_up(seat.opposite()) { fail Refusal.congested }
+  if @is_full(seat.opposite()) { fail Refusal.congested }
   edit ongoing = @call_to_edit(seat) else fail Refusal.no_peer
   terms = ongoing.propose(seat.side, offer.parse(text))
   @tell_both(
@@ -380,16 +381,16 @@ pub fn Exchange.has_left(self, seat: Seat) -> Bool { not @outboxes.has(seat) }
 
 pub fn Exchange.has_output(self, seat: Seat) -> Bool { @outboxes.at(seat).has_output() }
 
-pub fn Exchange.is_backed_up(self, seat: Seat) -> Bool {
+pub fn Exchange.is_full(self, seat: Seat) -> Bool {
   @outboxes.get(seat) is some(waiting) and waiting.is_full()
 }
 
 pub fn Exchange.take_output(edit self, edit tx: Tx, seat: Seat) -> Output {
   claim changes_only(seat.call, old self, self)
 
-  was_backed_up = @is_backed_up(seat)
+  was_full = @is_full(seat)
   output = @outboxes.at_to_edit(seat).take_output()
-  if was_backed_up { tx.wake_all(seat.reader_bell()) }
+  if was_full { tx.wake_all(seat.reader_bell()) }
   output
 }
 

@@ -2,7 +2,6 @@
 import shared_state { Queue, Visitor }
 import ./call { Label }
 import ./offer
-import ./outbox
 
 const max_named_streams = 8
 
@@ -37,10 +36,11 @@ pub data Frame {
   arrived: MonotonicTime,
 }
 
-// `serial` counts up, to give the order in which the frames of different streams came.
-data Waiting { frame: Frame, serial: Size }
-
-fn Frame.weight(self) -> Size { outbox.weight(@message) }
+data Waiting {
+  frame: Frame,
+  weight: Size,  // what it counts for against its outbox's limits
+  serial: Size,  // counts up, to give the order in which the frames of different streams came
+}
 
 // One stream's waiting frames, oldest first, and their total weight.
 type Lane { frames: Queue<Waiting> = Queue(), held: Size = 0 }
@@ -78,10 +78,10 @@ pub fn Pacer.note_read(edit self, count: Size) fails PaceRefusal {
   }
 }
 
-pub fn Pacer.add(edit self, stream: Str, take frame: Frame) {
+pub fn Pacer.add(edit self, stream: Str, take frame: Frame, weight: Size) {
   edit lane = @lanes.get_or_insert_by(stream, () => Lane {})
-  lane.held += frame.weight()
-  lane.frames.push_back(Waiting { frame, serial: @next_serial })
+  lane.held += weight
+  lane.frames.push_back(Waiting { frame, weight, serial: @next_serial })
   @next_serial += 1
 }
 
@@ -124,7 +124,7 @@ pub fn Pacer.take_next(edit self, ranking: [Text]) -> Frame? {
 fn Pacer.take_oldest(edit self, stream: Str) -> Waiting {
   edit lane = @lanes[stream]
   waiting = lane.frames.pop_front() else panic("an empty lane was kept")
-  lane.held -= waiting.frame.weight()
+  lane.held -= waiting.weight
   if lane.frames.is_empty() { @lanes.swap_remove(stream) }
   waiting
 }
@@ -159,9 +159,9 @@ pub fn Pacer.evict(edit self, streams: [Text], excess: Int) -> List<Label> {
   var removed = List<Label>(), freed = 0
   for stream in reverse streams {
     while freed < excess and @lanes.has(stream) {
-      frame = @take_oldest(stream).frame
-      freed += frame.weight()
-      removed.push(frame.sent)
+      waiting = @take_oldest(stream)
+      freed += waiting.weight
+      removed.push(waiting.frame.sent)
     }
   }
 
@@ -176,7 +176,7 @@ pub fn Pacer.remove_outdated(edit self, oldest_kept: Int) -> List<Label> {
     lane.frames.retain(waiting => {
       is_kept = waiting.frame.sent.agreement >= oldest_kept
       if not is_kept {
-        lane.held -= waiting.frame.weight()
+        lane.held -= waiting.weight
         removed.push(waiting.removed())
       }
 

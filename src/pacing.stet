@@ -20,8 +20,7 @@ fn Exchange.set_pace(edit self, edit tx: Tx, seat: Seat, text: Str) fails PaceRe
 fn Exchange.note_read(edit self, edit tx: Tx, seat: Seat, count: Size) fails PaceRefusal {
   claim changes_only_outboxes(seat.call, old self, self)
 
-  edit paced = @outboxes.at_to_edit(seat).pacer else fail :not_paced
-  paced.note_read(count)
+  @outboxes.at_to_edit(seat).note_read(count)
   @release(edit tx, seat)
 }
 
@@ -39,7 +38,7 @@ fn Exchange.hold(edit self, edit tx: Tx, seat: Seat, stream: Str, take frame: Fr
     return @tell(edit tx, seat.opposite(), wire.dropped(frame.sent, :congested))
   }
 
-  @pacer_to_edit(seat).add(stream, frame)
+  @outboxes.at_to_edit(seat).hold(stream, frame)
   tx.wake_all(seat.timer_bell())
   @release(edit tx, seat)
 }
@@ -51,7 +50,9 @@ fn Exchange.release(edit self, edit tx: Tx, seat: Seat) {
   }
 
   ranking = @ranking(seat)
-  while @pacer_to_edit(seat).release(ranking) is some(frame) { @send(edit tx, seat, frame.message) }
+  while @outboxes.at_to_edit(seat).release(ranking) is some(frame) {
+    @send(edit tx, seat, frame.message)
+  }
 }
 
 // At the end of a call, the window holds nothing back.
@@ -60,14 +61,14 @@ fn Exchange.release_all(edit self, edit tx: Tx, seat: Seat) {
 
   if not @is_paced(seat) { return }
   ranking = @ranking(seat)
-  while @pacer_to_edit(seat).take_next(ranking) is some(frame) {
+  while @outboxes.at_to_edit(seat).release_past_window(ranking) is some(frame) {
     @send(edit tx, seat, frame.message)
   }
 }
 
 // When the next frame that's waiting for this seat will be late.
 pub fn Exchange.frame_deadline(self, seat: Seat) -> MonotonicTime? {
-  @outboxes.get(seat)?.pacer?.next_deadline()
+  @outboxes.get(seat)?.frame_deadline()
 }
 
 pub fn Exchange.drop_late(edit self, edit tx: Tx, seat: Seat) {
@@ -76,7 +77,7 @@ pub fn Exchange.drop_late(edit self, edit tx: Tx, seat: Seat) {
   deadline = @frame_deadline(seat) else return
   now = Clock.monotonic()
   if now < deadline { return }  // Editing an outbox copies it, so look first.
-  @report_dropped(edit tx, seat, @pacer_to_edit(seat).remove_late(now), :late)
+  @report_dropped(edit tx, seat, @outboxes.at_to_edit(seat).remove_late(now), :late)
 }
 
 fn Exchange.drop_late_both_ways(edit self, edit tx: Tx, seat: Seat) {
@@ -91,7 +92,7 @@ fn Exchange.drop_outdated(edit self, edit tx: Tx, seat: Seat, replaced_id: Int) 
   claim changes_only_outboxes(seat.call, old self, self)
 
   if not @is_paced(seat) { return }
-  outdated = @pacer_to_edit(seat).remove_outdated(replaced_id)
+  outdated = @outboxes.at_to_edit(seat).remove_outdated(replaced_id)
   @report_dropped(edit tx, seat, outdated, :no_such_agreement)
 }
 
@@ -113,9 +114,6 @@ fn Exchange.ranking(self, seat: Seat) -> List<Text> {
   if @rooms.at(seat.call) is :talking(ongoing) { ongoing.ranking() } else { [] }
 }
 
-fn Exchange.is_paced(self, seat: Seat) -> Bool { @outboxes.get(seat)?.pacer is not none }
-
-fn Exchange.pacer_to_edit(edit self, seat: Seat) -> edit Pacer {
-  edit paced = @outboxes.at_to_edit(seat).pacer else panic("the caller doesn't pace")
-  paced
+fn Exchange.is_paced(self, seat: Seat) -> Bool {
+  @outboxes.get(seat) is some(waiting) and waiting.is_paced()
 }

@@ -184,7 +184,7 @@ fn run_commands(edit connection: listener.Connection, seat: Seat) -> Bool fails 
 fn wait_for_room(seat: Seat) -> Bool {
   seat.reader_bell().wait_until(
     forever,
-    () => shared_state.read(Calls, calls => not calls.is_backed_up(seat) or calls.has_ended(seat)),
+    () => shared_state.read(Calls, calls => not calls.is_full(seat) or calls.has_ended(seat)),
   )
 }
 
