@@ -184,21 +184,21 @@ spec fn is_better(offers: Both<Offer>, a: Stream, b: Stream) -> Bool {
   if a.numbers == b.numbers { a.kbps > b.kbps } else { has_better_format(offers, a, b) }
 }
 
-// Returns the other caller's number for a format that `sender` may send as `number`.
-pub fn Agreement.renumber(self, sender: Side, number: u8) -> u8? {
+// Returns the stream in which `sender` may send the format that they call `number`.
+pub fn Agreement.stream_sent_as(self, sender: Side, number: u8) -> read Stream? {
   claim (result is not none) == any stream in @streams { is_sent_as(stream, sender, number) }
-  claim if result is some(theirs) {
+  claim if result is some(found) {
     any stream in @streams {
-      is_sent_as(stream, sender, number) and stream.numbers.of(sender.other()) == theirs
+      is_sent_as(stream, sender, number) and identical(stream, found)
     }
   }
 
   // A frame is never taken for another format, going only by what the callers declared.
-  claim if result is some(theirs) { means_the_same(@offers, sender, number, theirs) }
+  claim if result is some(found) {
+    means_the_same(@offers, sender, number, found.numbers.of(sender.other()))
+  }
 
-  stream =
-    try @streams.first_where(each => each.sends.of(sender) and each.numbers.of(sender) == number)
-  stream.numbers.of(sender.other())
+  @streams.first_where(each => each.sends.of(sender) and each.numbers.of(sender) == number)
 }
 
 spec fn is_sent_as(stream: Stream, sender: Side, number: u8) -> Bool {

@@ -170,8 +170,8 @@ pub fn Call.accept(edit self, side: Side, id: Int, by: Who?, now: MonotonicTime)
     every number: u8 {
       every arrival: MonotonicTime {
         sent = Label { agreement: old @current.id, number }
-        if (old self).relabel(sender, sent, now) returns label {
-          @relabel(sender, sent, arrival) == label
+        if (old self).relabel(sender, sent, now) returns route {
+          @relabel(sender, sent, arrival) == route
         }
       }
     }
@@ -257,40 +257,46 @@ pub data Label { agreement: Int, number: u8 }
 // Why a frame is dropped.
 pub type Undeliverable = no_such_agreement | not_agreed | congested | late
 
-// Returns the label that the other caller gets on a frame that `sender` labeled `sent`.
-pub fn Call.relabel(self, sender: Side, sent: Label, now: MonotonicTime) -> Label
+// How a frame reaches the other caller: the label that they get on it, and the stream that it's in.
+pub data Route { label: Label, stream: Str }
+
+// The route that these terms give a frame, if they allow it.
+spec fn route_under(terms: Agreement, sender: Side, number: u8) -> Route? {
+  stream = try terms.stream_sent_as(sender, number)
+  Route {
+    label: Label { agreement: terms.id, number: stream.numbers.of(sender.other()) },
+    stream: stream.name,
+  }
+}
+
+// Returns the route of a frame that `sender` labeled `sent`.
+pub fn Call.relabel(self, sender: Side, sent: Label, now: MonotonicTime) -> Route
     fails Undeliverable {
-  claim if succeeds { result.agreement == sent.agreement }
+  claim if succeeds { result.label.agreement == sent.agreement }
   claim if fails { fails :no_such_agreement | :not_agreed }
 
   // A frame is carried just if the agreement that it names is still honored, and allows it.
   claim if sent.agreement == @current.id {
-    @current.renumber(sender, sent.number) == if succeeds { some(result.number) } else { none }
+    route_under(@current, sender, sent.number) == if succeeds { some(result) } else { none }
   } else if @previous is some(previous)
       and sent.agreement == previous.terms.id
       and not has_known_for(previous.told.of(sender), 120s, now) {
-    previous.terms.renumber(sender, sent.number)
-      == if succeeds { some(result.number) } else { none }
+    route_under(previous.terms, sender, sent.number) == if succeeds { some(result) } else { none }
   } else {
     fails
   }
 
   terms = @agreement_for(sender, sent.agreement, now) else fail :no_such_agreement
-  number = terms.renumber(sender, sent.number) else fail :not_agreed
-  Label { agreement: terms.id, number }
+  stream = terms.stream_sent_as(sender, sent.number) else fail :not_agreed
+  label = Label { agreement: terms.id, number: stream.numbers.of(sender.other()) }
+  Route { label, stream: stream.name }
 }
 
-fn Call.agreement_for(self, sender: Side, id: Int, now: MonotonicTime) -> Frozen<Agreement>? {
+fn Call.agreement_for(self, sender: Side, id: Int, now: MonotonicTime) -> read Agreement? {
   if @current.id == id { return @current }
   previous = try @previous
   if previous.told.of(sender) is some(since) and now >= since + time_to_switch { return none }
   if previous.terms.id == id { previous.terms } else { none }
-}
-
-// The name of a frame's stream, given what `relabel` has accepted.
-pub fn Call.stream_of(self, sender: Side, sent: Label, now: MonotonicTime) -> Text {
-  terms = @agreement_for(sender, sent.agreement, now) else panic("the frame has no agreement")
-  terms.offers.of(sender).formats[sent.number].stream
 }
 
 // The names of the streams that a frame can be in, most important first.

@@ -237,8 +237,8 @@ fn Exchange.carry(edit self, edit tx: Tx, sender: Seat, sent: Label, payload: [u
       or (to.call == sender.call
         and (old @rooms).get(sender.call) is some(:talking(ongoing))
         and any Clock.monotonic() returned now {
-          ongoing.relabel(sender.side, sent, now) returns label
-            and message == wire.frame(label, payload)
+          ongoing.relabel(sender.side, sent, now) returns route
+            and message == wire.frame(route.label, payload)
         })
   }
 
@@ -248,41 +248,39 @@ fn Exchange.carry(edit self, edit tx: Tx, sender: Seat, sent: Label, payload: [u
       and frame.payload_size == payload.size
       and (old @rooms).get(sender.call) is some(:talking(ongoing))
       and any Clock.monotonic() returned now {
-        ongoing.relabel(sender.side, sent, now) returns label
-          and frame.message == wire.frame(label, payload)
+        ongoing.relabel(sender.side, sent, now) returns route
+          and frame.message == wire.frame(route.label, payload)
       }
   }
 
   :talking(ongoing) = @rooms.at(sender.call)
     else return @tell(edit tx, sender, wire.dropped(sent, :no_such_agreement))
   now = Clock.monotonic()
-  label = ongoing.relabel(sender.side, sent, now) catch why {
+  route = ongoing.relabel(sender.side, sent, now) catch why {
     return @tell(edit tx, sender, wire.dropped(sent, why))
   }
 
-  receiver = sender.opposite()
+  // Only pacing needs the stream, so only then is its name copied out of the call.
+  (receiver, label) = (sender.opposite(), route.label)
   destination = @outboxes.at(receiver)
-  if destination.is_paced() {
-    frame = Frame {
-      sent,
-      message: wire.frame(label, payload),
-      payload_size: payload.size,
-      arrived: now,
-    }
-
-    @hold(edit tx, receiver, ongoing.stream_of(sender.side, sent, now), frame)
-    prove every seat: Seat {
-      if @outboxes.has(seat) { seat.call.serial < @next_serial }
-    }
-
-    return
+  paced_stream: Text? = if destination.is_paced() { route.stream } else { none }
+  has_room = match paced_stream {
+    some(stream) => @make_room(edit tx, receiver, stream)
+    none => destination.has_room_for_frame()
   }
 
-  if not destination.has_room_for_frame() {
+  if not has_room {
     return @tell(edit tx, sender, wire.dropped(sent, :congested))
   }
 
-  @send(edit tx, receiver, wire.frame(label, payload))
+  message = wire.frame(label, payload)
+  match paced_stream {
+    some(stream) => {
+      frame = Frame { sent, message, payload_size: payload.size, arrived: now }
+      @hold(edit tx, receiver, stream, frame)
+    }
+    none => @send(edit tx, receiver, message)
+  }
 }
 
 fn Exchange.propose(edit self, edit tx: Tx, seat: Seat, text: Str) {

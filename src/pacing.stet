@@ -24,19 +24,24 @@ fn Exchange.note_read(edit self, edit tx: Tx, seat: Seat, count: Size) fails Pac
   @release(edit tx, seat)
 }
 
-// Puts a frame with those that are waiting, which it leaves at once if the window has room.
-fn Exchange.hold(edit self, edit tx: Tx, seat: Seat, stream: Str, take frame: Frame) {
+// Drops what should give way to a new frame of `stream`: the late frames, and then, if the outbox
+// still has no room, less important ones. Returns whether it has room now.
+fn Exchange.make_room(edit self, edit tx: Tx, seat: Seat, stream: Str) -> Bool {
   claim changes_only_outboxes(seat.call, old self, self)
-  claim before Exchange.send(_, _, to, _, _) { to == seat or to == seat.opposite() }
+  claim before Exchange.send(_, _, to, _, _) { to == seat.opposite() }
 
   @drop_late(edit tx, seat)
   ranking = @ranking(seat)
   place = ranking.find(stream) else panic("a frame's stream isn't in either agreement")
   evicted = @outboxes.at_to_edit(seat).make_room(ranking[place + 1..])
   @report_dropped(edit tx, seat, evicted, :congested)
-  if not @outboxes.at(seat).has_room_for_frame() {
-    return @tell(edit tx, seat.opposite(), wire.dropped(frame.sent, :congested))
-  }
+  @outboxes.at(seat).has_room_for_frame()
+}
+
+// Puts a frame with those that are waiting, which it leaves at once if the window has room.
+fn Exchange.hold(edit self, edit tx: Tx, seat: Seat, stream: Str, take frame: Frame) {
+  claim changes_only_outboxes(seat.call, old self, self)
+  claim before Exchange.send(_, _, to, _, _) { to == seat }
 
   @outboxes.at_to_edit(seat).hold(stream, frame)
   tx.wake_all(seat.timer_bell())
