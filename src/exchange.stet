@@ -35,7 +35,7 @@ pub fn Seat.writer_bell(self) -> tasks.Notify { writer_bells.derive_from_text(@k
 // Rings when a full outbox may have room again, the call has ended or the caller has left.
 pub fn Seat.reader_bell(self) -> tasks.Notify { reader_bells.derive_from_text(@key()) }
 
-// Rings when a frame that's waiting for this seat may be late sooner.
+// Rings when a frame that's waiting for this seat may be late sooner, or the call has ended.
 pub fn Seat.timer_bell(self) -> tasks.Notify { timer_bells.derive_from_text(@key()) }
 
 type Room = waiting(Offer) | talking(Call)
@@ -412,6 +412,7 @@ fn Exchange.dismiss(edit self, edit tx: Tx, seat: Seat, why: Ending) {
   @tell(edit tx, seat, wire.ended(why))
   @outboxes.at_to_edit(seat).close()
   tx.wake_all(seat.reader_bell())
+  tx.wake_all(seat.timer_bell())
 }
 
 fn Exchange.tell_both(

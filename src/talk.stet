@@ -8,7 +8,7 @@ import ./exchange { Calls, Seat }
 import ./offer
 import ./wire { Dial, DialRefusal, Ending }
 
-// A caller has to send something at least this often.
+// A caller has to send a whole message at least this often. Part of one doesn't count.
 const max_silence = 60s
 
 pub const options: listener.Options = listener.Options {
@@ -18,18 +18,22 @@ pub const options: listener.Options = listener.Options {
   // A slow caller goes on sending until they read `ended`. If their socket were closed by then, it
   // would be reset, and they'd lose what was still on its way.
   close_wait: max_silence,
-  shutdown_timeout: 6s,  // A blocked write gets 5 s.
+  // A blocked write gets 5 s from `as_cleanup`, in `write`, and the rest is for `ended shutdown`.
+  shutdown_timeout: 6s,
   files_per_connection: 0,
   memory_per_connection: 3 << 19,  // a full outbox, the buffers and a call's agreements
 }
 
-// However a connection ends, even in a panic, its Caller is dropped, and that hangs up.
+// However a connection ends, even in a panic, its Caller is dropped, and that hangs up and frees
+// the outbox. Ordinarily the writer has called `leave` by then, and a second call does nothing.
 unique type Caller { seat: Seat } cleanup leave(seat)
 
 fn leave(seat: Seat) {
   shared_state.change(Calls, (calls, tx) => calls.leave(edit tx, seat))
 }
 
+// Each `mark_idle` in this file tells the listener that no reply is half sent. Otherwise a shutdown
+// would wait for the connection and then reset it, and the caller wouldn't get `ended shutdown`.
 pub fn handle_connection(edit connection: listener.Connection) {
   loop {
     connection.mark_idle()
@@ -70,84 +74,41 @@ fn dial_in(dial: Dial) -> Caller {
   Caller { seat }
 }
 
-// Reading and writing each have a task, so that a caller who's slow to receive is still heard.
+// A call takes three tasks. Reading and writing are apart so that a caller who's slow to receive is
+// still heard, and the timer is apart because frames wait longest when both of those are blocked.
+//
+// The connection stops in one of three ways:
+// - The call ends, which stops the timer. The writer sends the backlog and `ended`, and then
+//   leaves, which stops the reader.
+// - A write fails or stalls. The writer fails with `:aborted`, and the connection is reset.
+// - The relay shuts down. The writer fails with `:draining`, and `send_goodbye` sends the `ended`.
+//
+// Only the writer can fail, and that cancels the other two. A canceled task's waits return at once,
+// so each loop has to notice and return.
 fn converse(edit connection: listener.Connection, caller: Caller) fails listener.EndReason {
   connection.flush()  // A refused dial's reply may have been held back.
   (socket, seat) = (connection.socket, caller.seat)
   _ = tasks.all(
-    () => {
-      read_commands(edit connection, seat)
-      ignore_input(edit connection, seat)
-    },
-    () => tasks.cancel_when(
-      () => write_output(socket, seat),
-      () => {
-        // The listener may not cancel a busy connection until a shutdown's time is nearly up.
-        _ = tasks.race(() => drop_late_frames(seat), () => Signal.wait_for_term())
-      },
-    ),
+    () => run_reader(edit connection, seat),
+    () => run_writer(socket, seat),
+    () => run_timer(seat),
   )
 }
 
-// This has a task too, since frames wait longest when the caller's reader and writer are blocked.
-fn drop_late_frames(seat: Seat) {
-  while not tasks.is_canceled() {
-    due = shared_state.change(Calls, (calls, tx) => {
-      calls.drop_late(edit tx, seat)
-      calls.frame_deadline(seat)
-    })
-
-    _ = seat.timer_bell().wait_until(
-      due.map(at => at - Clock.monotonic()) else forever,
-      () => shared_state.read(Calls, calls => calls.frame_deadline(seat)) != due,
-    )
-  }
+fn run_reader(edit connection: listener.Connection, seat: Seat) {
+  read_commands(edit connection, seat)
+  ignore_input(edit connection, seat)
 }
 
-fn write_output(socket: net.ConnId, seat: Seat) fails listener.EndReason {
-  loop {
-    wait_for_output(seat)
-    if listener.is_stopping() { fail :draining }
-    if tasks.is_canceled() { fail :aborted }
-    output = shared_state.change(Calls, (calls, tx) => {
-      calls.expire_proposal(edit tx, seat)
-      calls.take_output(edit tx, seat)
-    })
-
-    if write(socket, output.bytes) is not :sent { fail :aborted }
-    if output.is_last { return leave(seat) }
-    for news in output.news {
-      shared_state.change(Calls, (calls, tx) => calls.note_told(edit tx, seat, news))
-    }
-  }
-}
-
-// A shutdown cancels this task. A write that was cut short by that couldn't be followed by `ended`,
-// so it gets a few more seconds.
-fn write(socket: net.ConnId, bytes: [u8]) -> Net.write {
-  as_cleanup(() => tasks.idle_write_timeout(options.write_timeout, () => Net.write(socket, bytes)))
-}
-
-// Waits for something to send, or for a proposal's deadline to come or to change.
-fn wait_for_output(seat: Seat) {
-  expires = shared_state.read(Calls, calls => calls.proposal_deadline(seat))
-  _ = seat.writer_bell().wait_until(
-    expires.map(at => at - Clock.monotonic()) else forever,
-    () => shared_state.read(
-      Calls,
-      calls => calls.has_output(seat) or calls.proposal_deadline(seat) != expires,
-    ),
-  )
-}
-
-// Returns once the call has ended. A failure would cancel the writer, and lose what the caller is
-// owed, so this hangs up instead.
+// Returns once the call has ended. Whatever stops the reading hangs up, since a failure would
+// cancel the writer, and lose what the caller is owed.
 fn read_commands(edit connection: listener.Connection, seat: Seat) {
   // Only `idle_at` measures silence, from the last whole message.
   connection.idle_timeout = forever
   var idle_at = Clock.monotonic() + max_silence
   while not has_ended(seat) {
-    if listener.is_draining() { return hang_up(seat, :shutdown) }
+    // The writer asks the same question, so it never sends what this leaves in the outboxes.
+    if listener.is_stopping() { return hang_up(seat, :shutdown) }
     was_heard = run_commands(edit connection, seat) catch why { return hang_up(seat, why) }
     if was_heard { idle_at = Clock.monotonic() + max_silence }
     if Clock.monotonic() >= idle_at { return hang_up(seat, :idle) }
@@ -156,6 +117,7 @@ fn read_commands(edit connection: listener.Connection, seat: Seat) {
       idle_at - Clock.monotonic(),
       () => has_ended(seat),
     ) catch why {
+      // A connection that's closed or broken has no ending of its own, and counts as `bye`.
       return hang_up(seat, ending_for(why) else :bye)
     }
   }
@@ -200,6 +162,71 @@ fn ignore_input(edit connection: listener.Connection, seat: Seat) {
     _ = connection.wait_for_input_or(seat.reader_bell(), forever, () => has_left(seat)) catch _ {
       return  // No more can be read. If the connection is broken, the writer finds that out too.
     }
+  }
+}
+
+// `is_stopping` says whether a shutdown has begun, but wakes nobody, and the listener may not
+// cancel a busy connection until a shutdown's time is nearly up. So the signal itself cancels the
+// writer.
+fn run_writer(socket: net.ConnId, seat: Seat) fails listener.EndReason {
+  tasks.cancel_when(() => write_output(socket, seat), () => { _ = Signal.wait_for_term() })
+}
+
+fn write_output(socket: net.ConnId, seat: Seat) fails listener.EndReason {
+  loop {
+    wait_for_output(seat)
+
+    // A shutdown cancels this task too, so it's told apart first, to get its `ended`.
+    if listener.is_stopping() { fail :draining }
+    if tasks.is_canceled() { fail :aborted }
+    output = shared_state.change(Calls, (calls, tx) => {
+      calls.expire_proposal(edit tx, seat)
+      calls.take_output(edit tx, seat)
+    })
+
+    if write(socket, output.bytes) is not :sent { fail :aborted }
+
+    // The reader waits for this, so it can't be left to the Caller's cleanup.
+    if output.is_last { return leave(seat) }
+    for news in output.news {
+      shared_state.change(Calls, (calls, tx) => calls.note_told(edit tx, seat, news))
+    }
+  }
+}
+
+// Waits for something to send, or for a proposal's deadline to come or to change.
+fn wait_for_output(seat: Seat) {
+  expires = shared_state.read(Calls, calls => calls.proposal_deadline(seat))
+  _ = seat.writer_bell().wait_until(
+    expires.map(at => at - Clock.monotonic()) else forever,
+    () => shared_state.read(
+      Calls,
+      calls => calls.has_output(seat) or calls.proposal_deadline(seat) != expires,
+    ),
+  )
+}
+
+// A write that a shutdown cut short couldn't be followed by `ended`. `as_cleanup` lets it go on for
+// 5 s after the cancel.
+fn write(socket: net.ConnId, bytes: [u8]) -> Net.write {
+  as_cleanup(() => tasks.idle_write_timeout(options.write_timeout, () => Net.write(socket, bytes)))
+}
+
+// Drops this caller's waiting frames as they become late. None wait once the call has ended.
+fn run_timer(seat: Seat) {
+  while not tasks.is_canceled() and not has_ended(seat) {
+    due = shared_state.change(Calls, (calls, tx) => {
+      calls.drop_late(edit tx, seat)
+      calls.frame_deadline(seat)
+    })
+
+    _ = seat.timer_bell().wait_until(
+      due.map(at => at - Clock.monotonic()) else forever,
+      () => shared_state.read(
+        Calls,
+        calls => calls.frame_deadline(seat) != due or calls.has_ended(seat),
+      ),
+    )
   }
 }
 
