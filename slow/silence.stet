@@ -2,11 +2,11 @@
 // caller is still receiving. Like test/run.stet, it needs PROGRAM and PORT.
 import net
 import tasks
-import /test/run { hear, hear_frame, max_frame_size, say, sound_and_picture, with_call }
+import /test/support/relay { max_frame_size, sound_and_picture, with_call, with_relay }
 
 fn main() {
   unfinished = ["", "pi", "frame 1 2 5\nhe"]
-  run.with_relay(port => {
+  with_relay(port => {
     _ = tasks.map_index(48, i => fall_silent(port, unfinished[i % 3], i % 2 == 0))
   })
 }
@@ -15,30 +15,29 @@ fn main() {
 fn fall_silent(port: net.Port, unfinished: Str, is_paced: Bool) {
   with_call(port, sound_and_picture, (host, guest) => {
     if is_paced {
-      say(edit guest, "pace 200000")
-      _ = hear(edit guest, "paced")
+      guest.say("pace 200000")
+      _ = guest.hear("paced")
     }
 
-    if run.send_backlog(edit host, 8) != 8 { panic("a frame was dropped") }
+    if host.send_backlog(8) != 8 { panic("a frame was dropped") }
     start = Clock.monotonic()
-    guest.send("frame 1 1 2\nhi\n{unfinished}")
-    guest.flush()
-    hear_frame(edit host, 1, 1, "hi")
+    guest.write("frame 1 1 2\nhi\n{unfinished}")
+    host.hear_frame(1, 1, "hi")
 
     payload = "x".repeat(max_frame_size)
     for _ in 0..3 {
       _ = tasks.sleep(18s)
-      hear_frame(edit guest, 1, 2, payload)
-      say(edit host, "ping")
-      _ = hear(edit host, "pong")
+      guest.hear_frame(1, 2, payload)
+      host.say("ping")
+      _ = host.hear("pong")
     }
 
-    _ = hear(edit host, "ended peer_left")
+    _ = host.hear("ended peer_left")
     silence = Clock.monotonic() - start
     if not (60s <= silence < 62s) { panic("the call ended after {silence}") }
 
     _ = tasks.sleep(10s)
-    for _ in 3..8 { hear_frame(edit guest, 1, 2, payload) }
-    _ = hear(edit guest, "ended idle")
+    for _ in 3..8 { guest.hear_frame(1, 2, payload) }
+    _ = guest.hear("ended idle")
   })
 }
