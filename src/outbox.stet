@@ -69,6 +69,8 @@ pub fn Outbox.take_output(edit self) -> Output {
 pub fn Outbox.is_paced(self) -> Bool { @pacer is not none }
 
 pub fn Outbox.set_pace(edit self, take pace: Pace) {
+  claim @is_paced()  // The claims on carrying a frame go by that.
+
   if edit @pacer is some(paced) { paced.set_pace(pace) } else { @pacer = Pacer(pace) }
 }
 
