@@ -285,6 +285,7 @@ fn Exchange.carry(edit self, edit tx: Tx, sender: Seat, sent: Label, payload: [u
 
 fn Exchange.propose(edit self, edit tx: Tx, seat: Seat, text: Str) {
   claim changes_only(seat.call, old self, self)
+  claim does_as_asked(old self, self, seat, :propose(text))
 
   if @is_full(seat.opposite()) { fail Refusal.congested }
   edit ongoing = @call_to_edit(seat) else fail Refusal.no_peer
